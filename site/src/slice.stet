@@ -1,0 +1,104 @@
+// Slices and the things that they must miss lie on a grid of whole millimeters, so whether a slice
+// touches something is decided exactly, with no rounding.
+import ./polygon
+import ./vector { Vector }
+
+const grid_limit = 2000
+
+pub type Coordinate = Int where -grid_limit <= it <= grid_limit
+pub type Radius = Int where 1 <= it <= grid_limit
+pub data Point { x: Coordinate, y: Coordinate }
+pub data Disc { center: Point, radius: Radius }
+
+// The endless line through two points. The ice on its left is kept.
+pub data Slice { from: Point, to: Point }
+
+pub fn Point.new(x: Coordinate, y: Coordinate) -> Point { Point { x, y } }
+pub fn Point.vector(self) -> Vector { Vector { x: F64(@x), y: F64(@y) } }
+
+pub fn Point.nearest(place: Vector) -> Point {
+  Point {
+    x: place.x.round().to_int_clamped(-grid_limit, grid_limit),
+    y: place.y.round().to_int_clamped(-grid_limit, grid_limit),
+  }
+}
+
+pub fn Slice.new(x1: Coordinate, y1: Coordinate, x2: Coordinate, y2: Coordinate) -> Slice {
+  Slice { from: Point(x1, y1), to: Point(x2, y2) }
+}
+
+pub fn Slice.reversed(self) -> Slice { Slice { from: @to, to: @from } }
+
+// This is positive for a point on the side that's kept, and zero for one on the line.
+pub fn Slice.side(self, point: Point) -> Int {
+  (@to.x - @from.x) * (point.y - @from.y) - (@to.y - @from.y) * (point.x - @from.x)
+}
+
+// Whether the whole disc is on the side that's kept. One that's just grazed isn't spared.
+pub fn Slice.spares(self, disc: Disc) -> Bool {
+  (dx, dy) = (@to.x - @from.x, @to.y - @from.y)
+  side = @side(disc.center)
+  side > 0 and side * side > disc.radius * disc.radius * (dx * dx + dy * dy)
+}
+
+// Returns what's kept of a polygon.
+pub fn Slice.trim(self, corners: [Vector]) -> List<Vector> {
+  along = @to.vector() - @from.vector()
+  outward = Vector { x: along.y, y: -along.x }
+  polygon.below(corners, outward, outward.dot(@from.vector()))
+}
+
+// No point of a spared disc, even on its rim, is on the blade's line or in the piece that falls
+// away. The point is (x / scale, y / scale) from the disc's center, so it needn't be on the grid.
+pub proof fn blade_misses_all_of(slice: Slice, disc: Disc, x: Int, y: Int, scale: Int) {
+  require slice.spares(disc), scale > 0
+  require x * x + y * y <= disc.radius * disc.radius * scale * scale
+
+  spec dx = slice.to.x - slice.from.x
+  spec dy = slice.to.y - slice.from.y
+  spec across = (disc.center.x - slice.from.x) * scale + x
+  spec up = (disc.center.y - slice.from.y) * scale + y
+  claim dx * up - dy * across > 0
+
+  spec side = slice.side(disc.center)
+  spec offset = dx * y - dy * x
+  prove dx * up - dy * across == side * scale + offset
+  cross_is_bounded(dx, dy, x, y, disc.radius * scale)
+  margin_exceeds_offset(side, offset, disc.radius, dx * dx + dy * dy, scale)
+}
+
+// This is the Cauchy-Schwarz inequality.
+proof fn cross_is_bounded(dx: Int, dy: Int, x: Int, y: Int, reach: Int) {
+  require x * x + y * y <= reach * reach
+
+  spec cross = dx * y - dy * x
+  claim cross * cross <= reach * reach * (dx * dx + dy * dy)
+
+  spec dot = dx * x + dy * y
+  square_is_not_negative(dot)
+  prove cross * cross + dot * dot == (x * x + y * y) * (dx * dx + dy * dy)
+  prove (x * x + y * y) * (dx * dx + dy * dy) <= reach * reach * (dx * dx + dy * dy)
+}
+
+proof fn square_is_not_negative(n: Int) { claim n * n >= 0 }
+
+proof fn margin_exceeds_offset(side: Int, offset: Int, radius: Int, squared: Int, scale: Int) {
+  require side > 0, scale > 0, side * side > radius * radius * squared
+  require offset * offset <= (radius * scale) * (radius * scale) * squared
+  claim side * scale + offset > 0
+
+  prove side * side * (scale * scale) > radius * radius * squared * (scale * scale)
+  prove (side * scale) * (side * scale) > offset * offset
+}
+
+// A slice that spares both ends of a stem misses every point between them. The point divides the
+// stem in the ratio `before` to `after`.
+pub proof fn blade_misses_between(slice: Slice, base: Disc, tip: Disc, before: Int, after: Int) {
+  require slice.spares(base), slice.spares(tip), before > 0, after > 0
+
+  spec across = (base.center.x - slice.from.x) * after + (tip.center.x - slice.from.x) * before
+  spec up = (base.center.y - slice.from.y) * after + (tip.center.y - slice.from.y) * before
+  claim (slice.to.x - slice.from.x) * up - (slice.to.y - slice.from.y) * across > 0
+
+  prove slice.side(base.center) * after + slice.side(tip.center) * before > 0
+}
