@@ -1,0 +1,16 @@
+// Blocks that several files of tests share.
+import ./block { Block, Cherry, Trinket, rectangle }
+import ./carving { Carving }
+import ./slice { Disc, Point }
+
+// A rectangle whose cherry is `rise` above its middle, with the stem pointing up.
+pub fn slab(width: F64, height: F64, rise: i8 = 0) -> Carving {
+  cherry = Cherry { center: Point(0, rise), tip: Point(0, Int(rise) + 22) }
+  Carving(Block { corners: rectangle(width, height), cherry }, 8)
+}
+
+// A square with a cherry in the middle, and a large stone below that.
+pub fn ballasted(width: F64) -> Carving {
+  stone = Trinket { material: :stone, disc: Disc { center: Point(0, -30), radius: 19 } }
+  Carving(Block { ..slab(width, width).block, trinkets: [stone] }, 8)
+}
