@@ -1,7 +1,7 @@
 // Blocks that several files of tests share.
 import ./block { Block, Cherry, Trinket, rectangle }
 import ./carving { Carving }
-import ./slice { Disc, Point }
+import ./slice { Disc, Point, Slice }
 
 // A rectangle whose cherry is `rise` above its middle, with the stem pointing up.
 pub fn slab(width: F64, height: F64, rise: i8 = 0) -> Carving {
@@ -13,4 +13,14 @@ pub fn slab(width: F64, height: F64, rise: i8 = 0) -> Carving {
 pub fn ballasted(width: F64) -> Carving {
   stone = Trinket { material: :stone, disc: Disc { center: Point(0, -30), radius: 19 } }
   Carving(Block { ..slab(width, width).block, trinkets: [stone] }, 8)
+}
+
+// What's left of a square after every stroke that isn't refused.
+pub fn whittled(strokes: [(i8, i8, i8, i8)]) -> Carving {
+  var carving = slab(180.0, 180.0, rise: 40)
+  for (x1, y1, x2, y2) in strokes {
+    carving.cut(Slice(x1, y1, x2, y2)) catch _ { continue }
+  }
+
+  carving
 }

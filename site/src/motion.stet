@@ -1,0 +1,53 @@
+// How a block bobs and rolls once it's let go.
+import ./hull { Hull, Pose }
+import ./vector { wrapped }
+
+pub const steps_a_second = 120
+const step_time = 1.0 / F64(steps_a_second)
+const most_steps = 90 * steps_a_second
+
+// The block bobs in slow motion, so that the eye can follow it. These numbers set the pace, and
+// have no effect on where it balances.
+const bob_gravity = 2200.0
+const roll_gravity = 7000.0
+const bob_drag = 3.6
+const roll_drag = 3.0
+
+data Motion { pose: Pose, rise: F64 = 0.0, spin: F64 = 0.0 }
+
+// `path` has a pose for each step. `end` is the position of the balance that the block stopped at,
+// or none if it never stopped.
+pub data Run { path: List<Pose>, end: Int? }
+
+fn Motion.step(edit self, hull: Hull) {
+  lift = hull.lift(@pose)
+  support = lift.displaced / hull.weight
+  @rise += (bob_gravity * (support - 1.0) - bob_drag * support * @rise) * step_time
+  turning = (roll_gravity * lift.arm / hull.spread).to_degrees()
+  @spin += (turning - roll_drag * @spin) * support * step_time
+  @pose.height += @rise * step_time
+  @pose.angle += @spin * step_time
+}
+
+fn Motion.has_stopped_at(self, balance: Pose) -> Bool {
+  is_slow = @spin.abs() < 0.5 and @rise.abs() < 1.0
+  is_slow
+    and wrapped(@pose.angle - balance.angle).abs() < 0.2
+    and @pose.height.is_near(balance.height, 0.2)
+}
+
+// Lets the block go, and follows it until it stops at one of the poses in which it balances.
+pub fn release(hull: Hull, balances: [Pose], from: Pose) -> Run {
+  claim if result.end is some(end) { 0 <= end < balances.size }
+
+  var motion = Motion { pose: from }
+  var path: List<Pose> = [from]
+  for _ in 0..most_steps {
+    motion.step(hull)
+    path.push(motion.pose)
+    end = balances.find_where(balance => motion.has_stopped_at(balance))
+    if end is not none { return Run { path, end } }
+  }
+
+  Run { path, end: none }
+}

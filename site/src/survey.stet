@@ -1,0 +1,84 @@
+// Finds the angles at which a block can rest.
+import ./hull { Hull, Pose }
+import ./motion { Run, release }
+import ./vector { wrapped }
+
+// A nudge tips the block by this many degrees, and lets go.
+pub const nudge_angle = 5.0
+
+// The turning force is sampled more finely than a nudge, so that a stable angle can't hide between
+// two samples. They start at an odd angle, since a symmetric block balances exactly at round ones.
+const sample_count = 180
+const sample_gap = 360.0 / F64(sample_count)
+const first_sample = -179.37
+
+// A stable angle. `balance` is its position among the survey's balances. The brine turns the block
+// toward it from any angle between `from` and `to`.
+pub data Rest { balance: Int, pose: Pose, from: F64, to: F64 }
+
+// `balances` has every pose that was found to have no turning force, including those that topple.
+pub type Survey {
+  pub readonly hull: Hull,
+  pub readonly balances: List<Pose>,
+  pub readonly rests: List<Rest>,
+}
+  claim every rest in @rests { @hull.displaces_own_weight(rest.pose) }
+  claim every rest in @rests {
+    0 <= rest.balance < @balances.size
+      and identical(rest.pose, @balances[rest.balance])
+      and nudge(@hull, @balances, rest.pose, 5.0).end == rest.balance
+      and nudge(@hull, @balances, rest.pose, -5.0).end == rest.balance
+  }
+
+pub fn Survey.new(take hull: Hull) -> Survey {
+  balances = find_balances(hull)
+  var rests = List<Rest>()
+  for balance, pose in balances {
+    if nudge(hull, balances, pose, nudge_angle).end != balance { continue }
+    if nudge(hull, balances, pose, -nudge_angle).end != balance { continue }
+    before = balances[(balance - 1).floor_mod(balances.size)]
+    after = balances[(balance + 1) % balances.size]
+    from = pose.angle - (pose.angle - before.angle).floor_mod(360.0)
+    to = pose.angle + (after.angle - pose.angle).floor_mod(360.0)
+    rests.push(Rest { balance, pose, from, to })
+  }
+
+  Survey { hull, balances, rests }
+}
+
+pub fn nudge(hull: Hull, balances: [Pose], pose: Pose, tilt: F64) -> Run {
+  release(hull, balances, hull.afloat(pose.angle + tilt))
+}
+
+pub fn Rest.draws_in(self, angle: F64) -> Bool { (angle - @from).floor_mod(360.0) < @to - @from }
+
+fn find_balances(hull: Hull) -> List<Pose> {
+  claim every pose in result { hull.displaces_own_weight(pose) }
+
+  var balances = List<Pose>()
+  if not hull.can_float() { return balances }
+  samples = List.filled_by(sample_count, i => turns_left(hull, sample_angle(i)))
+  for i, sample in samples {
+    if sample != samples[(i + 1) % sample_count] {
+      balances.push(hull.afloat(wrapped(turning_point(hull, sample_angle(i)))))
+    }
+  }
+
+  balances
+}
+
+fn sample_angle(index: Int) -> F64 { first_sample + F64(index) * sample_gap }
+
+fn turns_left(hull: Hull, angle: F64) -> Bool { hull.lift(hull.afloat(angle)).arm > 0.0 }
+
+// Narrows down where the turning force changes direction, between one sample and the next.
+fn turning_point(hull: Hull, start: F64) -> F64 {
+  at_start = turns_left(hull, start)
+  var low = start, high = start + sample_gap
+  for _ in 0..12 {
+    middle = (low + high) / 2.0
+    if turns_left(hull, middle) == at_start { low = middle } else { high = middle }
+  }
+
+  (low + high) / 2.0
+}
