@@ -1,0 +1,40 @@
+import ./hull { Hull }
+import ./samples { ballasted, slab, whittled }
+import ./tub { Tub }
+import ./vector { wrapped }
+
+fn stages(drop: Drop) -> List<Stage> {
+  var seen = List<Stage>()
+  for frame in drop.frames {
+    if seen.last() != frame.stage { seen.push(frame.stage) }
+  }
+
+  seen
+}
+
+test "a slab that lands flat is nudged both ways, and stays" {
+  drop = Drop(Survey(Hull(slab(200.0, 100.0), :salty)))
+  expect stages(drop) == [:rolling, :pushed(5.0), :returning, :pushed(-5.0), :returning]
+  expect drop.outcome is :rests(rest) and rest.pose.angle.abs() < 0.01
+}
+
+test "a slab that lands balanced on its end is toppled by the nudge" {
+  drop = Drop(Survey(Hull(slab(100.0, 130.0), :salty)))
+  expect stages(drop)[..3] == [:rolling, :pushed(5.0), :toppling]
+  expect drop.outcome is :rests(rest) and rest.pose.angle.is_near(90.0, 0.01)
+}
+
+expect Drop(Survey(Hull(ballasted(100.0), :mild))).outcome == :sank
+
+test "any drop is smooth, and doesn't keep the player long" (
+  strokes: List<(i8, i8, i8, i8)>,
+  tub: Tub,
+) {
+  set_time_limit(120s)
+  frames = Drop(Survey(Hull(whittled(strokes), tub))).frames
+  expect frames.size < 20 * frames_a_second
+  for i in 1..frames.size {
+    expect wrapped(frames[i].pose.angle - frames[i - 1].pose.angle).abs() < 8.0
+    expect (frames[i].pose.height - frames[i - 1].pose.height).abs() < 10.0
+  }
+}
