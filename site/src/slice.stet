@@ -1,7 +1,7 @@
 // Slices and the things that they must miss lie on a grid of whole millimeters, so whether a slice
 // touches something is decided exactly, with no rounding.
 import ./polygon
-import ./vector { Vector }
+import ./vector { Vector, toward }
 
 const grid_limit = 2000
 
@@ -25,6 +25,13 @@ pub fn Point.nearest(place: Vector) -> Point {
 
 pub fn Slice.new(x1: Coordinate, y1: Coordinate, x2: Coordinate, y2: Coordinate) -> Slice {
   Slice { from: Point(x1, y1), to: Point(x2, y2) }
+}
+
+// The line that's `distance` from the origin, in the direction of `bearing`.
+pub fn Slice.at(bearing: Int, distance: Int) -> Slice {
+  middle = toward(F64(bearing)) * F64(distance)
+  half = toward(F64(bearing) + 90.0) * 1000.0
+  Slice { from: Point.nearest(middle - half), to: Point.nearest(middle + half) }
 }
 
 pub fn Slice.reversed(self) -> Slice { Slice { from: @to, to: @from } }

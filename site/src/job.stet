@@ -1,0 +1,72 @@
+// The work on one order: the carving so far, and how it has done in each tub.
+import ./carving { Carving }
+import ./drop { Drop }
+import ./hull { Hull }
+import ./orders { Order }
+import ./showing { Showing }
+import ./slice { Slice }
+import ./survey { Survey }
+import ./tub { Tub }
+
+// A stem that leans by no more than this many degrees earns a star.
+pub const plumb_lean = 3
+
+pub type Stars = Int where 0 <= it <= 3
+pub data Pass { tub: Tub, showing: Showing }
+
+pub type Job {
+  pub readonly order: Order,
+  pub readonly carving: Carving,
+  pub readonly passes: List<Pass>,
+}
+  claim @carving.cuts_left + @carving.slices.size == @order.cuts
+  claim every pass in @passes { pass.showing.passes() }
+
+pub fn Job.new(take order: Order) -> Job {
+  Job { carving: Carving(order.block, order.cuts), order, passes: [] }
+}
+
+pub fn Job.cut(edit self, stroke: Slice) {
+  // A drop says nothing about a shape that has changed since.
+  claim if succeeds {
+    @passes.is_empty() and @carving.cuts_left == old @carving.cuts_left - 1
+  }
+
+  claim if fails { identical(self, old self) }
+
+  @carving.cut(stroke)
+  @passes.clear()
+}
+
+pub fn Job.undo(edit self) {
+  claim @passes.is_empty()
+
+  @carving.undo()
+  @passes.clear()
+}
+
+// Drops the carving in a tub, and remembers if it passed.
+pub fn Job.judge(edit self, tub: Tub) {
+  survey = Survey(Hull(@carving, tub))
+  :rests(rest) = Drop(survey).outcome else return
+  showing = Showing(@carving.block.cherry, survey.hull, rest)
+  if showing.passes() and not @has_passed(tub) { @passes.push(Pass { tub, showing }) }
+}
+
+pub fn Job.has_passed(self, tub: Tub) -> Bool { @passes.any(pass => pass.tub == tub) }
+pub fn Job.next_tub(self) -> Tub? { @order.tubs.first_where(tub => not @has_passed(tub)) }
+pub fn Job.is_served(self) -> Bool { @order.tubs.all(tub => @has_passed(tub)) }
+pub fn Job.is_generous(self) -> Bool { @carving.percent_kept() >= @order.percent_to_keep }
+
+pub fn Job.is_plumb(self) -> Bool {
+  @passes.all(pass => pass.showing.lean.abs() <= plumb_lean or not @order.tubs.has(pass.tub))
+}
+
+pub fn Job.stars(self) -> Stars {
+  claim (result > 0) == every tub in @order.tubs {
+    any pass in @passes { pass.tub == tub }
+  }
+
+  if not @is_served() { return 0 }
+  1 + (if @is_plumb() { 1 } else { 0 }) + (if @is_generous() { 1 } else { 0 })
+}
