@@ -46,7 +46,16 @@ main {
   background: #191c3c;
 }
 
-canvas { flex: 1 1 0; width: 100%; min-height: 0; touch-action: none }
+canvas { flex: 1 1 0; width: 100%; min-height: 0; touch-action: none; cursor: crosshair }
+
+.advice { margin: 0; padding: 0.6rem 1rem 0; text-align: center; font-size: 1.05rem }
+.advice.refused { color: #ffa9b6 }
+.controls { display: flex; align-items: center; gap: 0.4rem; padding: 0.45rem 1rem 0.7rem }
+.controls button { min-height: 2.75rem; white-space: nowrap }
+.cuts { display: flex; align-items: center; gap: 0.6rem; margin: 0 auto 0 0; white-space: nowrap }
+.cuts span { display: flex; gap: 0.35rem; padding-left: 0.25rem }
+.cuts i { width: 0.4rem; height: 1.3rem; border-radius: 2px; background: #ffe08a; transform: skew(-20deg) }
+.cuts i.spent { background: #3b4070 }
 
 /* The order */
 
@@ -66,4 +75,8 @@ canvas { flex: 1 1 0; width: 100%; min-height: 0; touch-action: none }
   .note { font-size: 0.95rem }
   .stage { border-radius: 0 }
   canvas { flex: none; height: min(118vw, 72svh) }
+  /* This has room for two lines, so that the buttons stay put. */
+  .advice { min-height: 3.3rem; font-size: 0.92rem; align-content: center }
+  .controls { gap: 0.1rem; padding-inline: 0.6rem }
+  .controls .ghost span { position: absolute; clip-path: inset(50%) }
 }

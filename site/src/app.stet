@@ -1,3 +1,4 @@
+import ./controls { Controls }
 import ./game
 import ./stage { Stage }
 
@@ -11,7 +12,7 @@ view Page() {
         <h2>{game.job.order.title}</h2>
         <p class="note">{game.job.order.note}</p>
       </section>
-      <section class="stage"><Stage/></section>
+      <section class="stage"><Stage/><Controls/></section>
     </main>
   </div>
 }

@@ -1,6 +1,70 @@
 // The state of play, and the moves that change it.
+import ./carving { Carving, Refusal }
 import ./job { Job }
 import ./orders { orders }
+import ./slice { Point, Slice }
+
+// A shorter drag is a slip of the hand. So dragging back to the start calls off a slice.
+const shortest_drag = 14.0
+
+pub type Phase = idle | refused(Refusal) | dragging(pointer: Int, line: Slice)
 
 pub var job = Job(orders[0])
 pub var tub = orders[0].tubs[0]
+pub var phase = Phase.idle
+
+// The line that the player is aiming along, and what the carving would be after that slice.
+pub live blade = blade_in(@phase)
+pub live preview = tried(@job.carving, @blade)
+
+fn blade_in(now: Phase) -> Slice? {
+  match now {
+    :dragging(_, line) if (line.to.vector() - line.from.vector()).length() >= shortest_drag => line
+    else => none
+  }
+}
+
+fn tried(take carving: Carving, line: Slice?) -> Carving {
+  if line is some(stroke) {
+    carving.cut(stroke) catch _ {}
+  }
+
+  carving
+}
+
+pub fn begin_drag(pointer: Int, at: Point) {
+  // A second finger doesn't take the blade from the first.
+  if @phase is :dragging(holder, _) and holder != pointer { return }
+  @phase = :dragging(pointer, Slice { from: at, to: at })
+}
+
+pub fn move_drag(pointer: Int, to: Point) {
+  if @phase is :dragging(holder, line) and holder == pointer {
+    @phase = :dragging(pointer, Slice { from: line.from, to })
+  }
+}
+
+pub fn end_drag(pointer: Int) {
+  if @phase is :dragging(holder, _) and holder == pointer { cut() }
+}
+
+pub fn put_down_blade() {
+  if @phase is :dragging(_, _) { @phase = :idle }
+}
+
+fn cut() {
+  line = @blade
+  @phase = :idle
+  stroke = line else return
+  @job.cut(stroke) catch reason { @phase = :refused(reason) }
+}
+
+pub fn undo() {
+  @job.undo()
+  @phase = :idle
+}
+
+pub fn start_over() {
+  @job = Job(@job.order)
+  @phase = :idle
+}

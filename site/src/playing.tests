@@ -25,3 +25,22 @@ pub fn color(tab: BrowserTab, x: F64, y: F64) -> TestColor {
 
 pub fn is_ice(seen: TestColor) -> Bool { seen.r > 120 and seen.g > 180 and seen.b > 220 }
 pub fn is_cherry(seen: TestColor) -> Bool { seen.r > 170 and seen.g < 90 and seen.b < 110 }
+
+pub fn point(tab: BrowserTab, x: F64, y: F64) {
+  (left, top) = pixel(tab, x, y)
+  tab.point_at(css("canvas"), left, top)
+}
+
+pub fn aim(tab: BrowserTab, x1: F64, y1: F64, x2: F64, y2: F64) {
+  point(tab, x1, y1)
+  tab.pointer_down()
+  point(tab, x2, y2)
+}
+
+pub fn swipe(tab: BrowserTab, x1: F64, y1: F64, x2: F64, y2: F64) {
+  aim(tab, x1, y1, x2, y2)
+  tab.pointer_up()
+}
+
+pub fn advice(tab: BrowserTab) -> Text { tab.texts(css(".advice")).join("") }
+pub fn cuts(tab: BrowserTab) -> Text { tab.texts(css(".cuts")).join("") }

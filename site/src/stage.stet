@@ -1,8 +1,11 @@
 // The canvas, and the loop that paints it.
 import browser
 import ./camera { Camera, carving_focus }
+import ./drop { hanging_height }
 import ./game
 import ./paint/scene { paint_scene }
+import ./slice { Point }
+import ./vector { Vector }
 
 fn animate(canvas: HTMLCanvasElement) {
   pen = canvas.get_context("2d") else return
@@ -39,10 +42,20 @@ fn fit(canvas: HTMLCanvasElement, pen: CanvasRenderingContext2D) -> Camera {
   camera
 }
 
+// Returns the point of the hanging block that's under the pointer.
+fn point_under(event: PointerEvent) -> Point {
+  camera = Camera { focus: carving_focus, width: event.width, height: event.height }
+  Point.nearest(camera.to_scene(event.x, event.y) - Vector { y: hanging_height })
+}
+
 pub view Stage() {
   <canvas
     role="img"
     aria-label="A block of ice, hanging over the {game.tub.name} tub"
+    on.pointerdown={if event.button == 0 { game.begin_drag(event.id, point_under(event)) }}
+    on.pointermove={game.move_drag(event.id, point_under(event))}
+    on.pointerup={game.end_drag(event.id)}
+    on.pointercancel={game.put_down_blade()}
     on.mount={await animate(element)}
   ></canvas>
 }

@@ -1,0 +1,35 @@
+// The line that's being aimed, in the block's own coordinates.
+import browser
+import ../carving { Carving }
+import ../slice { Slice }
+import ./shapes { Pen, dot, fill, line, stroke, trace_polygon }
+
+pub fn paint_blade(pen: Pen, carving: Carving, blade: Slice) {
+  color = match carving.refusal(blade) {
+    none => "#ffe08a"
+    some(:misses) => "#aab0d6"
+    some(_) => "#ff4d67"
+  }
+
+  if carving.refusal(blade) is none {
+    trace_polygon(pen, carving.offcut(blade))
+    fill(pen, "rgb(190 225 250 / 0.22)")
+    stroke(pen, "rgb(190 225 250 / 0.5)", 0.7)
+  }
+
+  paint_guide(pen, blade, color)
+  line(pen, blade.from.vector(), blade.to.vector(), "rgb(20 20 50 / 0.45)", 3.4)
+  line(pen, blade.from.vector(), blade.to.vector(), color, 2.0)
+  dot(pen, blade.from.vector(), 3.0, color)
+  dot(pen, blade.to.vector(), 3.0, color)
+}
+
+// A slice goes right through the block, however short the drag was.
+fn paint_guide(pen: Pen, slice: Slice, color: Str) {
+  (from, to) = (slice.from.vector(), slice.to.vector())
+  beyond = (to - from) * (1000.0 / (to - from).length())
+  pen.save()
+  pen.set_line_dash([4.0, 4.0])
+  line(pen, from - beyond, to + beyond, color, 1.1)
+  pen.restore()
+}

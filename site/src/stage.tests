@@ -1,0 +1,58 @@
+import test_tabs { css, open_blank_tab }
+import ./playing { advice, aim, color, cuts, is_ice, open_game, pixel, point, swipe }
+
+with test_tabs
+
+test "a drag slices off a piece for one cut, and Undo freezes it back on" {
+  tab = open_game()
+  swipe(tab, -60.0, 90.0, -60.0, 60.0)
+  expect cuts(tab) == "2 cuts left" and tab.count(css(".cuts .spent")) == 1
+  expect not is_ice(color(tab, -63.0, -50.0)) and is_ice(color(tab, -57.0, -50.0))
+  tab.click("Undo")
+  expect cuts(tab) == "3 cuts left" and is_ice(color(tab, -63.0, -50.0))
+  expect tab.is_disabled("Undo")
+}
+
+test "a slice through the cherry or past the ice is explained, and costs nothing" {
+  tab = open_game()
+  swipe(tab, 28.0, 90.0, 28.0, -90.0)
+  expect advice(tab) == "No slice may touch the cherry or its stem."
+  swipe(tab, 120.0, 90.0, 120.0, -90.0)
+  expect advice(tab) == "That line misses the ice." and cuts(tab) == "3 cuts left"
+}
+
+test "the cuts run out, and a fresh block brings them all back" {
+  tab = open_game()
+  for x in [-90.0, -70.0, -50.0, -30.0] { swipe(tab, x, 90.0, x, -90.0) }
+
+  expect advice(tab) == "You have no cuts left. Undo a slice to get one back."
+  expect cuts(tab) == "0 cuts left" and is_ice(color(tab, -40.0, -50.0))
+  tab.click("Fresh block")
+  expect cuts(tab) == "3 cuts left"
+}
+
+test "dragging back to the start calls off a slice" {
+  tab = open_game()
+  aim(tab, -60.0, 0.0, -60.0, 80.0)
+  point(tab, -60.0, 4.0)
+  tab.pointer_up()
+  expect cuts(tab) == "3 cuts left"
+}
+
+test "neither a second finger nor a canceled touch slices" {
+  tab = open_blank_tab()
+  tab.add_touch_screen()
+  tab.visit("/")
+  (canvas, (x, top), (_, bottom)) =
+    (css("canvas"), pixel(tab, -60.0, 90.0), pixel(tab, -60.0, -90.0))
+  tab.finger_down(canvas, x, top)
+  tab.finger_move(canvas, x, bottom)
+  tab.finger_down(canvas, 20.0, 20.0, finger: 2)
+  tab.finger_up(finger: 2)
+  tab.cancel_touch()
+  expect cuts(tab) == "3 cuts left"
+  tab.finger_down(canvas, x, top)
+  tab.finger_move(canvas, x, bottom)
+  tab.finger_up()
+  expect cuts(tab) == "2 cuts left"
+}
