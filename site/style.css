@@ -61,8 +61,65 @@ canvas { flex: 1 1 0; width: 100%; min-height: 0; touch-action: none; cursor: cr
 
 .paper { padding: 1.1rem 1.25rem; background: var(--paper); color: var(--ink) }
 .brief { grid-area: brief; border-radius: 16px 16px 0 0 }
-.brief h2 { margin: 0.1rem 0 0.3rem; font-size: 1.6rem }
+.brief h2 { margin: 0.1rem 0 0.3rem; font: 700 1.7rem/1.15 var(--font-heading) }
 .note { margin: 0; font: italic 1.08rem/1.3 var(--font-heading) }
+
+.ticket { grid-area: ticket; overflow-y: auto; padding-top: 0; border-radius: 0 0 16px 16px }
+
+.ticket h3, .eyebrow {
+  margin: 0;
+  color: var(--faded-ink);
+  font-size: 0.72rem;
+  font-weight: 700;
+  letter-spacing: 0.09em;
+  text-transform: uppercase;
+}
+
+.ticket h3 { margin: 1.1rem 0 0.6rem; padding-top: 0.9rem; border-top: 2px dashed #e0d3bb }
+.ticket h3:first-child { margin-top: 0 }
+.ticket ul { margin: 0; padding: 0; list-style: none }
+
+.tubs { display: grid; grid-template-columns: repeat(4, 1fr); gap: 0.35rem; padding-bottom: 0.3rem }
+
+.tubs button {
+  position: relative;
+  display: grid;
+  justify-content: center;
+  justify-items: center;
+  gap: 0;
+  padding: 0.45rem 0 0.7rem;
+  border: 1px solid #d9ccb4;
+  border-radius: 10px;
+  text-align: center;
+}
+
+.tubs small { color: inherit; font-size: 0.72rem; opacity: 0.8 }
+.tubs [aria-pressed="true"] { border-color: #232650; background: #232650; color: white }
+
+.tubs mark {
+  position: absolute;
+  bottom: -0.55rem;
+  padding: 0 0.4rem;
+  border-radius: 1rem;
+  background: #ffd166;
+  color: var(--ink);
+  font-size: 0.7rem;
+  font-weight: 700;
+}
+
+.angles li {
+  display: flex;
+  justify-content: space-between;
+  margin: 0 -0.5rem;
+  padding: 0.22rem 0.5rem;
+  border-radius: 6px;
+  color: var(--faded-ink);
+  font-size: 0.88rem;
+  font-variant-numeric: tabular-nums;
+}
+
+.angles .good { color: #0d6b3d; font-weight: 700 }
+.angles .passes { background: #c9f2d9 }
 
 /* Phones */
 
@@ -73,6 +130,7 @@ canvas { flex: 1 1 0; width: 100%; min-height: 0; touch-action: none; cursor: cr
   .brief { padding: 0.6rem 0.9rem }
   .brief h2 { margin: 0; font-size: 1.2rem }
   .note { font-size: 0.95rem }
+  .ticket h3:first-child { border: 0 }
   .stage { border-radius: 0 }
   canvas { flex: none; height: min(118vw, 72svh) }
   /* This has room for two lines, so that the buttons stay put. */

@@ -1,5 +1,6 @@
 // The sentences that tell the player what's happening, and what to try next.
 import ./carving { Refusal }
+import ./showing { Showing }
 
 pub fn explain(refusal: Refusal) -> Text {
   match refusal {
@@ -7,5 +8,19 @@ pub fn explain(refusal: Refusal) -> Text {
     :touches_cherry => "No slice may touch the cherry or its stem."
     :hits(material) => "The blade can't go through the {material.name}. Slice to one side of it."
     :misses => "That line misses the ice."
+  }
+}
+
+// The showings are in order, from the most upright.
+pub fn coach(showings: [Showing]) -> Text {
+  nearest = showings.first() else return "This shape has no stable angle in this tub."
+  if showings.any(it => it.passes() and it.rest.draws_in(0.0)) {
+    "That looks promising. Drop it in!"
+  } else if showings.any(it => it.passes()) {
+    "It could float upright, but may not roll there. Stretch the green arc to the arrow."
+  } else if nearest.is_upright() {
+    "The stem can stand upright, but the cherry would be {nearest.describe_fruit()}."
+  } else {
+    "Drag across the ice to slice it, and steer a bubble into the gold beam."
   }
 }

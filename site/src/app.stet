@@ -1,6 +1,7 @@
 import ./controls { Controls }
 import ./game
 import ./stage { Stage }
+import ./ticket { Ticket }
 
 view Page() {
   <div class="game dark">
@@ -13,6 +14,7 @@ view Page() {
         <p class="note">{game.job.order.note}</p>
       </section>
       <section class="stage"><Stage/><Controls/></section>
+      <Ticket/>
     </main>
   </div>
 }

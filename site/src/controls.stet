@@ -4,7 +4,7 @@ import ./advice
 import ./game
 
 live status = match game.phase {
-  :idle => "Drag across the ice to slice it."
+  :idle => advice.coach(game.showings)
   :refused(reason) => advice.explain(reason)
   :dragging(_, _) => aiming_status()
 }

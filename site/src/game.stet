@@ -1,8 +1,12 @@
 // The state of play, and the moves that change it.
 import ./carving { Carving, Refusal }
+import ./hull { Hull }
 import ./job { Job }
 import ./orders { orders }
+import ./showing { Showing, all_showings }
 import ./slice { Point, Slice }
+import ./survey { Survey }
+import ./tub { Tub }
 
 // A shorter drag is a slip of the hand. So dragging back to the start calls off a slice.
 const shortest_drag = 14.0
@@ -16,6 +20,17 @@ pub var phase = Phase.idle
 // The line that the player is aiming along, and what the carving would be after that slice.
 pub live blade = blade_in(@phase)
 pub live preview = tried(@job.carving, @blade)
+
+// The ring follows the preview, so the player sees what a slice would do before paying for it.
+pub live survey = Survey(Hull(@preview, @tub))
+pub live showings = all_showings(@preview.block.cherry, @survey)
+
+pub live other_tubs =
+  @job.order.tubs.filter(it => it != @tub).map(it => (it, showings_in(@preview, it)))
+
+fn showings_in(carving: Carving, other: Tub) -> List<Showing> {
+  all_showings(carving.block.cherry, Survey(Hull(carving, other)))
+}
 
 fn blade_in(now: Phase) -> Slice? {
   match now {
@@ -66,5 +81,10 @@ pub fn undo() {
 
 pub fn start_over() {
   @job = Job(@job.order)
+  @phase = :idle
+}
+
+pub fn choose_tub(chosen: Tub) {
+  @tub = chosen
   @phase = :idle
 }

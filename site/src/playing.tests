@@ -24,6 +24,7 @@ pub fn color(tab: BrowserTab, x: F64, y: F64) -> TestColor {
 }
 
 pub fn is_ice(seen: TestColor) -> Bool { seen.r > 120 and seen.g > 180 and seen.b > 220 }
+pub fn is_green(seen: TestColor) -> Bool { seen.r < 130 and seen.g > 200 and seen.b < 190 }
 pub fn is_cherry(seen: TestColor) -> Bool { seen.r > 170 and seen.g < 90 and seen.b < 110 }
 
 pub fn point(tab: BrowserTab, x: F64, y: F64) {
@@ -44,3 +45,4 @@ pub fn swipe(tab: BrowserTab, x1: F64, y1: F64, x2: F64, y2: F64) {
 
 pub fn advice(tab: BrowserTab) -> Text { tab.texts(css(".advice")).join("") }
 pub fn cuts(tab: BrowserTab) -> Text { tab.texts(css(".cuts")).join("") }
+pub fn angles(tab: BrowserTab) -> List<Text> { tab.texts(css(".angles span")) }

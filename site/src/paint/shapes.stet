@@ -40,6 +40,16 @@ pub fn line(pen: Pen, from: Vector, to: Vector, color: Str, width: F64) {
   stroke(pen, color, width)
 }
 
+pub fn write(pen: Pen, words: Str, center: Vector, size: F64, color: Str) {
+  placed(pen, center, 0.0, () => {
+    pen.scale(1, -1)
+    pen.font = "700 {size}px system-ui, sans-serif"
+    pen.text_align = :center
+    pen.fill_style = color
+    pen.fill_text(words, 0, size * 0.36)
+  })
+}
+
 // Paints with the origin moved to `at`, and turned by `angle`. The pen is then put back as it was.
 pub fn placed(pen: Pen, at: Vector, angle: F64, paint: fn()) {
   pen.save()

@@ -1,0 +1,116 @@
+// The ring of stable angles. It turns with the block, and each angle's bubble is on the side of the
+// block that would be on top.
+import browser
+import ../carving { Carving }
+import ../hull { Hull, Pose }
+import ../showing { Showing, most_lean }
+import ../tub { Tub }
+import ../vector { Vector, toward }
+import ./shapes { Pen, dot, fill, line, placed, stroke, trace_circle, trace_polygon, write }
+
+const ring_radius = 148.0
+const bubble_radius = 17.0
+const gold = "#ffd166"
+
+fn tint(showing: Showing) -> Text {
+  if showing.passes() { return "#5ee6a0" }
+  if showing.is_upright() { return "#ff9d5c" }
+  if showing.rest.draws_in(0.0) { "#dfe4ff" } else { "#7880bd" }
+}
+
+// Adds an arc between two bearings to the path.
+fn arc(pen: Pen, radius: F64, from: F64, to: F64) {
+  pen.arc(
+    0,
+    0,
+    radius,
+    (from + 90.0).to_radians(),
+    (to + 90.0).to_radians(),
+    counterclockwise: to < from,
+  )
+}
+
+// The ring is centered on the pen's origin, and `turn` is how far the block has rolled.
+pub fn paint_ring(pen: Pen, carving: Carving, hull: Hull, showings: [Showing], turn: F64) {
+  paint_target(pen, turn + carving.block.cherry.bearing())
+  for tick in 0..72 {
+    outward = toward(turn + F64(tick) * 5.0)
+    line(pen, outward * (ring_radius + 5.0), outward * (ring_radius + 7.5), "#ffffff30", 0.7)
+  }
+
+  for showing in showings {
+    pen.begin_path()
+    arc(pen, ring_radius, turn - showing.rest.to + 1.5, turn - showing.rest.from - 1.5)
+    stroke(pen, tint(showing), 3.2)
+  }
+
+  for showing in reverse showings {
+    place = toward(turn - showing.rest.pose.angle) * ring_radius
+    placed(pen, place, 0.0, () => paint_bubble(pen, carving, hull, showing))
+  }
+
+  trace_polygon(pen, [
+    Vector { y: 171.0 },
+    Vector { x: 6.0, y: 183.0 },
+    Vector { x: -6.0, y: 183.0 },
+  ])
+  fill(pen, "white")
+}
+
+// The stem is upright at any angle whose bubble is centered in this wedge.
+fn paint_target(pen: Pen, bearing: F64) {
+  (from, to) = (bearing - F64(most_lean), bearing + F64(most_lean))
+  beam = pen.create_radial_gradient(0, 0, 90, 0, 0, 176)
+  beam.add_color_stop(0, "{gold}00")
+  beam.add_color_stop(1, "{gold}80")
+  pen.begin_path()
+  arc(pen, 176.0, from, to)
+  stroke(pen, gold, 2.5)
+  arc(pen, 90.0, to, from)
+  pen.fill_style = beam
+  pen.fill()
+}
+
+// A bubble has a small picture of the carving as it would float.
+fn paint_bubble(pen: Pen, carving: Carving, hull: Hull, showing: Showing) {
+  (pose, cherry) = (showing.rest.pose, carving.block.cherry)
+  corners = hull.outline.map(corner => corner.turned(pose.angle))
+  scale = (bubble_radius - 2.5) / (corners.map(corner => corner.length()).max() else 1.0)
+  pen.save()
+  dot(pen, Vector {}, bubble_radius, "#171a3a")
+  pen.clip()
+  trace_polygon(pen, corners.map(corner => corner * scale))
+  fill(pen, "#e2f4ff")
+  pen.fill_style = "rgb(30 130 220 / 0.55)"
+  pen.fill_rect(-20, -pose.height * scale, 40, -40)
+  fruit = (cherry.center.vector() - hull.center).turned(pose.angle) * scale
+  line(pen, fruit, fruit + toward(F64(showing.lean)) * 5.5, "#4fa332", 1.1)
+  dot(pen, fruit, 2.2, "#e81c42")
+  pen.restore()
+  trace_circle(pen, Vector {}, bubble_radius)
+  stroke(pen, tint(showing), 2.0)
+}
+
+// Marks the stable angles in another of the order's tubs, on a track outside the ring.
+pub fn paint_beads(pen: Pen, track: Int, tub: Tub, showings: [Showing], turn: F64) {
+  for showing in showings {
+    place = toward(turn - showing.rest.pose.angle) * (171.0 + 10.0 * F64(track))
+    dot(pen, place, 5.0, tint(showing))
+    write(pen, tub.label.first_bytes(1), place, 7.0, "#12142e")
+  }
+}
+
+// Shows where the brine would come up to, in the block's own coordinates.
+pub fn paint_waterline(pen: Pen, carving: Carving, hull: Hull, pose: Pose) {
+  pen.save()
+  trace_polygon(pen, carving.outline())
+  pen.clip()
+  placed(pen, hull.center - toward(-pose.angle) * pose.height, -pose.angle, () => {
+    pen.fill_style = "rgb(40 130 220 / 0.1)"
+    pen.fill_rect(-300, 0, 600, -300)
+    pen.set_line_dash([0.1, 3.2])
+    line(pen, Vector { x: -300.0 }, Vector { x: 300.0 }, "#2373b8", 1.4)
+  })
+
+  pen.restore()
+}

@@ -1,0 +1,33 @@
+import test_tabs { css }
+import ./playing { advice, aim, angles, color, cuts, is_green, is_ice, open_game }
+
+with test_tabs
+
+// The block is 210 × 140 and weighs 27,005. So it sinks 83 mm in the fierce tub and 117 mm in the
+// mild one, and the bottom of the cherry is 98 mm up. Upside down, that's 22 mm. The stem is on the
+// grid, 9 across and 20 up, which is 24°.
+test "the ticket lists the stable angles, which change with the salt" {
+  tab = open_game()
+  expect angles(tab)
+    == ["Stem 24° right", "Cherry 15 mm clear", "Stem 156° left", "Cherry 61 mm too low"]
+  expect tab.texts(css(".tubs button:has(mark) b")) == ["Fierce"]
+  tab.click(css(".tub-mild"))
+  expect angles(tab)[1] == "Cherry 19 mm too low"
+}
+
+test "the ring has a bubble above and below a flat block, and none beside it" {
+  tab = open_game()
+  expect is_ice(color(tab, -5.0, 153.0)) and is_ice(color(tab, -5.0, -143.0))
+  expect not is_ice(color(tab, 143.0, 5.0)) and not is_ice(color(tab, -153.0, 5.0))
+}
+
+// The slice turns the bubble about 23° clockwise, to (58, 136), and its arc reaches the arrow.
+test "the ring and the list show what a slice would do, before it's paid for" {
+  tab = open_game()
+  expect not is_green(color(tab, -74.0, 128.0))
+  aim(tab, 17.0, 90.0, 127.0, -50.0)
+  expect tab.count(css(".angles .passes")) == 1 and cuts(tab) == "3 cuts left"
+  expect is_green(color(tab, 0.0, 148.0)) and is_ice(color(tab, 54.0, 140.0))
+  tab.pointer_up()
+  expect advice(tab) == "That looks promising. Drop it in!"
+}
