@@ -57,6 +57,24 @@ canvas { flex: 1 1 0; width: 100%; min-height: 0; touch-action: none; cursor: cr
 .cuts i { width: 0.4rem; height: 1.3rem; border-radius: 2px; background: #ffe08a; transform: skew(-20deg) }
 .cuts i.spent { background: #3b4070 }
 
+.controls .primary { min-width: 10rem; background: #d8183c; color: white; font-size: 1.05rem; font-weight: 700 }
+.controls .primary:hover { background: #e62a4d }
+
+.scales {
+  position: absolute;
+  top: 0.7rem;
+  left: 0.9rem;
+  display: grid;
+  grid-template-columns: auto 4.2em;
+  gap: 0;
+  margin: 0;
+  font-size: 0.9rem;
+  font-variant-numeric: tabular-nums;
+}
+
+.scales dt { color: #c3c8ee; font: inherit }
+.scales dd { margin: 0; font-weight: 700; text-align: end }
+
 /* The order */
 
 .paper { padding: 1.1rem 1.25rem; background: var(--paper); color: var(--ink) }
@@ -136,5 +154,7 @@ canvas { flex: 1 1 0; width: 100%; min-height: 0; touch-action: none; cursor: cr
   /* This has room for two lines, so that the buttons stay put. */
   .advice { min-height: 3.3rem; font-size: 0.92rem; align-content: center }
   .controls { gap: 0.1rem; padding-inline: 0.6rem }
+  .controls .primary { min-width: 6.5rem; padding-inline: 0.5rem; font-size: 0.9rem }
+  .scales { top: 0.3rem; left: 0.6rem; font-size: 0.75rem }
   .controls .ghost span { position: absolute; clip-path: inset(50%) }
 }

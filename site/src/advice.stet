@@ -1,6 +1,8 @@
 // The sentences that tell the player what's happening, and what to try next.
 import ./carving { Refusal }
+import ./drop { Outcome, Stage }
 import ./showing { Showing }
+import ./tub { Tub }
 
 pub fn explain(refusal: Refusal) -> Text {
   match refusal {
@@ -23,4 +25,27 @@ pub fn coach(showings: [Showing]) -> Text {
   } else {
     "Drag across the ice to slice it, and steer a bubble into the gold beam."
   }
+}
+
+pub table narrate(stage: Stage) -> Str {
+  :rolling                 => "In it goes…"
+  :pushed(_) or :returning => "Does it come back after a nudge?"
+  :toppling                => "It didn't come back, so that angle doesn't count."
+}
+
+pub fn report(outcome: Outcome, showings: [Showing]) -> Text {
+  match outcome {
+    :sank => "It sank! There's too little ice to carry the stone."
+    :restless => "It found no angle that it would come back to after a nudge."
+    :rests(rest) => {
+      showing = showings.first_where(it => it.rest == rest) else panic("the ring lacks this rest")
+      praise = if showing.passes() { "Lovely!" } else { "Not yet." }
+      "{praise} The stem points {showing.describe_stem()}, and the cherry is {showing.describe_fruit()}."
+    }
+  }
+}
+
+pub fn remind(trying: Tub, ordered: [Tub]) -> Text {
+  names = ordered.map(tub => tub.name).join(" and ")
+  "The {trying.name} tub is only for practice. This order is for {names} brine."
 }

@@ -2,11 +2,41 @@
 import icons { Icon }
 import ./advice
 import ./game
+import ./tub { Tub }
+
+// What the main button does.
+type Step = drop | skip | lift | move_to(Tub)
+
+live step: Step = match game.phase {
+  :dropping(_) => :skip
+  :landed(_) if game.has_just_passed and game.job.next_tub() is some(tub) => :move_to(tub)
+  :landed(_) => :lift
+  else => :drop
+}
+
+live step_label = match @step {
+  :drop => "Drop it in"
+  :skip => "Skip ahead"
+  :lift => "Lift it out"
+  :move_to(tub) => "To the {tub.name} tub"
+}
+
+fn take_step() {
+  match @step {
+    :drop => game.drop_in()
+    :skip => game.land()
+    :lift => game.lift_out()
+    :move_to(tub) => game.choose_tub(tub)
+  }
+}
 
 live status = match game.phase {
+  :idle if not game.job.order.tubs.has(game.tub) => advice.remind(game.tub, game.job.order.tubs)
   :idle => advice.coach(game.showings)
   :refused(reason) => advice.explain(reason)
   :dragging(_, _) => aiming_status()
+  :dropping(_) => advice.narrate(game.frame?.stage else :rolling)
+  :landed(drop) => advice.report(drop.outcome, game.showings)
 }
 
 fn aiming_status() -> Text {
@@ -26,6 +56,10 @@ pub view Controls() {
     </button>
     <button class="ghost" disabled={@is_uncut} on.click={game.start_over()}>
       <Icon name={icons.snowflake}/><span>"Fresh block"</span>
+    </button>
+    // Its meaning changes with each press, so the second half of a double click is ignored.
+    <button class="primary" on.click={if event.click_count < 2 { take_step() }}>
+      {@step_label}
     </button>
   </div>
 }

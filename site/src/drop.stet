@@ -58,6 +58,11 @@ pub fn Drop.new(survey: Survey) -> Drop {
   Drop { frames, outcome: :restless }
 }
 
+// This is none once the drop is over.
+pub fn Drop.frame_at(self, seconds: F64) -> Frame? {
+  @frames.get((seconds * F64(frames_a_second)).to_int_clamped())
+}
+
 // Returns the balance that the block stops at afterward.
 fn film_nudge(edit frames: List<Frame>, survey: Survey, balance: Int, tilt: F64) -> Int? {
   start = survey.balances[balance]

@@ -1,5 +1,6 @@
 // The state of play, and the moves that change it.
 import ./carving { Carving, Refusal }
+import ./drop { Drop, Frame }
 import ./hull { Hull }
 import ./job { Job }
 import ./orders { orders }
@@ -11,11 +12,21 @@ import ./tub { Tub }
 // A shorter drag is a slip of the hand. So dragging back to the start calls off a slice.
 const shortest_drag = 14.0
 
-pub type Phase = idle | refused(Refusal) | dragging(pointer: Int, line: Slice)
+pub type Phase =
+  | idle
+  | refused(Refusal)
+  | dragging(pointer: Int, line: Slice)
+  | dropping(Drop)
+  | landed(Drop)
 
 pub var job = Job(orders[0])
 pub var tub = orders[0].tubs[0]
 pub var phase = Phase.idle
+var seconds_in_tub = 0.0
+
+// This is none while the block hangs over the tub.
+pub live frame = frame_in(@phase, @seconds_in_tub)
+pub live is_in_tub = @frame is not none
 
 // The line that the player is aiming along, and what the carving would be after that slice.
 pub live blade = blade_in(@phase)
@@ -30,6 +41,14 @@ pub live other_tubs =
 
 fn showings_in(carving: Carving, other: Tub) -> List<Showing> {
   all_showings(carving.block.cherry, Survey(Hull(carving, other)))
+}
+
+fn frame_in(now: Phase, seconds: F64) -> Frame? {
+  match now {
+    :dropping(drop) => drop.frame_at(seconds)
+    :landed(drop) => drop.frames.last()
+    else => none
+  }
 }
 
 fn blade_in(now: Phase) -> Slice? {
@@ -48,6 +67,8 @@ fn tried(take carving: Carving, line: Slice?) -> Carving {
 }
 
 pub fn begin_drag(pointer: Int, at: Point) {
+  if @is_in_tub { return }
+
   // A second finger doesn't take the blade from the first.
   if @phase is :dragging(holder, _) and holder != pointer { return }
   @phase = :dragging(pointer, Slice { from: at, to: at })
@@ -88,3 +109,28 @@ pub fn choose_tub(chosen: Tub) {
   @tub = chosen
   @phase = :idle
 }
+
+pub fn drop_in() {
+  if @is_in_tub { return }
+
+  // A slice that's only being aimed must not go into the tub.
+  @phase = :dropping(Drop(Survey(Hull(@job.carving, @tub))))
+  @seconds_in_tub = 0.0
+}
+
+pub fn advance(seconds: F64) {
+  if @phase is not :dropping(_) { return }
+  @seconds_in_tub += seconds
+  if @frame is none { land() }
+}
+
+pub fn land() {
+  :dropping(drop) = @phase else return
+  @phase = :landed(drop)
+  @job.judge(@tub)
+}
+
+pub fn lift_out() { @phase = :idle }
+
+// Whether the drop that has just ended was a pass.
+pub live has_just_passed = @phase is :landed(_) and @job.has_passed(@tub)

@@ -46,3 +46,11 @@ pub fn swipe(tab: BrowserTab, x1: F64, y1: F64, x2: F64, y2: F64) {
 pub fn advice(tab: BrowserTab) -> Text { tab.texts(css(".advice")).join("") }
 pub fn cuts(tab: BrowserTab) -> Text { tab.texts(css(".cuts")).join("") }
 pub fn angles(tab: BrowserTab) -> List<Text> { tab.texts(css(".angles span")) }
+
+pub fn drop_at_once(tab: BrowserTab) {
+  tab.click("Drop it in")
+  tab.click("Skip ahead")
+}
+
+// This one slice earns the first order's three stars.
+pub fn carve_first_order(tab: BrowserTab) { swipe(tab, 17.0, 90.0, 127.0, -50.0) }

@@ -1,24 +1,48 @@
 // The canvas, and the loop that paints it.
 import browser
 import ./camera { Camera, carving_focus }
-import ./drop { hanging_height }
 import ./game
 import ./paint/scene { paint_scene }
+import ./placement { Placement, hanging }
 import ./slice { Point }
 import ./vector { Vector }
+import ./verdict { Scales }
 
 fn animate(canvas: HTMLCanvasElement) {
   pen = canvas.get_context("2d") else return
+  var block = hanging, focus = carving_focus
+  var last_frame = await Window.next_frame()
   loop {
     now = await Window.next_frame()
-    paint_scene(pen, fit(canvas, pen), now / 1000.0)
+
+    // A hidden tab gets no frames, and the drop should wait for it.
+    seconds = min(now - last_frame, 100.0) / 1000.0
+    last_frame = now
+    game.advance(seconds)
+    share = 1.0 - (-6.0 * seconds).exp()
+    block = match game.frame {
+      some(frame) => Placement(game.survey.hull, frame.pose)
+      none => block.eased_to(hanging, share)
+    }
+
+    focus += (wanted_focus() - focus) * share
+    paint_scene(pen, fit(canvas, pen, focus), block, now / 1000.0)
   }
 }
 
+// The camera goes to where the block will end up, so that it doesn't bob along with it.
+fn wanted_focus() -> Vector {
+  if game.phase is :dropping(drop) | :landed(drop) and drop.frames.last() is some(last) {
+    return Placement(game.survey.hull, last.pose).origin
+  }
+
+  carving_focus
+}
+
 // Gives the canvas a pixel for each of the screen's, and has the pen work in the scene's units.
-fn fit(canvas: HTMLCanvasElement, pen: CanvasRenderingContext2D) -> Camera {
+fn fit(canvas: HTMLCanvasElement, pen: CanvasRenderingContext2D, focus: Vector) -> Camera {
   camera = Camera {
-    focus: carving_focus,
+    focus,
     width: F64(max(canvas.client_width, 1)),
     height: F64(max(canvas.client_height, 1)),
   }
@@ -45,17 +69,18 @@ fn fit(canvas: HTMLCanvasElement, pen: CanvasRenderingContext2D) -> Camera {
 // Returns the point of the hanging block that's under the pointer.
 fn point_under(event: PointerEvent) -> Point {
   camera = Camera { focus: carving_focus, width: event.width, height: event.height }
-  Point.nearest(camera.to_scene(event.x, event.y) - Vector { y: hanging_height })
+  Point.nearest(camera.to_scene(event.x, event.y) - hanging.origin)
 }
 
 pub view Stage() {
   <canvas
     role="img"
-    aria-label="A block of ice, hanging over the {game.tub.name} tub"
+    aria-label="A block of ice, {if game.is_in_tub { "in" } else { "over" }} the {game.tub.name} tub"
     on.pointerdown={if event.button == 0 { game.begin_drag(event.id, point_under(event)) }}
     on.pointermove={game.move_drag(event.id, point_under(event))}
     on.pointerup={game.end_drag(event.id)}
     on.pointercancel={game.put_down_blade()}
     on.mount={await animate(element)}
   ></canvas>
+  if game.frame is some(frame) { <Scales pose={frame.pose}/> }
 }

@@ -1,31 +1,41 @@
 // Paints the state of play, from back to front.
 import browser
 import ../camera { Camera }
-import ../drop { hanging_height }
 import ../game
+import ../placement { Placement }
 import ../vector { Vector }
 import ./blade { paint_blade }
 import ./ice { paint_carving }
 import ./ring { paint_beads, paint_ring, paint_waterline }
-import ./scenery { paint_backdrop, paint_brine }
+import ./scenery { paint_backdrop, paint_brine, paint_spoon }
 import ./shapes { Pen, placed }
 
-pub fn paint_scene(pen: Pen, camera: Camera, time: F64) {
+pub fn paint_scene(pen: Pen, camera: Camera, block: Placement, time: F64) {
   paint_backdrop(pen, camera, time)
-  placed(pen, Vector { y: hanging_height }, 0.0, () => {
-    paint_angles(pen, 0.0)
-    paint_carving(pen, game.preview)
-    if game.showings.first() is some(nearest) {
-      paint_waterline(pen, game.preview, game.survey.hull, nearest.rest.pose)
-    }
-
-    if game.blade is some(blade) { paint_blade(pen, game.job.carving, blade) }
-  })
-
+  placed(pen, block.origin, block.angle, () => paint_carving(pen, game.preview))
+  if game.frame?.stage is some(:pushed(tilt)) { paint_spoon(pen, poked_point(block, tilt), tilt) }
   paint_brine(pen, camera, game.tub, time)
+  placed(pen, block.origin, 0.0, () => paint_angles(pen, block.angle))
+  if not game.is_in_tub {
+    placed(pen, block.origin, block.angle, () => paint_guides(pen))
+  }
 }
 
 fn paint_angles(pen: Pen, turn: F64) {
   paint_ring(pen, game.preview, game.survey.hull, game.showings, turn)
   for track, (tub, showings) in game.other_tubs { paint_beads(pen, track, tub, showings, turn) }
+}
+
+fn paint_guides(pen: Pen) {
+  if game.showings.first() is some(nearest) {
+    paint_waterline(pen, game.preview, game.survey.hull, nearest.rest.pose)
+  }
+
+  if game.blade is some(blade) { paint_blade(pen, game.job.carving, blade) }
+}
+
+// The spoon presses on the upper corner of the side that's going down.
+fn poked_point(block: Placement, tilt: F64) -> Vector {
+  corners = game.preview.outline().map(corner => block.origin + corner.turned(block.angle))
+  corners.max_by(corner => corner.y - corner.x * tilt.sign() * 0.6) else block.origin
 }

@@ -1,5 +1,6 @@
 // The marquee, the ice cream and the brine.
 import browser
+import math { tau }
 import ../camera { Camera }
 import ../tub { Tub }
 import ../vector { Vector }
@@ -97,4 +98,14 @@ fn paint_salt(pen: Pen, tub: Tub, time: F64) {
   }
 
   fill(pen, "rgb(255 255 255 / 0.35)")
+}
+
+pub fn paint_spoon(pen: Pen, tip: Vector, tilt: F64) {
+  placed(pen, tip, 25.0 * tilt.sign(), () => {
+    line(pen, Vector { y: 30.0 }, Vector { y: 420.0 }, "#b9c0d6", 4.0)
+    pen.begin_path()
+    pen.ellipse(0, 17, 11, 17, 0, 0, tau)
+    fill(pen, "#a3abc6")
+    stroke(pen, "#e6eaf6", 1.6)
+  })
 }

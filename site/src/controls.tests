@@ -1,0 +1,52 @@
+import test_tabs { becomes_true, css, wait }
+import ./playing {
+  advice, carve_first_order, color, cuts, drop_at_once, is_cherry, open_game, swipe,
+}
+
+with test_tabs
+
+// The block is 210 × 140 × 50 mm of ice, which is 1,348 g, and the cherry adds 2 g.
+test "an uncut block falls, is nudged, and rests crooked in its own weight of brine" {
+  tab = open_game()
+  tab.click("Drop it in")
+  expect tab.texts(css(".scales dd")) == ["1,350 g", "0 g"]
+  expect becomes_true(5s, () => advice(tab) == "Does it come back after a nudge?")
+  expect becomes_true(5s, () => tab.is_visible("Lift it out"))
+  expect advice(tab) == "Not yet. The stem points 24° right, and the cherry is 15 mm clear."
+  expect tab.texts(css(".scales dd")) == ["1,350 g", "1,350 g"]
+}
+
+// The camera centers the block's origin, which takes 35 off each y. Turned by 22°, the cherry goes
+// from (28, 38) to (12, 46).
+test "a carved block is drawn rolled over, until it's lifted out" {
+  tab = open_game()
+  carve_first_order(tab)
+  drop_at_once(tab)
+  expect advice(tab).starts_with("Lovely! The stem points 2° right")
+  wait(1s)
+  expect is_cherry(color(tab, 12.0, 11.0)) and not is_cherry(color(tab, 28.0, 38.0))
+  tab.click("Lift it out")
+  wait(1s)
+  expect is_cherry(color(tab, 28.0, 38.0))
+}
+
+test "a block can't be sliced in the tub, and Undo calls off its drop" {
+  tab = open_game()
+  carve_first_order(tab)
+  tab.double_click("Drop it in")
+  swipe(tab, -60.0, 90.0, -60.0, -90.0)
+  expect cuts(tab) == "2 cuts left" and tab.is_visible("Skip ahead")
+  tab.click("Undo")
+  wait(1s)
+  expect cuts(tab) == "3 cuts left" and tab.is_visible("Drop it in")
+}
+
+test "a pass in a practice tub leads back to the ordered one" {
+  tab = open_game()
+  carve_first_order(tab)
+  tab.click(css(".tub-bitter"))
+  expect advice(tab) == "The bitter tub is only for practice. This order is for fierce brine."
+  drop_at_once(tab)
+  tab.click("To the fierce tub")
+  expect tab.attribute(css(".tub-fierce"), "aria-pressed") == "true"
+}
