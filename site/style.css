@@ -79,7 +79,7 @@ canvas { flex: 1 1 0; width: 100%; min-height: 0; touch-action: none; cursor: cr
 
 .paper { padding: 1.1rem 1.25rem; background: var(--paper); color: var(--ink) }
 .brief { grid-area: brief; border-radius: 16px 16px 0 0 }
-.brief h2 { margin: 0.1rem 0 0.3rem; font: 700 1.7rem/1.15 var(--font-heading) }
+.paper h2 { margin: 0.1rem 0 0.3rem; font: 700 1.7rem/1.15 var(--font-heading) }
 .note { margin: 0; font: italic 1.08rem/1.3 var(--font-heading) }
 
 .ticket { grid-area: ticket; overflow-y: auto; padding-top: 0; border-radius: 0 0 16px 16px }
@@ -125,6 +125,8 @@ canvas { flex: 1 1 0; width: 100%; min-height: 0; touch-action: none; cursor: cr
   font-weight: 700;
 }
 
+.tubs mark.passed { background: #5ee6a0 }
+
 .angles li {
   display: flex;
   justify-content: space-between;
@@ -138,6 +140,64 @@ canvas { flex: 1 1 0; width: 100%; min-height: 0; touch-action: none; cursor: cr
 
 .angles .good { color: #0d6b3d; font-weight: 700 }
 .angles .passes { background: #c9f2d9 }
+
+/* Stars */
+
+.star, .stars { display: inline-flex }
+.star { color: #a89a80 }
+.star svg { width: 1.15em; height: 1.15em }
+.star.earned { color: #d9980a }
+.star.earned svg { fill: #ffc93c }
+.score { display: flex; align-items: center; gap: 0.35rem; margin: 0 0.5rem 0 0; white-space: nowrap }
+.goals li { display: flex; align-items: center; gap: 0.5rem; margin: 0.3rem 0; font-size: 0.95rem }
+.goals small { margin-left: auto; color: #0d6b3d; font-size: 0.88rem; font-weight: 700 }
+.goals .short { color: #b8122f }
+
+.served {
+  position: absolute;
+  top: 0.6rem;
+  left: 50%;
+  translate: -50%;
+  display: flex;
+  align-items: center;
+  gap: 0.8rem;
+  padding: 0.45rem 0.7rem 0.45rem 1rem;
+  border-radius: 14px;
+  box-shadow: 0 6px 30px #0008;
+  font-size: 1.5rem;
+  white-space: nowrap;
+}
+
+.served strong { font-family: var(--font-heading) }
+.served button, .paper footer button { background: #eadfc8 }
+
+@media (prefers-reduced-motion: no-preference) {
+  .served, .served .earned { animation: pop 0.4s cubic-bezier(0.3, 1.7, 0.6, 1) backwards }
+  .served .earned:nth-child(2) { animation-delay: 0.25s }
+  .served .earned:nth-child(3) { animation-delay: 0.5s }
+}
+
+@keyframes pop { from { scale: 0.4; opacity: 0 } }
+
+/* Dialogs */
+
+dialog.paper h2, dialog .note { margin-bottom: 0.8rem }
+dialog.book { width: 52rem; max-width: calc(100vw - 1rem) }
+.orders { display: grid; grid-template-columns: repeat(auto-fill, minmax(8.2rem, 1fr)); gap: 0.5rem }
+
+.orders button {
+  display: flex;
+  flex-direction: column;
+  align-items: center;
+  gap: 0.3rem;
+  padding: 0.4rem 0.4rem 0.6rem;
+  border-radius: 14px;
+}
+
+.orders [aria-current="true"] { background: #ffe7ad }
+.orders button > svg { width: 100%; height: auto; border-radius: 10px; background: #232650 }
+.trinket-stone { fill: #596273 }
+.trinket-cork { fill: #cf9c5c }
 
 /* Phones */
 
@@ -155,6 +215,7 @@ canvas { flex: 1 1 0; width: 100%; min-height: 0; touch-action: none; cursor: cr
   .advice { min-height: 3.3rem; font-size: 0.92rem; align-content: center }
   .controls { gap: 0.1rem; padding-inline: 0.6rem }
   .controls .primary { min-width: 6.5rem; padding-inline: 0.5rem; font-size: 0.9rem }
+  .served { top: 0.3rem; width: calc(100% - 0.6rem); justify-content: space-between; font-size: 1.25rem }
   .scales { top: 0.3rem; left: 0.6rem; font-size: 0.75rem }
-  .controls .ghost span { position: absolute; clip-path: inset(50%) }
+  .ghost span { position: absolute; clip-path: inset(50%) }
 }

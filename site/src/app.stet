@@ -1,20 +1,32 @@
+import icons { Icon }
 import ./controls { Controls }
 import ./game
+import ./order_book { OrderBook }
+import ./orders { orders }
 import ./stage { Stage }
+import ./stars { Star }
 import ./ticket { Ticket }
 
 view Page() {
+  var shows_book = false
+
   <div class="game dark">
     <header class="masthead">
       <h1>"Carve It " <em>"to Float"</em></h1>
+      <p class="score"><Star is_earned={true}/>"{game.progress.total()} / {orders.size * 3}"</p>
+      <button class="ghost" on.click={@shows_book = true}>
+        <Icon name={icons.book_open}/><span>"Orders"</span>
+      </button>
     </header>
     <main>
       <section class="brief paper light">
+        <p class="eyebrow">"Order {game.order_number + 1} of {orders.size}"</p>
         <h2>{game.job.order.title}</h2>
         <p class="note">{game.job.order.note}</p>
       </section>
-      <section class="stage"><Stage/><Controls/></section>
+      <section class="stage"><Stage/><Controls on.finish={@shows_book = true}/></section>
       <Ticket/>
     </main>
+    if @shows_book { <OrderBook on.close={@shows_book = false}/> }
   </div>
 }

@@ -1,5 +1,8 @@
 import test_tabs { css }
-import ./playing { color, is_cherry, is_ice, open_game }
+import ./playing {
+  carve_first_order, color, cuts, drop_at_once, is_cherry, is_ice, open_game, open_order, score,
+  swipe,
+}
 
 with test_tabs
 
@@ -8,4 +11,53 @@ test "the first order's block hangs over the tub, with its cherry" {
   expect tab.texts(css("h2")) == ["Afternoon tea"]
   expect is_cherry(color(tab, 28.0, 38.0))
   expect is_ice(color(tab, 102.0, -67.0)) and not is_ice(color(tab, 108.0, -67.0))
+}
+
+// The slice takes a triangle of 72.3 × 92 mm from 210 × 140, which leaves 89%.
+test "serving an order earns its stars, which outlast a reload" {
+  tab = open_game()
+  carve_first_order(tab)
+  expect tab.texts(css(".goals small")) == ["89% left"] and score(tab) == "0 / 30"
+  drop_at_once(tab)
+  expect tab.is_visible("Served!") and tab.count(css(".goals .earned")) == 3
+  tab.click("Next order")
+  expect tab.is_visible("The picnic") and cuts(tab) == "2 cuts left"
+  tab.reload()
+  expect tab.is_visible("The picnic") and score(tab) == "3 / 30"
+}
+
+test "a worse carving doesn't lose the stars of a better one" {
+  tab = open_game()
+  carve_first_order(tab)
+  drop_at_once(tab)
+  tab.click("Fresh block")
+  swipe(tab, 33.0, 90.0, 143.0, -50.0)
+  drop_at_once(tab)
+  expect tab.count(css(".served .earned")) == 2 and score(tab) == "3 / 30"
+  expect tab.texts(css(".goals li:not(:has(.earned))")) == ["Stem within 3°"]
+}
+
+test "an order for two tubs shows both on the ring, and is served after a pass in each" {
+  tab = open_game()
+  open_order(tab, "The twins' party")
+
+  // Uncut, the hexagon floats level in the fierce tub, so there's a white bead under the arrow.
+  expect is_ice(color(tab, -1.0, 167.3)) and not is_ice(color(tab, 20.0, 167.3))
+  swipe(tab, -110.0, 81.0, 90.0, 102.0)
+  swipe(tab, -123.0, 56.0, -45.0, -128.0)
+  drop_at_once(tab)
+  expect tab.texts(css("mark")) == ["passed", "ordered"] and not tab.is_visible("Served!")
+  tab.click("To the fierce tub")
+  drop_at_once(tab)
+  expect tab.texts(css("mark")) == ["passed", "passed"] and tab.is_visible("Served!")
+}
+
+test "the order book shows saved stars, and choosing the open order keeps its carving" {
+  tab = open_game()
+  tab.store(:local, "progress", `{"best":{"picnic":2,"wedding":1,"retired":3}}`)
+  carve_first_order(tab)
+  open_order(tab, "Afternoon tea")
+  expect cuts(tab) == "2 cuts left" and score(tab) == "3 / 30"
+  tab.click("Orders")
+  expect tab.texts(css(".orders button:has(.earned) b")) == ["The picnic", "The wedding"]
 }

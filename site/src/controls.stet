@@ -2,14 +2,17 @@
 import icons { Icon }
 import ./advice
 import ./game
+import ./orders { orders }
 import ./tub { Tub }
 
 // What the main button does.
-type Step = drop | skip | lift | move_to(Tub)
+type Step = drop | skip | lift | move_to(Tub) | next_order | finish
 
 live step: Step = match game.phase {
   :dropping(_) => :skip
   :landed(_) if game.has_just_passed and game.job.next_tub() is some(tub) => :move_to(tub)
+  :landed(_) if game.has_just_served and game.order_number + 1 < orders.size => :next_order
+  :landed(_) if game.has_just_served => :finish
   :landed(_) => :lift
   else => :drop
 }
@@ -19,15 +22,8 @@ live step_label = match @step {
   :skip => "Skip ahead"
   :lift => "Lift it out"
   :move_to(tub) => "To the {tub.name} tub"
-}
-
-fn take_step() {
-  match @step {
-    :drop => game.drop_in()
-    :skip => game.land()
-    :lift => game.lift_out()
-    :move_to(tub) => game.choose_tub(tub)
-  }
+  :next_order => "Next order"
+  :finish => "See the book"
 }
 
 live status = match game.phase {
@@ -45,8 +41,19 @@ fn aiming_status() -> Text {
   "Let go to slice."
 }
 
-pub view Controls() {
+pub view Controls(on.finish) {
   live is_uncut = game.job.carving.slices.is_empty()
+
+  fn take_step() {
+    match @step {
+      :drop => game.drop_in()
+      :skip => game.land()
+      :lift => game.lift_out()
+      :move_to(tub) => game.choose_tub(tub)
+      :next_order => game.open_order(game.order_number + 1)
+      :finish => on.finish()
+    }
+  }
 
   <p class="advice" role="status" class.refused={game.phase is :refused(_)}>{@status}</p>
   <div class="controls">

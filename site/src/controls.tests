@@ -14,6 +14,8 @@ test "an uncut block falls, is nudged, and rests crooked in its own weight of br
   expect becomes_true(5s, () => tab.is_visible("Lift it out"))
   expect advice(tab) == "Not yet. The stem points 24° right, and the cherry is 15 mm clear."
   expect tab.texts(css(".scales dd")) == ["1,350 g", "1,350 g"]
+  tab.click("Lift it out")
+  expect tab.count(css(".scales")) == 0 and tab.count(css(".goals .earned")) == 0
 }
 
 // The camera centers the block's origin, which takes 35 off each y. Turned by 22°, the cherry goes
@@ -25,7 +27,7 @@ test "a carved block is drawn rolled over, until it's lifted out" {
   expect advice(tab).starts_with("Lovely! The stem points 2° right")
   wait(1s)
   expect is_cherry(color(tab, 12.0, 11.0)) and not is_cherry(color(tab, 28.0, 38.0))
-  tab.click("Lift it out")
+  tab.click("Keep carving")
   wait(1s)
   expect is_cherry(color(tab, 28.0, 38.0))
 }

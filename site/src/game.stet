@@ -1,9 +1,11 @@
 // The state of play, and the moves that change it.
+import storage
 import ./carving { Carving, Refusal }
 import ./drop { Drop, Frame }
 import ./hull { Hull }
 import ./job { Job }
 import ./orders { orders }
+import ./progress { Progress }
 import ./showing { Showing, all_showings }
 import ./slice { Point, Slice }
 import ./survey { Survey }
@@ -19,8 +21,12 @@ pub type Phase =
   | dropping(Drop)
   | landed(Drop)
 
-pub var job = Job(orders[0])
-pub var tub = orders[0].tubs[0]
+live saved = storage.slot("progress", Progress {})
+pub live progress = @saved.value
+
+pub var order_number = @progress.first_unserved() else 0
+pub var job = Job(orders[@order_number])
+pub var tub = @job.order.tubs[0]
 pub var phase = Phase.idle
 var seconds_in_tub = 0.0
 
@@ -105,6 +111,12 @@ pub fn start_over() {
   @phase = :idle
 }
 
+pub fn open_order(number: Int) {
+  @order_number = number
+  @job = Job(orders[number])
+  choose_tub(orders[number].tubs[0])
+}
+
 pub fn choose_tub(chosen: Tub) {
   @tub = chosen
   @phase = :idle
@@ -128,9 +140,12 @@ pub fn land() {
   :dropping(drop) = @phase else return
   @phase = :landed(drop)
   @job.judge(@tub)
+  (id, stars) = (copy @job.order.id, @job.stars())
+  if stars > 0 { @saved.change(it => it.record(id, stars)) }
 }
 
 pub fn lift_out() { @phase = :idle }
 
 // Whether the drop that has just ended was a pass.
 pub live has_just_passed = @phase is :landed(_) and @job.has_passed(@tub)
+pub live has_just_served = @has_just_passed and @job.is_served()

@@ -54,3 +54,10 @@ pub fn drop_at_once(tab: BrowserTab) {
 
 // This one slice earns the first order's three stars.
 pub fn carve_first_order(tab: BrowserTab) { swipe(tab, 17.0, 90.0, 127.0, -50.0) }
+
+pub fn open_order(tab: BrowserTab, title: Str) {
+  tab.click("Orders")
+  tab.click(css(".orders b", text: title))
+}
+
+pub fn score(tab: BrowserTab) -> Text { tab.texts(css(".score")).join("") }

@@ -6,7 +6,7 @@ import ./paint/scene { paint_scene }
 import ./placement { Placement, hanging }
 import ./slice { Point }
 import ./vector { Vector }
-import ./verdict { Scales }
+import ./verdict { Scales, Served }
 
 fn animate(canvas: HTMLCanvasElement) {
   pen = canvas.get_context("2d") else return
@@ -83,4 +83,5 @@ pub view Stage() {
     on.mount={await animate(element)}
   ></canvas>
   if game.frame is some(frame) { <Scales pose={frame.pose}/> }
+  if game.has_just_served { <Served/> }
 }

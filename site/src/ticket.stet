@@ -1,10 +1,14 @@
-// The order's ticket: its tubs, and the ring's angles in words.
+// The order's ticket: its stars, its tubs, and the ring's angles in words.
 import ./game
-import ./showing { Showing }
+import ./job { plumb_lean }
+import ./showing { Showing, most_lean }
+import ./stars { Star }
 import ./tub { Tub }
 
 pub view Ticket() {
   <section class="ticket paper light">
+    <h3>"Three stars"</h3>
+    <Goals/>
     <h3>"Brine"</h3>
     <div class="tubs" role="group" aria-label="Brine">
       for tub in Tub.all { <TubButton tub={tub}/> }
@@ -17,8 +21,25 @@ pub view Ticket() {
   </section>
 }
 
+view Goals() {
+  job = game.job
+
+  <ul class="goals">
+    <li><Star is_earned={job.is_served()}/>"Cherry dry, and stem within {most_lean}°"</li>
+    <li><Star is_earned={job.is_served() and job.is_plumb()}/>"Stem within {plumb_lean}°"</li>
+    <li>
+      <Star is_earned={job.is_served() and job.is_generous()}/>
+      "Keep {job.order.percent_to_keep}% of the ice"
+      <small class.short={game.preview.percent_kept() < job.order.percent_to_keep}>
+        "{game.preview.percent_kept()}% left"
+      </small>
+    </li>
+  </ul>
+}
+
 view TubButton(tub: Tub) {
   is_ordered = game.job.order.tubs.has(tub)
+  has_passed = game.job.has_passed(tub)
 
   <button
     class="plain tub-{tub.name}"
@@ -27,7 +48,11 @@ view TubButton(tub: Tub) {
   >
     <b>{tub.label}</b>
     <small>"{tub.density.to_fixed(2)} g/ml"</small>
-    if is_ordered { <mark>"ordered"</mark> }
+    if is_ordered {
+      <mark class.passed={has_passed}>
+        if has_passed { "passed" } else { "ordered" }
+      </mark>
+    }
   </button>
 }
 

@@ -1,6 +1,7 @@
 // What's shown over the canvas while the block is in the tub.
 import ./game
 import ./hull { Pose }
+import ./stars { StarRow }
 
 // The rules weigh a cross-section. This turns that into grams, for a block that's 50 mm thick.
 fn grams(weight: F64) -> Text { "{(weight * 0.05).round().to_int_clamped().with_commas()} g" }
@@ -14,4 +15,12 @@ pub view Scales(pose: Pose) {
     <dt>"Brine displaced"</dt>
     <dd>{grams(hull.lift(pose).displaced)}</dd>
   </dl>
+}
+
+pub view Served() {
+  <div class="served paper light">
+    <StarRow earned={game.job.stars()}/>
+    <strong>"Served!"</strong>
+    <button class="small" on.click={game.lift_out()}>"Keep carving"</button>
+  </div>
 }

@@ -1,0 +1,19 @@
+// The best result for each order, by its id. This is what the browser saves.
+import json { Json }
+import ./job { Stars }
+import ./orders { orders }
+
+pub data Progress { best: Map<Text, Stars> = Map() }
+pub Progress is Json
+
+pub fn Progress.stars(self, id: Str) -> Stars { @best.get(id) else 0 }
+pub fn Progress.total(self) -> Int { orders.sum(order => Int(@stars(order.id))) }
+
+pub fn Progress.record(edit self, id: Str, earned: Stars) {
+  claim @stars(id) == max(old @stars(id), earned)
+  claim every other, stars in old @best { @stars(other) >= stars }
+
+  if earned > @stars(id) { @best[id] = earned }
+}
+
+pub fn Progress.first_unserved(self) -> Int? { orders.find_where(order => @stars(order.id) == 0) }
