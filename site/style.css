@@ -84,7 +84,7 @@ canvas { flex: 1 1 0; width: 100%; min-height: 0; touch-action: none; cursor: cr
 
 .ticket { grid-area: ticket; overflow-y: auto; padding-top: 0; border-radius: 0 0 16px 16px }
 
-.ticket h3, .eyebrow {
+.paper h3, .eyebrow {
   margin: 0;
   color: var(--faded-ink);
   font-size: 0.72rem;
@@ -95,7 +95,7 @@ canvas { flex: 1 1 0; width: 100%; min-height: 0; touch-action: none; cursor: cr
 
 .ticket h3 { margin: 1.1rem 0 0.6rem; padding-top: 0.9rem; border-top: 2px dashed #e0d3bb }
 .ticket h3:first-child { margin-top: 0 }
-.ticket ul { margin: 0; padding: 0; list-style: none }
+.paper ul { margin: 0; padding: 0; list-style: none }
 
 .tubs { display: grid; grid-template-columns: repeat(4, 1fr); gap: 0.35rem; padding-bottom: 0.3rem }
 
@@ -141,6 +141,14 @@ canvas { flex: 1 1 0; width: 100%; min-height: 0; touch-action: none; cursor: cr
 .angles .good { color: #0d6b3d; font-weight: 700 }
 .angles .passes { background: #c9f2d9 }
 
+.legend li { display: flex; align-items: center; gap: 0.55rem; margin: 0.3rem 0; font-size: 0.84rem }
+.legend i { flex: none; width: 1.15rem; height: 1.15rem }
+.bubble { border: 2px solid #232650; border-radius: 50%; background: linear-gradient(white 45%, #5aa5e6 0) }
+.beam { background: linear-gradient(#f0b429, #f0b42940); clip-path: polygon(0 0, 100% 0, 70% 100%, 30% 100%) }
+.arc { border-top: 4px solid #1fa866; border-radius: 50%; translate: 0 30% }
+.waterline { border-top: 2px dotted #2373b8; translate: 0 45% }
+.bead { border-radius: 50%; background: #aab0e0; font: 700 0.7rem/1.15rem var(--font-sans); text-align: center }
+
 /* Stars */
 
 .star, .stars { display: inline-flex }
@@ -182,6 +190,9 @@ canvas { flex: 1 1 0; width: 100%; min-height: 0; touch-action: none; cursor: cr
 /* Dialogs */
 
 dialog.paper h2, dialog .note { margin-bottom: 0.8rem }
+dialog.help { width: 46rem; max-width: calc(100vw - 1rem) }
+.help h2 { outline: none }
+.help p, .help h3 { margin: 0 0 0.8rem }
 dialog.book { width: 52rem; max-width: calc(100vw - 1rem) }
 .orders { display: grid; grid-template-columns: repeat(auto-fill, minmax(8.2rem, 1fr)); gap: 0.5rem }
 

@@ -1,6 +1,9 @@
 import icons { Icon }
+import widgets/shortcuts
+import ./commands
 import ./controls { Controls }
 import ./game
+import ./help { Help }
 import ./order_book { OrderBook }
 import ./orders { orders }
 import ./stage { Stage }
@@ -9,13 +12,22 @@ import ./ticket { Ticket }
 
 view Page() {
   var shows_book = false
+  var shows_help = false
+  var listener = shortcuts.Listener()
 
-  <div class="game dark">
+  fn press(key: KeyEvent) {
+    if @listener.press(key, commands.available) is some(move) { commands.run(move, key.repeat) }
+  }
+
+  <div class="game dark" on.keydown={press(event)}>
     <header class="masthead">
       <h1>"Carve It " <em>"to Float"</em></h1>
       <p class="score"><Star is_earned={true}/>"{game.progress.total()} / {orders.size * 3}"</p>
       <button class="ghost" on.click={@shows_book = true}>
         <Icon name={icons.book_open}/><span>"Orders"</span>
+      </button>
+      <button class="ghost" on.click={@shows_help = true}>
+        <Icon name={icons.circle_question_mark}/><span>"Help"</span>
       </button>
     </header>
     <main>
@@ -27,6 +39,7 @@ view Page() {
       <section class="stage"><Stage/><Controls on.finish={@shows_book = true}/></section>
       <Ticket/>
     </main>
+    if @shows_help { <Help on.close={@shows_help = false}/> }
     if @shows_book { <OrderBook on.close={@shows_book = false}/> }
   </div>
 }

@@ -30,15 +30,16 @@ live status = match game.phase {
   :idle if not game.job.order.tubs.has(game.tub) => advice.remind(game.tub, game.job.order.tubs)
   :idle => advice.coach(game.showings)
   :refused(reason) => advice.explain(reason)
-  :dragging(_, _) => aiming_status()
+  :dragging(_, _) => aiming_status("Let go to slice.")
+  :steering(_, _) => aiming_status("Aim with the arrow keys, and press Enter to slice.")
   :dropping(_) => advice.narrate(game.frame?.stage else :rolling)
   :landed(drop) => advice.report(drop.outcome, game.showings)
 }
 
-fn aiming_status() -> Text {
+fn aiming_status(when_clear: Str) -> Text {
   blade = game.blade else return "Drag further to aim, or let go to leave it."
   if game.job.carving.refusal(blade) is some(reason) { return advice.explain(reason) }
-  "Let go to slice."
+  when_clear
 }
 
 pub view Controls(on.finish) {

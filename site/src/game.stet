@@ -14,10 +14,15 @@ import ./tub { Tub }
 // A shorter drag is a slip of the hand. So dragging back to the start calls off a slice.
 const shortest_drag = 14.0
 
+// The keyboard's blade starts this far from the middle of the block, and stays inside the ring.
+const first_distance = 60
+const most_distance = 140
+
 pub type Phase =
   | idle
   | refused(Refusal)
   | dragging(pointer: Int, line: Slice)
+  | steering(bearing: Int, distance: Int)
   | dropping(Drop)
   | landed(Drop)
 
@@ -59,6 +64,7 @@ fn frame_in(now: Phase, seconds: F64) -> Frame? {
 
 fn blade_in(now: Phase) -> Slice? {
   match now {
+    :steering(bearing, distance) => Slice.at(bearing, distance)
     :dragging(_, line) if (line.to.vector() - line.from.vector()).length() >= shortest_drag => line
     else => none
   }
@@ -90,11 +96,20 @@ pub fn end_drag(pointer: Int) {
   if @phase is :dragging(holder, _) and holder == pointer { cut() }
 }
 
-pub fn put_down_blade() {
-  if @phase is :dragging(_, _) { @phase = :idle }
+pub fn steer(swing: Int, slide: Int) {
+  match @phase {
+    :idle | :refused(_) => @phase = :steering(0, first_distance)
+    :steering(bearing, distance) =>
+      @phase = :steering(bearing + swing, (distance + slide).clamp(-most_distance, most_distance))
+    else => return
+  }
 }
 
-fn cut() {
+pub fn put_down_blade() {
+  if @phase is :dragging(_, _) | :steering(_, _) { @phase = :idle }
+}
+
+pub fn cut() {
   line = @blade
   @phase = :idle
   stroke = line else return
@@ -102,6 +117,7 @@ fn cut() {
 }
 
 pub fn undo() {
+  if @job.carving.slices.is_empty() { return }
   @job.undo()
   @phase = :idle
 }

@@ -1,5 +1,6 @@
 // The order's ticket: its stars, its tubs, and the ring's angles in words.
 import ./game
+import ./help { Legend }
 import ./job { plumb_lean }
 import ./showing { Showing, most_lean }
 import ./stars { Star }
@@ -18,6 +19,8 @@ pub view Ticket() {
       for i, showing in game.showings key i { <Angle showing={showing}/> }
     </ul>
     if game.showings.is_empty() { <p>"There are none."</p> }
+    <h3>"Reading the ring"</h3>
+    <Legend has_beads={not game.other_tubs.is_empty()}/>
   </section>
 }
 

@@ -1,0 +1,43 @@
+// The keyboard's commands. The whole game can be played with them.
+import widgets/shortcuts { Command }
+import ./game
+
+pub type Move = swing(Int) | slide(Int) | cut | put_down | drop | undo
+
+const aiming_commands: List<Command<Move>> = [
+  Command { id: :slide(2), label: "Move the blade out", keys: "up" },
+  Command { id: :slide(-2), label: "Move the blade in", keys: "down" },
+  Command { id: :cut, label: "Slice", keys: "enter" },
+  Command { id: :put_down, label: "Put the blade down", keys: "escape" },
+]
+
+const standing_commands: List<Command<Move>> = [
+  Command { id: :drop, label: "Drop in, skip ahead or lift out", keys: "d" },
+  Command { id: :undo, label: "Undo", keys: "mod+z" },
+  Command { id: :swing(2), label: "Pick up the blade, or swing it left", keys: "left" },
+  Command { id: :swing(-2), label: "Swing it right", keys: "right" },
+]
+
+pub const all = standing_commands + aiming_commands
+
+// Enter and the vertical arrows keep their usual jobs unless a slice is being aimed.
+pub live available = if game.blade is none { standing_commands } else { all }
+
+pub fn run(move: Move, is_repeat: Bool) {
+  match move {
+    :swing(degrees) => game.steer(degrees, 0)
+    :slide(distance) => game.steer(0, distance)
+    :cut => game.cut()
+    :put_down => game.put_down_blade()
+    :drop => if not is_repeat { dip() }
+    :undo => game.undo()
+  }
+}
+
+fn dip() {
+  match game.phase {
+    :dropping(_) => game.land()
+    :landed(_) => game.lift_out()
+    else => game.drop_in()
+  }
+}

@@ -1,0 +1,47 @@
+import test_tabs { css }
+import ./playing { aim, color, cuts, is_ice, open_game, score }
+
+with test_tabs
+
+// The blade starts level, 60 mm above the middle. Swung a quarter turn and moved out by 10 mm, it
+// leaves 175 of the block's 210.
+test "the keys aim, slice and undo" {
+  tab = open_game()
+  tab.key_down("left")
+  for _ in 0..45 { tab.key_repeat("left") }
+
+  tab.key_up("left")
+  for _ in 0..5 { tab.press("up") }
+
+  tab.press("enter")
+  expect cuts(tab) == "2 cuts left" and tab.texts(css(".goals small")) == ["83% left"]
+  expect is_ice(color(tab, -67.0, 0.0)) and not is_ice(color(tab, -73.0, 0.0))
+  tab.press("ctrl+z")
+  expect cuts(tab) == "3 cuts left"
+}
+
+test "Escape calls off a drag" {
+  tab = open_game()
+  aim(tab, -60.0, 90.0, -60.0, -90.0)
+  tab.press("escape")
+  tab.pointer_up()
+  expect cuts(tab) == "3 cuts left"
+}
+
+test "a winning slice that's only being aimed isn't what gets dropped" {
+  tab = open_game()
+  aim(tab, 17.0, 90.0, 127.0, -50.0)
+  tab.press("d")
+  tab.pointer_up()
+  tab.press("d")
+  expect tab.is_visible("Lift it out") and cuts(tab) == "3 cuts left" and score(tab) == "0 / 30"
+}
+
+test "the keys don't play while the help is open" {
+  tab = open_game()
+  tab.click("Help")
+  tab.press("d")
+  expect tab.is_visible("Move the blade in")
+  tab.click("Close")
+  expect tab.is_visible("Drop it in")
+}

@@ -1,0 +1,36 @@
+import widgets/dialog
+import widgets/shortcuts
+import ./commands
+import ./survey { nudge_angle }
+
+pub view Help(on.close) {
+  <dialog.Dialog class="help paper light" aria-label="How to play" on.close={on.close()}>
+    <h2 tabindex="-1" autofocus>"How to play"</h2>
+    <p>
+      "Carve the block so that it rolls over by itself, and floats with the whole cherry above the "
+      "brine and its stem upright. Drag a line to slice off everything beyond it. Each slice spends "
+      "one cut, and none may touch the cherry."
+    </p>
+    <p>
+      "An angle only counts if the block comes back to it from a {nudge_angle}° nudge each way. "
+      "Saltier brine lifts the block higher, and can change its angles altogether."
+    </p>
+    <div class="columns">
+      <section><h3>"Reading the ring"</h3><Legend/></section>
+      <section class="wide-only"><h3>"Keys"</h3><shortcuts.Sheet commands={commands.all}/></section>
+    </div>
+    <footer><button on.click={on.close()}>"Close"</button></footer>
+  </dialog.Dialog>
+}
+
+pub view Legend(has_beads: Bool = true) {
+  <ul class="legend">
+    <li><i class="bubble"></i>"A bubble marks a side that can float on top."</li>
+    <li><i class="beam"></i>"Center one in the beam for an upright stem."</li>
+    <li><i class="arc"></i>"The block rolls along the arc at the arrow."</li>
+    <li><i class="waterline"></i>"The waterline, at the most upright angle."</li>
+    if has_beads {
+      <li><i class="bead">"F"</i>"A stable angle in another ordered tub."</li>
+    }
+  </ul>
+}
