@@ -49,3 +49,8 @@ pub fn remind(trying: Tub, ordered: [Tub]) -> Text {
   names = ordered.map(tub => tub.name).join(" and ")
   "The {trying.name} tub is only for practice. This order is for {names} brine."
 }
+
+pub fn introduce_hints(shown: Int, total: Int) -> Text {
+  if total == 1 { return "The chef would slice along the purple line." }
+  "The chef would take {total} slices, and has marked {shown} in purple."
+}

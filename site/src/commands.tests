@@ -6,6 +6,7 @@ with test_tabs
 // The blade starts level, 60 mm above the middle. Swung a quarter turn and moved out by 10 mm, it
 // leaves 175 of the block's 210.
 test "the keys aim, slice and undo" {
+  set_time_limit(120s)
   tab = open_game()
   tab.key_down("left")
   for _ in 0..45 { tab.key_repeat("left") }

@@ -26,8 +26,16 @@ live step_label = match @step {
   :finish => "See the book"
 }
 
+live hint_label = match game.hints.size {
+  0 => "Hint"
+  shown if shown < game.job.order.solution.size => "Next hint"
+  else => "Hide hints"
+}
+
 live status = match game.phase {
   :idle if not game.job.order.tubs.has(game.tub) => advice.remind(game.tub, game.job.order.tubs)
+  :idle if game.hints.size > 0 and game.job.carving.slices.is_empty() =>
+    advice.introduce_hints(game.hints.size, game.job.order.solution.size)
   :idle => advice.coach(game.showings)
   :refused(reason) => advice.explain(reason)
   :dragging(_, _) => aiming_status("Let go to slice.")
@@ -59,6 +67,9 @@ pub view Controls(on.finish) {
   <p class="advice" role="status" class.refused={game.phase is :refused(_)}>{@status}</p>
   <div class="controls">
     <Cuts/>
+    <button class="ghost" on.click={game.next_hint()}>
+      <Icon name={icons.lightbulb}/><span>{@hint_label}</span>
+    </button>
     <button class="ghost" disabled={@is_uncut} on.click={game.undo()}>
       <Icon name={icons.undo_2}/><span>"Undo"</span>
     </button>

@@ -1,6 +1,7 @@
 import test_tabs { becomes_true, css, wait }
 import ./playing {
-  advice, carve_first_order, color, cuts, drop_at_once, is_cherry, open_game, swipe,
+  advice, carve_first_order, color, cuts, drop_at_once, is_cherry, open_game, open_order, score,
+  swipe,
 }
 
 with test_tabs
@@ -51,4 +52,19 @@ test "a pass in a practice tub leads back to the ordered one" {
   drop_at_once(tab)
   tab.click("To the fierce tub")
   expect tab.attribute(css(".tub-fierce"), "aria-pressed") == "true"
+}
+
+// The hints pass through (-50, 97) and (120, 35), and through (0, 113) and (-120, 16).
+test "hints come one at a time, and tracing them roughly earns every star" {
+  tab = open_game()
+  open_order(tab, "Ski club supper")
+  tab.click("Hint")
+  expect advice(tab) == "The chef would take 2 slices, and has marked 1 in purple."
+  tab.click("Next hint")
+  swipe(tab, -50.0, 102.0, 120.0, 40.0)
+  swipe(tab, 0.0, 119.0, -120.0, 22.0)
+  drop_at_once(tab)
+  expect score(tab) == "3 / 30" and tab.texts(css(".goals small")) == ["91% left"]
+  tab.click("Next order")
+  expect tab.is_visible("Hint")
 }

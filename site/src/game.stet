@@ -14,6 +14,9 @@ import ./tub { Tub }
 // A shorter drag is a slip of the hand. So dragging back to the start calls off a slice.
 const shortest_drag = 14.0
 
+// A drag whose ends are both this close to a hint follows it exactly.
+const snap_distance = 6.0
+
 // The keyboard's blade starts this far from the middle of the block, and stays inside the ring.
 const first_distance = 60
 const most_distance = 140
@@ -34,13 +37,16 @@ pub var job = Job(orders[@order_number])
 pub var tub = @job.order.tubs[0]
 pub var phase = Phase.idle
 var seconds_in_tub = 0.0
+var hint_count = 0
+
+pub live hints: List<Slice> = @job.order.solution[..@hint_count]
 
 // This is none while the block hangs over the tub.
 pub live frame = frame_in(@phase, @seconds_in_tub)
 pub live is_in_tub = @frame is not none
 
 // The line that the player is aiming along, and what the carving would be after that slice.
-pub live blade = blade_in(@phase)
+pub live blade = blade_in(@phase, @hints)
 pub live preview = tried(@job.carving, @blade)
 
 // The ring follows the preview, so the player sees what a slice would do before paying for it.
@@ -62,12 +68,17 @@ fn frame_in(now: Phase, seconds: F64) -> Frame? {
   }
 }
 
-fn blade_in(now: Phase) -> Slice? {
+fn blade_in(now: Phase, marks: [Slice]) -> Slice? {
   match now {
     :steering(bearing, distance) => Slice.at(bearing, distance)
-    :dragging(_, line) if (line.to.vector() - line.from.vector()).length() >= shortest_drag => line
+    :dragging(_, line) if line.length() >= shortest_drag => snapped(line, marks)
     else => none
   }
+}
+
+fn snapped(line: Slice, marks: [Slice]) -> Slice {
+  marks.first_where(it => max(it.distance_to(line.from), it.distance_to(line.to)) <= snap_distance)
+    else line
 }
 
 fn tried(take carving: Carving, line: Slice?) -> Carving {
@@ -127,7 +138,14 @@ pub fn start_over() {
   @phase = :idle
 }
 
+// Shows one more of the solution's slices, or hides them once they all show.
+pub fn next_hint() {
+  @hint_count = (@hint_count + 1) % (@job.order.solution.size + 1)
+  @phase = :idle
+}
+
 pub fn open_order(number: Int) {
+  @hint_count = 0
   @order_number = number
   @job = Job(orders[number])
   choose_tub(orders[number].tubs[0])

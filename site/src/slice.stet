@@ -48,6 +48,10 @@ pub fn Slice.spares(self, disc: Disc) -> Bool {
   side > 0 and side * side > disc.radius * disc.radius * (dx * dx + dy * dy)
 }
 
+pub fn Slice.length(self) -> F64 { (@to.vector() - @from.vector()).length() }
+
+pub fn Slice.distance_to(self, point: Point) -> F64 { F64(@side(point).abs()) / @length() }
+
 // Returns what's kept of a polygon.
 pub fn Slice.trim(self, corners: [Vector]) -> List<Vector> {
   along = @to.vector() - @from.vector()

@@ -2,7 +2,8 @@
 import browser
 import ../carving { Carving }
 import ../slice { Slice }
-import ./shapes { Pen, dot, fill, line, stroke, trace_polygon }
+import ../vector { Vector }
+import ./shapes { Pen, dot, fill, line, stroke, trace_circle, trace_polygon }
 
 pub fn paint_blade(pen: Pen, carving: Carving, blade: Slice) {
   color = match carving.refusal(blade) {
@@ -17,19 +18,27 @@ pub fn paint_blade(pen: Pen, carving: Carving, blade: Slice) {
     stroke(pen, "rgb(190 225 250 / 0.5)", 0.7)
   }
 
-  paint_guide(pen, blade, color)
+  paint_guide(pen, blade, color, 1.1)
   line(pen, blade.from.vector(), blade.to.vector(), "rgb(20 20 50 / 0.45)", 3.4)
   line(pen, blade.from.vector(), blade.to.vector(), color, 2.0)
   dot(pen, blade.from.vector(), 3.0, color)
   dot(pen, blade.to.vector(), 3.0, color)
 }
 
+pub fn paint_hint(pen: Pen, hint: Slice) {
+  pen.save()
+  trace_circle(pen, Vector {}, 140.0)
+  pen.clip()
+  paint_guide(pen, hint, "#c455f0", 2.0)
+  pen.restore()
+}
+
 // A slice goes right through the block, however short the drag was.
-fn paint_guide(pen: Pen, slice: Slice, color: Str) {
+fn paint_guide(pen: Pen, slice: Slice, color: Str, width: F64) {
   (from, to) = (slice.from.vector(), slice.to.vector())
   beyond = (to - from) * (1000.0 / (to - from).length())
   pen.save()
   pen.set_line_dash([4.0, 4.0])
-  line(pen, from - beyond, to + beyond, color, 1.1)
+  line(pen, from - beyond, to + beyond, color, width)
   pen.restore()
 }

@@ -4,7 +4,7 @@ import ../camera { Camera }
 import ../game
 import ../placement { Placement }
 import ../vector { Vector }
-import ./blade { paint_blade }
+import ./blade { paint_blade, paint_hint }
 import ./ice { paint_carving }
 import ./ring { paint_beads, paint_ring, paint_waterline }
 import ./scenery { paint_backdrop, paint_brine, paint_spoon }
@@ -30,6 +30,8 @@ fn paint_guides(pen: Pen) {
   if game.showings.first() is some(nearest) {
     paint_waterline(pen, game.preview, game.survey.hull, nearest.rest.pose)
   }
+
+  for hint in game.hints { paint_hint(pen, hint) }
 
   if game.blade is some(blade) { paint_blade(pen, game.job.carving, blade) }
 }
