@@ -214,14 +214,18 @@ dialog.book { width: 52rem; max-width: calc(100vw - 1rem) }
 
 @media (max-width: 760px) {
   .game { height: auto; min-height: 100dvh; padding: 0 0.4rem 0.4rem }
-  .masthead h1 { font-size: 1.25rem }
+  .masthead { gap: 0 }
+  .masthead h1 { font-size: 1.2rem }
+  .ghost { padding-inline: 0.6rem }
+  .cuts { flex-direction: column; gap: 0.1rem; font-size: 0.8rem }
+  .cuts i { height: 0.9rem }
   main { grid-template: "brief" auto "stage" auto "ticket" 1fr / minmax(0, 1fr) }
   .brief { padding: 0.6rem 0.9rem }
   .brief h2 { margin: 0; font-size: 1.2rem }
   .note { font-size: 0.95rem }
   .ticket h3:first-child { border: 0 }
   .stage { border-radius: 0 }
-  canvas { flex: none; height: min(118vw, 72svh) }
+  canvas { flex: none; height: clamp(19rem, 100svh - 17rem, 124vw) }
   /* This has room for two lines, so that the buttons stay put. */
   .advice { min-height: 3.3rem; font-size: 0.92rem; align-content: center }
   .controls { gap: 0.1rem; padding-inline: 0.6rem }

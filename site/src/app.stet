@@ -6,6 +6,7 @@ import ./game
 import ./help { Help }
 import ./order_book { OrderBook }
 import ./orders { orders }
+import ./sound
 import ./stage { Stage }
 import ./stars { Star }
 import ./ticket { Ticket }
@@ -28,6 +29,13 @@ view Page() {
       </button>
       <button class="ghost" on.click={@shows_help = true}>
         <Icon name={icons.circle_question_mark}/><span>"Help"</span>
+      </button>
+      <button
+        class="ghost icon"
+        aria-label={if sound.is_muted { "Unmute" } else { "Mute" }}
+        on.click={sound.toggle()}
+      >
+        <Icon name={if sound.is_muted { icons.volume_x } else { icons.volume_2 }}/>
       </button>
     </header>
     <main>

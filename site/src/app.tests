@@ -61,3 +61,25 @@ test "the order book shows saved stars, and choosing the open order keeps its ca
   tab.click("Orders")
   expect tab.texts(css(".orders button:has(.earned) b")) == ["The picnic", "The wedding"]
 }
+
+test "the sound stays off after a reload" {
+  tab = open_game()
+  tab.click("Mute")
+  tab.reload()
+  expect tab.is_visible("Unmute")
+}
+
+test "the busiest order fits a small phone, with its main button in view" {
+  tab = open_game()
+  tab.resize(360, 700)
+  open_order(tab, "The wedding")
+  button = tab.bounding_box("Drop it in")
+  expect not tab.overflows_horizontally(css("html"))
+    and not tab.overflows_horizontally(css(".controls"))
+  expect button.y + button.height <= 700.0
+}
+
+test "random clicks and keys never break the page" {
+  set_time_limit(120s)
+  open_game().run_random_steps(60)
+}

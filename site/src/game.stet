@@ -2,6 +2,7 @@
 import storage
 import ./carving { Carving, Refusal }
 import ./drop { Drop, Frame }
+import ./effects
 import ./hull { Hull }
 import ./job { Job }
 import ./orders { orders }
@@ -44,6 +45,8 @@ pub live hints: List<Slice> = @job.order.solution[..@hint_count]
 // This is none while the block hangs over the tub.
 pub live frame = frame_in(@phase, @seconds_in_tub)
 pub live is_in_tub = @frame is not none
+pub live has_just_passed = @phase is :landed(_) and @job.has_passed(@tub)
+pub live has_just_served = @has_just_passed and @job.is_served()
 
 // The line that the player is aiming along, and what the carving would be after that slice.
 pub live blade = blade_in(@phase, @hints)
@@ -124,7 +127,14 @@ pub fn cut() {
   line = @blade
   @phase = :idle
   stroke = line else return
-  @job.cut(stroke) catch reason { @phase = :refused(reason) }
+  offcut = @job.carving.offcut(stroke)
+  @job.cut(stroke) catch reason {
+    @phase = :refused(reason)
+    effects.refused()
+    return
+  }
+
+  effects.sliced(offcut)
 }
 
 pub fn undo() {
@@ -166,20 +176,24 @@ pub fn drop_in() {
 
 pub fn advance(seconds: F64) {
   if @phase is not :dropping(_) { return }
+  was_wet = is_wet()
   @seconds_in_tub += seconds
+  if is_wet() and not was_wet { effects.splashed() }
   if @frame is none { land() }
+}
+
+fn is_wet() -> Bool {
+  @frame is some(now) and @survey.hull.lift(now.pose).displaced > 0.0
 }
 
 pub fn land() {
   :dropping(drop) = @phase else return
   @phase = :landed(drop)
   @job.judge(@tub)
+  if not @has_just_served { return }
   (id, stars) = (copy @job.order.id, @job.stars())
-  if stars > 0 { @saved.change(it => it.record(id, stars)) }
+  @saved.change(it => it.record(id, stars))
+  effects.served()
 }
 
 pub fn lift_out() { @phase = :idle }
-
-// Whether the drop that has just ended was a pass.
-pub live has_just_passed = @phase is :landed(_) and @job.has_passed(@tub)
-pub live has_just_served = @has_just_passed and @job.is_served()

@@ -1,6 +1,7 @@
 // The canvas, and the loop that paints it.
 import browser
 import ./camera { Camera, carving_focus }
+import ./effects
 import ./game
 import ./paint/scene { paint_scene }
 import ./placement { Placement, hanging }
@@ -19,14 +20,16 @@ fn animate(canvas: HTMLCanvasElement) {
     seconds = min(now - last_frame, 100.0) / 1000.0
     last_frame = now
     game.advance(seconds)
-    share = 1.0 - (-6.0 * seconds).exp()
+    effects.advance(seconds)
+    is_still = effects.prefers_stillness()
+    share = if is_still { 1.0 } else { 1.0 - (-6.0 * seconds).exp() }
     block = match game.frame {
       some(frame) => Placement(game.survey.hull, frame.pose)
       none => block.eased_to(hanging, share)
     }
 
     focus += (wanted_focus() - focus) * share
-    paint_scene(pen, fit(canvas, pen, focus), block, now / 1000.0)
+    paint_scene(pen, fit(canvas, pen, focus), block, if is_still { 0.0 } else { now / 1000.0 })
   }
 }
 

@@ -1,4 +1,4 @@
-import test_tabs { css, open_blank_tab }
+import test_tabs { css, open_blank_tab, wait }
 import ./playing { advice, aim, color, cuts, is_ice, open_game, pixel, point, swipe }
 
 with test_tabs
@@ -7,6 +7,10 @@ test "a drag slices off a piece for one cut, and Undo freezes it back on" {
   tab = open_game()
   swipe(tab, -60.0, 90.0, -60.0, 60.0)
   expect cuts(tab) == "2 cuts left" and tab.count(css(".cuts .spent")) == 1
+
+  // The offcut is seen to leave, and has fallen away a second later.
+  expect is_ice(color(tab, -108.0, 0.0))
+  wait(1s)
   expect not is_ice(color(tab, -63.0, -50.0)) and is_ice(color(tab, -57.0, -50.0))
   tab.click("Undo")
   expect cuts(tab) == "3 cuts left" and is_ice(color(tab, -63.0, -50.0))

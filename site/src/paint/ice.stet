@@ -2,6 +2,7 @@
 import browser
 import ../block { Cherry, Trinket, cherry_radius }
 import ../carving { Carving }
+import ../debris { Piece }
 import ../vector { Vector, toward }
 import ./shapes { Pen, dot, line, placed, scatter, stroke, trace_circle, trace_polygon }
 
@@ -12,7 +13,18 @@ pub fn paint_carving(pen: Pen, carving: Carving) {
   paint_cherry(pen, carving.block.cherry)
 }
 
-pub fn paint_ice(pen: Pen, outline: [Vector]) {
+pub fn paint_piece(pen: Pen, piece: Piece) {
+  placed(pen, piece.place, piece.angle, () => {
+    pen.global_alpha = min(piece.seconds_left * 1.5, 1.0)
+    match piece.look {
+      :offcut(corners) => paint_ice(pen, corners)
+      :speck(radius) => dot(pen, Vector {}, radius, "#dff4ff")
+      :sprinkle(hue) => line(pen, Vector { x: -2.5 }, Vector { x: 2.5 }, "hsl({hue} 95% 70%)", 2.4)
+    }
+  })
+}
+
+fn paint_ice(pen: Pen, outline: [Vector]) {
   body = pen.create_linear_gradient(-90, 110, 90, -110)
   body.add_color_stop(0, "#e9f8ff")
   body.add_color_stop(0.5, "#b7e0f5")
@@ -43,7 +55,7 @@ fn paint_flaws(pen: Pen) {
   }
 }
 
-pub fn paint_cherry(pen: Pen, cherry: Cherry) {
+fn paint_cherry(pen: Pen, cherry: Cherry) {
   length = (cherry.tip.vector() - cherry.center.vector()).length()
   placed(pen, cherry.center.vector(), cherry.bearing(), () => {
     skin = pen.create_radial_gradient(-3, 3, 1, 0, 0, cherry_radius)
@@ -63,7 +75,7 @@ pub fn paint_cherry(pen: Pen, cherry: Cherry) {
   })
 }
 
-pub fn paint_trinket(pen: Pen, trinket: Trinket) {
+fn paint_trinket(pen: Pen, trinket: Trinket) {
   (center, radius) = (trinket.disc.center.vector(), F64(trinket.disc.radius))
   (rim, face, fleck) = match trinket.material {
     :stone => ("#39404d", "#596273", "#8d97a8")

@@ -1,11 +1,12 @@
 // Paints the state of play, from back to front.
 import browser
 import ../camera { Camera }
+import ../effects
 import ../game
 import ../placement { Placement }
 import ../vector { Vector }
 import ./blade { paint_blade, paint_hint }
-import ./ice { paint_carving }
+import ./ice { paint_carving, paint_piece }
 import ./ring { paint_beads, paint_ring, paint_waterline }
 import ./scenery { paint_backdrop, paint_brine, paint_spoon }
 import ./shapes { Pen, placed }
@@ -14,7 +15,9 @@ pub fn paint_scene(pen: Pen, camera: Camera, block: Placement, time: F64) {
   paint_backdrop(pen, camera, time)
   placed(pen, block.origin, block.angle, () => paint_carving(pen, game.preview))
   if game.frame?.stage is some(:pushed(tilt)) { paint_spoon(pen, poked_point(block, tilt), tilt) }
-  paint_brine(pen, camera, game.tub, time)
+  for piece in effects.pieces { paint_piece(pen, piece) }
+
+  paint_brine(pen, camera, game.tub, effects.swell, time)
   placed(pen, block.origin, 0.0, () => paint_angles(pen, block.angle))
   if not game.is_in_tub {
     placed(pen, block.origin, block.angle, () => paint_guides(pen))

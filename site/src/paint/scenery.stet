@@ -64,28 +64,31 @@ fn paint_can(pen: Pen, x: F64, rim: F64, cream: Str, shade: Str) {
   })
 }
 
-fn trace_surface(pen: Pen, camera: Camera, time: F64) {
+fn trace_surface(pen: Pen, camera: Camera, swell: F64, time: F64) {
   (left, right) = (camera.bottom_left().x, camera.top_right().x)
   pen.begin_path()
   for i in 0..=120 {
     x = left + (right - left) * F64(i) / 120.0
-    pen.line_to(x, 0.5 * (x / 22.0 + time * 1.6).sin())
+    pen.line_to(
+      x,
+      0.5 * (x / 22.0 + time * 1.6).sin() + swell * (x.abs() / 16.0 - time * 8.0).sin(),
+    )
   }
 }
 
 // The brine goes in front of whatever is in it, and tints it.
-pub fn paint_brine(pen: Pen, camera: Camera, tub: Tub, time: F64) {
+pub fn paint_brine(pen: Pen, camera: Camera, tub: Tub, swell: F64, time: F64) {
   low = camera.bottom_left()
   depths = pen.create_linear_gradient(0, 0, 0, -280)
   depths.add_color_stop(0, "hsl({hue(tub)} 85% 52% / 0.5)")
   depths.add_color_stop(0.7, "hsl({hue(tub)} 85% 24% / 0.62)")
   depths.add_color_stop(1, "hsl({hue(tub)} 80% 14%)")
-  trace_surface(pen, camera, time)
+  trace_surface(pen, camera, swell, time)
   pen.line_to(camera.top_right().x, low.y)
   pen.line_to(low.x, low.y)
   pen.fill_style = depths
   pen.fill()
-  trace_surface(pen, camera, time)
+  trace_surface(pen, camera, swell, time)
   stroke(pen, "hsl({hue(tub)} 90% 85%)", 1.2)
   paint_salt(pen, tub, time)
 }
