@@ -13,11 +13,23 @@ pub fn explain(refusal: Refusal) -> Text {
   }
 }
 
-// The showings are in order, from the most upright.
-pub fn coach(showings: [Showing]) -> Text {
+// Only a drop can tell for sure, since the block may roll right past the angle.
+pub fn is_promising(showings: [Showing]) -> Bool {
+  showings.any(it => it.passes() and it.rest.draws_in(0.0))
+}
+
+// Here and below, the showings are in order from the most upright.
+pub fn forecast(showings: [Showing]) -> Text {
+  nearest = showings.first() else return "No angle would be stable."
+  "Stem {nearest.describe_stem()}, cherry {nearest.describe_fruit()}."
+}
+
+pub fn coach(showings: [Showing], cuts_left: Int) -> Text {
   nearest = showings.first() else return "This shape has no stable angle in this tub."
-  if showings.any(it => it.passes() and it.rest.draws_in(0.0)) {
+  if is_promising(showings) {
     "That looks promising. Drop it in!"
+  } else if cuts_left == 0 {
+    "That was your last cut. Drop it in and see, or undo a slice."
   } else if showings.any(it => it.passes()) {
     "It could float upright, but may not roll there. Stretch the green arc to the arrow."
   } else if nearest.is_upright() {
@@ -46,11 +58,14 @@ pub fn report(outcome: Outcome, showings: [Showing]) -> Text {
 }
 
 pub fn remind(trying: Tub, ordered: [Tub]) -> Text {
-  names = ordered.map(tub => tub.name).join(" and ")
-  "The {trying.name} tub is only for practice. This order is for {names} brine."
+  wanted = if ordered is [only] { "{only.name} brine" } else { "{ordered.size} other tubs" }
+  "The {trying.name} tub is only for practice. This order is for {wanted}."
 }
 
 pub fn introduce_hints(shown: Int, total: Int) -> Text {
-  if total == 1 { return "The chef would slice along the purple line." }
-  "The chef would take {total} slices, and has marked {shown} in purple."
+  if total == 1 {
+    return "On a fresh block, the chef would slice along the purple line."
+  }
+
+  "On a fresh block, the chef would take {total} slices, and has marked {shown} in purple."
 }

@@ -59,7 +59,8 @@ test "hints come one at a time, and tracing them roughly earns every star" {
   tab = open_game()
   open_order(tab, "Ski club supper")
   tab.click("Hint")
-  expect advice(tab) == "The chef would take 2 slices, and has marked 1 in purple."
+  expect advice(tab)
+    == "On a fresh block, the chef would take 2 slices, and has marked 1 in purple."
   tab.click("Next hint")
   swipe(tab, -50.0, 102.0, 120.0, 40.0)
   swipe(tab, 0.0, 119.0, -120.0, 22.0)

@@ -42,6 +42,12 @@ var hint_count = 0
 
 pub live hints: List<Slice> = @job.order.solution[..@hint_count]
 
+pub live is_newcomer = @order_number == 0
+  and @progress.total() == 0
+  and @job.carving.slices.is_empty()
+  and @blade is none
+  and @hints.is_empty()
+
 // This is none while the block hangs over the tub.
 pub live frame = frame_in(@phase, @seconds_in_tub)
 pub live is_in_tub = @frame is not none

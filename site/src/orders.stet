@@ -19,7 +19,7 @@ pub const orders: List<Order> = [
   Order {
     id: "tea",
     title: "Afternoon tea",
-    note: "It very nearly sits straight. Take ice off one side, and that side will rise.",
+    note: "I need this to float with its cherry dry and its stem straight up. Try taking off a corner.",
     block: Block { corners: rectangle(210.0, 140.0), cherry: Cherry(Point(28, 38), -25.0) },
     tubs: [:fierce],
     cuts: 3,

@@ -27,8 +27,10 @@ test "a slice through the cherry or past the ice is explained, and costs nothing
 
 test "the cuts run out, and a fresh block brings them all back" {
   tab = open_game()
-  for x in [-90.0, -70.0, -50.0, -30.0] { swipe(tab, x, 90.0, x, -90.0) }
+  for x in [-90.0, -70.0, -50.0] { swipe(tab, x, 90.0, x, -90.0) }
 
+  expect advice(tab) == "That was your last cut. Drop it in and see, or undo a slice."
+  swipe(tab, -30.0, 90.0, -30.0, -90.0)
   expect advice(tab) == "You have no cuts left. Undo a slice to get one back."
   expect cuts(tab) == "0 cuts left" and is_ice(color(tab, -40.0, -50.0))
   tab.click("Fresh block")

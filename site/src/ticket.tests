@@ -28,6 +28,7 @@ test "the ring and the list show what a slice would do, before it's paid for" {
   aim(tab, 17.0, 90.0, 127.0, -50.0)
   expect tab.count(css(".angles .passes")) == 1 and cuts(tab) == "3 cuts left"
   expect is_green(color(tab, 0.0, 148.0)) and is_ice(color(tab, 54.0, 140.0))
+  expect advice(tab) == "Stem 2° right, cherry 32 mm clear. Let go to slice."
   tab.pointer_up()
   expect advice(tab) == "That looks promising. Drop it in!"
 }

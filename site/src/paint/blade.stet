@@ -3,7 +3,7 @@ import browser
 import ../carving { Carving }
 import ../slice { Slice }
 import ../vector { Vector }
-import ./shapes { Pen, dot, fill, line, stroke, trace_circle, trace_polygon }
+import ./shapes { Pen, dot, fill, line, stroke, trace_circle, trace_polygon, write }
 
 pub fn paint_blade(pen: Pen, carving: Carving, blade: Slice) {
   color = match carving.refusal(blade) {
@@ -23,6 +23,20 @@ pub fn paint_blade(pen: Pen, carving: Carving, blade: Slice) {
   line(pen, blade.from.vector(), blade.to.vector(), color, 2.0)
   dot(pen, blade.from.vector(), 3.0, color)
   dot(pen, blade.to.vector(), 3.0, color)
+}
+
+// A ghostly finger shows a newcomer how to slice. Its line isn't the answer.
+pub fn paint_demonstration(pen: Pen, time: F64) {
+  (from, to) = (Vector { x: 66.0, y: 96.0 }, Vector { x: 128.0, y: 14.0 })
+  moment = (time + 1.2).floor_mod(2.6)
+  finger = from + (to - from) * min(moment / 1.2, 1.0)
+  pen.save()
+  write(pen, "Drag to slice", Vector { x: -10.0, y: 94.0 }, 12.0, "#ffe08a")
+  pen.global_alpha = (2.4 - moment).clamp(0.0, 1.0)
+  line(pen, from, finger, "#f5b82e", 2.2)
+  dot(pen, finger, 9.0, "#ffe08a55")
+  dot(pen, finger, 4.5, "#ffe08a")
+  pen.restore()
 }
 
 pub fn paint_hint(pen: Pen, hint: Slice) {

@@ -5,7 +5,7 @@ import ../effects
 import ../game
 import ../placement { Placement }
 import ../vector { Vector }
-import ./blade { paint_blade, paint_hint }
+import ./blade { paint_blade, paint_demonstration, paint_hint }
 import ./ice { paint_carving, paint_piece }
 import ./ring { paint_beads, paint_ring, paint_waterline }
 import ./scenery { paint_backdrop, paint_brine, paint_spoon }
@@ -20,7 +20,7 @@ pub fn paint_scene(pen: Pen, camera: Camera, block: Placement, time: F64) {
   paint_brine(pen, camera, game.tub, effects.swell, time)
   placed(pen, block.origin, 0.0, () => paint_angles(pen, block.angle))
   if not game.is_in_tub {
-    placed(pen, block.origin, block.angle, () => paint_guides(pen))
+    placed(pen, block.origin, block.angle, () => paint_guides(pen, time))
   }
 }
 
@@ -29,13 +29,14 @@ fn paint_angles(pen: Pen, turn: F64) {
   for track, (tub, showings) in game.other_tubs { paint_beads(pen, track, tub, showings, turn) }
 }
 
-fn paint_guides(pen: Pen) {
+fn paint_guides(pen: Pen, time: F64) {
   if game.showings.first() is some(nearest) {
     paint_waterline(pen, game.preview, game.survey.hull, nearest.rest.pose)
   }
 
   for hint in game.hints { paint_hint(pen, hint) }
 
+  if game.is_newcomer { paint_demonstration(pen, time) }
   if game.blade is some(blade) { paint_blade(pen, game.job.carving, blade) }
 }
 
