@@ -26,6 +26,7 @@
 
 .masthead { display: flex; align-items: center; gap: 0.25rem; padding: 0.55rem 0 0.55rem 0.25rem }
 .masthead h1 { margin: 0 auto 0 0; font-size: 1.6rem; white-space: nowrap }
+.ghost:hover:enabled { background: #ffffff1a }
 .masthead em { color: #a9dcf7; font-weight: 400 }
 
 main {
@@ -68,6 +69,9 @@ canvas { flex: 1 1 0; width: 100%; min-height: 0; touch-action: none; cursor: cr
   grid-template-columns: auto 4.2em;
   gap: 0;
   margin: 0;
+  padding: 0.3rem 0.7rem;
+  border-radius: 10px;
+  background: #171a3a;
   font-size: 0.9rem;
   font-variant-numeric: tabular-nums;
 }
@@ -144,8 +148,9 @@ canvas { flex: 1 1 0; width: 100%; min-height: 0; touch-action: none; cursor: cr
 .legend li { display: flex; align-items: center; gap: 0.55rem; margin: 0.3rem 0; font-size: 0.84rem }
 .legend i { flex: none; width: 1.15rem; height: 1.15rem }
 .bubble { border: 2px solid #232650; border-radius: 50%; background: linear-gradient(white 45%, #5aa5e6 0) }
+.bubble.judged { border-color: #f07f2e #f07f2e #1fa866 #1fa866 }
 .beam { background: linear-gradient(#f0b429, #f0b42940); clip-path: polygon(0 0, 100% 0, 70% 100%, 30% 100%) }
-.arc { border-top: 4px solid #1fa866; border-radius: 50%; translate: 0 30% }
+.arc { border-top: 4px solid #7880bd; border-radius: 50%; translate: 0 30% }
 .waterline { border-top: 2px dotted #2373b8; translate: 0 45% }
 .bead { border-radius: 50%; background: #aab0e0; font: 700 0.7rem/1.15rem var(--font-sans); text-align: center }
 
@@ -192,7 +197,9 @@ canvas { flex: 1 1 0; width: 100%; min-height: 0; touch-action: none; cursor: cr
 dialog.paper h2, dialog .note { margin-bottom: 0.8rem }
 dialog.help { width: 46rem; max-width: calc(100vw - 1rem) }
 .help h2 { outline: none }
-.help p, .help h3 { margin: 0 0 0.8rem }
+.help p { margin: 0 0 0.8rem; color: inherit; font-size: 1rem }
+.help h3 { margin: 0.6rem 0 }
+.help .legend li { margin: 0.8rem 0 }
 dialog.book { width: 52rem; max-width: calc(100vw - 1rem) }
 .orders { display: grid; grid-template-columns: repeat(auto-fill, minmax(8.2rem, 1fr)); gap: 0.5rem }
 
@@ -210,9 +217,9 @@ dialog.book { width: 52rem; max-width: calc(100vw - 1rem) }
 .trinket-stone { fill: #596273 }
 .trinket-cork { fill: #cf9c5c }
 
-/* Phones */
+/* Phones and narrow windows */
 
-@media (max-width: 760px) {
+@media (max-width: 960px) {
   .game { height: auto; min-height: 100dvh; padding: 0 0.4rem 0.4rem }
   .masthead { gap: 0 }
   .masthead h1 { font-size: 1.2rem }
@@ -232,5 +239,7 @@ dialog.book { width: 52rem; max-width: calc(100vw - 1rem) }
   .controls .primary { min-width: 6.5rem; padding-inline: 0.5rem; font-size: 0.9rem }
   .served { top: 0.3rem; width: calc(100% - 0.6rem); justify-content: space-between; font-size: 1.25rem }
   .scales { top: 0.3rem; left: 0.6rem; font-size: 0.75rem }
-  .ghost span { position: absolute; clip-path: inset(50%) }
+  .masthead .ghost span { position: absolute; clip-path: inset(50%) }
+  .controls .ghost { flex-direction: column; gap: 0.1rem; padding: 0 0.35rem; font-size: 0.7rem }
+  .controls .ghost svg { width: 1.1rem; height: 1.1rem }
 }

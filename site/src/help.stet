@@ -27,7 +27,8 @@ pub view Legend(has_beads: Bool = true) {
   <ul class="legend">
     <li><i class="bubble"></i>"A bubble marks a side that can float on top."</li>
     <li><i class="beam"></i>"Center one in the beam for an upright stem."</li>
-    <li><i class="arc"></i>"The block rolls along the arc at the arrow."</li>
+    <li><i class="bubble judged"></i>"It's green if the cherry is dry, or orange if wet."</li>
+    <li><i class="arc"></i>"A drop follows the arc that's under the arrow."</li>
     <li><i class="waterline"></i>"The waterline, at the most upright angle."</li>
     if has_beads {
       <li><i class="bead">"F"</i>"A stable angle in another ordered tub."</li>

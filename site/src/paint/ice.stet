@@ -55,7 +55,7 @@ fn paint_flaws(pen: Pen) {
   }
 }
 
-fn paint_cherry(pen: Pen, cherry: Cherry) {
+pub fn paint_cherry(pen: Pen, cherry: Cherry) {
   length = (cherry.tip.vector() - cherry.center.vector()).length()
   placed(pen, cherry.center.vector(), cherry.bearing(), () => {
     skin = pen.create_radial_gradient(-3, 3, 1, 0, 0, cherry_radius)

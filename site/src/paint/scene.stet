@@ -6,7 +6,7 @@ import ../game
 import ../placement { Placement }
 import ../vector { Vector }
 import ./blade { paint_blade, paint_demonstration, paint_hint }
-import ./ice { paint_carving, paint_piece }
+import ./ice { paint_carving, paint_cherry, paint_piece }
 import ./ring { paint_beads, paint_ring, paint_waterline }
 import ./scenery { paint_backdrop, paint_brine, paint_spoon }
 import ./shapes { Pen, placed }
@@ -18,6 +18,13 @@ pub fn paint_scene(pen: Pen, camera: Camera, block: Placement, time: F64) {
   for piece in effects.pieces { paint_piece(pen, piece) }
 
   paint_brine(pen, camera, game.tub, effects.swell, time)
+
+  // The brine's tint would turn a sunken cherry gray, so some of its red is put back.
+  placed(pen, block.origin, block.angle, () => {
+    pen.global_alpha = 0.6
+    paint_cherry(pen, game.preview.block.cherry)
+  })
+
   placed(pen, block.origin, 0.0, () => paint_angles(pen, block.angle))
   if not game.is_in_tub {
     placed(pen, block.origin, block.angle, () => paint_guides(pen, time))
