@@ -1,5 +1,9 @@
+import random
+import ./carving { Carving }
 import ./hull { Hull }
+import ./orders { orders }
 import ./samples { ballasted, slab, whittled }
+import ./slice { Slice }
 import ./tub { Tub }
 import ./vector { wrapped }
 
@@ -37,4 +41,24 @@ test "any drop is smooth, and doesn't keep the player long" (
     expect wrapped(frames[i].pose.angle - frames[i - 1].pose.angle).abs() < 8.0
     expect (frames[i].pose.height - frames[i - 1].pose.height).abs() < 10.0
   }
+}
+
+// A block that stopped at an angle which the survey had missed would be called restless.
+test "two thousand drops of random carvings all sink, or rest at an angle on the ring" {
+  set_time_limit(120s)
+  var rng = random.new(1), restless = 0
+  for order in orders {
+    for _ in 0..50 {
+      var carving = Carving(copy order.block, order.cuts)
+      for _ in 0..10 {
+        carving.cut(Slice.at(rng.below(360), rng.below(180) - 60)) catch _ { continue }
+      }
+
+      for tub in Tub.all {
+        if Drop(Survey(Hull(carving, tub))).outcome == :restless { restless += 1 }
+      }
+    }
+  }
+
+  expect restless == 0
 }

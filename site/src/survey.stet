@@ -29,6 +29,12 @@ pub type Survey {
       and nudge(@hull, @balances, rest.pose, 5.0).end == rest.balance
       and nudge(@hull, @balances, rest.pose, -5.0).end == rest.balance
   }
+  // No balance that survives both nudges is left out.
+  claim every balance, pose in @balances {
+    nudge(@hull, @balances, pose, 5.0).end != balance
+      or nudge(@hull, @balances, pose, -5.0).end != balance
+      or (any rest in @rests { rest.balance == balance })
+  }
 
 pub fn Survey.new(take hull: Hull) -> Survey {
   balances = find_balances(hull)
