@@ -39,6 +39,7 @@ main {
 
 .stage {
   grid-area: stage;
+  container-type: inline-size;
   position: relative;
   display: flex;
   flex-direction: column;
@@ -217,15 +218,28 @@ dialog.book { width: 52rem; max-width: calc(100vw - 1rem) }
 .trinket-stone { fill: #596273 }
 .trinket-cork { fill: #cf9c5c }
 
-/* Phones and narrow windows */
+/* A narrow stage */
 
-@media (max-width: 960px) {
+@container (max-width: 760px) {
+  .cuts { flex-direction: column; gap: 0.1rem; font-size: 0.8rem }
+  .cuts i { height: 0.9rem }
+  /* This has room for two lines, so that the buttons stay put. */
+  .advice { min-height: 3.3rem; font-size: 0.92rem; align-content: center }
+  .controls { gap: 0.1rem; padding-inline: 0.6rem }
+  .controls .primary { flex: 0 1 8rem; min-width: 0; padding: 0 0.4rem; font-size: 0.9rem; white-space: normal }
+  .served { top: 0.3rem; width: calc(100% - 0.6rem); justify-content: space-between; font-size: 1.25rem }
+  .scales { top: 0.3rem; left: 0.6rem; font-size: 0.75rem }
+  .controls .ghost { flex-direction: column; gap: 0.1rem; padding: 0 0.35rem; font-size: 0.7rem }
+  .controls .ghost svg { width: 1.1rem; height: 1.1rem }
+}
+
+/* Phones */
+
+@media (max-width: 780px) {
   .game { height: auto; min-height: 100dvh; padding: 0 0.4rem 0.4rem }
   .masthead { gap: 0 }
   .masthead h1 { font-size: 1.2rem }
   .ghost { padding-inline: 0.6rem }
-  .cuts { flex-direction: column; gap: 0.1rem; font-size: 0.8rem }
-  .cuts i { height: 0.9rem }
   main { grid-template: "brief" auto "stage" auto "ticket" 1fr / minmax(0, 1fr) }
   .brief { padding: 0.6rem 0.9rem }
   .brief h2 { margin: 0; font-size: 1.2rem }
@@ -233,13 +247,5 @@ dialog.book { width: 52rem; max-width: calc(100vw - 1rem) }
   .ticket h3:first-child { border: 0 }
   .stage { border-radius: 0 }
   canvas { flex: none; height: clamp(19rem, 100svh - 17rem, 124vw) }
-  /* This has room for two lines, so that the buttons stay put. */
-  .advice { min-height: 3.3rem; font-size: 0.92rem; align-content: center }
-  .controls { gap: 0.1rem; padding-inline: 0.6rem }
-  .controls .primary { min-width: 6.5rem; padding-inline: 0.5rem; font-size: 0.9rem }
-  .served { top: 0.3rem; width: calc(100% - 0.6rem); justify-content: space-between; font-size: 1.25rem }
-  .scales { top: 0.3rem; left: 0.6rem; font-size: 0.75rem }
   .masthead .ghost span { position: absolute; clip-path: inset(50%) }
-  .controls .ghost { flex-direction: column; gap: 0.1rem; padding: 0 0.35rem; font-size: 0.7rem }
-  .controls .ghost svg { width: 1.1rem; height: 1.1rem }
 }

@@ -69,10 +69,11 @@ test "the sound stays off after a reload" {
   expect tab.is_visible("Unmute")
 }
 
-test "the busiest order fits a small phone, with its main button in view" {
+test "the busiest order fits a small phone or window, with its main button in view" {
   tab = open_game()
-  tab.resize(360, 700)
+  tab.resize(each(360, 790, 1170), 700)
   open_order(tab, "The wedding")
+  tab.click("Hint")
   button = tab.bounding_box("Drop it in")
   expect not tab.overflows_horizontally(css("html"))
     and not tab.overflows_horizontally(css(".controls"))
