@@ -73,7 +73,6 @@ pub proof fn blade_misses_all_of(slice: Slice, disc: Disc, x: Int, y: Int, scale
 
   spec side = slice.side(disc.center)
   spec offset = dx * y - dy * x
-  prove dx * up - dy * across == side * scale + offset
   cross_is_bounded(dx, dy, x, y, disc.radius * scale)
   margin_exceeds_offset(side, offset, disc.radius, dx * dx + dy * dy, scale)
 }
@@ -87,8 +86,9 @@ proof fn cross_is_bounded(dx: Int, dy: Int, x: Int, y: Int, reach: Int) {
 
   spec dot = dx * x + dy * y
   square_is_not_negative(dot)
+
+  // By Lagrange's identity, the two squares add up to the product of the squared lengths.
   prove cross * cross + dot * dot == (x * x + y * y) * (dx * dx + dy * dy)
-  prove (x * x + y * y) * (dx * dx + dy * dy) <= reach * reach * (dx * dx + dy * dy)
 }
 
 proof fn square_is_not_negative(n: Int) { claim n * n >= 0 }
@@ -98,7 +98,6 @@ proof fn margin_exceeds_offset(side: Int, offset: Int, radius: Int, squared: Int
   require offset * offset <= (radius * scale) * (radius * scale) * squared
   claim side * scale + offset > 0
 
-  prove side * side * (scale * scale) > radius * radius * squared * (scale * scale)
   prove (side * scale) * (side * scale) > offset * offset
 }
 
@@ -110,6 +109,4 @@ pub proof fn blade_misses_between(slice: Slice, base: Disc, tip: Disc, before: I
   spec across = (base.center.x - slice.from.x) * after + (tip.center.x - slice.from.x) * before
   spec up = (base.center.y - slice.from.y) * after + (tip.center.y - slice.from.y) * before
   claim (slice.to.x - slice.from.x) * up - (slice.to.y - slice.from.y) * across > 0
-
-  prove slice.side(base.center) * after + slice.side(tip.center) * before > 0
 }
