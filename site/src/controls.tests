@@ -1,7 +1,7 @@
 import test_tabs { becomes_true, css, wait }
 import ./playing {
-  advice, carve_first_order, color, cuts, drop_at_once, is_cherry, open_game, open_order, score,
-  swipe,
+  advice, carve_first_order, color, cuts, drop_at_once, is_cherry, is_ice, open_game, open_order,
+  score, swipe,
 }
 
 with test_tabs
@@ -28,6 +28,9 @@ test "a carved block is drawn rolled over, until it's lifted out" {
   expect advice(tab).starts_with("Lovely! The stem points 2° right")
   wait(1s)
   expect is_cherry(color(tab, 12.0, 11.0)) and not is_cherry(color(tab, 28.0, 38.0))
+
+  // The ring has turned too, and brought its bubble to the top.
+  expect is_ice(color(tab, -4.0, 117.0))
   tab.click("Keep carving")
   wait(1s)
   expect is_cherry(color(tab, 28.0, 38.0))
@@ -68,4 +71,30 @@ test "hints come one at a time, and tracing them roughly earns every star" {
   expect score(tab) == "3 / 30" and tab.texts(css(".goals small")) == ["91% left"]
   tab.click("Next order")
   expect tab.is_visible("Hint")
+}
+
+test "a stone sinks a block that's been whittled too far" {
+  tab = open_game()
+  open_order(tab, "Whisky tasting")
+  swipe(tab, -15.0, 100.0, -15.0, -100.0)
+  swipe(tab, -120.0, -30.0, 0.0, -30.0)
+  tab.click(css(".tub-mild"))
+  expect not tab.is_visible("There are none.")
+  swipe(tab, -82.0, 100.0, -82.0, -100.0)
+  drop_at_once(tab)
+  expect advice(tab) == "It sank! There's too little ice to carry the stone."
+  expect tab.is_visible("There are none.") and score(tab) == "0 / 30"
+}
+
+test "serving the last order leads to the order book" {
+  tab = open_game()
+  open_order(tab, "The wedding")
+  swipe(tab, -79.0, -131.0, 122.0, 92.0)
+  swipe(tab, -162.0, 64.0, 134.0, 111.0)
+  for next in ["To the bitter tub", "To the fierce tub", "See the book"] {
+    drop_at_once(tab)
+    tab.click(next)
+  }
+
+  expect tab.texts(css(".orders button:has(.earned) b")) == ["The wedding"]
 }

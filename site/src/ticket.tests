@@ -1,5 +1,5 @@
 import test_tabs { css }
-import ./playing { advice, aim, angles, color, cuts, is_green, is_ice, open_game }
+import ./playing { advice, aim, angles, color, cuts, is_green, is_ice, open_game, open_order }
 
 with test_tabs
 
@@ -31,4 +31,19 @@ test "the ring and the list show what a slice would do, before it's paid for" {
   expect advice(tab) == "Stem 2° right, cherry 32 mm clear. Let go to slice."
   tab.pointer_up()
   expect advice(tab) == "That looks promising. Drop it in!"
+}
+
+// The stem leans 24° to the right, and the block floats 83 mm deep, which is 13 above its middle.
+test "the beam is where the stem points, and the ice is tinted below the waterline" {
+  tab = open_game()
+  expect color(tab, 66.0, 150.0).r > 100 and color(tab, -66.0, 150.0).r < 60
+  expect color(tab, -15.0, 16.0).r - color(tab, -15.0, 10.0).r > 10
+}
+
+test "the advice says why an upright angle isn't enough" {
+  tab = open_game()
+  open_order(tab, "Ski club supper")
+  expect advice(tab) == "The stem can stand upright, but the cherry would be 10 mm too low."
+  open_order(tab, "Acrobats' ball")
+  expect advice(tab).starts_with("It could float upright, but may not roll there.")
 }
