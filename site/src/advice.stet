@@ -1,6 +1,7 @@
 // The sentences that tell the player what's happening, and what to try next.
 import ./carving { Refusal }
 import ./drop { Outcome, Stage }
+import ./forecast { Forecast }
 import ./showing { Showing }
 import ./tub { Tub }
 
@@ -13,24 +14,18 @@ pub fn explain(refusal: Refusal) -> Text {
   }
 }
 
-// Only a drop can tell for sure, since the block may roll right past the angle.
-pub fn is_promising(showings: [Showing]) -> Bool {
-  showings.any(it => it.passes() and it.rest.draws_in(0.0))
-}
-
-// Here and below, the showings are in order from the most upright.
-pub fn forecast(showings: [Showing]) -> Text {
-  nearest = showings.first() else return "No angle would be stable."
+pub fn foretell(forecast: Forecast) -> Text {
+  nearest = forecast.showings.first() else return "No angle would be stable."
   "Stem {nearest.describe_stem()}, cherry {nearest.describe_fruit()}."
 }
 
-pub fn coach(showings: [Showing], cuts_left: Int) -> Text {
-  nearest = showings.first() else return "This shape has no stable angle in this tub."
-  if is_promising(showings) {
+pub fn coach(forecast: Forecast, cuts_left: Int) -> Text {
+  nearest = forecast.showings.first() else return "This shape has no stable angle in this tub."
+  if forecast.is_promising() {
     "That looks promising. Drop it in!"
   } else if cuts_left == 0 {
     "That was your last cut. Drop it in and see, or undo a slice."
-  } else if showings.any(it => it.passes()) {
+  } else if forecast.showings.any(it => it.passes()) {
     "It could float upright, but may not roll there. Stretch the green arc to the arrow."
   } else if nearest.is_upright() {
     "The stem can stand upright, but the cherry would be {nearest.describe_fruit()}."

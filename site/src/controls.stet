@@ -34,20 +34,20 @@ live hint_label = match game.hints.size {
 
 live status = match game.phase {
   :idle if not game.job.order.tubs.has(game.tub) => advice.remind(game.tub, game.job.order.tubs)
-  :idle if game.hints.size > 0 and not advice.is_promising(game.showings) =>
+  :idle if game.hints.size > 0 and not game.forecast.is_promising() =>
     advice.introduce_hints(game.hints.size, game.job.order.solution.size)
-  :idle => advice.coach(game.showings, game.job.carving.cuts_left)
+  :idle => advice.coach(game.forecast, game.job.carving.cuts_left)
   :refused(reason) => advice.explain(reason)
   :dragging(_, _) => aiming_status("Let go to slice.")
   :steering(_, _) => aiming_status("Arrows aim, and Enter slices.")
   :dropping(_) => advice.narrate(game.frame?.stage else :rolling)
-  :landed(drop) => advice.report(drop.outcome, game.showings)
+  :landed(drop) => advice.report(drop.outcome, game.forecast.showings)
 }
 
 fn aiming_status(when_clear: Str) -> Text {
   blade = game.blade else return "Drag further to aim, or let go to leave it."
   if game.job.carving.refusal(blade) is some(reason) { return advice.explain(reason) }
-  "{advice.forecast(game.showings)} {when_clear}"
+  "{advice.foretell(game.forecast)} {when_clear}"
 }
 
 pub view Controls(on.finish) {

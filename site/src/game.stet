@@ -3,6 +3,7 @@ import storage
 import ./carving { Carving, Refusal }
 import ./drop { Drop, Frame }
 import ./effects
+import ./forecast { Forecast }
 import ./hull { Hull }
 import ./job { Job }
 import ./orders { orders }
@@ -60,7 +61,7 @@ pub live preview = tried(@job.carving, @blade)
 
 // The ring follows the preview, so the player sees what a slice would do before paying for it.
 pub live survey = Survey(Hull(@preview, @tub))
-pub live showings = all_showings(@preview.block.cherry, @survey)
+pub live forecast = Forecast(@preview.block.cherry, @survey)
 
 pub live other_tubs =
   @job.order.tubs.filter(it => it != @tub).map(it => (it, showings_in(@preview, it)))

@@ -1,6 +1,7 @@
 // The work on one order: the carving so far, and how it has done in each tub.
 import ./carving { Carving }
 import ./drop { Drop }
+import ./forecast { Forecast }
 import ./hull { Hull }
 import ./orders { Order }
 import ./showing { Showing }
@@ -47,6 +48,10 @@ pub fn Job.undo(edit self) {
 
 // Drops the carving in a tub, and remembers if it passed.
 pub fn Job.judge(edit self, tub: Tub) {
+  // A carving that's called promising never fails, and no other passes.
+  spec forecast = Forecast(old @carving.block.cherry, Survey(Hull(old @carving, tub)))
+  claim @has_passed(tub) == (old @has_passed(tub) or forecast.is_promising())
+
   survey = Survey(Hull(@carving, tub))
   :rests(rest) = Drop(survey).outcome else return
   showing = Showing(@carving.block.cherry, survey.hull, rest)

@@ -16,9 +16,9 @@ pub view Ticket() {
     </div>
     <h3>"Stable angles in the {game.tub.name} tub"</h3>
     <ul class="angles">
-      for i, showing in game.showings key i { <Angle showing={showing}/> }
+      for i, showing in game.forecast.showings key i { <Angle showing={showing}/> }
     </ul>
-    if game.showings.is_empty() { <p>"There are none."</p> }
+    if game.forecast.showings.is_empty() { <p>"There are none."</p> }
     <h3>"Reading the ring"</h3>
     <Legend has_beads={not game.other_tubs.is_empty()}/>
   </section>

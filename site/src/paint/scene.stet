@@ -32,12 +32,12 @@ pub fn paint_scene(pen: Pen, camera: Camera, block: Placement, time: F64) {
 }
 
 fn paint_angles(pen: Pen, turn: F64) {
-  paint_ring(pen, game.preview, game.survey.hull, game.showings, turn)
+  paint_ring(pen, game.preview, game.survey.hull, game.forecast.showings, turn)
   for track, (tub, showings) in game.other_tubs { paint_beads(pen, track, tub, showings, turn) }
 }
 
 fn paint_guides(pen: Pen, time: F64) {
-  if game.showings.first() is some(nearest) {
+  if game.forecast.showings.first() is some(nearest) {
     paint_waterline(pen, game.preview, game.survey.hull, nearest.rest.pose)
   }
 
