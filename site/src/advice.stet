@@ -14,6 +14,18 @@ pub fn explain(refusal: Refusal) -> Text {
   }
 }
 
+// If there's an angle that would pass, but the drop would miss it, this says where that would end.
+fn warn_of_miss(forecast: Forecast) -> Text? {
+  if forecast.is_promising() or not forecast.showings.any(it => it.passes()) { return none }
+  landing = forecast.landing else return "It could float upright, but would never settle."
+  place = "{if landing.lean is 0 | -180 | 180 { "" } else { "at " }}{landing.describe_stem()}"
+  if landing.is_upright() {
+    "It could float dry, but would end {place}, and wet."
+  } else {
+    "It could float upright, but would end {place}."
+  }
+}
+
 pub fn foretell(forecast: Forecast) -> Text {
   nearest = forecast.showings.first() else return "No angle would be stable."
   "Stem {nearest.describe_stem()}, cherry {nearest.describe_fruit()}."
@@ -23,10 +35,10 @@ pub fn coach(forecast: Forecast, cuts_left: Int) -> Text {
   nearest = forecast.showings.first() else return "This shape has no stable angle in this tub."
   if forecast.is_promising() {
     "That looks promising. Drop it in!"
+  } else if warn_of_miss(forecast) is some(warning) {
+    warning
   } else if cuts_left == 0 {
     "That was your last cut. Drop it in and see, or undo a slice."
-  } else if forecast.showings.any(it => it.passes()) {
-    "It could float upright, but may not roll there. Stretch the green arc to the arrow."
   } else if nearest.is_upright() {
     "The stem can stand upright, but the cherry would be {nearest.describe_fruit()}."
   } else {

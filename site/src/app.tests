@@ -1,7 +1,7 @@
 import test_tabs { css }
 import ./playing {
-  carve_first_order, color, cuts, drop_at_once, is_cherry, is_ice, open_game, open_order, score,
-  swipe,
+  carve_first_order, color, cuts, drop_at_once, is_cherry, is_ice, is_unlit, open_game, open_order,
+  score, swipe,
 }
 
 with test_tabs
@@ -41,8 +41,8 @@ test "an order for two tubs shows both on the ring, and is served after a pass i
   tab = open_game()
   open_order(tab, "The twins' party")
 
-  // Uncut, the hexagon floats level in the fierce tub, so there's a white bead under the arrow.
-  expect is_ice(color(tab, -1.0, 167.3)) and not is_ice(color(tab, 20.0, 167.3))
+  // Uncut, the hexagon floats level in the fierce tub, so there's a bead at the top.
+  expect is_unlit(color(tab, -1.0, 167.3)) and not is_unlit(color(tab, 20.0, 167.3))
   swipe(tab, -110.0, 81.0, 90.0, 102.0)
   swipe(tab, -123.0, 56.0, -45.0, -128.0)
   drop_at_once(tab)

@@ -23,8 +23,13 @@ pub fn Forecast.new(cherry: Cherry, survey: Survey) -> Forecast {
     }
   }
 
-  showings = all_showings(cherry, survey)
-  Forecast { landing: showings.first_where(it => it.rest.draws_in(0.0)), showings }
+  // A falling block can spin right past a stable angle, so it takes the whole drop to tell.
+  landing = match Drop(survey).outcome {
+    :rests(rest) => some(Showing(cherry, survey.hull, rest))
+    :restless | :sank => none
+  }
+
+  Forecast { showings: all_showings(cherry, survey), landing }
 }
 
 pub fn Forecast.marks(self, showing: Showing) -> Bool {

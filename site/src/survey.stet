@@ -56,8 +56,6 @@ pub fn nudge(hull: Hull, balances: [Pose], pose: Pose, tilt: F64) -> Run {
   release(hull, balances, hull.afloat(pose.angle + tilt))
 }
 
-pub fn Rest.draws_in(self, angle: F64) -> Bool { (angle - @from).floor_mod(360.0) < @to - @from }
-
 fn find_balances(hull: Hull) -> List<Pose> {
   claim every pose in result { hull.displaces_own_weight(pose) }
 

@@ -21,7 +21,6 @@ test "a slab balances on its ends too, but those angles don't count" {
   expect survey.balances.size == 4 and angles(survey) == [0, 180]
   flat = survey.rests.first_where(rest => rest.pose.angle.abs() < 1.0) else panic("no flat rest")
   expect flat.from.is_near(-90.0, 0.01) and flat.to.is_near(90.0, 0.01)
-  expect flat.draws_in(89.0) and flat.draws_in(271.0) and not flat.draws_in(91.0)
 }
 
 test "a block that sinks has no resting angle" {

@@ -45,5 +45,5 @@ test "the advice says why an upright angle isn't enough" {
   open_order(tab, "Ski club supper")
   expect advice(tab) == "The stem can stand upright, but the cherry would be 10 mm too low."
   open_order(tab, "Acrobats' ball")
-  expect advice(tab).starts_with("It could float upright, but may not roll there.")
+  expect advice(tab) == "It could float upright, but would end at 65° left."
 }

@@ -2,6 +2,7 @@
 // block that would be on top.
 import browser
 import ../carving { Carving }
+import ../forecast { Forecast }
 import ../hull { Hull, Pose }
 import ../showing { Showing, most_lean }
 import ../tub { Tub }
@@ -12,10 +13,10 @@ const ring_radius = 148.0
 const bubble_radius = 17.0
 const gold = "#ffd166"
 
-fn tint(showing: Showing) -> Text {
+fn tint(showing: Showing, is_marked: Bool = false) -> Text {
   if showing.passes() { return "#5ee6a0" }
   if showing.is_upright() { return "#ff9d5c" }
-  if showing.rest.draws_in(0.0) { "#dfe4ff" } else { "#7880bd" }
+  if is_marked { "#dfe4ff" } else { "#7880bd" }
 }
 
 // Adds an arc between two bearings to the path.
@@ -31,22 +32,22 @@ fn arc(pen: Pen, radius: F64, from: F64, to: F64) {
 }
 
 // The ring is centered on the pen's origin, and `turn` is how far the block has rolled.
-pub fn paint_ring(pen: Pen, carving: Carving, hull: Hull, showings: [Showing], turn: F64) {
+pub fn paint_ring(pen: Pen, carving: Carving, hull: Hull, forecast: Forecast, turn: F64) {
   paint_target(pen, turn + carving.block.cherry.bearing())
   for tick in 0..72 {
     outward = toward(turn + F64(tick) * 5.0)
     line(pen, outward * (ring_radius + 5.0), outward * (ring_radius + 7.5), "#ffffff30", 0.7)
   }
 
-  for showing in showings {
+  for showing in forecast.showings {
     pen.begin_path()
     arc(pen, ring_radius, turn - showing.rest.to + 1.5, turn - showing.rest.from - 1.5)
-    stroke(pen, tint(showing), 3.2)
+    stroke(pen, tint(showing, is_marked: forecast.marks(showing)), 3.2)
   }
 
-  for showing in reverse showings {
+  for showing in reverse forecast.showings {
     place = toward(turn - showing.rest.pose.angle) * ring_radius
-    placed(pen, place, 0.0, () => paint_bubble(pen, carving, hull, showing))
+    placed(pen, place, 0.0, () => paint_bubble(pen, carving, hull, showing, forecast.marks(showing)))
   }
 
   trace_polygon(pen, [
@@ -72,7 +73,7 @@ fn paint_target(pen: Pen, bearing: F64) {
 }
 
 // A bubble has a small picture of the carving as it would float.
-fn paint_bubble(pen: Pen, carving: Carving, hull: Hull, showing: Showing) {
+fn paint_bubble(pen: Pen, carving: Carving, hull: Hull, showing: Showing, is_marked: Bool) {
   (pose, cherry) = (showing.rest.pose, carving.block.cherry)
   corners = hull.outline.map(corner => corner.turned(pose.angle))
   scale = (bubble_radius - 2.5) / (corners.map(corner => corner.length()).max() else 1.0)
@@ -88,10 +89,11 @@ fn paint_bubble(pen: Pen, carving: Carving, hull: Hull, showing: Showing) {
   dot(pen, fruit, 2.2, "#e81c42")
   pen.restore()
   trace_circle(pen, Vector {}, bubble_radius)
-  stroke(pen, tint(showing), 2.0)
+  stroke(pen, tint(showing, is_marked), 2.0)
 }
 
-// Marks the stable angles in another of the order's tubs, on a track outside the ring.
+// Shows the stable angles in another of the order's tubs, on a track outside the ring. None is lit
+// as a landing, since the ring has just one, which is for the chosen tub.
 pub fn paint_beads(pen: Pen, track: Int, tub: Tub, showings: [Showing], turn: F64) {
   for showing in showings {
     place = toward(turn - showing.rest.pose.angle) * (171.0 + 10.0 * F64(track))

@@ -32,7 +32,7 @@ pub fn paint_scene(pen: Pen, camera: Camera, block: Placement, time: F64) {
 }
 
 fn paint_angles(pen: Pen, turn: F64) {
-  paint_ring(pen, game.preview, game.survey.hull, game.forecast.showings, turn)
+  paint_ring(pen, game.preview, game.survey.hull, game.forecast, turn)
   for track, (tub, showings) in game.other_tubs { paint_beads(pen, track, tub, showings, turn) }
 }
 
