@@ -2,6 +2,7 @@
 import ./carving { Refusal }
 import ./drop { Outcome, Stage }
 import ./forecast { Forecast }
+import ./job { Job }
 import ./showing { Showing }
 import ./tub { Tub }
 
@@ -18,26 +19,46 @@ pub fn explain(refusal: Refusal) -> Text {
 fn warn_of_miss(forecast: Forecast) -> Text? {
   if forecast.is_promising() or not forecast.showings.any(it => it.passes()) { return none }
   landing = forecast.landing else return "It could float upright, but would never settle."
-  place = "{if landing.lean is 0 | -180 | 180 { "" } else { "at " }}{landing.describe_stem()}"
-  if landing.is_upright() {
-    "It could float dry, but would end {place}, and wet."
+  preposition = if landing.lean is 0 | -180 | 180 { "pointing" } else { "at" }
+  "It could float upright, but would end {preposition} {landing.describe_stem()}."
+}
+
+// Says where a drop would end, for a slice that's being aimed.
+pub fn foretell(forecast: Forecast) -> Text {
+  if forecast.showings.is_empty() { return "No angle would be stable." }
+  if warn_of_miss(forecast) is some(warning) { return warning }
+  landing = forecast.landing else return "It would never settle."
+  "Stem {landing.describe_stem()}, cherry {landing.describe_fruit()}."
+}
+
+// A promise or a warning always comes first. What follows it is kept short, because another line of
+// advice would move the canvas or the buttons.
+pub fn coach(forecast: Forecast, job: Job, tub: Tub, hints_shown: Int) -> Text {
+  is_practice = not job.order.tubs.has(tub)
+  if forecast.is_promising() {
+    "That looks promising. {if is_practice { remind(tub, job.order.tubs) } else { "Drop it in!" }}"
+  } else if warn_of_miss(forecast) is some(warning) {
+    warning + aside(is_practice, hints_shown > 0, job.carving.cuts_left)
+  } else if is_practice {
+    remind(tub, job.order.tubs)
+  } else if hints_shown > 0 {
+    introduce_hints(hints_shown, job.order.solution.size)
   } else {
-    "It could float upright, but would end {place}."
+    suggest(forecast.showings, job.carving.cuts_left)
   }
 }
 
-pub fn foretell(forecast: Forecast) -> Text {
-  nearest = forecast.showings.first() else return "No angle would be stable."
-  "Stem {nearest.describe_stem()}, cherry {nearest.describe_fruit()}."
+table aside(is_practice: Bool, shows_hints: Bool, cuts_left: Int) -> Str {
+  true | _    | _ => " This tub is only for practice."
+  _    | true | _ => " Try the purple hints on a fresh block."
+  _    | _    | 0 => " That was your last cut, so undo one."
+  _    | _    | _ => ""
 }
 
-pub fn coach(forecast: Forecast, cuts_left: Int) -> Text {
-  nearest = forecast.showings.first() else return "This shape has no stable angle in this tub."
-  if forecast.is_promising() {
-    "That looks promising. Drop it in!"
-  } else if warn_of_miss(forecast) is some(warning) {
-    warning
-  } else if cuts_left == 0 {
+// This is for a carving that has no passing angle. The most upright of its showings comes first.
+fn suggest(showings: [Showing], cuts_left: Int) -> Text {
+  nearest = showings.first() else return "This shape has no stable angle in this tub."
+  if cuts_left == 0 {
     "That was your last cut. Drop it in and see, or undo a slice."
   } else if nearest.is_upright() {
     "The stem can stand upright, but the cherry would be {nearest.describe_fruit()}."
@@ -64,12 +85,12 @@ pub fn report(outcome: Outcome, showings: [Showing]) -> Text {
   }
 }
 
-pub fn remind(trying: Tub, ordered: [Tub]) -> Text {
+fn remind(trying: Tub, ordered: [Tub]) -> Text {
   wanted = if ordered is [only] { "{only.name} brine" } else { "{ordered.size} other tubs" }
   "The {trying.name} tub is only for practice. This order is for {wanted}."
 }
 
-pub fn introduce_hints(shown: Int, total: Int) -> Text {
+fn introduce_hints(shown: Int, total: Int) -> Text {
   if total == 1 {
     return "On a fresh block, the chef would slice along the purple line."
   }

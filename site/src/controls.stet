@@ -33,10 +33,7 @@ live hint_label = match game.hints.size {
 }
 
 live status = match game.phase {
-  :idle if not game.job.order.tubs.has(game.tub) => advice.remind(game.tub, game.job.order.tubs)
-  :idle if game.hints.size > 0 and not game.forecast.is_promising() =>
-    advice.introduce_hints(game.hints.size, game.job.order.solution.size)
-  :idle => advice.coach(game.forecast, game.job.carving.cuts_left)
+  :idle => advice.coach(game.forecast, game.job, game.tub, game.hints.size)
   :refused(reason) => advice.explain(reason)
   :dragging(_, _) => aiming_status("Let go to slice.")
   :steering(_, _) => aiming_status("Arrows aim, and Enter slices.")

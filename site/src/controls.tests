@@ -51,7 +51,8 @@ test "a pass in a practice tub leads back to the ordered one" {
   tab = open_game()
   carve_first_order(tab)
   tab.click(css(".tub-bitter"))
-  expect advice(tab) == "The bitter tub is only for practice. This order is for fierce brine."
+  expect advice(tab)
+    == "That looks promising. The bitter tub is only for practice. This order is for fierce brine."
   drop_at_once(tab)
   tab.click("To the fierce tub")
   expect tab.attribute(css(".tub-fierce"), "aria-pressed") == "true"

@@ -1,6 +1,6 @@
 // What the page says and shows of a drop before it's made.
 import test_tabs
-import ./playing { advice, color, drop_at_once, is_unlit, open_game, open_order, score, swipe }
+import ./playing { advice, aim, color, drop_at_once, is_unlit, open_game, open_order, score, swipe }
 
 with test_tabs
 
@@ -13,7 +13,9 @@ test "a block that would roll past its upright angle isn't called promising" {
   )
   tab = open_game()
   open_order(tab, title)
-  swipe(tab, x1, y1, x2, y2)
+  aim(tab, x1, y1, x2, y2)
+  expect advice(tab) == "It could float upright, but would end at {stem}. Let go to slice."
+  tab.pointer_up()
   expect advice(tab) == "It could float upright, but would end at {stem}."
   drop_at_once(tab)
   expect advice(tab) == "Not yet. The stem points {stem}, and the cherry is {depth} mm too low."

@@ -29,7 +29,8 @@ test "the cuts run out, and a fresh block brings them all back" {
   tab = open_game()
   for x in [-90.0, -70.0, -50.0] { swipe(tab, x, 90.0, x, -90.0) }
 
-  expect advice(tab) == "That was your last cut. Drop it in and see, or undo a slice."
+  expect advice(tab)
+    == "It could float upright, but would end at 56° right. That was your last cut, so undo one."
   swipe(tab, -30.0, 90.0, -30.0, -90.0)
   expect advice(tab) == "You have no cuts left. Undo a slice to get one back."
   expect cuts(tab) == "0 cuts left" and is_ice(color(tab, -40.0, -50.0))

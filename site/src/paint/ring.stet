@@ -47,7 +47,12 @@ pub fn paint_ring(pen: Pen, carving: Carving, hull: Hull, forecast: Forecast, tu
 
   for showing in reverse forecast.showings {
     place = toward(turn - showing.rest.pose.angle) * ring_radius
-    placed(pen, place, 0.0, () => paint_bubble(pen, carving, hull, showing, forecast.marks(showing)))
+    placed(
+      pen,
+      place,
+      0.0,
+      () => paint_bubble(pen, carving, hull, showing, forecast.marks(showing)),
+    )
   }
 
   trace_polygon(pen, [
