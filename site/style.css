@@ -145,12 +145,24 @@ canvas { flex: 1 1 0; width: 100%; min-height: 0; touch-action: none; cursor: cr
 
 .angles .good { color: #0d6b3d; font-weight: 700 }
 .angles .passes { background: #c9f2d9 }
+.angles .landing { outline: 2px solid #232650; outline-offset: -2px }
+
+.landing b {
+  flex: none;
+  align-self: center;
+  padding: 0 0.3rem;
+  border-radius: 1rem;
+  background: #232650;
+  color: white;
+  font-size: 0.7rem;
+}
 
 .legend li { display: flex; align-items: center; gap: 0.55rem; margin: 0.3rem 0; font-size: 0.84rem }
 .legend i { flex: none; width: 1.15rem; height: 1.15rem }
 .bubble { border: 2px solid #232650; border-radius: 50%; background: linear-gradient(white 45%, #5aa5e6 0) }
 .bubble.judged { border-color: #f07f2e #f07f2e #1fa866 #1fa866 }
 .beam { background: linear-gradient(#f0b429, #f0b42940); clip-path: polygon(0 0, 100% 0, 70% 100%, 30% 100%) }
+.arrow { background: #232650; clip-path: polygon(50% 10%, 100% 90%, 0 90%) }
 .arc { border-top: 4px solid #7880bd; border-radius: 50%; translate: 0 30% }
 .waterline { border-top: 2px dotted #2373b8; translate: 0 45% }
 .bead { border-radius: 50%; background: #aab0e0; font: 700 0.7rem/1.15rem var(--font-sans); text-align: center }

@@ -24,6 +24,7 @@ pub fn color(tab: BrowserTab, x: F64, y: F64) -> TestColor {
 }
 
 pub fn is_ice(seen: TestColor) -> Bool { seen.r > 120 and seen.g > 180 and seen.b > 220 }
+pub fn is_white(seen: TestColor) -> Bool { (seen.r, seen.g, seen.b) == (255, 255, 255) }
 pub fn is_green(seen: TestColor) -> Bool { seen.r < 130 and seen.g > 200 and seen.b < 190 }
 pub fn is_unlit(seen: TestColor) -> Bool { (seen.r, seen.g, seen.b) == (120, 128, 189) }
 pub fn is_cherry(seen: TestColor) -> Bool { seen.r > 170 and seen.g < 90 and seen.b < 110 }

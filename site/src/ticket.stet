@@ -60,8 +60,11 @@ view TubButton(tub: Tub) {
 }
 
 view Angle(showing: Showing) {
-  <li class.passes={showing.passes()}>
+  is_marked = game.forecast.marks(showing)
+
+  <li class.passes={showing.passes()} class.landing={is_marked}>
     <span class.good={showing.is_upright()}>"Stem {showing.describe_stem()}"</span>
+    if is_marked { <b>"ends here"</b> }
     <span class.good={showing.is_dry()}>"Cherry {showing.describe_fruit()}"</span>
   </li>
 }

@@ -21,7 +21,7 @@ test "the ring has a bubble above and below a flat block, and none beside it" {
   expect not is_ice(color(tab, 143.0, 5.0)) and not is_ice(color(tab, -153.0, 5.0))
 }
 
-// The slice turns the bubble about 23° clockwise, to (58, 136), and its arc reaches the arrow.
+// The slice turns the bubble about 23° clockwise, to (58, 136), and its arc reaches the top.
 test "the ring and the list show what a slice would do, before it's paid for" {
   tab = open_game()
   expect not is_green(color(tab, -74.0, 128.0))

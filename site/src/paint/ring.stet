@@ -12,11 +12,12 @@ import ./shapes { Pen, dot, fill, line, placed, stroke, trace_circle, trace_poly
 const ring_radius = 148.0
 const bubble_radius = 17.0
 const gold = "#ffd166"
+const lit = "#dfe4ff"
+const unlit = "#7880bd"
 
-fn tint(showing: Showing, is_marked: Bool = false) -> Text {
+fn tint(showing: Showing, plain: Str = unlit) -> Text {
   if showing.passes() { return "#5ee6a0" }
-  if showing.is_upright() { return "#ff9d5c" }
-  if is_marked { "#dfe4ff" } else { "#7880bd" }
+  if showing.is_upright() { "#ff9d5c" } else { plain }
 }
 
 // Adds an arc between two bearings to the path.
@@ -39,27 +40,35 @@ pub fn paint_ring(pen: Pen, carving: Carving, hull: Hull, forecast: Forecast, tu
     line(pen, outward * (ring_radius + 5.0), outward * (ring_radius + 7.5), "#ffffff30", 0.7)
   }
 
+  // A bright arc would look like the way that the block goes, so only the landing's is lit.
   for showing in forecast.showings {
     pen.begin_path()
     arc(pen, ring_radius, turn - showing.rest.to + 1.5, turn - showing.rest.from - 1.5)
-    stroke(pen, tint(showing, is_marked: forecast.marks(showing)), 3.2)
+    stroke(pen, if forecast.marks(showing) { tint(showing, plain: lit) } else { unlit }, 3.2)
   }
 
   for showing in reverse forecast.showings {
     place = toward(turn - showing.rest.pose.angle) * ring_radius
-    placed(
-      pen,
-      place,
-      0.0,
-      () => paint_bubble(pen, carving, hull, showing, forecast.marks(showing)),
-    )
+    placed(pen, place, 0.0, () => paint_bubble(pen, carving, hull, showing))
   }
 
+  if forecast.landing is some(landing) {
+    bearing = turn - landing.rest.pose.angle
+    placed(pen, toward(bearing) * ring_radius, bearing, () => paint_mark(pen))
+  }
+}
+
+// The landing's bubble gets a halo and an arrow. The arrow is inside the ring, where no bead can be
+// under it, and has a dark edge so that it shows against the ice.
+fn paint_mark(pen: Pen) {
+  trace_circle(pen, Vector {}, bubble_radius + 3.5)
+  stroke(pen, "white", 2.5)
   trace_polygon(pen, [
-    Vector { y: 171.0 },
-    Vector { x: 6.0, y: 183.0 },
-    Vector { x: -6.0, y: 183.0 },
+    Vector { y: -23.0 },
+    Vector { x: 10.0, y: -39.0 },
+    Vector { x: -10.0, y: -39.0 },
   ])
+  stroke(pen, "#171a3a", 3.0)
   fill(pen, "white")
 }
 
@@ -78,7 +87,7 @@ fn paint_target(pen: Pen, bearing: F64) {
 }
 
 // A bubble has a small picture of the carving as it would float.
-fn paint_bubble(pen: Pen, carving: Carving, hull: Hull, showing: Showing, is_marked: Bool) {
+fn paint_bubble(pen: Pen, carving: Carving, hull: Hull, showing: Showing) {
   (pose, cherry) = (showing.rest.pose, carving.block.cherry)
   corners = hull.outline.map(corner => corner.turned(pose.angle))
   scale = (bubble_radius - 2.5) / (corners.map(corner => corner.length()).max() else 1.0)
@@ -94,7 +103,7 @@ fn paint_bubble(pen: Pen, carving: Carving, hull: Hull, showing: Showing, is_mar
   dot(pen, fruit, 2.2, "#e81c42")
   pen.restore()
   trace_circle(pen, Vector {}, bubble_radius)
-  stroke(pen, tint(showing, is_marked), 2.0)
+  stroke(pen, tint(showing), 2.0)
 }
 
 // Shows the stable angles in another of the order's tubs, on a track outside the ring. None is lit

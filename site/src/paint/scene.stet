@@ -25,6 +25,13 @@ pub fn paint_scene(pen: Pen, camera: Camera, block: Placement, time: F64) {
     paint_cherry(pen, game.preview.block.cherry)
   })
 
+  // The ring's arrow may lie on the ice, so the waterline goes under it.
+  if not game.is_in_tub and game.forecast.showings.first() is some(nearest) {
+    placed(pen, block.origin, block.angle, () => {
+      paint_waterline(pen, game.preview, game.survey.hull, nearest.rest.pose)
+    })
+  }
+
   placed(pen, block.origin, 0.0, () => paint_angles(pen, block.angle))
   if not game.is_in_tub {
     placed(pen, block.origin, block.angle, () => paint_guides(pen, time))
@@ -37,10 +44,6 @@ fn paint_angles(pen: Pen, turn: F64) {
 }
 
 fn paint_guides(pen: Pen, time: F64) {
-  if game.forecast.showings.first() is some(nearest) {
-    paint_waterline(pen, game.preview, game.survey.hull, nearest.rest.pose)
-  }
-
   for hint in game.hints { paint_hint(pen, hint) }
 
   if game.is_newcomer { paint_demonstration(pen, time) }
