@@ -17,6 +17,8 @@ pub fn explain(refusal: Refusal) -> Text {
 
 // If there's an angle that would pass, but the drop would miss it, this says where that would end.
 fn warn_of_miss(forecast: Forecast) -> Text? {
+  claim if forecast.is_promising() { result is none }
+
   if forecast.is_promising() or not forecast.showings.any(it => it.passes()) { return none }
   landing = forecast.landing else return "It could float upright, but would never settle."
   preposition = if landing.lean is 0 | -180 | 180 { "pointing" } else { "at" }
@@ -34,6 +36,8 @@ pub fn foretell(forecast: Forecast) -> Text {
 // A promise or a warning always comes first. What follows it is kept short, because another line of
 // advice would move the canvas or the buttons.
 pub fn coach(forecast: Forecast, job: Job, tub: Tub, hints_shown: Int) -> Text {
+  claim result.starts_with("That looks promising.") == forecast.is_promising()
+
   is_practice = not job.order.tubs.has(tub)
   if forecast.is_promising() {
     "That looks promising. {if is_practice { remind(tub, job.order.tubs) } else { "Drop it in!" }}"
