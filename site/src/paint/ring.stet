@@ -58,8 +58,8 @@ pub fn paint_ring(pen: Pen, carving: Carving, hull: Hull, forecast: Forecast, tu
   }
 }
 
-// The landing's bubble gets a halo and an arrow. The arrow is inside the ring, where no bead can be
-// under it, and has a dark edge so that it shows against the ice.
+// The landing's bubble gets a halo and an arrow. The arrow is inside the ring, where no bead can
+// cover it, and has a dark edge so that it shows against the ice.
 fn paint_mark(pen: Pen) {
   trace_circle(pen, Vector {}, bubble_radius + 3.5)
   stroke(pen, "white", 2.5)
