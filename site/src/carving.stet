@@ -22,6 +22,7 @@ pub type Carving {
 
 pub fn Carving.new(take block: Block, cuts: Size) -> Carving {
   claim result.cuts_allowed == cuts and result.cuts_left == cuts
+  claim identical(result.block, block)
 
   Carving { block, cuts_allowed: cuts, cuts_left: cuts, slices: [] }
 }

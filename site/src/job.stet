@@ -21,9 +21,22 @@ pub type Job {
   pub readonly passes: List<Pass>,
 }
   claim @carving.cuts_left + @carving.slices.size == @order.cuts
+  claim identical(@carving.block, @order.block)
   claim every pass in @passes { pass.showing.passes() }
+  // Each pass holds the real landing, in its own tub, of the carving as it is now.
+  claim every pass in @passes { lands_as(@carving, pass.tub, pass.showing) }
+
+// Whether a drop of the carving in this tub comes to rest, and shows the cherry just so.
+pub spec fn lands_as(carving: Carving, tub: Tub, showing: Showing) -> Bool {
+  hull = Hull(carving, tub)
+  Drop(Survey(hull)).outcome is :rests(rest)
+    and identical(showing, Showing(carving.block.cherry, hull, rest))
+}
 
 pub fn Job.new(take order: Order) -> Job {
+  claim identical(result.order, order)
+  claim result.carving.slices.is_empty() and result.passes.is_empty()
+
   Job { carving: Carving(order.block, order.cuts), order, passes: [] }
 }
 
@@ -34,13 +47,15 @@ pub fn Job.cut(edit self, stroke: Slice) {
   }
 
   claim if fails { identical(self, old self) }
+  claim identical(@order, old @order)
 
   @carving.cut(stroke)
   @passes.clear()
 }
 
 pub fn Job.undo(edit self) {
-  claim @passes.is_empty()
+  claim @passes.is_empty() and identical(@order, old @order)
+  claim @carving.slices == (old @carving.slices)[..max(old @carving.slices.size - 1, 0)]
 
   @carving.undo()
   @passes.clear()
@@ -51,6 +66,15 @@ pub fn Job.judge(edit self, tub: Tub) {
   // A carving that's called promising never fails, and no other passes.
   spec forecast = Forecast(old @carving.block.cherry, Survey(Hull(old @carving, tub)))
   claim @has_passed(tub) == (old @has_passed(tub) or forecast.is_promising())
+
+  // A drop adds this tub's pass at most, and leaves everything else as it was.
+  claim identical(@carving, old @carving) and identical(@order, old @order)
+  claim every other: Tub { other == tub or @has_passed(other) == old @has_passed(other) }
+  claim if forecast.landing is some(showing) and showing.passes() and not old @has_passed(tub) {
+    identical(@passes, old @passes + [Pass { tub, showing }])
+  } else {
+    identical(@passes, old @passes)
+  }
 
   survey = Survey(Hull(@carving, tub))
   :rests(rest) = Drop(survey).outcome else return

@@ -53,3 +53,12 @@ test "a crooked stem and a wasteful slice each cost a star" {
   job.judge(:fierce)
   expect job.stars() == stars
 }
+
+fn leans(job: Job) -> List<(Tub, Int)> { job.passes.map(pass => (pass.tub, pass.showing.lean)) }
+
+test "each tub keeps the lean of its own landing, through a failed drop and a repeated one" {
+  var job = solved(orders[4])
+  for tub in [Tub.bitter, :mild, :fierce, :bitter] { job.judge(tub) }
+
+  expect leans(job) == [(:bitter, 2), (:fierce, -7)] and job.carving == solved(orders[4]).carving
+}

@@ -37,6 +37,8 @@ pub type Survey {
   }
 
 pub fn Survey.new(take hull: Hull) -> Survey {
+  claim identical(result.hull, hull)
+
   balances = find_balances(hull)
   var rests = List<Rest>()
   for balance, pose in balances {
