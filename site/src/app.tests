@@ -37,6 +37,22 @@ test "a worse carving doesn't lose the stars of a better one" {
   expect tab.texts(css(".goals li:not(:has(.earned))")) == ["Stem within 3°"]
 }
 
+// The second slice leaves 85.2% or 84.48%, as job.tests works out.
+test "the ticket and the score agree on the edge of the star for ice" {
+  tab = open_game()
+  swipe(tab, 15.0, 90.0, 125.0, -50.0)
+  swipe(tab, -90.0, -65.0, 90.0, -65.0)
+  drop_at_once(tab)
+  expect tab.texts(css(".goals li:not(:has(.earned)) .short")) == ["84% left"]
+  expect tab.count(css(".goals .earned")) == 2 and score(tab) == "2 / 30"
+  tab.click("Undo")
+  swipe(tab, -90.0, -66.0, 90.0, -66.0)
+  expect tab.texts(css(".goals small:not(.short)")) == ["85% left"]
+  expect tab.count(css(".goals .earned")) == 0
+  drop_at_once(tab)
+  expect tab.count(css(".goals .earned")) == 3 and score(tab) == "3 / 30"
+}
+
 test "an order for two tubs shows both on the ring, and is served after a pass in each" {
   tab = open_game()
   open_order(tab, "The twins' party")

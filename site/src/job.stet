@@ -96,6 +96,25 @@ pub fn Job.stars(self) -> Stars {
     any pass in @passes { pass.tub == tub }
   }
 
+  // A served order loses a star for a crooked stem in any ordered tub, and one for wasted ice.
+  spec is_crooked = any pass in @passes {
+    @order.tubs.has(pass.tub) and not (-3 <= pass.showing.lean <= 3)
+  }
+
+  spec is_wasteful = @carving.percent_kept() < @order.percent_to_keep
+  claim if result > 0 {
+    result == 3 - (if is_crooked { 1 } else { 0 }) - (if is_wasteful { 1 } else { 0 })
+  }
+
+  // Whatever was dropped before, the caterer never gets a carving that floats worse than its stars.
+  claim every tub in @order.tubs {
+    every showing: Showing {
+      if result > 0 and lands_as(@carving, tub, showing) {
+        showing.clearance > 0.0 and showing.lean.abs() <= (if result == 3 { 3 } else { 10 })
+      }
+    }
+  }
+
   if not @is_served() { return 0 }
   1 + (if @is_plumb() { 1 } else { 0 }) + (if @is_generous() { 1 } else { 0 })
 }

@@ -1,4 +1,6 @@
+import ./block { Block, Cherry }
 import ./orders { orders }
+import ./slice { Point }
 
 fn solved(order: Order) -> Job {
   var job = Job(order)
@@ -61,4 +63,50 @@ test "each tub keeps the lean of its own landing, through a failed drop and a re
   for tub in [Tub.bitter, :mild, :fierce, :bitter] { job.judge(tub) }
 
   expect leans(job) == [(:bitter, 2), (:fierce, -7)] and job.carving == solved(orders[4]).carving
+}
+
+fn dropped(order: Order, slices: [Slice], tubs: [Tub]) -> Job {
+  var job = Job(order)
+  for slice in slices { job.cut(slice) }
+  for tub in tubs { job.judge(tub) }
+
+  job
+}
+
+// The leans are 3.4° and 3.7°. In a mirror, the first order's stem leans left.
+test "a stem at 3° earns its star and one at 4° doesn't, on either side" {
+  (x, lean, stars) = each((20, 3, 3), (21, 4, 2))
+  side = each(1, -1)
+  cherry = Cherry(Point(28 * side, 38), -25.0 * F64(side))
+  order = Order { ..orders[0], block: Block { ..orders[0].block, cherry } }
+  job = dropped(order, [Slice(x * side, 90, (x + 110) * side, -50)], [:fierce])
+  expect leans(job) == [(:fierce, -lean * side)] and job.stars() == stars
+}
+
+// Of 210 × 140, the first slice takes a triangle of 74.29 × 94.55. The second takes a strip that's
+// 4, 4.5 or 5 mm thick in the middle, which leaves 85.2%, 84.8% or 84.48%. The order asks for 85%.
+test "exactly the percent to keep earns its star, as it's shown, and one less doesn't" {
+  (left, right, percent, stars) = each((-66, -66, 85, 3), (-66, -65, 85, 3), (-65, -65, 84, 2))
+  job = dropped(orders[0], [Slice(15, 90, 125, -50), Slice(-900, left, 900, right)], [:fierce])
+  expect job.carving.percent_kept() == percent and job.stars() == stars
+}
+
+test "a crooked pass in a practice tub costs nothing, before the ordered drop or after it" {
+  job = dropped(orders[4], orders[4].solution, each([Tub.fierce, :bitter], [Tub.bitter, :fierce]))
+  expect leans(job).has((:fierce, -7)) and job.stars() == 3
+}
+
+test "a plumb pass in a practice tub earns nothing, and doesn't make up for a crooked one" {
+  var job = dropped(orders[0], [Slice(21, 90, 131, -50)], [:bitter])
+  expect job.stars() == 0
+  job.judge(:fierce)
+  expect leans(job) == [(:bitter, -3), (:fierce, -4)] and job.stars() == 2
+}
+
+test "a crooked pass in just one of the ordered tubs costs the star, whichever that is" {
+  (x, salty, fierce) = each((120, -3, -4), (115, -4, -1))
+  tubs = each([Tub.salty, :fierce], [Tub.fierce, :salty])
+  job = dropped(orders[6], [Slice.at(6, 92), Slice.at(113, 92), Slice(x, -90, x, 90)], tubs)
+  expect leans(job).has((:salty, salty)) and leans(job).has((:fierce, fierce))
+  expect job.is_generous() and job.stars() == 2
 }

@@ -12,6 +12,7 @@ pub fn Progress.total(self) -> Int { orders.sum(order => Int(@stars(order.id))) 
 pub fn Progress.record(edit self, id: Str, earned: Stars) {
   claim @stars(id) == max(old @stars(id), earned)
   claim every other, stars in old @best { @stars(other) >= stars }
+  claim every other: Text { other == id or @best.get(other) == (old @best).get(other) }
 
   if earned > @stars(id) { @best[id] = earned }
 }
