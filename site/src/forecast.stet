@@ -9,6 +9,8 @@ import ./survey { Survey }
 pub type Forecast { pub readonly showings: List<Showing>, pub readonly landing: Showing? }
 
 pub fn Forecast.new(cherry: Cherry, survey: Survey) -> Forecast {
+  claim identical(result.showings, all_showings(cherry, survey))
+
   spec drop = Drop(survey)
   claim match drop.outcome {
     :rests(rest) => identical(result.landing, some(Showing(cherry, survey.hull, rest)))
@@ -20,6 +22,13 @@ pub fn Forecast.new(cherry: Cherry, survey: Survey) -> Forecast {
   claim every showing in result.showings {
     if result.marks(showing) {
       identical(showing.rest.pose, drop.frames[drop.frames.size - 1].pose)
+    }
+  }
+
+  // No two angles are ever marked.
+  claim every i, one in result.showings {
+    every j, other in result.showings {
+      if result.marks(one) and result.marks(other) { i == j }
     }
   }
 

@@ -41,9 +41,26 @@ pub fn Showing.describe_fruit(self) -> Text {
   "{distance} mm {if @is_dry() { "clear" } else { "too low" }}"
 }
 
+pub spec fn has_no_repeats(showings: [Showing]) -> Bool {
+  every i, one in showings {
+    every j, other in showings { i == j or one.rest.balance != other.rest.balance }
+  }
+}
+
 // The one that's nearest to upright comes first.
 pub fn all_showings(cherry: Cherry, survey: Survey) -> List<Showing> {
   claim result.size == survey.rests.size
+  claim every i in 1..result.size { result[i - 1].lean.abs() <= result[i].lean.abs() }
+
+  // Each stable angle is there once, with its own lean and clearance, and nothing else is.
+  claim every rest in survey.rests {
+    any showing in result { identical(showing.rest, rest) }
+  }
+
+  claim has_no_repeats(result)
+  claim every showing in result {
+    any rest in survey.rests { identical(showing, Showing(cherry, survey.hull, rest)) }
+  }
 
   survey.rests.map(rest => Showing(cherry, survey.hull, rest)).sorted_by(it => it.lean.abs())
 }

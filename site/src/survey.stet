@@ -35,6 +35,10 @@ pub type Survey {
       or nudge(@hull, @balances, pose, -5.0).end != balance
       or (any rest in @rests { rest.balance == balance })
   }
+  // Nor is any there twice.
+  claim every later in 0..@rests.size {
+    every earlier in 0..later { @rests[earlier].balance < @rests[later].balance }
+  }
 
 pub fn Survey.new(take hull: Hull) -> Survey {
   claim identical(result.hull, hull)
