@@ -1,7 +1,7 @@
 // A block and the slices that have been taken off it.
 import ./block { Block, Cherry, Material, Trinket }
 import ./polygon
-import ./slice { Slice }
+import ./slice { Slice, separates, touches }
 import ./vector { Vector }
 
 // A slice that takes off fewer square millimeters than this has missed, and costs nothing.
@@ -19,6 +19,23 @@ pub type Carving {
   claim every slice in @slices {
     slice.spares(@block.cherry.fruit()) and slice.spares(@block.cherry.stem_end())
   }
+  // No slice goes through a stone or a cork. Its line only crosses one that's already off, whole.
+  claim every trinket in @block.trinkets {
+    every i, slice in @slices {
+      not touches(slice, trinket.disc) or any j in 0..i { takes_off(@slices[j], trinket, @block) }
+    }
+  }
+
+// Whether the whole trinket is on the other side of the line from the cherry.
+pub spec fn takes_off(line: Slice, trinket: Trinket, block: Block) -> Bool {
+  not touches(line, trinket.disc) and separates(line, trinket.disc.center, block.cherry.center)
+}
+
+pub spec fn touches_cherry(line: Slice, cherry: Cherry) -> Bool {
+  touches(line, cherry.fruit())
+    or touches(line, cherry.stem_end())
+    or separates(line, cherry.center, cherry.tip)
+}
 
 pub fn Carving.new(take block: Block, cuts: Size) -> Carving {
   claim result.cuts_allowed == cuts and result.cuts_left == cuts
@@ -36,6 +53,10 @@ pub fn Carving.outline(self) -> List<Vector> {
 
 // The trinkets that haven't been sliced away.
 pub fn Carving.trinkets(self) -> List<Trinket> {
+  claim every trinket in @block.trinkets {
+    result.has(trinket) != any slice in @slices { takes_off(slice, trinket, @block) }
+  }
+
   @block.trinkets.filter(trinket => @slices.all(slice => slice.spares(trinket.disc)))
 }
 
@@ -55,6 +76,25 @@ pub fn Carving.offcut(self, stroke: Slice) -> List<Vector> {
 }
 
 pub fn Carving.refusal(self, stroke: Slice) -> Refusal? {
+  // A fair slice is accepted, and no other is.
+  spec misses = stroke.from == stroke.to or polygon.measure(@offcut(stroke)).area < 1.0
+  claim (result is none)
+    == (@cuts_left > 0
+      and not misses
+      and not touches_cherry(stroke, @block.cherry)
+      and every trinket in @trinkets() { not touches(stroke, trinket.disc) })
+
+  // The reason that the player is given is true.
+  claim match result {
+    some(:no_cuts_left) => @cuts_left == 0
+    some(:touches_cherry) => touches_cherry(stroke, @block.cherry)
+    some(:hits(material)) => any trinket in @trinkets() {
+      trinket.material == material and touches(stroke, trinket.disc)
+    }
+    some(:misses) => misses
+    none => true
+  }
+
   cherry = @block.cherry
   slice = facing(stroke, cherry)
   if @cuts_left == 0 { return :no_cuts_left }

@@ -35,6 +35,29 @@ test "a stone can be sliced away whole, and is then no longer in the way" {
   expect carving.trinkets().is_empty() and carving.refusal(Slice(35, 0, 35, 10)) is none
 }
 
+// The trinket reaches from y = -43 to y = -27. The slanted line is 3x − 4y = 205, which is just
+// 8 mm from its center, and the next is 0.2 mm further off.
+test "a slice may pass close to a stone or a cork, on either side, but can't graze it" {
+  material = each(Material.stone, Material.cork)
+  block = Block { ..fresh().block, trinkets: [Trinket(material, Point(35, -35), 8)] }
+  for grazing in [across(-27), across(-43), Slice(-1, -52, 39, -22)] {
+    expect Carving(block, 1).refusal(grazing) == :hits(material)
+    expect Carving(block, 1).refusal(grazing.reversed()) == :hits(material)
+  }
+
+  for (close, left) in [(across(-26), 0), (across(-44), 1), (Slice(0, -51, 40, -21), 0)] {
+    var carving = Carving(block, 1)
+    carving.cut(close)
+    expect carving.trinkets().size == left
+  }
+}
+
+// The first line takes a corner of 1 × 1.9 / 2, and the second one of 1 × 2.1 / 2.
+test "a slice has to take a square millimeter" {
+  expect fresh().refusal(Slice(49, 50, 59, 31)) == :misses
+  expect fresh().refusal(Slice(49, 50, 59, 29)) is none
+}
+
 test "undo brings back the ice and the cut, but no more" {
   var carving = fresh(cuts: 1)
   carving.cut(across(0))

@@ -41,9 +41,16 @@ pub fn Job.new(take order: Order) -> Job {
 }
 
 pub fn Job.cut(edit self, stroke: Slice) {
+  claim succeeds == (old @carving.refusal(stroke) is none)
+
   // A drop says nothing about a shape that has changed since.
   claim if succeeds {
     @passes.is_empty() and @carving.cuts_left == old @carving.cuts_left - 1
+  }
+
+  claim if succeeds {
+    @carving.slices == old @carving.slices + [stroke]
+      or @carving.slices == old @carving.slices + [stroke.reversed()]
   }
 
   claim if fails { identical(self, old self) }

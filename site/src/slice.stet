@@ -34,18 +34,51 @@ pub fn Slice.at(bearing: Int, distance: Int) -> Slice {
   Slice { from: Point.nearest(middle - half), to: Point.nearest(middle + half) }
 }
 
-pub fn Slice.reversed(self) -> Slice { Slice { from: @to, to: @from } }
+pub fn Slice.reversed(self) -> Slice {
+  claim every point: Point { twice_area(result, point) == -twice_area(self, point) }
+  claim every disc: Disc { touches(result, disc) == touches(self, disc) }
+
+  Slice { from: @to, to: @from }
+}
 
 // This is positive for a point on the side that's kept, and zero for one on the line.
 pub fn Slice.side(self, point: Point) -> Int {
+  claim result == twice_area(self, point)
+
   (@to.x - @from.x) * (point.y - @from.y) - (@to.y - @from.y) * (point.x - @from.x)
 }
 
 // Whether the whole disc is on the side that's kept. One that's just grazed isn't spared.
 pub fn Slice.spares(self, disc: Disc) -> Bool {
+  claim result == (twice_area(self, disc.center) > 0 and not touches(self, disc))
+
   (dx, dy) = (@to.x - @from.x, @to.y - @from.y)
   side = @side(disc.center)
   side > 0 and side * side > disc.radius * disc.radius * (dx * dx + dy * dy)
+}
+
+// Whether the line comes within the disc's radius of its center, whichever way it was drawn. Claims
+// judge `spares` and `side` by this, so it calls neither.
+pub spec fn touches(line: Slice, disc: Disc) -> Bool {
+  opaque
+
+  claim if twice_area(line, disc.center) == 0 { result }
+
+  (dx, dy) = (line.to.x - line.from.x, line.to.y - line.from.y)
+  area = twice_area(line, disc.center)
+  area * area <= disc.radius * disc.radius * (dx * dx + dy * dy)
+}
+
+// Whether the line runs between two points that aren't on it.
+pub spec fn separates(line: Slice, one: Point, other: Point) -> Bool {
+  (twice_area(line, one) > 0) != (twice_area(line, other) > 0)
+}
+
+// This is for the triangle that the point makes with the line's ends. It's negative on the right.
+pub spec fn twice_area(line: Slice, point: Point) -> Int {
+  opaque
+  (line.to.x - line.from.x) * (point.y - line.from.y)
+    - (line.to.y - line.from.y) * (point.x - line.from.x)
 }
 
 pub fn Slice.length(self) -> F64 { (@to.vector() - @from.vector()).length() }
@@ -109,4 +142,33 @@ pub proof fn blade_misses_between(slice: Slice, base: Disc, tip: Disc, before: I
   spec across = (base.center.x - slice.from.x) * after + (tip.center.x - slice.from.x) * before
   spec up = (base.center.y - slice.from.y) * after + (tip.center.y - slice.from.y) * before
   claim (slice.to.x - slice.from.x) * up - (slice.to.y - slice.from.y) * across > 0
+}
+
+// A line that's said to touch a disc really does: the point of it that's nearest to the center is
+// in the disc. That point is (x / scale, y / scale) from the center.
+pub proof fn blade_meets_part_of(line: Slice, disc: Disc) {
+  require touches(line, disc), line.from != line.to
+
+  spec dx = line.to.x - line.from.x
+  spec dy = line.to.y - line.from.y
+  spec scale = dx * dx + dy * dy
+  spec x = twice_area(line, disc.center) * dy
+  spec y = -twice_area(line, disc.center) * dx
+  claim scale > 0 and x * x + y * y <= disc.radius * disc.radius * scale * scale
+
+  spec across = (disc.center.x - line.from.x) * scale + x
+  spec up = (disc.center.y - line.from.y) * scale + y
+  claim dx * up - dy * across == 0
+
+  spec area = twice_area(line, disc.center)
+  square_is_not_negative(dx)
+  square_is_not_negative(dy)
+  prove scale > 0
+  prove x * x + y * y == area * area * scale
+  scaling_keeps_order(area * area, disc.radius * disc.radius * scale, scale)
+}
+
+proof fn scaling_keeps_order(less: Int, more: Int, scale: Int) {
+  require less <= more, scale > 0
+  claim less * scale <= more * scale
 }

@@ -1,5 +1,5 @@
 import test_tabs { css, open_blank_tab, wait }
-import ./playing { advice, aim, color, cuts, is_ice, open_game, pixel, point, swipe }
+import ./playing { advice, aim, color, cuts, is_ice, open_game, open_order, pixel, point, swipe }
 
 with test_tabs
 
@@ -23,6 +23,15 @@ test "a slice through the cherry or past the ice is explained, and costs nothing
   expect advice(tab) == "No slice may touch the cherry or its stem."
   swipe(tab, 120.0, 90.0, 120.0, -90.0)
   expect advice(tab) == "That line misses the ice." and cuts(tab) == "3 cuts left"
+}
+
+test "a slice through a cork or a stone is explained, and costs nothing" {
+  (title, x, name) = each(("Champagne toast", 20.0, "cork"), ("Whisky tasting", -62.0, "stone"))
+  tab = open_game()
+  open_order(tab, title)
+  swipe(tab, x, 90.0, x, -90.0)
+  expect advice(tab) == "The blade can't go through the {name}. Slice to one side of it."
+  expect tab.count(css(".cuts .spent")) == 0
 }
 
 test "the cuts run out, and a fresh block brings them all back" {
