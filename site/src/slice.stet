@@ -134,14 +134,45 @@ proof fn margin_exceeds_offset(side: Int, offset: Int, radius: Int, squared: Int
   prove (side * scale) * (side * scale) > offset * offset
 }
 
-// A slice that spares both ends of a stem misses every point between them. The point divides the
-// stem in the ratio `before` to `after`.
-pub proof fn blade_misses_between(slice: Slice, base: Disc, tip: Disc, before: Int, after: Int) {
+// A slice that spares both ends of a stem misses all of it, taking it to be as thick as its tip.
+// The point is (x / scale, y / scale) from the one that divides the stem in the ratio `before` to
+// `after`.
+pub proof fn blade_misses_between(
+  slice: Slice,
+  base: Disc,
+  tip: Disc,
+  before: Int,
+  after: Int,
+  x: Int,
+  y: Int,
+) {
   require slice.spares(base), slice.spares(tip), before > 0, after > 0
 
-  spec across = (base.center.x - slice.from.x) * after + (tip.center.x - slice.from.x) * before
-  spec up = (base.center.y - slice.from.y) * after + (tip.center.y - slice.from.y) * before
+  spec scale = before + after
+
+  require x * x + y * y <= base.radius * base.radius * scale * scale
+  require x * x + y * y <= tip.radius * tip.radius * scale * scale
+
+  spec across = (base.center.x - slice.from.x) * after + (tip.center.x - slice.from.x) * before + x
+  spec up = (base.center.y - slice.from.y) * after + (tip.center.y - slice.from.y) * before + y
   claim (slice.to.x - slice.from.x) * up - (slice.to.y - slice.from.y) * across > 0
+
+  blade_misses_all_of(slice, base, x, y, scale)
+  blade_misses_all_of(slice, tip, x, y, scale)
+  spec offset = (slice.to.x - slice.from.x) * y - (slice.to.y - slice.from.y) * x
+  mean_keeps_margin(slice.side(base.center), slice.side(tip.center), offset, before, after)
+}
+
+proof fn mean_keeps_margin(base: Int, tip: Int, offset: Int, before: Int, after: Int) {
+  require before > 0, after > 0
+  require base * (before + after) + offset > 0, tip * (before + after) + offset > 0
+  claim base * after + tip * before + offset > 0
+
+  if base <= tip {
+    scaling_keeps_order(base, tip, before)
+  } else {
+    scaling_keeps_order(tip, base, after)
+  }
 }
 
 // A line that's said to touch a disc really does: the point of it that's nearest to the center is
