@@ -2,7 +2,7 @@
 import random
 import ./carving { Carving }
 import ./hull { Hull }
-import ./model { Model }
+import ./model { Dip, Fate, Model, grain }
 import ./orders { orders }
 import ./polygon { measure }
 import ./showing { all_showings }
@@ -71,4 +71,85 @@ test "each of its stable angles has the model's depth, lean and clearance" {
   }
 
   expect seen >= 48
+}
+
+fn is_within_a_grain(one: F64, other: F64) -> Bool {
+  ((one - other + 180.0).floor_mod(360.0) - 180.0).abs() <= grain
+}
+
+fn to_nearer_crest(dip: Dip) -> F64 { min(dip.angle - dip.from, dip.to - dip.angle) }
+
+// Returns the model's dips, once the ring has been checked against them.
+fn check_ring(carving: Carving, model: Model, tub: Tub) -> List<Dip> {
+  ring = all_showings(carving.block.cherry, Survey(Hull(carving, tub))).map(it => it.rest)
+  dips = model.dips(tub)
+  for dip in dips {
+    bubbles = ring.count(rest => is_within_a_grain(rest.pose.angle, dip.angle))
+    match dip.fate {
+      :returns => expect bubbles == 1
+      :topples => expect bubbles == 0
+      :unclear => expect bubbles <= 1
+    }
+  }
+
+  // The game's search can step over a ripple, and an arc then runs on to the next crest.
+  has_ripple = dips.any(dip => to_nearer_crest(dip) <= 2.0)
+  for rest in ring {
+    dip = dips.first_where(it => is_within_a_grain(rest.pose.angle, it.angle))
+      else panic("the ring has an angle that isn't a dip")
+    crests = if has_ripple { dips } else { [dip] }
+    expect crests.any(it => is_within_a_grain(rest.from, it.from))
+    expect crests.any(it => is_within_a_grain(rest.to, it.to))
+  }
+
+  dips
+}
+
+test "the ring has each of the model's stable angles once, and no other" {
+  set_time_limit(120s)
+  var dips = List<Dip>()
+  for (carving, model) in lopsided(each(0..10), 25) {
+    for tub in Tub.all { dips.append(check_ring(carving, model, tub)) }
+  }
+
+  // The model has to decide nearly every dip, or it would show little.
+  expect dips.size >= 150 and dips.count(dip => dip.fate == :unclear) <= dips.size / 40
+}
+
+test "so does the ring of each order at every step of the chef's carving, from the uncut block" {
+  set_time_limit(120s)
+  order = orders[each(0..10)]
+  var carving = Carving(copy order.block, order.cuts)
+  for taken in 0..=order.solution.size {
+    if taken > 0 { carving.cut(order.solution[taken - 1]) }
+    model = Model(order.block, order.solution[..taken])
+    for tub in Tub.all { expect not check_ring(carving, model, tub).is_empty() }
+  }
+}
+
+test "a ripple that's too narrow for the search to see isn't a stable angle anyway" {
+  (carving, model) = lopsided(6, 6)[5]
+  ripple = Dip { angle: 161.0, from: 110.0, to: 162.25, fate: :topples }
+  expect check_ring(carving, model, :salty).has(ripple)
+}
+
+test "a dip counts if its nearer crest is a little beyond a nudge, and not if it's a little short" {
+  (order_number, stroke, tub, width, fate) = each(
+    (9, Slice(996, 125, -1003, 55), Tub.salty, 4.75, Fate.topples),
+    (3, Slice(-1001, 71, 974, -241), Tub.fierce, 4.25, Fate.topples),
+    (8, Slice(824, 573, -908, -427), Tub.salty, 6.0, Fate.returns),
+  )
+  var carving = Carving(copy orders[order_number].block, 1)
+  carving.cut(stroke)
+  dips = check_ring(carving, Model(carving.block, [stroke]), tub)
+  expect dips.any(dip => to_nearer_crest(dip) == width and dip.fate == fate)
+}
+
+// Its drop creeps over a nearly level shoulder at -19°, and is still there when the time is up.
+test "a carving that never rests hasn't stopped at an angle that the ring lacks" {
+  stroke = Slice(70, -116, 123, 57)
+  var carving = Carving(copy orders[4].block, 1)
+  carving.cut(stroke)
+  dips = check_ring(carving, Model(carving.block, [stroke]), :bitter)
+  expect dips.map(dip => dip.angle) == [82.75, 330.75]
 }

@@ -1,6 +1,7 @@
-// A second account of how a carving floats, to check the game's against. It takes only the block and
-// the strokes, has its own densities, and calls none of the game's geometry. Where the game clips
-// polygons and looks for a turning force of zero, this adds up strips and looks for the least energy.
+// A second account of how a carving floats, to check the game's against. It takes only the block
+// and the strokes, has its own densities, and calls none of the game's geometry. Where the game
+// clips polygons and looks for a turning force of zero, this adds up strips and looks for the least
+// energy.
 import math { pi }
 import ./block { Block, Material }
 import ./slice { Point, Slice }
@@ -9,15 +10,15 @@ import ./tub { Tub }
 const ice = 0.917
 
 table brine(tub: Tub) -> F64 {
-  :mild => 1.1
-  :salty => 1.2
+  :mild   => 1.1
+  :salty  => 1.2
   :bitter => 1.35
   :fierce => 1.55
 }
 
 table filling(material: Material) -> F64 {
   :stone => 2.7
-  :cork => 0.24
+  :cork  => 0.24
 }
 
 pub data Spot { x: F64, y: F64 }
@@ -53,6 +54,7 @@ fn corners_of(faces: [Face]) -> List<Spot> {
         x: (a.reach * b.outward.y - b.reach * a.outward.y) / sine,
         y: (b.reach * a.outward.x - a.reach * b.outward.x) / sine,
       }
+
       if faces.all(face => face.keeps(corner)) { corners.push(corner) }
     }
   }
@@ -141,17 +143,28 @@ pub fn Model.new(block: Block, strokes: [Slice]) -> Model {
 
   corners = corners_of(faces)
   (_, whole) = Shape(faces, corners, 0.0).flood(1e9)
-  var things = block.trinkets.map(it => (spot(it.disc.center), F64(it.disc.radius), filling(it.material)))
+  var things =
+    block.trinkets.map(it => (spot(it.disc.center), F64(it.disc.radius), filling(it.material)))
   things.push((fruit, 10.0, 1.06))
 
   var mass = Tally {}
   mass.add(whole.amount * ice, whole.center())
   for (place, radius, density) in things {
-    if faces.all(face => face.keeps(place)) { mass.add(pi * radius * radius * (density - ice), place) }
+    if faces.all(face => face.keeps(place)) {
+      mass.add(pi * radius * radius * (density - ice), place)
+    }
   }
 
   tip = spot(block.cherry.tip)
-  Model { faces, corners, fruit, tip, area: whole.amount, weight: mass.amount, center: mass.center() }
+  Model {
+    faces,
+    corners,
+    fruit,
+    tip,
+    area: whole.amount,
+    weight: mass.amount,
+    center: mass.center(),
+  }
 }
 
 pub fn Model.sinks(self, tub: Tub) -> Bool { @weight >= @area * brine(tub) }
@@ -171,4 +184,53 @@ pub fn Model.held_at(self, tub: Tub, angle: F64) -> Floating {
     lean: (fruit.x - tip.x).atan2(tip.y - fruit.y).to_degrees(),
     clearance: fruit.y - 10.0 - surface,
   }
+}
+
+// What a nudge of 5° does to a block at the bottom of a dip. It's `unclear` where that would depend
+// on the block's speed and drag, which the model knows nothing of.
+pub type Fate = returns | topples | unclear
+
+// An angle of least energy. The energy climbs from it as far as the crests at `from` and `to`.
+pub data Dip { angle: F64, from: F64, to: F64, fate: Fate }
+
+// The model tries an angle every quarter of a degree.
+pub const grain = 0.25
+const grains = 1440
+const nudge_grains = 20
+
+pub fn Model.dips(self, tub: Tub) -> List<Dip> {
+  var dips = List<Dip>()
+  if @sinks(tub) { return dips }
+  energies = List.filled_by(grains, i => @held_at(tub, F64(i) * grain).energy)
+  for i in 0..grains {
+    (back, ahead) = (slope(energies, i, -1), slope(energies, i, 1))
+    if back.is_empty() or ahead.is_empty() { continue }
+    dips.push(Dip {
+      angle: F64(i) * grain,
+      from: F64(i - back.size) * grain,
+      to: F64(i + ahead.size) * grain,
+      fate: fate(back, ahead),
+    })
+  }
+
+  dips
+}
+
+// The energy that's been gained at each grain from the start, for as long as it climbs.
+fn slope(energies: [F64], start: Int, direction: Int) -> List<F64> {
+  var gains = List<F64>()
+  loop {
+    gain = energies[(start + direction * (gains.size + 1)).floor_mod(grains)] - energies[start]
+    if gain <= (gains.last() else 0.0) { return gains }
+    gains.push(gain)
+  }
+}
+
+// A block returns if the nudge leaves it short of one crest, and too low to swing over the other.
+fn fate(back: [F64], ahead: [F64]) -> Fate {
+  narrower = min(back.size, ahead.size)
+  if narrower < nudge_grains { return :topples }
+  gained = max(back[nudge_grains - 1], ahead[nudge_grains - 1])
+  lower_crest = min(back[back.size - 1], ahead[ahead.size - 1])
+  if gained < lower_crest { :returns } else { :unclear }
 }
