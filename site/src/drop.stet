@@ -32,6 +32,16 @@ pub fn Drop.new(survey: Survey) -> Drop {
       and identical(result.frames[result.frames.size - 1].pose, rest.pose)
   }
 
+  claim (result.outcome is :sank) == not survey.hull.can_float()
+
+  // A floating block whose fall stops at a stable angle is never refused it, or moved to another.
+  spec fall = release(survey.hull, survey.balances, hanging_pose(survey.hull.center))
+  claim every known in survey.rests {
+    if survey.hull.can_float() and fall.end == known.balance {
+      result.outcome is :rests(rest) and identical(rest, known)
+    }
+  }
+
   var run = release(survey.hull, survey.balances, hanging_pose(survey.hull.center))
   if not survey.hull.can_float() {
     sinking = run.path[..sinking_frames].map(pose => Frame { pose, stage: :rolling })

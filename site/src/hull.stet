@@ -28,6 +28,8 @@ pub type Hull {
 }
 
 pub fn Hull.new(carving: Carving, tub: Tub) -> Hull {
+  claim result.tub == tub
+
   corners = carving.outline()
   ice = polygon.measure(corners)
   var weight = ice.area * ice_density
@@ -61,12 +63,15 @@ pub fn Hull.place(self, point: Vector, pose: Pose) -> Vector {
 }
 
 pub fn Hull.displaces_own_weight(self, pose: Pose) -> Bool {
+  // Other claims rely on this test, so the tolerance is spelled out here too.
+  claim result == ((@lift(pose).displaced - @weight).abs() <= @weight * 0.0001)
+
   (@lift(pose).displaced - @weight).abs() <= @weight * weight_tolerance
 }
 
 // Returns the pose in which the block would float if it were held at this angle.
 pub fn Hull.afloat(self, angle: F64) -> Pose {
-  claim @displaces_own_weight(result)
+  claim @displaces_own_weight(result) and identical(result.angle, angle)
 
   reach = @outline.sum(corner => corner.length())
   var low = -reach, high = reach

@@ -39,6 +39,16 @@ fn Motion.has_stopped_at(self, balance: Pose) -> Bool {
 // Lets the block go, and follows it until it stops at one of the poses in which it balances.
 pub fn release(hull: Hull, balances: [Pose], from: Pose) -> Run {
   claim if result.end is some(end) { 0 <= end < balances.size }
+  claim result.path.size > 1 and identical(result.path[0], from)
+
+  // A block that's said to have stopped somewhere is there, and any other was given 90 seconds.
+  spec last = result.path[result.path.size - 1]
+  claim if result.end is some(end) {
+    wrapped(last.angle - balances[end].angle).abs() < 0.2
+      and last.height.is_near(balances[end].height, 0.2)
+  } else {
+    result.path.size == 1 + 90 * steps_a_second
+  }
 
   var motion = Motion { pose: from }
   var path: List<Pose> = [from]

@@ -59,6 +59,9 @@ pub fn Survey.new(take hull: Hull) -> Survey {
 }
 
 pub fn nudge(hull: Hull, balances: [Pose], pose: Pose, tilt: F64) -> Run {
+  claim identical(result.path[0].angle, pose.angle + tilt)
+  claim hull.displaces_own_weight(result.path[0])
+
   release(hull, balances, hull.afloat(pose.angle + tilt))
 }
 
