@@ -1,0 +1,77 @@
+// When the page gives a verdict, and what it saves.
+import test_tabs { becomes_true, css, wait }
+import ./orders { orders }
+import ./playing { carve_first_order, drop_at_once, open_game, open_order, score, swipe }
+
+with test_tabs
+
+test "a drop that's watched to its end serves the order, and not before" {
+  tab = open_game()
+  carve_first_order(tab)
+  tab.click("Drop it in")
+  wait(1s)
+  expect score(tab) == "0 / 30" and tab.texts(css("mark")) == ["ordered"]
+  expect becomes_true(8s, () => tab.is_visible("Served!"))
+  expect score(tab) == "3 / 30" and tab.texts(css("mark")) == ["passed"]
+}
+
+// This carving would pass in either tub.
+test "choosing another tub calls off a drop, and neither tub gets its pass" {
+  set_time_limit(120s)
+  (first, second) = each(("Fierce", "Bitter"), ("Bitter", "Fierce"))
+  tab = open_game()
+  carve_first_order(tab)
+  tab.click(css(".tubs b", text: first))
+  tab.click("Drop it in")
+  wait(1s)
+  tab.click(css(".tubs b", text: second))
+  wait(8s)
+  expect tab.is_visible("Drop it in") and tab.texts(css("mark")) == ["ordered"]
+  expect score(tab) == "0 / 30"
+}
+
+test "a fresh block has none of the last one's passes" {
+  tab = open_game()
+  carve_first_order(tab)
+  drop_at_once(tab)
+  tab.click("Fresh block")
+  expect tab.texts(css("mark")) == ["ordered"] and tab.count(css(".goals .earned")) == 0
+}
+
+// The first two carve the same order, for three stars and for two.
+test "tabs whose drops overlap keep each other's best stars" {
+  set_time_limit(120s)
+  (better, worse, other) = (open_game(), open_game(), open_game())
+  carve_first_order(better)
+  swipe(worse, 33.0, 90.0, 143.0, -50.0)
+  open_order(other, "The picnic")
+  swipe(other, -33.0, 128.0, -121.0, -52.0)
+  for label in ["Drop it in", "Skip ahead"] {
+    for tab in [better, worse, other] { tab.click(label) }
+  }
+
+  expect worse.count(css(".served .earned")) == 2
+  worse.reload()
+  for tab in [better, worse, other] { expect score(tab) == "6 / 30" }
+}
+
+test "a damaged save counts for nothing, and new stars are still kept" {
+  tab = open_game()
+  tab.store(:local, "progress", each(`{"best":{"tea":4}}`, `{"best":`))
+  tab.reload()
+  expect score(tab) == "0 / 30"
+  carve_first_order(tab)
+  drop_at_once(tab)
+  tab.reload()
+  expect score(tab) == "3 / 30"
+}
+
+test "once every order is served, the page opens at the first" {
+  tab = open_game()
+  entries = orders.map(order => `"` + order.id + `":2`).join(",")
+  tab.store(:local, "progress", `{"best":{` + entries + "}}")
+  tab.reload()
+  expect tab.texts(css("h2")) == ["Afternoon tea"] and score(tab) == "20 / 30"
+  tab.click("Orders")
+  expect tab.screen().contains("You've earned 20 of 30 stars.")
+}
