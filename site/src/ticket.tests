@@ -1,5 +1,8 @@
 import test_tabs { css }
-import ./playing { advice, aim, angles, color, cuts, is_green, is_ice, open_game, open_order }
+import ./playing {
+  advice, aim, angles, color, cuts, is_green, is_ice, is_unlit, open_game, open_order,
+}
+import ./vector { toward }
 
 with test_tabs
 
@@ -19,6 +22,19 @@ test "the ring has a bubble above and below a flat block, and none beside it" {
   tab = open_game()
   expect is_ice(color(tab, -5.0, 153.0)) and is_ice(color(tab, -5.0, -143.0))
   expect not is_ice(color(tab, 143.0, 5.0)) and not is_ice(color(tab, -153.0, 5.0))
+}
+
+// A bubble's rim is 165 mm from the middle at its farthest, and is green if its angle would pass.
+test "a lopsided block has a bubble for each angle in its list, and only the passing one is green" {
+  tab = open_game()
+  open_order(tab, "Acrobats' ball")
+  expect tab.count(css(".angles li")) == 4
+  for bearing in [-156.0, 145.0, -84.0, 8.0, 75.0] {
+    rim = toward(bearing) * 165.0
+    seen = color(tab, rim.x, rim.y)
+    expect is_green(seen) == (bearing == -156.0)
+    expect is_unlit(seen) == [145.0, -84.0, 8.0].has(bearing)
+  }
 }
 
 // The slice turns the bubble about 23° clockwise, to (58, 136), and its arc reaches the top.
