@@ -167,12 +167,6 @@ proof fn mean_keeps_margin(base: Int, tip: Int, offset: Int, before: Int, after:
   require before > 0, after > 0
   require base * (before + after) + offset > 0, tip * (before + after) + offset > 0
   claim base * after + tip * before + offset > 0
-
-  if base <= tip {
-    scaling_keeps_order(base, tip, before)
-  } else {
-    scaling_keeps_order(tip, base, after)
-  }
 }
 
 // A line that's said to touch a disc really does: the point of it that's nearest to the center is
@@ -191,15 +185,10 @@ pub proof fn blade_meets_part_of(line: Slice, disc: Disc) {
   spec up = (disc.center.y - line.from.y) * scale + y
   claim dx * up - dy * across == 0
 
-  spec area = twice_area(line, disc.center)
   square_is_not_negative(dx)
   square_is_not_negative(dy)
-  prove scale > 0
-  prove x * x + y * y == area * area * scale
-  scaling_keeps_order(area * area, disc.radius * disc.radius * scale, scale)
-}
 
-proof fn scaling_keeps_order(less: Int, more: Int, scale: Int) {
-  require less <= more, scale > 0
-  claim less * scale <= more * scale
+  // So the first claim is the test in `touches`, with both sides multiplied by the scale.
+  spec area = twice_area(line, disc.center)
+  prove x * x + y * y == area * area * scale
 }
