@@ -53,6 +53,7 @@ pub fn Carving.outline(self) -> List<Vector> {
 
 // The trinkets that haven't been sliced away.
 pub fn Carving.trinkets(self) -> List<Trinket> {
+  claim every trinket in result { @block.trinkets.has(trinket) }
   claim every trinket in @block.trinkets {
     result.has(trinket) != any slice in @slices { takes_off(slice, trinket, @block) }
   }
