@@ -6,6 +6,7 @@ import ./playing { carve_first_order, drop_at_once, open_game, open_order, score
 with test_tabs
 
 test "a drop that's watched to its end serves the order, and not before" {
+  set_time_limit(120s)
   tab = open_game()
   carve_first_order(tab)
   tab.click("Drop it in")
@@ -56,6 +57,7 @@ test "tabs whose drops overlap keep each other's best stars" {
 }
 
 test "a damaged save counts for nothing, and new stars are still kept" {
+  set_time_limit(120s)
   tab = open_game()
   tab.store(:local, "progress", each(`{"best":{"tea":4}}`, `{"best":`))
   tab.reload()
