@@ -2,7 +2,7 @@ import random
 import ./carving { Carving }
 import ./hull { Hull }
 import ./orders { orders }
-import ./samples { ballasted, slab, whittled }
+import ./samples { ballasted, carved, slab, whittled }
 import ./slice { Slice }
 import ./tub { Tub }
 import ./vector { wrapped }
@@ -26,6 +26,12 @@ test "a slab that lands balanced on its end is toppled by the nudge" {
   drop = Drop(Survey(Hull(slab(100.0, 130.0), :salty)))
   expect stages(drop)[..3] == [:rolling, :pushed(5.0), :toppling]
   expect drop.outcome is :rests(rest) and rest.pose.angle.is_near(90.0, 0.01)
+}
+
+test "a block that lingers near a crest rolls off it by itself, before any nudge" {
+  drop = Drop(Survey(Hull(carved(9, [(231, 66)]), :salty)))
+  expect drop.outcome is :rests(rest) and rest.pose.angle.is_near(-65.56, 0.01)
+  expect not stages(drop).has(:toppling)
 }
 
 expect Drop(Survey(Hull(ballasted(100.0), :mild))).outcome == :sank

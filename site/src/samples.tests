@@ -1,6 +1,7 @@
 // Blocks that several files of tests share.
 import ./block { Block, Cherry, Trinket, rectangle }
 import ./carving { Carving }
+import ./orders { orders }
 import ./slice { Disc, Point, Slice }
 
 // A rectangle whose cherry is `rise` above its middle, with the stem pointing up.
@@ -21,6 +22,15 @@ pub fn whittled(strokes: [(i8, i8, i8, i8)]) -> Carving {
   for (x1, y1, x2, y2) in strokes {
     carving.cut(Slice(x1, y1, x2, y2)) catch _ { continue }
   }
+
+  carving
+}
+
+// An order's block, after slices that each have a bearing and a distance from its middle.
+pub fn carved(order_number: Int, slices: [(Int, Int)]) -> Carving {
+  order = orders[order_number]
+  var carving = Carving(copy order.block, order.cuts)
+  for (bearing, distance) in slices { carving.cut(Slice.at(bearing, distance)) }
 
   carving
 }

@@ -1,4 +1,4 @@
-import ./samples { ballasted, slab, whittled }
+import ./samples { ballasted, carved, slab, whittled }
 import ./tub { Tub }
 import ./vector { Vector }
 
@@ -65,4 +65,9 @@ test "a shallow dip that survives a small push, but not a nudge, doesn't count" 
   dip = survey.balances.find_where(pose => pose.angle.is_near(-65.8, 0.1)) else panic("no dip")
   expect nudge(survey.hull, survey.balances, survey.balances[dip], each(-2.0, 2.0)).end == dip
   expect angles(survey) == [22, 67, 207]
+}
+
+test "an angle counts if a nudge leaves the block just short of a crest" {
+  survey = Survey(Hull(carved(3, [(280, 84)]), :mild))
+  expect angles(survey).has(54)
 }
