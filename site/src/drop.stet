@@ -52,7 +52,7 @@ pub fn Drop.new(survey: Survey) -> Drop {
   var end = run.end, tilt = nudge_angle
   for _ in 0..=most_topples {
     balance = end else break
-    pose = survey.balances[balance]
+    pose = survey.balances[balance].pose
     end = film_nudge(edit frames, survey, balance, tilt)
     if end == balance {
       tilt = -tilt
@@ -75,7 +75,7 @@ pub fn Drop.frame_at(self, seconds: F64) -> Frame? {
 
 // Returns the balance that the block stops at afterward.
 fn film_nudge(edit frames: List<Frame>, survey: Survey, balance: Int, tilt: F64) -> Int? {
-  start = survey.balances[balance]
+  start = survey.balances[balance].pose
   for frame in 0..push_frames {
     angle = start.angle + tilt * F64(frame) / F64(push_frames)
     frames.push(Frame { pose: survey.hull.afloat(angle), stage: :pushed(tilt) })

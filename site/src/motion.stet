@@ -13,6 +13,13 @@ const roll_gravity = 7000.0
 const bob_drag = 3.6
 const roll_drag = 3.0
 
+// A balance's angle is known to within this many degrees.
+const balance_error = 0.001
+
+// A pose in which the brine doesn't turn the block. Tipped a little, it's turned back into a dip,
+// or away from a crest.
+pub data Balance { pose: Pose, is_dip: Bool }
+
 data Motion { pose: Pose, rise: F64 = 0.0, spin: F64 = 0.0 }
 
 // `path` has a pose for each step. `end` is the position of the balance that the block stopped at,
@@ -29,23 +36,29 @@ fn Motion.step(edit self, hull: Hull) {
   @pose.angle += @spin * step_time
 }
 
-fn Motion.has_stopped_at(self, balance: Pose) -> Bool {
+fn Motion.lingers_at(self, balance: Pose) -> Bool {
   is_slow = @spin.abs() < 0.5 and @rise.abs() < 1.0
   is_slow
     and wrapped(@pose.angle - balance.angle).abs() < 0.2
     and @pose.height.is_near(balance.height, 0.2)
 }
 
+// A block stays on a crest only if it was let go right on it, as a symmetric one is. Any other is
+// just passing, however slowly.
+fn Balance.can_hold(self, from: Pose) -> Bool {
+  @is_dip or wrapped(from.angle - @pose.angle).abs() < balance_error
+}
+
 // Lets the block go, and follows it until it stops at one of the poses in which it balances.
-pub fn release(hull: Hull, balances: [Pose], from: Pose) -> Run {
+pub fn release(hull: Hull, balances: [Balance], from: Pose) -> Run {
   claim if result.end is some(end) { 0 <= end < balances.size }
   claim result.path.size > 1 and identical(result.path[0], from)
 
   // A block that's said to have stopped somewhere is there, and any other was given 90 seconds.
   spec last = result.path[result.path.size - 1]
   claim if result.end is some(end) {
-    wrapped(last.angle - balances[end].angle).abs() < 0.2
-      and last.height.is_near(balances[end].height, 0.2)
+    wrapped(last.angle - balances[end].pose.angle).abs() < 0.2
+      and last.height.is_near(balances[end].pose.height, 0.2)
   } else {
     result.path.size == 1 + 90 * steps_a_second
   }
@@ -55,7 +68,7 @@ pub fn release(hull: Hull, balances: [Pose], from: Pose) -> Run {
   for _ in 0..most_steps {
     motion.step(hull)
     path.push(motion.pose)
-    end = balances.find_where(balance => motion.has_stopped_at(balance))
+    end = balances.find_where(it => motion.lingers_at(it.pose) and it.can_hold(from))
     if end is not none { return Run { path, end } }
   }
 

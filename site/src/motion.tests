@@ -20,7 +20,7 @@ fn final_angle(hull: Hull, from: Pose) -> F64 {
 fn check_release(survey: Survey, from: Pose) {
   run = release(survey.hull, survey.balances, from)
   expect run.end is some(end)
-    and wrapped(survey.balances[end].angle - final_angle(survey.hull, from)).abs() < 0.01
+    and wrapped(survey.balances[end].pose.angle - final_angle(survey.hull, from)).abs() < 0.01
 }
 
 test "a block that's let go near any balance is said to stop where it really would" {
@@ -39,7 +39,7 @@ test "a block that's let go near any balance is said to stop where it really wou
       for balance in survey.balances {
         for reach in [-8.0, -0.3, -0.02, 0.02, 0.3, 8.0] {
           tilt = reach * (0.5 + rng.float() / 2.0)
-          check_release(survey, survey.hull.afloat(balance.angle + tilt))
+          check_release(survey, survey.hull.afloat(balance.pose.angle + tilt))
         }
       }
     }

@@ -1,6 +1,6 @@
 // Finds the angles at which a block can rest.
 import ./hull { Hull, Pose }
-import ./motion { Run, release }
+import ./motion { Balance, Run, release }
 import ./vector { wrapped }
 
 // A nudge tips the block by this many degrees, and lets go.
@@ -19,20 +19,20 @@ pub data Rest { balance: Int, pose: Pose, from: F64, to: F64 }
 // `balances` has every pose that was found to have no turning force, including those that topple.
 pub type Survey {
   pub readonly hull: Hull,
-  pub readonly balances: List<Pose>,
+  pub readonly balances: List<Balance>,
   pub readonly rests: List<Rest>,
 }
   claim every rest in @rests { @hull.displaces_own_weight(rest.pose) }
   claim every rest in @rests {
     0 <= rest.balance < @balances.size
-      and identical(rest.pose, @balances[rest.balance])
+      and identical(rest.pose, @balances[rest.balance].pose)
       and nudge(@hull, @balances, rest.pose, 5.0).end == rest.balance
       and nudge(@hull, @balances, rest.pose, -5.0).end == rest.balance
   }
   // No balance that survives both nudges is left out.
-  claim every balance, pose in @balances {
-    nudge(@hull, @balances, pose, 5.0).end != balance
-      or nudge(@hull, @balances, pose, -5.0).end != balance
+  claim every balance, found in @balances {
+    nudge(@hull, @balances, found.pose, 5.0).end != balance
+      or nudge(@hull, @balances, found.pose, -5.0).end != balance
       or (any rest in @rests { rest.balance == balance })
   }
   // Nor is any there twice.
@@ -45,11 +45,12 @@ pub fn Survey.new(take hull: Hull) -> Survey {
 
   balances = find_balances(hull)
   var rests = List<Rest>()
-  for balance, pose in balances {
+  for balance, found in balances {
+    pose = found.pose
     if nudge(hull, balances, pose, nudge_angle).end != balance { continue }
     if nudge(hull, balances, pose, -nudge_angle).end != balance { continue }
-    before = balances[(balance - 1).floor_mod(balances.size)]
-    after = balances[(balance + 1) % balances.size]
+    before = balances[(balance - 1).floor_mod(balances.size)].pose
+    after = balances[(balance + 1) % balances.size].pose
     from = pose.angle - (pose.angle - before.angle).floor_mod(360.0)
     to = pose.angle + (after.angle - pose.angle).floor_mod(360.0)
     rests.push(Rest { balance, pose, from, to })
@@ -58,22 +59,23 @@ pub fn Survey.new(take hull: Hull) -> Survey {
   Survey { hull, balances, rests }
 }
 
-pub fn nudge(hull: Hull, balances: [Pose], pose: Pose, tilt: F64) -> Run {
+pub fn nudge(hull: Hull, balances: [Balance], pose: Pose, tilt: F64) -> Run {
   claim identical(result.path[0].angle, pose.angle + tilt)
   claim hull.displaces_own_weight(result.path[0])
 
   release(hull, balances, hull.afloat(pose.angle + tilt))
 }
 
-fn find_balances(hull: Hull) -> List<Pose> {
-  claim every pose in result { hull.displaces_own_weight(pose) }
+fn find_balances(hull: Hull) -> List<Balance> {
+  claim every balance in result { hull.displaces_own_weight(balance.pose) }
 
-  var balances = List<Pose>()
+  var balances = List<Balance>()
   if not hull.can_float() { return balances }
   samples = List.filled_by(sample_count, i => turns_left(hull, sample_angle(i)))
   for i, sample in samples {
     if sample != samples[(i + 1) % sample_count] {
-      balances.push(hull.afloat(wrapped(turning_point(hull, sample_angle(i)))))
+      pose = hull.afloat(wrapped(turning_point(hull, sample_angle(i))))
+      balances.push(Balance { pose, is_dip: sample })
     }
   }
 

@@ -60,14 +60,17 @@ test "at each rest of any carving, the brine bears its whole weight and doesn't 
   }
 }
 
+// The nearer crest is 4.8° from the dip.
 test "a shallow dip that survives a small push, but not a nudge, doesn't count" {
-  survey = Survey(Hull(whittled([(-90, -80, 4, -90)]), :salty))
-  dip = survey.balances.find_where(pose => pose.angle.is_near(-65.8, 0.1)) else panic("no dip")
-  expect nudge(survey.hull, survey.balances, survey.balances[dip], each(-2.0, 2.0)).end == dip
+  survey = Survey(Hull(whittled([(-90, -80, 3, -90)]), :salty))
+  dip = survey.balances.find_where(it => it.pose.angle.is_near(-66.0, 0.1)) else panic("no dip")
+  expect survey.balances[dip - 1].pose.angle.is_near(-70.75, 0.05)
+  expect nudge(survey.hull, survey.balances, survey.balances[dip].pose, each(-2.0, 2.0)).end == dip
   expect angles(survey) == [22, 67, 207]
 }
 
+// A millimeter more off that square moves its crest to 5.2° from the dip.
 test "an angle counts if a nudge leaves the block just short of a crest" {
-  survey = Survey(Hull(carved(3, [(280, 84)]), :mild))
-  expect angles(survey).has(54)
+  expect angles(Survey(Hull(whittled([(-90, -80, 4, -90)]), :salty))) == [22, 67, 207, 294]
+  expect angles(Survey(Hull(carved(3, [(280, 84)]), :mild))) == [18, 54, 187, 254]
 }
