@@ -34,6 +34,13 @@ test "a block that lingers near a crest rolls off it by itself, before any nudge
   expect not stages(drop).has(:toppling)
 }
 
+// The dip is at 62.3°, and its crest is at 61°.
+test "a block that stops in a narrow dip is nudged out of it" {
+  drop = Drop(Survey(Hull(carved(9, [(321, -33), (80, -36)]), :bitter)))
+  expect stages(drop).has(:toppling)
+  expect drop.outcome is :rests(rest) and rest.pose.angle.is_near(28.08, 0.01)
+}
+
 expect Drop(Survey(Hull(ballasted(100.0), :mild))).outcome == :sank
 
 test "any drop is smooth, and doesn't keep the player long" (
