@@ -81,9 +81,12 @@ fn to_nearer_crest(dip: Dip) -> F64 { min(dip.angle - dip.from, dip.to - dip.ang
 
 // Returns the model's dips, once the ring has been checked against them.
 fn check_ring(carving: Carving, model: Model, tub: Tub) -> List<Dip> {
-  ring = all_showings(carving.block.cherry, Survey(Hull(carving, tub))).map(it => it.rest)
+  survey = Survey(Hull(carving, tub))
+  ring = all_showings(carving.block.cherry, survey).map(it => it.rest)
   dips = model.dips(tub)
   for dip in dips {
+    // A drop can stop in any dip, so even those that don't count have to be found.
+    expect survey.balances.any(it => it.is_dip and is_within_a_grain(it.pose.angle, dip.angle))
     bubbles = ring.count(rest => is_within_a_grain(rest.pose.angle, dip.angle))
     match dip.fate {
       :returns => expect bubbles == 1
@@ -92,14 +95,10 @@ fn check_ring(carving: Carving, model: Model, tub: Tub) -> List<Dip> {
     }
   }
 
-  // The game's search can step over a ripple, and an arc then runs on to the next crest.
-  has_ripple = dips.any(dip => to_nearer_crest(dip) <= 2.0)
   for rest in ring {
     dip = dips.first_where(it => is_within_a_grain(rest.pose.angle, it.angle))
       else panic("the ring has an angle that isn't a dip")
-    crests = if has_ripple { dips } else { [dip] }
-    expect crests.any(it => is_within_a_grain(rest.from, it.from))
-    expect crests.any(it => is_within_a_grain(rest.to, it.to))
+    expect is_within_a_grain(rest.from, dip.from) and is_within_a_grain(rest.to, dip.to)
   }
 
   dips
@@ -127,7 +126,24 @@ test "so does the ring of each order at every step of the chef's carving, from t
   }
 }
 
-test "a ripple that's too narrow for the search to see isn't a stable angle anyway" {
+// A hexagon that's only shaved floats almost as well at any angle, so it has plenty of ripples.
+test "so does the ring of a nearly round carving, however narrow its dips" {
+  set_time_limit(120s)
+  var rng = random.new(1), ripples = 0
+  for _ in 0..400 {
+    var carving = Carving(copy orders[6].block, 3)
+    for _ in 0..20 {
+      carving.cut(Slice.at(rng.below(360), 104 + rng.below(16))) catch _ { continue }
+    }
+
+    dips = check_ring(carving, Model(carving.block, carving.slices), :bitter)
+    ripples += dips.count(dip => to_nearer_crest(dip) <= 2.0)
+  }
+
+  expect ripples >= 20
+}
+
+test "a narrow ripple is found, but isn't a stable angle" {
   (carving, model) = lopsided(6, 6)[5]
   ripple = Dip { angle: 161.0, from: 110.0, to: 162.25, fate: :topples }
   expect check_ring(carving, model, :salty).has(ripple)
