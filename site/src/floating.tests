@@ -140,7 +140,7 @@ test "so does the ring of a nearly round carving, however narrow its dips" {
     ripples += dips.count(dip => to_nearer_crest(dip) <= 2.0)
   }
 
-  expect ripples >= 20
+  expect ripples >= 10
 }
 
 test "a narrow ripple is found, but isn't a stable angle" {

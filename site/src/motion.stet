@@ -14,7 +14,7 @@ const bob_drag = 3.6
 const roll_drag = 3.0
 
 // A balance's angle is known to within this many degrees.
-const balance_error = 0.001
+pub const balance_error = 0.001
 
 // A pose in which the brine doesn't turn the block. Tipped a little, it's turned back into a dip,
 // or away from a crest.

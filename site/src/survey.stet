@@ -1,6 +1,6 @@
 // Finds the angles at which a block can rest.
 import ./hull { Hull, Pose }
-import ./motion { Balance, Run, release }
+import ./motion { Balance, Run, balance_error, release }
 import ./vector { wrapped }
 
 // A nudge tips the block by this many degrees, and lets go.
@@ -11,6 +11,12 @@ pub const nudge_angle = 5.0
 const sample_count = 180
 const sample_gap = 360.0 / F64(sample_count)
 const first_sample = -179.37
+
+// Between samples that are 1° apart, the turning force's arm is taken to sag by no more than this
+// many millimeters. The sag grows with the square of the gap.
+const most_sag = 0.03
+
+data Sample { angle: F64, arm: F64 }
 
 // A stable angle. `balance` is its position among the survey's balances. The brine turns the block
 // toward it from any angle between `from` and `to`.
@@ -71,29 +77,32 @@ fn find_balances(hull: Hull) -> List<Balance> {
 
   var balances = List<Balance>()
   if not hull.can_float() { return balances }
-  samples = List.filled_by(sample_count, i => turns_left(hull, sample_angle(i)))
+  samples = List.filled_by(sample_count, i => Sample(hull, first_sample + F64(i) * sample_gap))
   for i, sample in samples {
-    if sample != samples[(i + 1) % sample_count] {
-      pose = hull.afloat(wrapped(turning_point(hull, sample_angle(i))))
-      balances.push(Balance { pose, is_dip: sample })
-    }
+    next = samples.get(i + 1) else Sample { ..samples[0], angle: first_sample + 360.0 }
+    balances.append(balances_between(hull, sample, next))
   }
 
   balances
 }
 
-fn sample_angle(index: Int) -> F64 { first_sample + F64(index) * sample_gap }
+// The turning force can change direction and back again between two samples. So this halves the gap
+// wherever the force is weak enough for that, as well as where it's seen to change.
+fn balances_between(hull: Hull, low: Sample, high: Sample) -> List<Balance> {
+  claim every balance in result { hull.displaces_own_weight(balance.pose) }
 
-fn turns_left(hull: Hull, angle: F64) -> Bool { hull.lift(hull.afloat(angle)).arm > 0.0 }
-
-// Narrows down where the turning force changes direction, between one sample and the next.
-fn turning_point(hull: Hull, start: F64) -> F64 {
-  at_start = turns_left(hull, start)
-  var low = start, high = start + sample_gap
-  for _ in 0..12 {
-    middle = (low + high) / 2.0
-    if turns_left(hull, middle) == at_start { low = middle } else { high = middle }
+  (gap, angle) = (high.angle - low.angle, (low.angle + high.angle) / 2.0)
+  has_changed = (low.arm > 0.0) != (high.arm > 0.0)
+  is_weak = min(low.arm.abs(), high.arm.abs()) < most_sag * gap * gap
+  if gap > balance_error / 2.0 and (has_changed or is_weak) {
+    middle = Sample(hull, angle)
+    return balances_between(hull, low, middle) + balances_between(hull, middle, high)
   }
 
-  (low + high) / 2.0
+  if not has_changed { return [] }
+  [Balance { pose: hull.afloat(wrapped(angle)), is_dip: low.arm > 0.0 }]
+}
+
+fn Sample.new(hull: Hull, angle: F64) -> Sample {
+  Sample { angle, arm: hull.lift(hull.afloat(angle)).arm }
 }
