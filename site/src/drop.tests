@@ -41,6 +41,14 @@ test "a block that stops in a narrow dip is nudged out of it" {
   expect drop.outcome is :rests(rest) and rest.pose.angle.is_near(28.08, 0.01)
 }
 
+// It takes minutes to cross a nearly level shoulder at -19°. The model has its dip at -29.25°.
+test "a block that creeps toward its angle gets there" {
+  var carving = carved(4, [])
+  carving.cut(Slice(70, -116, 123, 57))
+  drop = Drop(Survey(Hull(carving, :bitter)))
+  expect drop.outcome is :rests(rest) and rest.pose.angle.is_near(-29.25, 0.25)
+}
+
 expect Drop(Survey(Hull(ballasted(100.0), :mild))).outcome == :sank
 
 test "any drop is smooth, and doesn't keep the player long" (

@@ -110,3 +110,8 @@ test "a crooked pass in just one of the ordered tubs costs the star, whichever t
   expect leans(job).has((:salty, salty)) and leans(job).has((:fierce, fierce))
   expect job.is_generous() and job.stars() == 2
 }
+
+test "a carving that's slow to come back from a nudge still serves its order" {
+  job = dropped(orders[9], [Slice.at(11, 92), Slice.at(235, 71)], orders[9].tubs)
+  expect job.passes.map(pass => pass.tub) == [:salty, :bitter, :fierce]
+}
