@@ -54,6 +54,9 @@ pub fn release(hull: Hull, balances: [Balance], from: Pose) -> Run {
   claim if result.end is some(end) { 0 <= end < balances.size }
   claim result.path.size > 1 and identical(result.path[0], from)
 
+  // However slow it is, a block that has anywhere to stop is never given up on.
+  claim (result.end is none) == balances.is_empty()
+
   // A block that's said to have stopped somewhere is there, and any other was given 90 seconds.
   spec last = result.path[result.path.size - 1]
   claim if result.end is some(end) {
