@@ -1,5 +1,5 @@
 import random
-import ./block { Block, Cherry }
+import ./block { Block, Cherry, Trinket, rectangle }
 import ./carving { Carving }
 import ./drop { Drop }
 import ./hull { Hull }
@@ -51,16 +51,21 @@ test "aiming tells of the landing, and not of the most upright angle" {
   expect foretell(forecast) == "Stem 136° left, cherry 98 mm too low."
 }
 
-// A stem weighs nothing, so turning it makes an angle pass without changing the drop.
+// Nudges hand this block back and forth, between dips at 4.4° on either side. A stem weighs
+// nothing, so turning it makes an angle pass without changing the drop.
 test "a block that has stable angles, but would settle at none, is given no landing" {
-  (bearing, words) = each(
-    (65.0, "It would never settle."),
-    (29.0, "It could float upright, but would never settle."),
+  (tip, words) = each(
+    (Point(0, -38), "It would never settle."),
+    (Point(0, -62), "It could float upright, but would never settle."),
   )
-  var carving = Carving(Block { ..orders[4].block, cherry: Cherry(Point(-68, 34), bearing) }, 1)
-  carving.cut(Slice.at(253, 101))
-  forecast = forecast_of(carving, :bitter)
-  expect forecast.showings.size == 2 and forecast.landing is none and foretell(forecast) == words
+  block = Block {
+    corners: rectangle(135.1, 131.0),
+    cherry: Cherry { center: Point(0, -50), tip },
+    trinkets: [Trinket(:stone, Point(0, 40), 4)],
+  }
+
+  forecast = forecast_of(Carving(block, 1), :salty)
+  expect forecast.showings.size == 3 and forecast.landing is none and foretell(forecast) == words
 }
 
 // Carvings that stray a little from the chef's have plenty of passes, and of near misses.

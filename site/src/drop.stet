@@ -51,7 +51,7 @@ pub fn Drop.new(survey: Survey) -> Drop {
   var frames = paced(run.path, :rolling)
   var end = run.end, tilt = nudge_angle
   for _ in 0..=most_topples {
-    balance = end else break
+    balance = end else panic("a block that floats has a balance")
     pose = survey.balances[balance].pose
     end = film_nudge(edit frames, survey, balance, tilt)
     if end == balance {

@@ -161,8 +161,8 @@ test "a dip counts if its nearer crest is a little beyond a nudge, and not if it
   expect dips.any(dip => to_nearer_crest(dip) == width and dip.fate == fate)
 }
 
-// Its drop creeps over a nearly level shoulder at -19°, and is still there when the time is up.
-test "a carving that never rests hasn't stopped at an angle that the ring lacks" {
+// Its drop creeps over a nearly level shoulder at -19°, where it looks as if it has stopped.
+test "a carving that creeps isn't lingering at an angle that the ring lacks" {
   stroke = Slice(70, -116, 123, 57)
   var carving = Carving(copy orders[4].block, 1)
   carving.cut(stroke)

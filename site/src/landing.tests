@@ -142,12 +142,25 @@ test "nothing is marked on a block that would sink" {
   expect advice(tab).starts_with("It sank!")
 }
 
+// Nudges hand it back and forth, between dips at 4° on either side of upright.
 test "nothing is marked on a block that has stable angles, but would never rest" {
+  tab = open_game()
+  open_order(tab, "Ski club supper")
+  for x in [-68.0, 68.0] { swipe(tab, x, 90.0, x, -90.0) }
+
+  swipe(tab, -90.0, -56.0, 90.0, -56.0)
+  expect stems(tab) == ["Stem straight down"]
+  expect marked_stems(tab).is_empty() and marked_bearings(tab, [0.0, 180.0]).is_empty()
+  drop_at_once(tab)
+  expect advice(tab) == "It found no angle that it would come back to after a nudge."
+}
+
+test "a block that would only creep to its angle is marked there" {
   tab = open_game()
   open_order(tab, "Champagne toast")
   swipe(tab, 70.0, -116.0, 123.0, 57.0)
   expect stems(tab) == ["Stem 37° left", "Stem 148° left"]
-  expect marked_stems(tab).is_empty() and marked_bearings(tab, [29.0, -83.0]).is_empty()
+  expect marked_stems(tab) == ["Stem 37° left"] and marked_bearings(tab, [29.0, -83.0]) == [29.0]
   drop_at_once(tab)
-  expect advice(tab) == "It found no angle that it would come back to after a nudge."
+  expect advice(tab) == "Not yet. The stem points 37° left, and the cherry is 21 mm clear."
 }

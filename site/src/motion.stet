@@ -4,7 +4,10 @@ import ./vector { wrapped }
 
 pub const steps_a_second = 120
 const step_time = 1.0 / F64(steps_a_second)
-const most_steps = 90 * steps_a_second
+
+// A block's swing has died away long before this. Any creep that's left is hurried to its end.
+const swinging_steps = 90 * steps_a_second
+const creeping_steps = 2 * steps_a_second
 
 // The block bobs in slow motion, so that the eye can follow it. These numbers set the pace, and
 // have no effect on where it balances.
@@ -23,7 +26,7 @@ pub data Balance { pose: Pose, is_dip: Bool }
 data Motion { pose: Pose, rise: F64 = 0.0, spin: F64 = 0.0 }
 
 // `path` has a pose for each step. `end` is the position of the balance that the block stopped at,
-// or none if it never stopped.
+// or none if it has no balances.
 pub data Run { path: List<Pose>, end: Int? }
 
 fn Motion.step(edit self, hull: Hull) {
@@ -57,23 +60,48 @@ pub fn release(hull: Hull, balances: [Balance], from: Pose) -> Run {
   // However slow it is, a block that has anywhere to stop is never given up on.
   claim (result.end is none) == balances.is_empty()
 
-  // A block that's said to have stopped somewhere is there, and any other was given 90 seconds.
+  // A block that's said to have stopped somewhere is there.
   spec last = result.path[result.path.size - 1]
   claim if result.end is some(end) {
-    wrapped(last.angle - balances[end].pose.angle).abs() < 0.2
-      and last.height.is_near(balances[end].pose.height, 0.2)
-  } else {
-    result.path.size == 1 + 90 * steps_a_second
+    identical(last, balances[end].pose)
+      or (wrapped(last.angle - balances[end].pose.angle).abs() < 0.2
+        and last.height.is_near(balances[end].pose.height, 0.2))
   }
 
   var motion = Motion { pose: from }
   var path: List<Pose> = [from]
-  for _ in 0..most_steps {
+  for _ in 0..swinging_steps {
     motion.step(hull)
     path.push(motion.pose)
     end = balances.find_where(it => motion.lingers_at(it.pose) and it.can_hold(from))
     if end is not none { return Run { path, end } }
   }
 
-  Run { path, end: none }
+  if balances.is_empty() { return Run { path, end: none } }
+  rest_of_way = creep(hull, balances, motion.pose)
+  Run { path: path + rest_of_way.path, end: rest_of_way.end }
+}
+
+// With no speed to carry it past a balance, a block ends at the first that the brine turns it to.
+fn creep(hull: Hull, balances: [Balance], from: Pose) -> Run {
+  require not balances.is_empty()
+
+  level = hull.afloat(from.angle)
+  heading = if hull.lift(level).arm > 0.0 { 1.0 } else { -1.0 }
+  start = from.angle - heading * balance_error
+  distances = balances.map(it => ((it.pose.angle - start) * heading).floor_mod(360.0))
+  var end = 0
+  for i, distance in distances {
+    if distance < distances[end] { end = i }
+  }
+
+  // A block that barely floats may still be on its way up.
+  var path = List.filled_by(creeping_steps, step => {
+    share = F64(step) / F64(creeping_steps)
+    pose = hull.afloat(start + heading * distances[end] * share)
+    Pose { ..pose, height: pose.height + (from.height - level.height) * (1.0 - share) }
+  })
+
+  path.push(balances[end].pose)
+  Run { path, end }
 }
