@@ -74,6 +74,15 @@ test "hints come one at a time, and tracing them roughly earns every star" {
   expect tab.is_visible("Hint")
 }
 
+// The second stroke is 4 mm inside the first, which is the chef's.
+test "a thin slice beside a hint that's been cut is taken as it was drawn" {
+  tab = open_game()
+  tab.click("Hint")
+  carve_first_order(tab)
+  swipe(tab, 12.0, 90.0, 122.0, -50.0)
+  expect cuts(tab) == "1 cut left" and tab.texts(css(".goals small")) == ["87% left"]
+}
+
 test "a stone sinks a block that's been whittled too far" {
   tab = open_game()
   open_order(tab, "Whisky tasting")
