@@ -10,14 +10,12 @@ import ./orders { orders }
 import ./progress { Progress }
 import ./showing { Showing, all_showings }
 import ./slice { Point, Slice }
+import ./snap { snapped }
 import ./survey { Survey }
 import ./tub { Tub }
 
 // A shorter drag is a slip of the hand. So dragging back to the start calls off a slice.
 const shortest_drag = 14.0
-
-// A drag whose ends are both this close to a hint follows it exactly.
-const snap_distance = 6.0
 
 // The keyboard's blade starts this far from the middle of the block, and stays inside the ring.
 const first_distance = 60
@@ -56,7 +54,7 @@ pub live has_just_passed = @phase is :landed(_) and @job.has_passed(@tub)
 pub live has_just_served = @has_just_passed and @job.is_served()
 
 // The line that the player is aiming along, and what the carving would be after that slice.
-pub live blade = blade_in(@phase, @hints)
+pub live blade = blade_in(@phase, @hints, @job.carving)
 pub live preview = tried(@job.carving, @blade)
 
 // The ring follows the preview, so the player sees what a slice would do before paying for it.
@@ -78,17 +76,12 @@ fn frame_in(now: Phase, seconds: F64) -> Frame? {
   }
 }
 
-fn blade_in(now: Phase, marks: [Slice]) -> Slice? {
+fn blade_in(now: Phase, marks: [Slice], carving: Carving) -> Slice? {
   match now {
     :steering(bearing, distance) => Slice.at(bearing, distance)
-    :dragging(_, line) if line.length() >= shortest_drag => snapped(line, marks)
+    :dragging(_, line) if line.length() >= shortest_drag => snapped(line, marks, carving)
     else => none
   }
-}
-
-fn snapped(line: Slice, marks: [Slice]) -> Slice {
-  marks.first_where(it => max(it.distance_to(line.from), it.distance_to(line.to)) <= snap_distance)
-    else line
 }
 
 fn tried(take carving: Carving, line: Slice?) -> Carving {
