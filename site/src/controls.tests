@@ -74,13 +74,18 @@ test "hints come one at a time, and tracing them roughly earns every star" {
   expect tab.is_visible("Hint")
 }
 
-// The second stroke is 4 mm inside the first, which is the chef's.
+// Each order's second stroke is 4 mm inside its first, which is the chef's.
 test "a thin slice beside a hint that's been cut is taken as it was drawn" {
   tab = open_game()
   tab.click("Hint")
   carve_first_order(tab)
   swipe(tab, 12.0, 90.0, 122.0, -50.0)
-  expect cuts(tab) == "1 cut left" and tab.texts(css(".goals small")) == ["87% left"]
+  expect advice(tab) == "No slice may touch the cherry or its stem."
+  open_order(tab, "The picnic")
+  tab.click("Hint")
+  swipe(tab, -33.0, 128.0, -121.0, -52.0)
+  swipe(tab, -29.0, 126.0, -117.0, -54.0)
+  expect cuts(tab) == "0 cuts left"
 }
 
 test "a stone sinks a block that's been whittled too far" {

@@ -11,6 +11,9 @@ pub fn snapped(line: Slice, hints: [Slice], carving: Carving) -> Slice {
   // A hint never costs the player a fair slice, and a refusal is always for what they drew.
   claim if carving.refusal(result) is some(reason) { carving.refusal(line) == reason }
 
-  hints.first_where(it => max(it.distance_to(line.from), it.distance_to(line.to)) <= snap_distance)
-    else line
+  hints.first_where(hint => traces(line, hint) and carving.refusal(hint) is none) else line
+}
+
+fn traces(line: Slice, hint: Slice) -> Bool {
+  max(hint.distance_to(line.from), hint.distance_to(line.to)) <= snap_distance
 }
