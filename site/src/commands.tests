@@ -46,3 +46,11 @@ test "the keys don't play while the help is open" {
   tab.click("Close")
   expect tab.is_visible("Drop it in")
 }
+
+// A window of 1280 × 800 is 640 × 400 to someone who zooms to 200%.
+test "the help lists the keys in a narrow window" {
+  tab = open_game()
+  tab.resize(640, 400)
+  tab.click("Help")
+  expect tab.is_visible("Pick up the blade, or swing it left")
+}
