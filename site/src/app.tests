@@ -96,6 +96,19 @@ test "the busiest order fits a small phone or window, with its main button in vi
   expect button.y + button.height <= 700.0
 }
 
+test "a narrow window says all that a wide one does, on the page and in its dialogs" {
+  set_time_limit(120s)
+  button = each("Help", "Orders", "Hint")
+  tab = open_game()
+  tab.click(button)
+  wide = tab.screen()
+  for width in [1000, 790, 640, 320] {
+    tab.resize(width, 700)
+    expect tab.screen() == wide
+    if button != "Hint" { expect not tab.overflows_horizontally(css("dialog")) }
+  }
+}
+
 test "random clicks and keys never break the page" {
   set_time_limit(120s)
   open_game().run_random_steps(60)
