@@ -22,7 +22,7 @@ pub view Help(on.close) {
     </p>
     <div class="columns">
       <section><h3>"Reading the ring"</h3><Legend/></section>
-      <section class="wide-only"><h3>"Keys"</h3><shortcuts.Sheet commands={commands.all}/></section>
+      <section><h3>"Keys"</h3><shortcuts.Sheet commands={commands.all}/></section>
     </div>
     <footer><button on.click={on.close()}>"Close"</button></footer>
   </dialog.Dialog>
