@@ -115,3 +115,9 @@ test "a carving that's slow to come back from a nudge still serves its order" {
   job = dropped(orders[9], [Slice.at(11, 92), Slice.at(235, 71)], orders[9].tubs)
   expect job.passes.map(pass => pass.tub) == [:salty, :bitter, :fierce]
 }
+
+test "a block passes even if it took a nudge to topple it to that angle" {
+  job = dropped(orders[8], [Slice(-57, -126, 129, -52)], [:salty])
+  expect job.has_passed(:salty)
+  expect Drop(Survey(Hull(job.carving, :salty))).frames.any(frame => frame.stage == :toppling)
+}

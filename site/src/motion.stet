@@ -88,6 +88,8 @@ fn creep(hull: Hull, balances: [Balance], from: Pose) -> Run {
 
   level = hull.afloat(from.angle)
   heading = if hull.lift(level).arm > 0.0 { 1.0 } else { -1.0 }
+
+  // This starts a little way back, so that a balance which the block is already on isn't skipped.
   start = from.angle - heading * balance_error
   distances = balances.map(it => ((it.pose.angle - start) * heading).floor_mod(360.0))
   var end = 0

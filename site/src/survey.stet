@@ -6,8 +6,8 @@ import ./vector { wrapped }
 // A nudge tips the block by this many degrees, and lets go.
 pub const nudge_angle = 5.0
 
-// The turning force is sampled more finely than a nudge, so that a stable angle can't hide between
-// two samples. They start at an odd angle, since a symmetric block balances exactly at round ones.
+// The turning force is first sampled all the way round. The samples start at an odd angle, since a
+// symmetric block balances exactly at round ones.
 const sample_count = 180
 const sample_gap = 360.0 / F64(sample_count)
 const first_sample = -179.37
