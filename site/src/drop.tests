@@ -1,9 +1,10 @@
 import random
+import ./block { Block, Cherry, regular }
 import ./carving { Carving }
 import ./hull { Hull }
 import ./orders { orders }
 import ./samples { ballasted, carved, slab, whittled }
-import ./slice { Slice }
+import ./slice { Point, Slice }
 import ./tub { Tub }
 import ./vector { wrapped }
 
@@ -26,6 +27,15 @@ test "a slab that lands balanced on its end is toppled by the nudge" {
   drop = Drop(Survey(Hull(slab(100.0, 130.0), :salty)))
   expect stages(drop)[..3] == [:rolling, :pushed(5.0), :toppling]
   expect drop.outcome is :rests(rest) and rest.pose.angle.is_near(90.0, 0.01)
+}
+
+// A block with many sides has a row of shallow dips, and nudges hand it from one to the next.
+test "a drop may rest after three topples, and is given up at the fourth" {
+  (sides, x, y, topples) = each((24, 0, 20, 2), (20, 10, 20, 3), (20, 10, 10, 4))
+  block = Block { corners: regular(sides, 120.0, 0.0), cherry: Cherry(Point(x, y), 0.0) }
+  drop = Drop(Survey(Hull(Carving(block, 0), :salty)))
+  expect stages(drop).count(stage => stage == :toppling) == topples
+  expect (drop.outcome is :rests(_)) == (topples < 4)
 }
 
 test "a block that lingers near a crest rolls off it by itself, before any nudge" {

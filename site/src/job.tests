@@ -121,3 +121,15 @@ test "a block passes even if it took a nudge to topple it to that angle" {
   expect job.has_passed(:salty)
   expect Drop(Survey(Hull(job.carving, :salty))).frames.any(frame => frame.stage == :toppling)
 }
+
+test "a block that's toppled twice passes where it ends, for no stars in a practice tub" {
+  job = dropped(orders[8], [Slice.at(204, 96)], [:salty])
+  frames = Drop(Survey(Hull(job.carving, :salty))).frames
+  var topples = 0
+  for i in 1..frames.size {
+    if frames[i].stage == :toppling and frames[i - 1].stage != :toppling { topples += 1 }
+  }
+
+  expect topples == 2 and leans(job) == [(:salty, 6)] and job.stars() == 0
+  expect job.passes[0].showing.describe_fruit() == "9 mm clear"
+}
