@@ -1,5 +1,5 @@
 import test_tabs { css }
-import ./playing { aim, color, cuts, is_ice, open_game, score }
+import ./playing { aim, color, cuts, is_ice, open_game, point, score }
 
 with test_tabs
 
@@ -27,6 +27,15 @@ test "Escape calls off a drag" {
   tab.press("escape")
   tab.pointer_up()
   expect cuts(tab) == "3 cuts left"
+}
+
+test "Escape calls off a drag that has only just begun" {
+  tab = open_game()
+  aim(tab, -60.0, 90.0, -60.0, 85.0)
+  tab.press("escape")
+  point(tab, -60.0, -90.0)
+  tab.pointer_up()
+  expect cuts(tab) == "3 cuts left" and tab.texts(css(".goals small")) == ["100% left"]
 }
 
 test "a winning slice that's only being aimed isn't what gets dropped" {
