@@ -1,5 +1,5 @@
 import test_tabs { css }
-import ./playing { aim, color, cuts, is_ice, open_game, point, score }
+import ./playing { advice, aim, color, cuts, is_ice, open_game, point, score }
 
 with test_tabs
 
@@ -36,6 +36,23 @@ test "Escape calls off a drag that has only just begun" {
   point(tab, -60.0, -90.0)
   tab.pointer_up()
   expect cuts(tab) == "3 cuts left" and tab.texts(css(".goals small")) == ["100% left"]
+}
+
+test "after Escape it's as if there had been no drag, however far that went or came back" {
+  set_time_limit(120s)
+  tab = open_game()
+  before = (advice(tab), cuts(tab))
+  for farthest in [180.0, 14.0, 13.0, 0.0] {
+    for last in [farthest, 0.0] {
+      aim(tab, -60.0, 90.0, -60.0, 90.0 - farthest)
+      point(tab, -60.0, 90.0 - last)
+      expect advice(tab) != before.0
+      tab.press("escape")
+      point(tab, -60.0, -90.0)
+      tab.pointer_up()
+      expect (advice(tab), cuts(tab)) == before
+    }
+  }
 }
 
 test "a winning slice that's only being aimed isn't what gets dropped" {
