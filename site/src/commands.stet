@@ -8,6 +8,9 @@ const aiming_commands: List<Command<Move>> = [
   Command { id: :slide(2), label: "Move the blade out", keys: "up" },
   Command { id: :slide(-2), label: "Move the blade in", keys: "down" },
   Command { id: :cut, label: "Slice", keys: "enter" },
+]
+
+const holding_commands: List<Command<Move>> = [
   Command { id: :put_down, label: "Put the blade down", keys: "escape" },
 ]
 
@@ -18,10 +21,15 @@ const standing_commands: List<Command<Move>> = [
   Command { id: :swing(-2), label: "Swing it right", keys: "right" },
 ]
 
-pub const all = standing_commands + aiming_commands
+pub const all = standing_commands + aiming_commands + holding_commands
 
-// Enter and the vertical arrows keep their usual jobs unless a slice is being aimed.
-pub live available = if game.blade is none { standing_commands } else { all }
+// Enter and the vertical arrows keep their usual jobs unless a slice is being aimed. A drag that's
+// too short to aim can still be called off.
+pub live available = match game.phase {
+  _ if game.blade is not none => all
+  :dragging(_, _) => standing_commands + holding_commands
+  else => standing_commands
+}
 
 pub fn run(move: Move, is_repeat: Bool) {
   match move {
