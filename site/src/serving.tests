@@ -1,7 +1,7 @@
 // When the page gives a verdict, and what it saves.
 import test_tabs { becomes_true, css, wait }
 import ./orders { orders }
-import ./playing { carve_first_order, drop_at_once, open_game, open_order, score, swipe }
+import ./playing { advice, carve_first_order, drop_at_once, open_game, open_order, score, swipe }
 
 with test_tabs
 
@@ -29,6 +29,22 @@ test "choosing another tub calls off a drop, and neither tub gets its pass" {
   wait(8s)
   expect tab.is_visible("Drop it in") and tab.texts(css("mark")) == ["ordered"]
   expect score(tab) == "0 / 30"
+}
+
+test "a drop plays on through a click on Hint and one on its own tub" {
+  set_time_limit(120s)
+  tab = open_game()
+  carve_first_order(tab)
+  tab.click("Drop it in")
+  wait(1s)
+  tab.click("Hint")
+  tab.click(css(".tub-fierce"))
+  expect becomes_true(8s, () => tab.is_visible("Served!"))
+  expect advice(tab).starts_with("Lovely! The stem points 2° right") and score(tab) == "3 / 30"
+
+  // Hints are only drawn on a hanging block, so that button still lifts out one that has landed.
+  tab.click("Hide hints")
+  expect tab.is_visible("Drop it in")
 }
 
 test "a fresh block has none of the last one's passes" {
