@@ -47,6 +47,54 @@ test "a drop plays on through a click on Hint and one on its own tub" {
   expect tab.is_visible("Drop it in")
 }
 
+// The scales change with each frame, so they show if a drop has been moved on or begun again.
+test "only Undo, Fresh block, another tub and another order call off a drop" {
+  set_time_limit(120s)
+  harmless: List<List<Text>> = [
+    ["Hint", "Hide hints"],
+    [css(".tub-fierce")],
+    ["Mute", "Unmute"],
+    ["Help", "Close"],
+    ["Orders", css(".orders b", text: "Afternoon tea")],
+  ]
+
+  tab = open_game()
+  carve_first_order(tab)
+  tab.click("Drop it in")
+  wait(1s)
+  before = tab.screen()
+
+  // The other six are Undo, Fresh block, Skip ahead and three tubs. A new button must be tried too.
+  expect tab.count(css("button")) == harmless.size + 6
+  for targets in harmless {
+    for target in targets { tab.click(target) }
+
+    expect tab.screen() == before
+  }
+
+  swipe(tab, -60.0, 90.0, -60.0, -90.0)
+  for key in ["left", "right", "up", "down", "escape"] { tab.press(key) }
+
+  expect tab.screen() == before
+
+  // The picnic is for the same tub as Afternoon tea.
+  deliberate: List<List<Text>> = [
+    [css(".tub-bitter"), css(".tub-fierce")],
+    ["Undo"],
+    ["Fresh block"],
+    ["Orders", css(".orders b", text: "The picnic")],
+  ]
+
+  for targets in deliberate {
+    expect tab.is_visible("Skip ahead")
+    for target in targets { tab.click(target) }
+
+    expect tab.is_visible("Drop it in") and score(tab) == "0 / 30"
+    carve_first_order(tab)
+    tab.click("Drop it in")
+  }
+}
+
 test "a fresh block has none of the last one's passes" {
   tab = open_game()
   carve_first_order(tab)
