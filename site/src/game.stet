@@ -151,17 +151,19 @@ pub fn start_over() {
 // Shows one more of the solution's slices, or hides them once they all show.
 pub fn next_hint() {
   @hint_count = (@hint_count + 1) % (@job.order.solution.size + 1)
-  @phase = :idle
+  if @phase is not :dropping(_) { @phase = :idle }
 }
 
 pub fn open_order(number: Int) {
   @hint_count = 0
   @order_number = number
   @job = Job(orders[number])
-  choose_tub(orders[number].tubs[0])
+  @tub = @job.order.tubs[0]
+  @phase = :idle
 }
 
 pub fn choose_tub(chosen: Tub) {
+  if chosen == @tub and @phase is :dropping(_) { return }
   @tub = chosen
   @phase = :idle
 }
