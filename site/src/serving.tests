@@ -132,6 +132,18 @@ test "a damaged save counts for nothing, and new stars are still kept" {
   expect score(tab) == "3 / 30"
 }
 
+test "one bad entry in a save costs no other order its stars" {
+  set_time_limit(120s)
+  tab = open_game()
+  tab.store(:local, "progress", `{"best":{"tea":3,"picnic":7,"ski":2}}`)
+  tab.reload()
+  expect score(tab) == "5 / 30" and tab.texts(css("h2")) == ["The picnic"]
+  swipe(tab, -33.0, 128.0, -121.0, -52.0)
+  drop_at_once(tab)
+  tab.reload()
+  expect score(tab) == "8 / 30"
+}
+
 test "once every order is served, the page opens at the first" {
   tab = open_game()
   entries = orders.map(order => `"` + order.id + `":2`).join(",")
