@@ -144,6 +144,23 @@ test "one bad entry in a save costs no other order its stars" {
   expect score(tab) == "8 / 30"
 }
 
+test "each order's saved stars stand or fall alone, whatever is beside them" {
+  set_time_limit(120s)
+  tab = open_game()
+  too_deep = "[".repeat(200) + "]".repeat(200)
+  for bad in ["4", "-1", "2.5", "1e999", "9".repeat(30), `"3"`, "null", "true", `{}`, too_deep] {
+    for (entries, total) in [
+      (`"tea":?,"picnic":1,"ski":2`, 3),
+      (`"tea":3,"picnic":?,"ski":2.0`, 5),
+      (`"tea":3,"picnic":1,"retired":?`, 4),
+      (`"tea":1,"ski":1,"ski":?`, 2),
+    ] {
+      tab.store(:local, "progress", `{"best":{` + entries.replace("?", bad) + "}}")
+      expect score(tab) == "{total} / 30"
+    }
+  }
+}
+
 test "once every order is served, the page opens at the first" {
   tab = open_game()
   entries = orders.map(order => `"` + order.id + `":2`).join(",")
