@@ -7,7 +7,7 @@ import ./forecast { Forecast }
 import ./hull { Hull }
 import ./job { Job }
 import ./orders { orders }
-import ./progress { Progress }
+import ./progress { Progress, read_progress }
 import ./showing { Showing, all_showings }
 import ./slice { Point, Slice }
 import ./snap { snapped }
@@ -29,7 +29,7 @@ pub type Phase =
   | dropping(Drop)
   | landed(Drop)
 
-live saved = storage.slot("progress", Progress {})
+live saved = storage.slot("progress", Progress {}, from_text: read_progress)
 pub live progress = @saved.value
 
 pub var order_number = @progress.first_unserved() else 0

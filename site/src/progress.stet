@@ -6,6 +6,23 @@ import ./orders { orders }
 pub data Progress { best: Map<Text, Stars> = Map() }
 pub Progress is Json
 
+// A bad entry costs only itself. This is none if the text can't be read at all.
+pub fn read_progress(text: Str) -> Progress? {
+  json.decode_saved<Progress>(text) catch _ { return salvage(text) }
+}
+
+fn salvage(text: Str) -> Progress? {
+  lenient = json.Options { allow_duplicates: true, keep_deeper_raw: true }
+  save = json.parse_with(text, lenient) catch _ { return none }
+  var progress = Progress {}
+  for entry in try save.at("best").as_object() {
+    stars = entry.value.decode<Stars>() catch _ { continue }
+    progress.record(entry.name, stars)
+  }
+
+  progress
+}
+
 pub fn Progress.stars(self, id: Str) -> Stars { @best.get(id) else 0 }
 pub fn Progress.total(self) -> Int { orders.sum(order => Int(@stars(order.id))) }
 
