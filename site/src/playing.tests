@@ -57,9 +57,22 @@ pub fn drop_at_once(tab: BrowserTab) {
 // This one slice earns the first order's three stars.
 pub fn carve_first_order(tab: BrowserTab) { swipe(tab, 17.0, 90.0, 127.0, -50.0) }
 
+// These slices leave 91%, and would pass in both of the order's tubs.
+pub fn carve_twins_and_pass_salty(tab: BrowserTab) {
+  open_order(tab, "The twins' party")
+  swipe(tab, -110.0, 81.0, 90.0, 102.0)
+  swipe(tab, -123.0, 56.0, -45.0, -128.0)
+  drop_at_once(tab)
+}
+
 pub fn open_order(tab: BrowserTab, title: Str) {
   tab.click("Orders")
   tab.click(css(".orders b", text: title))
 }
 
 pub fn score(tab: BrowserTab) -> Text { tab.texts(css(".score")).join("") }
+pub fn order_title(tab: BrowserTab) -> Text { tab.texts(css("h2")).join("") }
+pub fn chosen_tub(tab: BrowserTab) -> Text { tab.texts(css("[aria-pressed=true] b")).join("") }
+
+// The cuts, the ice and each ordered tub's mark, as in "3 cuts left, 100% left, ordered".
+pub fn standing(tab: BrowserTab) -> Text { tab.texts(css(".cuts, .goals small, mark")).join(", ") }

@@ -1,0 +1,71 @@
+// What becomes of a carving when the player leaves it.
+import test_tabs { wait }
+import ./playing {
+  advice, aim, carve_first_order, carve_twins_and_pass_salty, chosen_tub, drop_at_once, open_game,
+  open_order, order_title, score, standing,
+}
+
+with test_tabs
+
+const half_done_twins = "1 cut left, 91% left, passed, ordered"
+const uncut_twins = "3 cuts left, 100% left, ordered, ordered"
+const carved_tea = "2 cuts left, 89% left, ordered"
+
+test "a reload brings back the open order, over the tub that it has yet to pass" {
+  set_time_limit(120s)
+  tab = open_game()
+  carve_twins_and_pass_salty(tab)
+  tab.reload()
+  expect order_title(tab) == "The twins' party" and chosen_tub(tab) == "Fierce"
+  expect standing(tab) == half_done_twins
+  drop_at_once(tab)
+  expect advice(tab).starts_with("Lovely! The stem points 4° right")
+  expect tab.is_visible("Served!") and score(tab) == "2 / 30"
+  tab.reload()
+  expect standing(tab) == "1 cut left, 91% left, passed, passed" and chosen_tub(tab) == "Salty"
+}
+
+test "each order keeps its own carving, whose slices Undo takes back one at a time" {
+  set_time_limit(120s)
+  tab = open_game()
+  carve_twins_and_pass_salty(tab)
+  open_order(tab, "Afternoon tea")
+  carve_first_order(tab)
+  open_order(tab, "The twins' party")
+  expect standing(tab) == half_done_twins and chosen_tub(tab) == "Fierce"
+  tab.click("Undo")
+  expect standing(tab) == "2 cuts left, 96% left, ordered, ordered"
+  tab.reload()
+  expect standing(tab) == "2 cuts left, 96% left, ordered, ordered"
+  open_order(tab, "Afternoon tea")
+  expect standing(tab) == carved_tea
+}
+
+test "Undo brings back all that Fresh block threw away, until a reload" {
+  set_time_limit(120s)
+  tab = open_game()
+  carve_twins_and_pass_salty(tab)
+  tab.click("Fresh block")
+  expect standing(tab) == uncut_twins and tab.is_enabled("Undo")
+  tab.click("Undo")
+  expect standing(tab) == half_done_twins
+  tab.click("Fresh block")
+  tab.reload()
+  open_order(tab, "The twins' party")
+  expect standing(tab) == uncut_twins and tab.is_disabled("Undo")
+}
+
+test "a reload keeps the slices, but no hint, unfinished drop or slice that's only aimed" {
+  set_time_limit(120s)
+  tab = open_game()
+  carve_first_order(tab)
+  before = tab.screen()
+  tab.click("Hint")
+  tab.click("Drop it in")
+  wait(1s)
+  tab.reload()
+  expect standing(tab) == carved_tea and score(tab) == "0 / 30" and tab.screen() == before
+  aim(tab, -60.0, 90.0, -60.0, -90.0)
+  tab.reload()
+  expect tab.screen() == before
+}
