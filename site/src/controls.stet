@@ -67,7 +67,7 @@ pub view Controls(on.finish) {
     <button class="ghost" on.click={game.next_hint()}>
       <Icon name={icons.lightbulb}/><span>{@hint_label}</span>
     </button>
-    <button class="ghost" disabled={@is_uncut} on.click={game.undo()}>
+    <button class="ghost" disabled={not game.can_undo} on.click={game.undo()}>
       <Icon name={icons.undo_2}/><span>"Undo"</span>
     </button>
     <button class="ghost" disabled={@is_uncut} on.click={game.start_over()}>

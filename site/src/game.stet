@@ -39,6 +39,10 @@ pub var phase = Phase.idle
 var seconds_in_tub = 0.0
 var hint_count = 0
 
+// What Fresh block threw away, for as long as Undo would bring it back.
+var discarded: Job? = none
+pub live can_undo = @discarded is not none or not @job.carving.slices.is_empty()
+
 pub live hints: List<Slice> = @job.order.solution[..@hint_count]
 
 pub live is_newcomer = @order_number == 0
@@ -134,16 +138,18 @@ pub fn cut() {
     return
   }
 
+  @discarded = none
   effects.sliced(offcut)
 }
 
 pub fn undo() {
-  if @job.carving.slices.is_empty() { return }
-  @job.undo()
+  if not @can_undo { return }
+  if @discarded.take() is some(earlier) { @job = earlier } else { @job.undo() }
   @phase = :idle
 }
 
 pub fn start_over() {
+  @discarded = @job
   @job = Job(@job.order)
   @phase = :idle
 }
@@ -156,6 +162,7 @@ pub fn next_hint() {
 
 pub fn open_order(number: Int) {
   @hint_count = 0
+  @discarded = none
   @order_number = number
   @job = Job(orders[number])
   @tub = @job.order.tubs[0]

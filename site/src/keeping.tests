@@ -2,13 +2,14 @@
 import test_tabs { wait }
 import ./playing {
   advice, aim, carve_first_order, carve_twins_and_pass_salty, chosen_tub, drop_at_once, open_game,
-  open_order, order_title, score, standing,
+  open_order, order_title, score, standing, swipe,
 }
 
 with test_tabs
 
 const half_done_twins = "1 cut left, 91% left, passed, ordered"
 const uncut_twins = "3 cuts left, 100% left, ordered, ordered"
+const uncut_tea = "3 cuts left, 100% left, ordered"
 const carved_tea = "2 cuts left, 89% left, ordered"
 
 test "a reload brings back the open order, over the tub that it has yet to pass" {
@@ -53,6 +54,28 @@ test "Undo brings back all that Fresh block threw away, until a reload" {
   tab.reload()
   open_order(tab, "The twins' party")
   expect standing(tab) == uncut_twins and tab.is_disabled("Undo")
+}
+
+test "that offer outlasts a refused slice and a drop, but not a slice taken or another order" {
+  set_time_limit(120s)
+  tab = open_game()
+  carve_first_order(tab)
+  tab.click("Fresh block")
+  swipe(tab, 28.0, 90.0, 28.0, -90.0)
+  drop_at_once(tab)
+  open_order(tab, "Afternoon tea")
+  tab.press("ctrl+z")
+  expect standing(tab) == carved_tea and tab.is_visible("Drop it in")
+  tab.click("Fresh block")
+  swipe(tab, -60.0, 90.0, -60.0, -90.0)
+  tab.click("Undo")
+  expect standing(tab) == uncut_tea and tab.is_disabled("Undo")
+  carve_first_order(tab)
+  tab.click("Fresh block")
+  for title in ["The picnic", "Afternoon tea"] {
+    open_order(tab, title)
+    expect tab.is_disabled("Undo")
+  }
 }
 
 test "a reload keeps the slices, but no hint, unfinished drop or slice that's only aimed" {
