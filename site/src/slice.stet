@@ -1,5 +1,6 @@
 // Slices and the things that they must miss lie on a grid of whole millimeters, so whether a slice
 // touches something is decided exactly, with no rounding.
+import json { Json }
 import ./polygon
 import ./vector { Vector, toward }
 
@@ -7,11 +8,11 @@ const grid_limit = 2000
 
 pub type Coordinate = Int where -grid_limit <= it <= grid_limit
 pub type Radius = Int where 1 <= it <= grid_limit
-pub data Point { x: Coordinate, y: Coordinate }
+pub data Point is Json { x: Coordinate, y: Coordinate }
 pub data Disc { center: Point, radius: Radius }
 
 // The endless line through two points. The ice on its left is kept.
-pub data Slice { from: Point, to: Point }
+pub data Slice is Json { from: Point, to: Point }
 
 pub fn Point.new(x: Coordinate, y: Coordinate) -> Point { Point { x, y } }
 pub fn Point.vector(self) -> Vector { Vector { x: F64(@x), y: F64(@y) } }
