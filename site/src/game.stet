@@ -8,6 +8,7 @@ import ./hull { Hull }
 import ./job { Job }
 import ./orders { orders }
 import ./progress { Progress, read_progress }
+import ./shelf
 import ./showing { Showing, all_showings }
 import ./slice { Point, Slice }
 import ./snap { snapped }
@@ -32,9 +33,14 @@ pub type Phase =
 live saved = storage.slot("progress", Progress {}, from_text: read_progress)
 pub live progress = @saved.value
 
-pub var order_number = @progress.first_unserved() else 0
-pub var job = Job(orders[@order_number])
-pub var tub = @job.order.tubs[0]
+// The id of the order that was last chosen or worked on.
+live last_open = storage.slot("order", "")
+
+pub var order_number =
+  orders.find_where(order => order.id == @last_open.value) else @progress.first_unserved() else 0
+
+pub var job = shelf.fetch(orders[@order_number])
+pub var tub = @job.opening_tub()
 pub var phase = Phase.idle
 var seconds_in_tub = 0.0
 var hint_count = 0
@@ -96,6 +102,12 @@ fn tried(take carving: Carving, line: Slice?) -> Carving {
   carving
 }
 
+// Call this only when the job has changed, since it replaces what another tab may have saved.
+fn keep_job() {
+  shelf.put(@job)
+  @last_open.set(@job.order.id)
+}
+
 pub fn begin_drag(pointer: Int, at: Point) {
   if @is_in_tub { return }
 
@@ -139,18 +151,21 @@ pub fn cut() {
   }
 
   @discarded = none
+  keep_job()
   effects.sliced(offcut)
 }
 
 pub fn undo() {
   if not @can_undo { return }
   if @discarded.take() is some(earlier) { @job = earlier } else { @job.undo() }
+  keep_job()
   @phase = :idle
 }
 
 pub fn start_over() {
   @discarded = @job
   @job = Job(@job.order)
+  keep_job()
   @phase = :idle
 }
 
@@ -164,9 +179,10 @@ pub fn open_order(number: Int) {
   @hint_count = 0
   @discarded = none
   @order_number = number
-  @job = Job(orders[number])
-  @tub = @job.order.tubs[0]
+  @job = shelf.fetch(orders[number])
+  @tub = @job.opening_tub()
   @phase = :idle
+  @last_open.set(@job.order.id)
 }
 
 pub fn choose_tub(chosen: Tub) {
@@ -198,7 +214,9 @@ fn is_wet() -> Bool {
 pub fn land() {
   :dropping(drop) = @phase else return
   @phase = :landed(drop)
+  had_passed = @job.has_passed(@tub)
   @job.judge(@tub)
+  if @has_just_passed and not had_passed { keep_job() }
   if not @has_just_served { return }
   (id, stars) = (copy @job.order.id, @job.stars())
   @saved.change(it => it.record(id, stars))

@@ -91,6 +91,7 @@ pub fn Job.judge(edit self, tub: Tub) {
 
 pub fn Job.has_passed(self, tub: Tub) -> Bool { @passes.any(pass => pass.tub == tub) }
 pub fn Job.next_tub(self) -> Tub? { @order.tubs.first_where(tub => not @has_passed(tub)) }
+pub fn Job.opening_tub(self) -> Tub { @next_tub() else @order.tubs[0] }
 pub fn Job.is_served(self) -> Bool { @order.tubs.all(tub => @has_passed(tub)) }
 pub fn Job.is_generous(self) -> Bool { @carving.percent_kept() >= @order.percent_to_keep }
 

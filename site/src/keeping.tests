@@ -1,9 +1,12 @@
 // What becomes of a carving when the player leaves it.
+import json
 import test_tabs { wait }
+import ./draft { Draft }
 import ./playing {
   advice, aim, carve_first_order, carve_twins_and_pass_salty, chosen_tub, drop_at_once, open_game,
   open_order, order_title, score, standing, swipe,
 }
+import ./slice { Slice }
 
 with test_tabs
 
@@ -91,4 +94,55 @@ test "a reload keeps the slices, but no hint, unfinished drop or slice that's on
   aim(tab, -60.0, 90.0, -60.0, -90.0)
   tab.reload()
   expect tab.screen() == before
+}
+
+test "a saved slice through the cherry and an unearned pass cost only themselves" {
+  set_time_limit(120s)
+  tab = open_game()
+  tab.store(:local, "progress", `{"best":{"tea":3}}`)
+  for (id, draft) in [
+    ("tea", Draft { slices: [Slice(28, 90, 28, -90)] }),
+    ("twins", Draft { slices: [Slice(-110, 81, 90, 102), Slice(-123, 56, -45, -128)] }),
+    ("picnic", Draft { passes: [:fierce] }),
+  ] {
+    tab.store(:local, "carving/{id}", json.encode(draft))
+  }
+
+  tab.store(:local, "carving/ski", `{"slices":[`)
+  tab.store(:local, "order", `"retired"`)
+  tab.reload()
+  expect order_title(tab) == "The picnic" and standing(tab) == "2 cuts left, 100% left, ordered"
+  for title in ["Afternoon tea", "Ski club supper"] {
+    open_order(tab, title)
+    expect standing(tab) == "3 cuts left, 100% left, ordered"
+  }
+
+  open_order(tab, "The twins' party")
+  expect standing(tab) == "1 cut left, 91% left, ordered, ordered" and score(tab) == "3 / 30"
+}
+
+test "of two tabs on one order, the one that changed its carving last is kept, whole" {
+  set_time_limit(120s)
+  (first, second) = (open_game(), open_game())
+  carve_first_order(first)
+  drop_at_once(first)
+  swipe(second, -60.0, 90.0, -60.0, -90.0)
+
+  // None of these is a change: a refused slice, a pass that it has already, and leaving the order.
+  first.click("Keep carving")
+  swipe(first, 28.0, 90.0, 28.0, -90.0)
+  drop_at_once(first)
+  first.click("Next order")
+  open_order(first, "Afternoon tea")
+  expect standing(first) == "2 cuts left, 79% left, ordered" and score(first) == "3 / 30"
+}
+
+test "a tab doesn't lose another's carving, even one that it hasn't heard of" {
+  set_time_limit(120s)
+  tab = open_game()
+  draft = Draft { slices: [Slice(-110, 81, 90, 102)] }
+  tab.store(:local, "carving/twins", json.encode(draft), is_heard: false)
+  carve_first_order(tab)
+  open_order(tab, "The twins' party")
+  expect standing(tab) == "2 cuts left, 96% left, ordered, ordered"
 }

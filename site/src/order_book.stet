@@ -7,7 +7,7 @@ import ./stars { StarRow }
 
 pub view OrderBook(on.close) {
   fn choose(number: Int) {
-    // Choosing the order that's already open mustn't throw away its carving.
+    // Choosing the order that's already open isn't a change of order, so it disturbs nothing.
     if number != game.order_number { game.open_order(number) }
     on.close()
   }
