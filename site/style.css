@@ -86,6 +86,7 @@ canvas { flex: 1 1 0; width: 100%; min-height: 0; touch-action: none; cursor: cr
 .brief { grid-area: brief; border-radius: 16px 16px 0 0 }
 .paper h2 { margin: 0.1rem 0 0.3rem; font: 700 1.7rem/1.15 var(--font-heading) }
 .note { margin: 0; font: italic 1.08rem/1.3 var(--font-heading) }
+.unsaved { margin: 0; color: #b01230; font-size: 0.8rem; font-weight: 700 }
 
 .ticket { grid-area: ticket; overflow-y: auto; padding-top: 0; border-radius: 0 0 16px 16px }
 

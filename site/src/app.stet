@@ -6,6 +6,7 @@ import ./game
 import ./help { Help }
 import ./order_book { OrderBook }
 import ./orders { orders }
+import ./shelf
 import ./sound
 import ./stage { Stage }
 import ./stars { Star }
@@ -43,6 +44,9 @@ view Page() {
         <p class="eyebrow">"Order {game.order_number + 1} of {orders.size}"</p>
         <h2>{game.job.order.title}</h2>
         <p class="note">{game.job.order.note}</p>
+        if shelf.has_failed {
+          <p class="unsaved" role="alert">"Couldn't save. A reload would lose your changes."</p>
+        }
       </section>
       <section class="stage"><Stage/><Controls on.finish={@shows_book = true}/></section>
       <Ticket/>

@@ -33,8 +33,9 @@ pub type Phase =
 live saved = storage.slot("progress", Progress {}, from_text: read_progress)
 pub live progress = @saved.value
 
-// The id of the order that was last chosen or worked on.
-live last_open = storage.slot("order", "")
+// The id of the order that was last chosen or worked on. It's saved at each change, when a notice
+// of failure would keep covering a phone's buttons.
+live last_open = storage.slot("order", "", shows_notice: false)
 
 pub var order_number =
   orders.find_where(order => order.id == @last_open.value) else @progress.first_unserved() else 0

@@ -146,3 +146,40 @@ test "a tab doesn't lose another's carving, even one that it hasn't heard of" {
   open_order(tab, "The twins' party")
   expect standing(tab) == "2 cuts left, 96% left, ordered, ordered"
 }
+
+const warning = "Couldn't save. A reload would lose your changes."
+
+test "carvings that can't be saved outlast a change of order, and are saved once there's room" {
+  set_time_limit(120s)
+  tab = open_game()
+  tab.set_storage_full(true)
+  carve_twins_and_pass_salty(tab)
+  open_order(tab, "Afternoon tea")
+  carve_first_order(tab)
+  open_order(tab, "The twins' party")
+  expect standing(tab) == half_done_twins and tab.is_visible(warning)
+  tab.set_storage_full(false)
+  drop_at_once(tab)
+  expect score(tab) == "2 / 30" and not tab.is_visible(warning)
+  tab.reload()
+  open_order(tab, "Afternoon tea")
+  expect standing(tab) == carved_tea
+}
+
+test "a change that couldn't be saved outranks an earlier save, but not another tab's later one" {
+  set_time_limit(120s)
+  tab = open_game()
+  carve_first_order(tab)
+  tab.set_storage_full(true)
+  swipe(tab, -90.0, 90.0, -90.0, -90.0)
+  for title in ["The picnic", "Afternoon tea"] { open_order(tab, title) }
+
+  expect standing(tab) == "1 cut left, 82% left, ordered"
+  tab.set_storage_full(false)
+  tab.store(:local, "carving/tea", json.encode(Draft {}))
+  for title in ["The picnic", "Afternoon tea"] { open_order(tab, title) }
+
+  expect standing(tab) == uncut_tea
+  carve_twins_and_pass_salty(tab)
+  expect tab.stored(:local, "carving/tea") == json.encode(Draft {}) and not tab.is_visible(warning)
+}
