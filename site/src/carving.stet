@@ -25,6 +25,10 @@ pub type Carving {
       not touches(slice, trinket.disc) or any j in 0..i { takes_off(@slices[j], trinket, @block) }
     }
   }
+  // Each slice took off at least a square millimeter, so it would be accepted again.
+  claim every i, slice in @slices {
+    not (polygon.measure(slice.reversed().trim(outline_after(@block, @slices[..i]))).area < 1.0)
+  }
 
 // Whether the whole trinket is on the other side of the line from the cherry.
 pub spec fn takes_off(line: Slice, trinket: Trinket, block: Block) -> Bool {
@@ -44,9 +48,11 @@ pub fn Carving.new(take block: Block, cuts: Size) -> Carving {
   Carving { block, cuts_allowed: cuts, cuts_left: cuts, slices: [] }
 }
 
-pub fn Carving.outline(self) -> List<Vector> {
-  var corners = copy @block.corners
-  for slice in @slices { corners = slice.trim(corners) }
+pub fn Carving.outline(self) -> List<Vector> { outline_after(@block, @slices) }
+
+fn outline_after(block: Block, slices: [Slice]) -> List<Vector> {
+  var corners = copy block.corners
+  for slice in slices { corners = slice.trim(corners) }
 
   corners
 }
@@ -133,4 +139,14 @@ pub fn Carving.undo(edit self) {
   claim @cuts_allowed == old @cuts_allowed and identical(@block, old @block)
 
   if @slices.pop() is not none { @cuts_left += 1 }
+}
+
+// A carving that has just another's first few slices will accept the next of them.
+pub proof fn is_accepted_again(whole: Carving, part: Carving, next: Int) {
+  claim if identical(part.block, whole.block)
+      and part.cuts_allowed == whole.cuts_allowed
+      and 0 <= next < whole.slices.size
+      and part.slices == whole.slices[..next] {
+    part.refusal(whole.slices[next]) is none
+  }
 }

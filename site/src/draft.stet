@@ -1,6 +1,7 @@
 // What's saved of a job, and how the job is got back from that.
 import json { Json }
-import ./job { Job }
+import ./carving { is_accepted_again, touches_cherry }
+import ./job { Job, lands_as }
 import ./orders { Order }
 import ./slice { Slice }
 import ./tub { Tub }
@@ -16,14 +17,56 @@ pub fn Draft.new(job: Job) -> Draft {
 
 // This gives a fresh block if any of the slices is refused.
 pub fn Draft.resume(self, order: Order) -> Job {
+  // Whatever a save holds, it gives no extra cut, no slice that touches the cherry and no free
+  // pass.
+  claim identical(result.order, order)
+  claim result.carving.cuts_left + result.carving.slices.size == order.cuts
+  claim every slice in result.carving.slices { not touches_cherry(slice, order.block.cherry) }
+  claim every pass in result.passes {
+    @passes.has(pass.tub)
+      and lands_as(result.carving, pass.tub, pass.showing)
+      and pass.showing.passes()
+  }
+
+  // A carving is never kept in part.
+  claim result.carving.slices.size == @slices.size or identical(result, Job(order))
+
+  // Any job comes back just as it was left.
+  claim every left: Job {
+    if is_draft_of(self, order, left) { identical(result, left) }
+  }
+
   var job = Job(order)
-  for slice in @slices {
+  for at, slice in @slices {
+    invariant job.passes.is_empty()
+    invariant every left: Job {
+      if is_draft_of(self, order, left) { job.carving.slices == @slices[..at] }
+    }
+
+    prove every left: Job {
+      if is_draft_of(self, order, left) { job.carving.refusal(slice) is none }
+    } by {
+      is_accepted_again(left.carving, job.carving, at)
+    }
+
     job.cut(slice) catch _ { return Job(order) }
   }
 
-  for tub in @passes { job.judge(tub) }
+  for at, tub in @passes {
+    invariant every left: Job {
+      if is_draft_of(self, order, left) {
+        identical(job.carving, left.carving) and identical(job.passes[..], left.passes[..at])
+      }
+    }
+
+    job.judge(tub)
+  }
 
   job
+}
+
+spec fn is_draft_of(draft: Draft, order: Order, job: Job) -> Bool {
+  identical(job.order, order) and draft == Draft(job)
 }
 
 // A pass that can't be read costs only itself, but a slice costs the whole carving.

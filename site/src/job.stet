@@ -25,6 +25,9 @@ pub type Job {
   claim every pass in @passes { pass.showing.passes() }
   // Each pass holds the real landing, in its own tub, of the carving as it is now.
   claim every pass in @passes { lands_as(@carving, pass.tub, pass.showing) }
+  claim every later in 0..@passes.size {
+    every earlier in 0..later { @passes[earlier].tub != @passes[later].tub }
+  }
 
 // Whether a drop of the carving in this tub comes to rest, and shows the cherry just so.
 pub spec fn lands_as(carving: Carving, tub: Tub, showing: Showing) -> Bool {
@@ -91,9 +94,20 @@ pub fn Job.judge(edit self, tub: Tub) {
 
 pub fn Job.has_passed(self, tub: Tub) -> Bool { @passes.any(pass => pass.tub == tub) }
 pub fn Job.next_tub(self) -> Tub? { @order.tubs.first_where(tub => not @has_passed(tub)) }
-pub fn Job.opening_tub(self) -> Tub { @next_tub() else @order.tubs[0] }
 pub fn Job.is_served(self) -> Bool { @order.tubs.all(tub => @has_passed(tub)) }
 pub fn Job.is_generous(self) -> Bool { @carving.percent_kept() >= @order.percent_to_keep }
+
+pub fn Job.opening_tub(self) -> Tub {
+  claim if @is_served() {
+    result == @order.tubs[0]
+  } else {
+    any i, tub in @order.tubs {
+      tub == result and not @has_passed(tub) and every j in 0..i { @has_passed(@order.tubs[j]) }
+    }
+  }
+
+  @next_tub() else @order.tubs[0]
+}
 
 pub fn Job.is_plumb(self) -> Bool {
   @passes.all(pass => pass.showing.lean.abs() <= plumb_lean or not @order.tubs.has(pass.tub))
