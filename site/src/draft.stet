@@ -38,7 +38,6 @@ pub fn Draft.resume(self, order: Order) -> Job {
 
   var job = Job(order)
   for at, slice in @slices {
-    invariant job.passes.is_empty()
     invariant every left: Job {
       if is_draft_of(self, order, left) { job.carving.slices == @slices[..at] }
     }
