@@ -29,6 +29,18 @@ test "a reload brings back the open order, over the tub that it has yet to pass"
   expect standing(tab) == "1 cut left, 91% left, passed, passed" and chosen_tub(tab) == "Salty"
 }
 
+test "the last open order is kept whether it was served unchosen, or only looked at" {
+  set_time_limit(120s)
+  tab = open_game()
+  carve_first_order(tab)
+  drop_at_once(tab)
+  tab.reload()
+  expect order_title(tab) == "Afternoon tea" and standing(tab) == "2 cuts left, 89% left, passed"
+  open_order(tab, "The wedding")
+  tab.reload()
+  expect order_title(tab) == "The wedding"
+}
+
 test "each order keeps its own carving, whose slices Undo takes back one at a time" {
   set_time_limit(120s)
   tab = open_game()
@@ -55,7 +67,6 @@ test "Undo brings back all that Fresh block threw away, until a reload" {
   expect standing(tab) == half_done_twins
   tab.click("Fresh block")
   tab.reload()
-  open_order(tab, "The twins' party")
   expect standing(tab) == uncut_twins and tab.is_disabled("Undo")
 }
 
