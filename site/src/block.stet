@@ -1,4 +1,5 @@
 // A block of ice as it comes from the freezer, with whatever is frozen inside it.
+import json { Json }
 import ./slice { Disc, Point, Radius }
 import ./vector { Vector, toward }
 
@@ -24,6 +25,8 @@ pub table Material | density: F64 {
   stone            | 2.7
   cork             | 0.24
 }
+
+pub Material is Json
 
 pub data Trinket { material: Material, disc: Disc }
 

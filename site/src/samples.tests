@@ -1,6 +1,7 @@
 // Blocks that several files of tests share.
 import ./block { Block, Cherry, Trinket, rectangle }
 import ./carving { Carving }
+import ./design { Design }
 import ./orders { orders }
 import ./slice { Disc, Point, Slice }
 
@@ -34,3 +35,5 @@ pub fn carved(order_number: Int, slices: [(Int, Int)]) -> Carving {
 
   carving
 }
+
+pub const tea_design = Design(orders[0])
