@@ -1,7 +1,8 @@
 // Blocks that several files of tests share.
 import ./block { Block, Cherry, Trinket, rectangle }
 import ./carving { Carving }
-import ./design { Design }
+import ./creation { Plan }
+import ./design { Design, Inset }
 import ./orders { orders }
 import ./slice { Disc, Point, Slice }
 
@@ -37,3 +38,28 @@ pub fn carved(order_number: Int, slices: [(Int, Int)]) -> Carving {
 }
 
 pub const tea_design = Design(orders[0])
+
+// These two are finished. The ticket gave their designs and slices.
+pub const zoe_plan = Plan {
+  title: "Zoë's <b> & 50% #1",
+  design: tea_design,
+  hints: [Slice(127, -50, 17, 90)],
+}
+
+pub const heavy_plan = Plan {
+  title: "Heavy going",
+  design: Design {
+    outline: "tea",
+    cherry: Point(-30, 45),
+    stem: 0,
+    insets: [
+      Inset { material: :stone, center: Point(75, 40), radius: 25 },
+      Inset { material: :stone, center: Point(75, -40), radius: 25 },
+      Inset { material: :cork, center: Point(-30, 10), radius: 10 },
+    ],
+    tubs: [:mild, :salty],
+    cuts: 3,
+    percent_to_keep: 60,
+  },
+  hints: [Slice(45, -90, 45, 90), Slice(60, 20, -40, 80), Slice(-20, 80, -120, 20)],
+}
