@@ -208,6 +208,8 @@ canvas { flex: 1 1 0; width: 100%; min-height: 0; touch-action: none; cursor: cr
 
 /* Dialogs */
 
+/* At the bottom, they'd cover a phone's buttons. */
+.toasts { --toasts-inset: 0.5rem 0.5rem auto auto }
 dialog.paper h2, dialog .note { margin-bottom: 0.8rem }
 dialog.help { width: 46rem; max-width: calc(100vw - 1rem) }
 .help h2 { outline: none }
@@ -228,6 +230,11 @@ dialog.book { width: 52rem; max-width: calc(100vw - 1rem) }
 
 .orders [aria-current="true"] { background: #ffe7ad }
 .orders button > svg { width: 100%; height: auto; border-radius: 10px; background: #232650 }
+.own-heading { display: flex; align-items: center; gap: 0.6rem; margin: 1rem 0 0.6rem; padding-top: 0.9rem; border-top: 2px dashed #e0d3bb }
+.own-heading button { margin-left: auto }
+.own > div { display: grid; grid-template: 1fr auto / minmax(0, 1fr) }
+.own b, .brief h2 { overflow-wrap: anywhere; white-space: pre-wrap }
+.own b { max-width: 100%; text-align: center }
 .trinket-stone { fill: #596273 }
 .trinket-cork { fill: #cf9c5c }
 

@@ -1,12 +1,14 @@
 import icons { Icon }
 import widgets/shortcuts
+import widgets/toasts
+import ./brief { Brief }
 import ./commands
 import ./controls { Controls }
 import ./game
 import ./help { Help }
+import ./library
 import ./order_book { OrderBook }
 import ./orders { orders }
-import ./shelf
 import ./sound
 import ./stage { Stage }
 import ./stars { Star }
@@ -21,11 +23,16 @@ view Page() {
     if @listener.press(key, commands.available) is some(move) { commands.run(move, key.repeat) }
   }
 
+  fn open_book() {
+    library.refresh()
+    @shows_book = true
+  }
+
   <div class="game dark" on.keydown={press(event)}>
     <header class="masthead">
       <h1>"Carve It " <em>"to Float"</em></h1>
       <p class="score"><Star is_earned={true}/>"{game.progress.total()} / {orders.size * 3}"</p>
-      <button class="ghost" on.click={@shows_book = true}>
+      <button class="ghost" on.click={open_book()}>
         <Icon name={icons.book_open}/><span>"Orders"</span>
       </button>
       <button class="ghost" on.click={@shows_help = true}>
@@ -40,18 +47,12 @@ view Page() {
       </button>
     </header>
     <main>
-      <section class="brief paper light">
-        <p class="eyebrow">"Order {game.order_number + 1} of {orders.size}"</p>
-        <h2>{game.job.order.title}</h2>
-        <p class="note">{game.job.order.note}</p>
-        if shelf.has_failed {
-          <p class="unsaved" role="alert">"Couldn't save. A reload would lose your changes."</p>
-        }
-      </section>
-      <section class="stage"><Stage/><Controls on.finish={@shows_book = true}/></section>
+      <Brief/>
+      <section class="stage"><Stage/><Controls on.finish={open_book()}/></section>
       <Ticket/>
     </main>
     if @shows_help { <Help on.close={@shows_help = false}/> }
     if @shows_book { <OrderBook on.close={@shows_book = false}/> }
+    <toasts.ToastList/>
   </div>
 }

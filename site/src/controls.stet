@@ -6,12 +6,13 @@ import ./orders { orders }
 import ./tub { Tub }
 
 // What the main button does.
-type Step = drop | skip | lift | move_to(Tub) | next_order | finish
+type Step = drop | skip | lift | move_to(Tub) | next_order(Int) | finish
 
 live step: Step = match game.phase {
   :dropping(_) => :skip
   :landed(_) if game.has_just_passed and game.job.next_tub() is some(tub) => :move_to(tub)
-  :landed(_) if game.has_just_served and game.order_number + 1 < orders.size => :next_order
+  :landed(_) if game.has_just_served and game.order_number is some(at) and at + 1 < orders.size =>
+    :next_order(at + 1)
   :landed(_) if game.has_just_served => :finish
   :landed(_) => :lift
   else => :drop
@@ -22,7 +23,7 @@ live step_label = match @step {
   :skip => "Skip ahead"
   :lift => "Lift it out"
   :move_to(tub) => "To the {tub.name} tub"
-  :next_order => "Next order"
+  :next_order(_) => "Next order"
   :finish => "See the book"
 }
 
@@ -56,7 +57,7 @@ pub view Controls(on.finish) {
       :skip => game.land()
       :lift => game.lift_out()
       :move_to(tub) => game.choose_tub(tub)
-      :next_order => game.open_order(game.order_number + 1)
+      :next_order(number) => game.open_order(number)
       :finish => on.finish()
     }
   }
@@ -64,9 +65,11 @@ pub view Controls(on.finish) {
   <p class="advice" role="status" class.refused={game.phase is :refused(_)}>{@status}</p>
   <div class="controls">
     <Cuts/>
-    <button class="ghost" on.click={game.next_hint()}>
-      <Icon name={icons.lightbulb}/><span>{@hint_label}</span>
-    </button>
+    if not game.is_draft {
+      <button class="ghost" on.click={game.next_hint()}>
+        <Icon name={icons.lightbulb}/><span>{@hint_label}</span>
+      </button>
+    }
     <button class="ghost" disabled={not game.can_undo} on.click={game.undo()}>
       <Icon name={icons.undo_2}/><span>"Undo"</span>
     </button>

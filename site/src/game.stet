@@ -1,11 +1,16 @@
 // The state of play, and the moves that change it.
 import storage
+import widgets/toasts
 import ./carving { Carving, Refusal }
+import ./creation { Creation, Plan }
+import ./design { Design }
 import ./drop { Drop, Frame }
 import ./effects
+import ./entry { book_room }
 import ./forecast { Forecast }
 import ./hull { Hull }
 import ./job { Job }
+import ./library
 import ./orders { orders }
 import ./progress { Progress, read_progress }
 import ./shelf
@@ -37,10 +42,12 @@ pub live progress = @saved.value
 // of failure would keep covering a phone's buttons.
 live last_open = storage.slot("order", "", shows_notice: false)
 
-pub var order_number =
-  orders.find_where(order => order.id == @last_open.value) else @progress.first_unserved() else 0
+// This is none while one of the caterer's orders is open, and `order_number` is none otherwise.
+pub var own = library.find(@last_open.value)?.creation
+pub live order_number = orders.find_where(order => order.id == @job.order.id)
+pub live is_draft = @own is some(own) and own.is_draft()
 
-pub var job = shelf.fetch(orders[@order_number])
+pub var job = first_job(@own, @last_open.value, @progress)
 pub var tub = @job.opening_tub()
 pub var phase = Phase.idle
 var seconds_in_tub = 0.0
@@ -75,6 +82,14 @@ pub live forecast = Forecast(@preview.block.cherry, @survey)
 pub live other_tubs =
   @job.order.tubs.filter(it => it != @tub).map(it => (it, showings_in(@preview, it)))
 
+live other_tabs = storage.watch(library.prefix, on.outside_change: catch_up())
+
+fn first_job(creation: Creation?, id: Str, best: Progress) -> Job {
+  if creation is some(found) { return library.fetch(found) }
+  number = orders.find_where(order => order.id == id) else best.first_unserved() else 0
+  shelf.fetch(orders[number])
+}
+
 fn showings_in(carving: Carving, other: Tub) -> List<Showing> {
   all_showings(carving.block.cherry, Survey(Hull(carving, other)))
 }
@@ -105,8 +120,26 @@ fn tried(take carving: Carving, line: Slice?) -> Carving {
 
 // Call this only when the job has changed, since it replaces what another tab may have saved.
 fn keep_job() {
-  shelf.put(@job)
+  match @own {
+    some(creation) => if not library.put(creation, @job) { return catch_up() }
+    none => shelf.put(@job)
+  }
+
   @last_open.set(@job.order.id)
+}
+
+// Leaves an order that another tab has deleted, or a draft that it has finished. That isn't the
+// player's choice, so it doesn't change which order was last open.
+fn catch_up() {
+  creation = @own else return
+  if not library.is_outdated(creation) { return }
+  if library.find(creation.order.id) is some(listing) {
+    begin(listing.creation, library.fetch(listing.creation))
+    toasts.show("That draft was finished in another tab.")
+  } else {
+    begin(none, shelf.fetch(orders[0]))
+    toasts.show("That order was deleted in another tab.")
+  }
 }
 
 pub fn begin_drag(pointer: Int, at: Point) {
@@ -176,14 +209,46 @@ pub fn next_hint() {
   if @phase is not :dropping(_) { @phase = :idle }
 }
 
-pub fn open_order(number: Int) {
+fn begin(take creation: Creation?, take opened: Job) {
   @hint_count = 0
   @discarded = none
-  @order_number = number
-  @job = shelf.fetch(orders[number])
+  @own = creation
+  @job = opened
   @tub = @job.opening_tub()
   @phase = :idle
+}
+
+pub fn open_order(number: Int) {
+  begin(none, shelf.fetch(orders[number]))
   @last_open.set(@job.order.id)
+}
+
+pub fn open_own(id: Str) {
+  listing = library.find(id) else return
+  begin(listing.creation, library.fetch(listing.creation))
+  @last_open.set(@job.order.id)
+}
+
+// Adds the order to the book and opens it. Returns false if there's no room.
+fn adopt(creation: Creation) -> Bool {
+  if not library.add(creation) {
+    toasts.show(
+      "The book has room for only {book_room} of your orders. Delete one first.",
+      kind: :warning,
+      duration: 10s,
+    )
+    return false
+  }
+
+  open_own(creation.order.id)
+  true
+}
+
+// Returns false if there's no room.
+pub fn start_draft() -> Bool {
+  design = @own?.plan.design else Design(@job.order)
+  plan = Plan { title: @job.order.title, design }
+  adopt(Creation(library.new_id(), plan) catch _ { panic("the open order breaks the rules") })
 }
 
 pub fn choose_tub(chosen: Tub) {
@@ -220,7 +285,11 @@ pub fn land() {
   if @has_just_passed and not had_passed { keep_job() }
   if not @has_just_served { return }
   (id, stars) = (copy @job.order.id, @job.stars())
-  @saved.change(it => it.record(id, stars))
+  match @own {
+    some(creation) => library.record(creation, @job)
+    none => @saved.change(it => it.record(id, stars))
+  }
+
   effects.served()
 }
 

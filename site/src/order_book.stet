@@ -1,14 +1,25 @@
 // The dialog in which to choose an order.
+import icons { Icon }
+import storage
 import widgets/dialog
 import ./block { Block }
+import ./entry { Listing, book_room }
 import ./game
+import ./library
 import ./orders { orders }
 import ./stars { StarRow }
 
 pub view OrderBook(on.close) {
+  live other_tabs = storage.watch(library.prefix, on.outside_change: library.refresh())
+
   fn choose(number: Int) {
     // Choosing the order that's already open isn't a change of order, so it disturbs nothing.
     if number != game.order_number { game.open_order(number) }
+    on.close()
+  }
+
+  fn choose_own(id: Str) {
+    if id != game.job.order.id { game.open_own(id) }
     on.close()
   }
 
@@ -29,8 +40,39 @@ pub view OrderBook(on.close) {
         </button>
       }
     </div>
+    <div class="own-heading">
+      <h3>"Your own orders"</h3>
+      <small>"{library.book.size} of {book_room}"</small>
+      <button class="primary" on.click={if game.start_draft() { on.close() }}>
+        <Icon name={icons.plus}/>"New order"
+      </button>
+    </div>
+    if library.book.is_empty() {
+      <p class="note">"Freeze a block of your own, and challenge a friend. Theirs go here too."</p>
+    }
+    <div class="orders own">
+      for listing in library.book {
+        <OwnOrder listing={listing} on.choose={choose_own(listing.id)}/>
+      }
+    </div>
     <footer><button on.click={on.close()}>"Close"</button></footer>
   </dialog.Dialog>
+}
+
+view OwnOrder(listing: Listing, on.choose) {
+  order = listing.creation.order
+
+  <div>
+    <button class="plain" aria-current={listing.id == game.job.order.id} on.click={on.choose()}>
+      <Thumbnail block={order.block}/>
+      <b>{order.title}</b>
+      if listing.creation.is_draft() {
+        <span class="badge">"Draft"</span>
+      } else {
+        <StarRow earned={listing.stars}/>
+      }
+    </button>
+  </div>
 }
 
 view Thumbnail(block: Block) {

@@ -1,5 +1,7 @@
 // Steps that the page's tests share.
+import json
 import test_tabs { BrowserTab, TestColor, css, open_tab, wait }
+import ./entry { Entry }
 
 pub fn open_game() -> BrowserTab {
   tab = open_tab("/")
@@ -76,3 +78,34 @@ pub fn chosen_tub(tab: BrowserTab) -> Text { tab.texts(css("[aria-pressed=true] 
 
 // The cuts, the ice and each ordered tub's mark, as in "3 cuts left, 100% left, ordered".
 pub fn standing(tab: BrowserTab) -> Text { tab.texts(css(".cuts, .goals small, mark")).join(", ") }
+
+pub fn new_order(tab: BrowserTab) {
+  tab.click("Orders")
+  tab.click("New order")
+}
+
+pub fn open_own(tab: BrowserTab, title: Str) {
+  tab.click("Orders")
+  tab.click(css(".own b", text: title))
+}
+
+// The player's own orders, as in "Mine: Draft" or "Yours: 2".
+pub fn own_orders(tab: BrowserTab) -> List<Text> {
+  tab.click("Orders")
+  titles = tab.texts(css(".own b"))
+  listed = List.filled_by(titles.size, i => {
+    tile = ".own > :nth-child({i + 1})"
+    stars = tab.count(css("{tile} .earned"))
+    "{titles[i]}: {tab.texts(css("{tile} .badge")).first() else "{stars}"}"
+  })
+
+  tab.click("Close")
+  listed
+}
+
+// A lower number is older.
+pub fn own_key(number: Int) -> Text { "own/00000000-0000-7000-8000-{number.zero_pad(12)}" }
+
+pub fn store_own(tab: BrowserTab, number: Int, entry: Entry) {
+  tab.store(:local, own_key(number), json.encode(entry))
+}

@@ -1,5 +1,5 @@
-// Where the browser keeps each order's carving. They have a key each, because two tabs that write
-// one key at the same moment can lose a change.
+// Where the browser keeps each order's carving, and the player's own orders. They have a key each,
+// because two tabs that write one key at the same moment can lose a change.
 import json
 import ./draft { Draft, read_draft }
 import ./job { Job }
@@ -19,7 +19,7 @@ pub fn fetch(order: Order) -> Job {
   read_draft(text)?.resume(order) else Job(order)
 }
 
-fn newest(key: Str) -> Text? {
+pub fn newest(key: Str) -> Text? {
   if @unsaved.get(key) is some(write) and not is_overtaken(key, write) { return write.text }
   Storage.get(:local, key)
 }
@@ -27,13 +27,16 @@ fn newest(key: Str) -> Text? {
 // Whether another tab has saved a later change.
 fn is_overtaken(key: Str, write: Write) -> Bool { Storage.get(:local, key) != write.replaces }
 
-pub fn put(job: Job) {
-  own_key = key_of(job.order)
-  @unsaved[own_key] = Write {
-    text: json.encode(Draft(job)),
-    replaces: Storage.get(:local, own_key),
-  }
+// These are sorted, and include those that haven't been saved yet.
+pub fn keys(prefix: Str) -> List<Text> {
+  waiting = @unsaved.keys().filter(key => Storage.get(:local, key) is none)
+  (Storage.keys(:local) + waiting).filter(key => key.starts_with(prefix)).sorted()
+}
 
+pub fn put(job: Job) { write(key_of(job.order), json.encode(Draft(job))) }
+
+pub fn write(own_key: Str, text: Str) {
+  @unsaved[own_key] = Write { text, replaces: Storage.get(:local, own_key) }
   for key, write in copy @unsaved {
     if is_overtaken(key, write) or Storage.set(:local, key, write.text) {
       _ = @unsaved.swap_remove(key)

@@ -1,0 +1,73 @@
+// The player's own orders, as the browser keeps them. Each has a key, which is also its id.
+import json
+import uuid
+import ./creation { Creation }
+import ./draft { Draft }
+import ./entry { Entry, Listing, book_room, read_entry }
+import ./job { Job }
+import ./shelf
+
+pub const prefix = "own/"
+
+// The orders that kept the rules at the last `refresh`, oldest first.
+pub var book: List<Listing> = []
+
+fn entry_at(id: Str) -> Entry? { read_entry(try shelf.newest(id)) }
+
+pub fn find(id: Str) -> Listing? {
+  if not id.starts_with(prefix) { return none }
+  entry = try entry_at(id)
+
+  // Checking a finished order takes several drops, so it's done just once.
+  if @book.first_where(it => it.id == id and it.creation.plan == entry.plan) is some(known) {
+    return Listing { ..known, stars: entry.stars }
+  }
+
+  creation = Creation(id, entry.plan) catch _ { return none }
+  Listing { id, creation, stars: entry.stars }
+}
+
+pub fn refresh() { @book = shelf.keys(prefix).filter_map(id => find(id)) }
+
+pub fn fetch(creation: Creation) -> Job {
+  entry_at(creation.order.id)?.carving.resume(creation.order) else Job(creation.order)
+}
+
+// It sorts after all the others, even if the clock has been set back.
+pub fn new_id() -> Text {
+  last = shelf.keys(prefix).filter_map(id => uuid.parse(id.bytes[prefix.size..])).last()
+  "{prefix}{uuid.v7_after(last, Clock.now(), Random.bytes(16))}"
+}
+
+// Returns false if there's no room.
+pub fn add(creation: Creation) -> Bool {
+  refresh()
+  if @book.size >= book_room { return false }
+  save(creation.order.id, Entry { plan: creation.plan })
+  true
+}
+
+// Whether another tab has deleted the order, or finished the draft that this one has.
+pub fn is_outdated(creation: Creation) -> Bool {
+  text = shelf.newest(creation.order.id) else return true
+  read_entry(text) is some(entry) and not entry.accepts(creation.plan)
+}
+
+// Returns false, and saves nothing, if the order is outdated.
+pub fn put(creation: Creation, job: Job) -> Bool {
+  if is_outdated(creation) { return false }
+  var entry = entry_at(creation.order.id) else Entry { plan: creation.plan }
+  entry.update(creation.plan, Draft(job))
+  save(creation.order.id, entry)
+  true
+}
+
+// This leaves the saved carving alone, since it may be another tab's.
+pub fn record(creation: Creation, job: Job) {
+  var entry = entry_at(creation.order.id) else return
+  best = entry.stars
+  if entry.plan == creation.plan { entry.record(job.stars()) }
+  if entry.stars > best { save(creation.order.id, entry) }
+}
+
+fn save(id: Str, entry: Entry) { shelf.write(id, json.encode(entry)) }
