@@ -219,7 +219,7 @@ dialog.help { width: 46rem; max-width: calc(100vw - 1rem) }
 dialog.book { width: 52rem; max-width: calc(100vw - 1rem) }
 .orders { display: grid; grid-template-columns: repeat(auto-fill, minmax(8.2rem, 1fr)); gap: 0.5rem }
 
-.orders button {
+.orders .plain {
   display: flex;
   flex-direction: column;
   align-items: center;
@@ -229,11 +229,14 @@ dialog.book { width: 52rem; max-width: calc(100vw - 1rem) }
 }
 
 .orders [aria-current="true"] { background: #ffe7ad }
-.orders button > svg { width: 100%; height: auto; border-radius: 10px; background: #232650 }
+.orders .plain > svg { width: 100%; height: auto; border-radius: 10px; background: #232650 }
 .own-heading { display: flex; align-items: center; gap: 0.6rem; margin: 1rem 0 0.6rem; padding-top: 0.9rem; border-top: 2px dashed #e0d3bb }
 .own-heading button { margin-left: auto }
 .own > div { display: grid; grid-template: 1fr auto / minmax(0, 1fr) }
-.own b, .brief h2 { overflow-wrap: anywhere; white-space: pre-wrap }
+.own { outline: none }
+.own .ghost { color: var(--faded-ink) }
+.own .ghost:hover:enabled { background: #eadfc8 }
+.own b, .brief h2, dialog.confirm h2 { overflow-wrap: anywhere; white-space: pre-wrap }
 .own b { max-width: 100%; text-align: center }
 .trinket-stone { fill: #596273 }
 .trinket-cork { fill: #cf9c5c }

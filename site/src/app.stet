@@ -1,4 +1,5 @@
 import icons { Icon }
+import widgets/dialog
 import widgets/shortcuts
 import widgets/toasts
 import ./brief { Brief }
@@ -13,6 +14,9 @@ import ./sound
 import ./stage { Stage }
 import ./stars { Star }
 import ./ticket { Ticket }
+
+// No order is ever deleted without a yes.
+claim before library.delete(_) { dialog.confirm returned true }
 
 view Page() {
   var shows_book = false
@@ -53,6 +57,7 @@ view Page() {
     </main>
     if @shows_help { <Help on.close={@shows_help = false}/> }
     if @shows_book { <OrderBook on.close={@shows_book = false}/> }
+    <dialog.ConfirmDialog/>
     <toasts.ToastList/>
   </div>
 }

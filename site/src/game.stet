@@ -251,6 +251,14 @@ pub fn start_draft() -> Bool {
   adopt(Creation(library.new_id(), plan) catch _ { panic("the open order breaks the rules") })
 }
 
+pub fn delete_own(id: Str) {
+  library.delete(id)
+  if id == @job.order.id { return open_order(0) }
+
+  // It may have been open in another tab.
+  if id == @last_open.value { @last_open.set(orders[0].id) }
+}
+
 pub fn choose_tub(chosen: Tub) {
   if chosen == @tub and @phase is :dropping(_) { return }
   @tub = chosen

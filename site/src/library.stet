@@ -70,4 +70,9 @@ pub fn record(creation: Creation, job: Job) {
   if entry.stars > best { save(creation.order.id, entry) }
 }
 
+pub fn delete(id: Str) {
+  shelf.write(id, none)
+  @book.retain(listing => listing.id != id)
+}
+
 fn save(id: Str, entry: Entry) { shelf.write(id, json.encode(entry)) }

@@ -3,8 +3,8 @@ import test_tabs { css }
 import ./creation { Plan }
 import ./design { Design }
 import ./playing {
-  carve_first_order, drop_at_once, new_order, open_game, open_order, open_own, order_title, own_key,
-  own_orders, score, standing, store_own, swipe,
+  carve_first_order, delete_own, drop_at_once, new_order, open_game, open_order, open_own,
+  order_title, own_key, own_orders, score, standing, store_own, swipe,
 }
 import ./samples { heavy_plan, tea_design, zoe_plan }
 
@@ -121,4 +121,57 @@ test "a tab's stars don't overwrite another's later carving" {
   drop_at_once(first)
   first.reload()
   expect standing(first) == uncut and own_orders(first) == ["Mine: 3"]
+}
+
+test "an order is deleted only after a yes, and takes nothing else with it" {
+  set_time_limit(120s)
+  tab = open_game()
+  tab.store(:local, "progress", `{"best":{"tea":3}}`)
+  for number, title in ["One", "Two", "Three"] { store_own(tab, number, finished(title)) }
+
+  open_own(tab, "Two")
+  tab.click("Orders")
+  tab.click("Delete One")
+  tab.click("Cancel")
+  tab.click("Close")
+  expect own_orders(tab).size == 3
+  delete_own(tab, "One")
+  expect order_title(tab) == "Two" and standing(tab) == passed
+  delete_own(tab, "Two")
+  expect order_title(tab) == "Afternoon tea"
+  tab.reload()
+  expect order_title(tab) == "Afternoon tea" and score(tab) == "3 / 30"
+  expect tab.stored_keys(:local) == ["order", own_key(2), "progress"]
+  expect tab.stored(:local, own_key(2)) == json.encode(finished("Three"))
+}
+
+test "a tab leaves an order that another deletes, even in the middle of a drop" {
+  set_time_limit(120s)
+  (player, other) = (open_game(), open_game())
+  other.store(:local, "progress", `{"best":{"tea":3}}`)
+  store_own(other, 1, Entry { ..finished("Mine"), stars: 0 })
+  open_own(player, "Mine")
+  player.click("Drop it in")
+  delete_own(other, "Mine")
+  expect player.is_visible("That order was deleted in another tab.")
+  expect order_title(player) == "Afternoon tea" and standing(player) == uncut
+  player.reload()
+  expect order_title(player) == "Afternoon tea" and own_orders(player).is_empty()
+}
+
+test "no move brings back a deleted order, in a tab that hasn't heard or has a save waiting" {
+  set_time_limit(120s)
+  move = each("Undo", "Fresh block", "Skip ahead")
+  tab = open_game()
+  store_own(tab, 1, Entry { plan: zoe_plan })
+  open_own(tab, zoe_plan.title)
+  tab.set_storage_full(true)
+  carve_first_order(tab)
+  tab.set_storage_full(false)
+  tab.click("Drop it in")
+  tab.store(:local, own_key(1), none, is_heard: false)
+  tab.click(move)
+  expect order_title(tab) == "Afternoon tea" and score(tab) == "0 / 30"
+  carve_first_order(tab)
+  expect tab.stored_keys(:local) == ["carving/tea", "order"] and tab.count(css(".unsaved")) == 0
 }

@@ -50,13 +50,21 @@ pub view OrderBook(on.close) {
     if library.book.is_empty() {
       <p class="note">"Freeze a block of your own, and challenge a friend. Theirs go here too."</p>
     }
-    <div class="orders own">
+    <div class="orders own" tabindex="-1">
       for listing in library.book {
         <OwnOrder listing={listing} on.choose={choose_own(listing.id)}/>
       }
     </div>
     <footer><button on.click={on.close()}>"Close"</button></footer>
   </dialog.Dialog>
+}
+
+action ask_to_delete(id: Text, title: Text) {
+  skip if running
+
+  if await dialog.confirm("Delete “{title}”?", detail: "Its carving and its stars go too.", accept: "Delete", is_destructive: true) {
+    game.delete_own(id)
+  }
 }
 
 view OwnOrder(listing: Listing, on.choose) {
@@ -71,6 +79,9 @@ view OwnOrder(listing: Listing, on.choose) {
       } else {
         <StarRow earned={listing.stars}/>
       }
+    </button>
+    <button class="ghost small" aria-label="Delete {order.title}" on.click={ask_to_delete(order.id, order.title)}>
+      <Icon name={icons.trash_2}/>"Delete"
     </button>
   </div>
 }

@@ -103,6 +103,13 @@ pub fn own_orders(tab: BrowserTab) -> List<Text> {
   listed
 }
 
+pub fn delete_own(tab: BrowserTab, title: Str) {
+  tab.click("Orders")
+  tab.click("Delete {title}")
+  tab.click(css(".confirm-buttons .danger"))
+  tab.click("Close")
+}
+
 // A lower number is older.
 pub fn own_key(number: Int) -> Text { "own/00000000-0000-7000-8000-{number.zero_pad(12)}" }
 

@@ -5,8 +5,8 @@ import ./draft { Draft, read_draft }
 import ./job { Job }
 import ./orders { Order }
 
-// `replaces` is what its key held when the carving was changed.
-data Write { text: Text, replaces: Text? }
+// `text` is none for a deletion, and `replaces` is what its key held when the change was made.
+data Write { text: Text?, replaces: Text? }
 
 // The writes that the browser has refused, by key. Each later save tries them again.
 var unsaved = Map<Text, Write>()
@@ -24,8 +24,10 @@ pub fn newest(key: Str) -> Text? {
   Storage.get(:local, key)
 }
 
-// Whether another tab has saved a later change.
-fn is_overtaken(key: Str, write: Write) -> Bool { Storage.get(:local, key) != write.replaces }
+// Whether another tab has saved a later change. That never undoes a deletion.
+fn is_overtaken(key: Str, write: Write) -> Bool {
+  write.text is not none and Storage.get(:local, key) != write.replaces
+}
 
 // These are sorted, and include those that haven't been saved yet.
 pub fn keys(prefix: Str) -> List<Text> {
@@ -35,7 +37,7 @@ pub fn keys(prefix: Str) -> List<Text> {
 
 pub fn put(job: Job) { write(key_of(job.order), json.encode(Draft(job))) }
 
-pub fn write(own_key: Str, text: Str) {
+pub fn write(own_key: Str, take text: Text?) {
   @unsaved[own_key] = Write { text, replaces: Storage.get(:local, own_key) }
   for key, write in copy @unsaved {
     if is_overtaken(key, write) or Storage.set(:local, key, write.text) {
