@@ -168,6 +168,33 @@ canvas { flex: 1 1 0; width: 100%; min-height: 0; touch-action: none; cursor: cr
 .waterline { border-top: 2px dotted #2373b8; translate: 0 45% }
 .bead { border-radius: 50%; background: #aab0e0; font: 700 0.7rem/1.15rem var(--font-sans); text-align: center }
 
+/* The player's own orders */
+
+.tools { display: flex; align-items: center; justify-content: space-between; gap: 0.5rem; margin-top: 0.3rem }
+
+.fields { position: relative; display: flex; align-items: end; gap: 0.4rem; margin: 0.55rem 0 }
+.fields > * { flex: 1; min-width: 0 }
+.fields label { margin: 0; font-size: 0.82rem; white-space: nowrap }
+.fields label:not(:has([type="checkbox"])) { gap: 0.15rem; grid-template-columns: minmax(0, 1fr) }
+.fields label:has([type="checkbox"]) { align-items: center; gap: 0.3rem; min-height: 2.25rem }
+.fields .icon { flex: none }
+
+/* It takes no room, so that a button doesn't move while it's being pressed. */
+.objection {
+  position: absolute;
+  z-index: 1;
+  inset: auto 0 calc(100% - 1.2rem);
+  margin: 0;
+  padding: 0.25rem 0.6rem;
+  border-radius: 8px;
+  background: #b01230;
+  color: white;
+  font-size: 0.85rem;
+  pointer-events: none;
+}
+
+.fields:not(:has([type="number"], select, input:not([type]))) .objection { bottom: 100% }
+
 /* Stars */
 
 .star, .stars { display: inline-flex }

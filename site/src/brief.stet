@@ -12,9 +12,21 @@ pub view Brief() {
       }
     </p>
     <h2>{game.job.order.title}</h2>
-    if game.own is none { <p class="note">{game.job.order.note}</p> }
+    match game.own {
+      none => <p class="note">{game.job.order.note}</p>
+      some(_) => if game.is_draft { <DraftTools/> }
+    }
     if shelf.has_failed {
       <p class="unsaved" role="alert">"Couldn't save. A reload would lose your changes."</p>
     }
   </section>
+}
+
+view DraftTools() {
+  <div class="tools">
+    <div class="segmented" role="group" aria-label="Work on the draft">
+      <button aria-pressed={game.is_designing} on.click={game.design()}>"Design"</button>
+      <button aria-pressed={not game.is_designing} on.click={game.carve()}>"Carve"</button>
+    </div>
+  </div>
 }

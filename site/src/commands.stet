@@ -26,6 +26,7 @@ pub const all = standing_commands + aiming_commands + holding_commands
 // Enter and the vertical arrows keep their usual jobs unless a slice is being aimed. A drag that's
 // too short to aim can still be called off.
 pub live available = match game.phase {
+  _ if game.is_designing => []
   _ if game.blade is not none => all
   :dragging(_, _) => standing_commands + holding_commands
   else => standing_commands

@@ -4,11 +4,13 @@ import ./advice
 import ./game
 import ./orders { orders }
 import ./tub { Tub }
+import ./workshop
 
 // What the main button does.
-type Step = drop | skip | lift | move_to(Tub) | next_order(Int) | finish
+type Step = carve | drop | skip | lift | move_to(Tub) | next_order(Int) | finish
 
 live step: Step = match game.phase {
+  _ if game.is_designing => :carve
   :dropping(_) => :skip
   :landed(_) if game.has_just_passed and game.job.next_tub() is some(tub) => :move_to(tub)
   :landed(_) if game.has_just_served and game.order_number is some(at) and at + 1 < orders.size =>
@@ -19,6 +21,7 @@ live step: Step = match game.phase {
 }
 
 live step_label = match @step {
+  :carve => "Carve it"
   :drop => "Drop it in"
   :skip => "Skip ahead"
   :lift => "Lift it out"
@@ -34,6 +37,7 @@ live hint_label = match game.hints.size {
 }
 
 live status = match game.phase {
+  _ if game.is_designing => designing_status()
   :idle => advice.coach(game.forecast, game.job, game.tub, game.hints.size)
   :refused(reason) => advice.explain(reason)
   :dragging(_, _) => aiming_status("Let go to slice.")
@@ -48,11 +52,22 @@ fn aiming_status(when_clear: Str) -> Text {
   "{advice.foretell(game.forecast)} {when_clear}"
 }
 
+fn designing_status() -> Text {
+  if workshop.refusal is some((_, objection)) { return objection.reason() }
+  if game.can_undo {
+    return "Changing anything but the title gives a fresh block, and loses your slices."
+  }
+
+  "Drag the cherry, the tip of its stem, a stone or a cork, or type the figures."
+}
+
 pub view Controls(on.finish) {
   live is_uncut = game.job.carving.slices.is_empty()
+  live is_refused = game.phase is :refused(_) or workshop.refusal is not none
 
   fn take_step() {
     match @step {
+      :carve => game.carve()
       :drop => game.drop_in()
       :skip => game.land()
       :lift => game.lift_out()
@@ -62,7 +77,7 @@ pub view Controls(on.finish) {
     }
   }
 
-  <p class="advice" role="status" class.refused={game.phase is :refused(_)}>{@status}</p>
+  <p class="advice" role="status" class.refused={@is_refused}>{@status}</p>
   <div class="controls">
     <Cuts/>
     if not game.is_draft {
@@ -70,12 +85,14 @@ pub view Controls(on.finish) {
         <Icon name={icons.lightbulb}/><span>{@hint_label}</span>
       </button>
     }
-    <button class="ghost" disabled={not game.can_undo} on.click={game.undo()}>
-      <Icon name={icons.undo_2}/><span>"Undo"</span>
-    </button>
-    <button class="ghost" disabled={@is_uncut} on.click={game.start_over()}>
-      <Icon name={icons.snowflake}/><span>"Fresh block"</span>
-    </button>
+    if not game.is_designing {
+      <button class="ghost" disabled={not game.can_undo} on.click={game.undo()}>
+        <Icon name={icons.undo_2}/><span>"Undo"</span>
+      </button>
+      <button class="ghost" disabled={@is_uncut} on.click={game.start_over()}>
+        <Icon name={icons.snowflake}/><span>"Fresh block"</span>
+      </button>
+    }
     // Its meaning changes with each press, so the second half of a double click is ignored.
     <button class="primary" on.click={if event.click_count < 2 { take_step() }}>
       {@step_label}

@@ -19,6 +19,7 @@ import ./slice { Point, Slice }
 import ./snap { snapped }
 import ./survey { Survey }
 import ./tub { Tub }
+import ./workshop
 
 // A shorter drag is a slip of the hand. So dragging back to the start calls off a slice.
 const shortest_drag = 14.0
@@ -49,6 +50,7 @@ pub live is_draft = @own is some(own) and own.is_draft()
 
 pub var job = first_job(@own, @last_open.value, @progress)
 pub var tub = @job.opening_tub()
+pub var is_designing = @is_draft and @job.carving.slices.is_empty()
 pub var phase = Phase.idle
 var seconds_in_tub = 0.0
 var hint_count = 0
@@ -73,7 +75,12 @@ pub live has_just_served = @has_just_passed and @job.is_served()
 
 // The line that the player is aiming along, and what the carving would be after that slice.
 pub live blade = blade_in(@phase, @hints, @job.carving)
-pub live preview = tried(@job.carving, @blade)
+
+pub live preview = if @is_designing {
+  Carving(@job.order.block, @job.order.cuts)
+} else {
+  tried(@job.carving, @blade)
+}
 
 // The ring follows the preview, so the player sees what a slice would do before paying for it.
 pub live survey = Survey(Hull(@preview, @tub))
@@ -143,7 +150,7 @@ fn catch_up() {
 }
 
 pub fn begin_drag(pointer: Int, at: Point) {
-  if @is_in_tub { return }
+  if @is_in_tub or @is_designing { return }
 
   // A second finger doesn't take the blade from the first.
   if @phase is :dragging(holder, _) and holder != pointer { return }
@@ -216,6 +223,8 @@ fn begin(take creation: Creation?, take opened: Job) {
   @job = opened
   @tub = @job.opening_tub()
   @phase = :idle
+  @is_designing = @is_draft and @job.carving.slices.is_empty()
+  workshop.reset()
 }
 
 pub fn open_order(number: Int) {
@@ -249,6 +258,35 @@ pub fn start_draft() -> Bool {
   design = @own?.plan.design else Design(@job.order)
   plan = Plan { title: @job.order.title, design }
   adopt(Creation(library.new_id(), plan) catch _ { panic("the open order breaks the rules") })
+}
+
+// This doesn't call off a drop that's playing, but skips to its end.
+pub fn design() {
+  land()
+  @phase = :idle
+  @is_designing = @is_draft
+}
+
+pub fn carve() {
+  @is_designing = false
+  workshop.reset()
+}
+
+// Puts a changed draft in place of the open one.
+pub fn revise(take draft: Creation) {
+  earlier = @own?.plan else return
+  if draft.plan == earlier { return }
+  if draft.plan.design == earlier.design {
+    @job.relabel(draft.order.title, [])
+    if edit @discarded is some(spare) { spare.relabel(draft.order.title, []) }
+  } else {
+    @job = Job(draft.order)
+    @discarded = none
+    if earlier.design.tubs.has(@tub) and not @job.order.tubs.has(@tub) { @tub = @job.opening_tub() }
+  }
+
+  @own = draft
+  keep_job()
 }
 
 pub fn delete_own(id: Str) {

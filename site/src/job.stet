@@ -71,6 +71,14 @@ pub fn Job.undo(edit self) {
   @passes.clear()
 }
 
+// Gives the order another title and other hints.
+pub fn Job.relabel(edit self, title: Str, take solution: List<Slice>) {
+  claim identical(@carving, old @carving) and identical(@passes, old @passes)
+
+  @order.title = title
+  @order.solution = solution
+}
+
 // Drops the carving in a tub, and remembers if it passed.
 pub fn Job.judge(edit self, tub: Tub) {
   // A carving that's called promising never fails, and no other passes.

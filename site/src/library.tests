@@ -24,6 +24,7 @@ test "a new order is an uncut copy, which has no hints, keeps no stars and leave
   swipe(tab, -60.0, 90.0, -60.0, -90.0)
   expect tab.is_visible("Hint") and own_orders(tab).is_empty()
   new_order(tab)
+  tab.click("Carve")
   expect standing(tab) == uncut and not tab.is_visible("Hint")
   carve_first_order(tab)
   drop_at_once(tab)
@@ -101,6 +102,7 @@ test "an order that can't be saved outlasts a change of order, and is saved once
   tab = open_game()
   tab.set_storage_full(true)
   new_order(tab)
+  tab.click("Carve")
   carve_first_order(tab)
   open_order(tab, "The picnic")
   open_own(tab, "Afternoon tea")

@@ -62,7 +62,12 @@ pub view OrderBook(on.close) {
 action ask_to_delete(id: Text, title: Text) {
   skip if running
 
-  if await dialog.confirm("Delete “{title}”?", detail: "Its carving and its stars go too.", accept: "Delete", is_destructive: true) {
+  if await dialog.confirm(
+    "Delete “{title}”?",
+    detail: "Its carving and its stars go too.",
+    accept: "Delete",
+    is_destructive: true,
+  ) {
     game.delete_own(id)
   }
 }
@@ -80,7 +85,11 @@ view OwnOrder(listing: Listing, on.choose) {
         <StarRow earned={listing.stars}/>
       }
     </button>
-    <button class="ghost small" aria-label="Delete {order.title}" on.click={ask_to_delete(order.id, order.title)}>
+    <button
+      class="ghost small"
+      aria-label="Delete {order.title}"
+      on.click={ask_to_delete(order.id, order.title)}
+    >
       <Icon name={icons.trash_2}/>"Delete"
     </button>
   </div>

@@ -84,6 +84,16 @@ pub fn new_order(tab: BrowserTab) {
   tab.click("New order")
 }
 
+pub fn enter(tab: BrowserTab, field: Str, text: Str) {
+  tab.type(field, text)
+  tab.press_in(field, "enter")
+}
+
+// Enters each figure in the field that's named before it.
+pub fn fill_in(tab: BrowserTab, figures: [(Str, Int)]) {
+  for (field, figure) in figures { enter(tab, field, "{figure}") }
+}
+
 pub fn open_own(tab: BrowserTab, title: Str) {
   tab.click("Orders")
   tab.click(css(".own b", text: title))

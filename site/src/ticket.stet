@@ -1,4 +1,5 @@
 // The order's ticket: its stars, its tubs, and the ring's angles in words.
+import ./designer { Designer }
 import ./game
 import ./help { Legend }
 import ./job { plumb_lean }
@@ -8,8 +9,12 @@ import ./tub { Tub }
 
 pub view Ticket() {
   <section class="ticket paper light">
-    <h3>"Three stars"</h3>
-    <Goals/>
+    if game.is_designing and game.own is some(draft) {
+      <Designer key={draft.order.id} plan={draft.plan}/>
+    } else {
+      <h3>"Three stars"</h3>
+      <Goals/>
+    }
     <h3>"Brine"</h3>
     <div class="tubs" role="group" aria-label="Brine">
       for tub in Tub.all { <TubButton tub={tub}/> }
