@@ -1,6 +1,7 @@
 // The keyboard's commands. The whole game can be played with them.
 import widgets/shortcuts { Command }
 import ./game
+import ./workshop
 
 pub type Move = swing(Int) | slide(Int) | cut | put_down | drop | undo
 
@@ -26,6 +27,7 @@ pub const all = standing_commands + aiming_commands + holding_commands
 // Enter and the vertical arrows keep their usual jobs unless a slice is being aimed. A drag that's
 // too short to aim can still be called off.
 pub live available = match game.phase {
+  _ if workshop.grip is not none => holding_commands
   _ if game.is_designing => []
   _ if game.blade is not none => all
   :dragging(_, _) => standing_commands + holding_commands

@@ -76,8 +76,8 @@ pub live has_just_served = @has_just_passed and @job.is_served()
 // The line that the player is aiming along, and what the carving would be after that slice.
 pub live blade = blade_in(@phase, @hints, @job.carving)
 
-pub live preview = if @is_designing {
-  Carving(@job.order.block, @job.order.cuts)
+pub live preview = if @is_designing and workshop.preview is some(draft) {
+  Carving(draft.order.block, draft.order.cuts)
 } else {
   tried(@job.carving, @blade)
 }
@@ -150,7 +150,8 @@ fn catch_up() {
 }
 
 pub fn begin_drag(pointer: Int, at: Point) {
-  if @is_in_tub or @is_designing { return }
+  if @is_designing { return workshop.begin_drag(pointer, at) }
+  if @is_in_tub { return }
 
   // A second finger doesn't take the blade from the first.
   if @phase is :dragging(holder, _) and holder != pointer { return }
@@ -158,12 +159,14 @@ pub fn begin_drag(pointer: Int, at: Point) {
 }
 
 pub fn move_drag(pointer: Int, to: Point) {
+  workshop.move_drag(pointer, to)
   if @phase is :dragging(holder, line) and holder == pointer {
     @phase = :dragging(pointer, Slice { from: line.from, to })
   }
 }
 
 pub fn end_drag(pointer: Int) {
+  workshop.end_drag(pointer)
   if @phase is :dragging(holder, _) and holder == pointer { cut() }
 }
 
@@ -177,6 +180,7 @@ pub fn steer(swing: Int, slide: Int) {
 }
 
 pub fn put_down_blade() {
+  if workshop.grip is not none { workshop.reset() }
   if @phase is :dragging(_, _) | :steering(_, _) { @phase = :idle }
 }
 

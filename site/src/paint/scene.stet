@@ -5,7 +5,9 @@ import ../effects
 import ../game
 import ../placement { Placement }
 import ../vector { Vector }
+import ../workshop
 import ./blade { paint_blade, paint_demonstration, paint_hint }
+import ./handles { paint_handles }
 import ./ice { paint_carving, paint_cherry, paint_piece }
 import ./ring { paint_beads, paint_ring, paint_waterline }
 import ./scenery { paint_backdrop, paint_brine, paint_spoon }
@@ -45,6 +47,11 @@ fn paint_angles(pen: Pen, turn: F64) {
 
 fn paint_guides(pen: Pen, time: F64) {
   for hint in game.hints { paint_hint(pen, hint) }
+
+  if game.is_designing and workshop.preview is some(draft) {
+    refused = if workshop.refusal is none { none } else { workshop.grip }
+    paint_handles(pen, draft.plan.design, refused)
+  }
 
   if game.is_newcomer { paint_demonstration(pen, time) }
   if game.blade is some(blade) { paint_blade(pen, game.job.carving, blade) }

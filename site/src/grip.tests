@@ -1,0 +1,75 @@
+import test_tabs { css, open_blank_tab }
+import ./playing {
+  advice, aim, angles, carve_first_order, color, cuts, fill_in, is_cherry, new_order, open_game,
+  pixel, swipe,
+}
+import ./samples { heavy_plan }
+
+// The cherry is at (-30, 45), the tip of its stem at (-30, 67), and a cork at (-30, 10).
+test "a press takes the nearest thing, if there's one within reach" {
+  presses: List<(i8, i8)> = [(-30, 59), (-30, 61), (-30, 28), (-30, 27), (35, 40), (33, 40)]
+  expect presses.map(it => grip_at(heavy_plan.design, Point(it.0, it.1))?.handle)
+    == [some(Handle.cherry), some(:stem), some(:cherry), some(:inset(2)), some(:inset(0)), none]
+}
+
+test "the ring follows a drag of the cherry or its stem, which is kept once it's let go"
+    with test_tabs {
+  set_time_limit(120s)
+  tab = open_game()
+  new_order(tab)
+  aim(tab, 37.0, 58.0, 28.0, 100.0)
+  expect angles(tab)[0] != "Stem 24° right" and tab.value("Stem, ° right") == "24"
+  tab.pointer_up()
+  aim(tab, 30.0, 36.0, 2.0, 43.0)
+  expect angles(tab)[..2] == ["Stem straight up", "Cherry 22 mm clear"]
+  expect is_cherry(color(tab, 0.0, 45.0))
+  tab.pointer_up()
+  tab.reload()
+  expect ["Cherry x", "Cherry y", "Stem, ° right"].map(it => tab.value(it)) == ["0", "45", "0"]
+}
+
+test "a tap, a refused drag and one that's called off all leave the carving alone" with test_tabs {
+  set_time_limit(120s)
+  tab = open_game()
+  new_order(tab)
+  tab.click("Carve")
+  carve_first_order(tab)
+  tab.click("Design")
+  swipe(tab, 40.0, 58.0, 40.0, 58.0)
+  reason = "The cherry has to be wholly inside the ice, clear of its edge."
+  aim(tab, 28.0, 38.0, 95.0, 0.0)
+  expect advice(tab) == reason and is_cherry(color(tab, 28.0, 38.0))
+  tab.pointer_up()
+  expect advice(tab) == reason
+  aim(tab, 28.0, 38.0, 0.0, 0.0)
+  tab.press("escape")
+  tab.pointer_up()
+  expect cuts(tab) == "2 cuts left" and tab.value("Cherry x") == "28" and advice(tab) != reason
+}
+
+test "on a phone a finger drags a stone, unless its touch is canceled, and a second does nothing"
+    with test_tabs {
+  set_time_limit(120s)
+  tab = open_blank_tab()
+  tab.add_touch_screen()
+  tab.resize(360, 640)
+  tab.visit("/")
+  new_order(tab)
+  tab.click("Add a stone")
+  fill_in(tab, [("Radius 1", 20)])
+  (canvas, (x1, y1), (x2, y2)) = (css("canvas"), pixel(tab, 0.0, 0.0), pixel(tab, -84.0, -20.0))
+  (cherry_x, cherry_y) = pixel(tab, 28.0, 38.0)
+  for is_canceled in [true, false] {
+    tab.finger_down(canvas, x1, y1)
+    tab.finger_move(canvas, x2, y2)
+    tab.finger_down(canvas, cherry_x, cherry_y, finger: 2)
+    tab.finger_move(canvas, cherry_x, cherry_y + 20.0, finger: 2)
+    tab.finger_up(finger: 2)
+    if is_canceled { tab.cancel_touch() } else { tab.finger_up() }
+    expect ["Stone 1 x", "Stone 1 y", "Cherry y"].map(it => tab.value(it))
+      == if is_canceled { ["0", "0", "38"] } else { ["-84", "-20", "38"] }
+  }
+
+  expect not tab.overflows_horizontally(css("html"))
+    and not tab.overflows_horizontally(css(".ticket"))
+}
