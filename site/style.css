@@ -172,6 +172,9 @@ canvas { flex: 1 1 0; width: 100%; min-height: 0; touch-action: none; cursor: cr
 
 .tools { display: flex; align-items: center; justify-content: space-between; gap: 0.5rem; margin-top: 0.3rem }
 
+.lacks li { margin: 0.3rem 0; font-size: 0.9rem }
+.lacks .ready { color: #0d6b3d; font-weight: 700 }
+
 .fields { position: relative; display: flex; align-items: end; gap: 0.4rem; margin: 0.55rem 0 }
 .fields > * { flex: 1; min-width: 0 }
 .fields label { margin: 0; font-size: 0.82rem; white-space: nowrap }

@@ -1,8 +1,9 @@
 // The sentences that tell the player what's happening, and what to try next.
 import ./carving { Refusal }
+import ./creation { Lack }
 import ./drop { Outcome, Stage }
 import ./forecast { Forecast }
-import ./job { Job }
+import ./job { Job, plumb_lean }
 import ./showing { Showing }
 import ./tub { Tub }
 
@@ -12,6 +13,16 @@ pub fn explain(refusal: Refusal) -> Text {
     :touches_cherry => "No slice may touch the cherry or its stem."
     :hits(material) => "The blade can't go through the {material.name}. Slice to one side of it."
     :misses => "That line misses the ice."
+  }
+}
+
+pub fn describe_lack(lack: Lack, job: Job) -> Text {
+  match lack {
+    :passes_uncut =>
+      "Uncut, it would pass in every ordered tub. Change the design so that it needs carving."
+    :no_pass(tub) => "It needs a drop that passes in the {tub.name} tub."
+    :crooked => "Its stem has to end within {plumb_lean}° in every ordered tub."
+    :wasteful => "It has to keep {job.order.percent_to_keep}% of the ice, and keeps {job.carving.percent_kept()}%."
   }
 }
 

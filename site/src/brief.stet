@@ -28,5 +28,13 @@ view DraftTools() {
       <button aria-pressed={game.is_designing} on.click={game.design()}>"Design"</button>
       <button aria-pressed={not game.is_designing} on.click={game.carve()}>"Carve"</button>
     </div>
+    <button
+      class="primary"
+      disabled={not game.lacking.is_empty()}
+      aria-describedby="lacks"
+      on.click={game.finish()}
+    >
+      "Finish"
+    </button>
   </div>
 }

@@ -71,6 +71,10 @@ test "each kind of field goes back to what it was when its change is refused" {
 
   enter(tab, "Title", "  ")
   expect objections(tab).size == 1 and tab.value("Title") == "Afternoon tea"
+  tab.type("Title", "x".repeat(41))
+  for target in ["Carve", "Design"] { tab.click(target) }
+
+  expect tab.is_visible("That change wasn't made. A title needs 1 to 40 characters, not all blank.")
   tab.click("Fierce")
   expect objections(tab) == ["An order needs at least one tub."] and tab.is_checked("Fierce")
   fill_in(tab, [("Cherry y", -40), ("Cherry x", 80)])

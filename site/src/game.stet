@@ -2,7 +2,7 @@
 import storage
 import widgets/toasts
 import ./carving { Carving, Refusal }
-import ./creation { Creation, Plan }
+import ./creation { Creation, Lack, Plan, lacks }
 import ./design { Design }
 import ./drop { Drop, Frame }
 import ./effects
@@ -58,6 +58,9 @@ var hint_count = 0
 // What Fresh block threw away, for as long as Undo would bring it back.
 var discarded: Job? = none
 pub live can_undo = @discarded is not none or not @job.carving.slices.is_empty()
+
+// What keeps the open draft from being finished.
+pub live lacking: List<Lack> = if @is_draft { lacks(@job) } else { [] }
 
 pub live hints: List<Slice> = @job.order.solution[..@hint_count]
 
@@ -273,6 +276,12 @@ pub fn design() {
 
 pub fn carve() {
   @is_designing = false
+
+  // The press that leaves a field may have come here, and taken the field's refusal off the page.
+  if workshop.refusal is some((section, objection)) and section != :canvas {
+    toasts.show("That change wasn't made. {objection.reason()}")
+  }
+
   workshop.reset()
 }
 
@@ -290,6 +299,19 @@ pub fn revise(take draft: Creation) {
   }
 
   @own = draft
+  keep_job()
+}
+
+pub fn finish() {
+  var creation = @own else return
+  if not @is_draft or not @lacking.is_empty() { return }
+  creation.finish(@job) catch _ {
+    panic("a carving that earned three stars didn't earn them again")
+  }
+
+  @job.relabel(creation.order.title, creation.order.solution)
+  @own = creation
+  carve()
   keep_job()
 }
 

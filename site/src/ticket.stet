@@ -1,4 +1,5 @@
 // The order's ticket: its stars, its tubs, and the ring's angles in words.
+import ./advice { describe_lack }
 import ./designer { Designer }
 import ./game
 import ./help { Legend }
@@ -15,6 +16,7 @@ pub view Ticket() {
       <h3>"Three stars"</h3>
       <Goals/>
     }
+    if game.is_draft { <Lacks/> }
     <h3>"Brine"</h3>
     <div class="tubs" role="group" aria-label="Brine">
       for tub in Tub.all { <TubButton tub={tub}/> }
@@ -42,6 +44,18 @@ view Goals() {
         "{game.preview.percent_kept()}% left"
       </small>
     </li>
+  </ul>
+}
+
+view Lacks() {
+  <h3>"To finish"</h3>
+  <ul class="lacks" id="lacks">
+    for i, lack in game.lacking key i { <li>{describe_lack(lack, game.job)}</li> }
+    if game.lacking.is_empty() {
+      <li class="ready">
+        "It's ready. Finish makes your slices the hints, and fixes the design for good."
+      </li>
+    }
   </ul>
 }
 
