@@ -172,6 +172,9 @@ canvas { flex: 1 1 0; width: 100%; min-height: 0; touch-action: none; cursor: cr
 
 .tools { display: flex; align-items: center; justify-content: space-between; gap: 0.5rem; margin-top: 0.3rem }
 
+.tools input { flex: 1; min-width: 0 }
+.tools > button { flex: none }
+
 .lacks li { margin: 0.3rem 0; font-size: 0.9rem }
 .lacks .ready { color: #0d6b3d; font-weight: 700 }
 
@@ -238,8 +241,9 @@ canvas { flex: 1 1 0; width: 100%; min-height: 0; touch-action: none; cursor: cr
 
 /* Dialogs */
 
-/* At the bottom, they'd cover a phone's buttons. */
-.toasts { --toasts-inset: 0.5rem 0.5rem auto auto }
+/* They go over the canvas, where they cover no button. */
+.toasts { --toasts-inset: 12rem auto auto 50%; translate: -50% }
+
 dialog.paper h2, dialog .note { margin-bottom: 0.8rem }
 dialog.help { width: 46rem; max-width: calc(100vw - 1rem) }
 .help h2 { outline: none }

@@ -1,4 +1,5 @@
 import icons { Icon }
+import router
 import widgets/dialog
 import widgets/shortcuts
 import widgets/toasts
@@ -8,8 +9,10 @@ import ./controls { Controls }
 import ./game
 import ./help { Help }
 import ./library
+import ./link { is_link }
 import ./order_book { OrderBook }
 import ./orders { orders }
+import ./sharing
 import ./sound
 import ./stage { Stage }
 import ./stars { Star }
@@ -22,6 +25,17 @@ view Page() {
   var shows_book = false
   var shows_help = false
   var listener = shortcuts.Listener()
+
+  task follow_link {
+    restart on router.fragment()
+
+    fragment = router.fragment()
+    if not is_link(fragment) { return }
+
+    // A link acts once, so neither a reload nor Back may find it in the address.
+    router.replace("/")
+    if sharing.open_link(fragment) { (@shows_book, @shows_help) = (false, false) }
+  }
 
   fn press(key: KeyEvent) {
     if @listener.press(key, commands.available) is some(move) { commands.run(move, key.repeat) }

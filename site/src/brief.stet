@@ -1,6 +1,8 @@
 // The top of the order's card.
+import ./creation { Plan }
 import ./game
 import ./orders { orders }
+import ./sharing
 import ./shelf
 
 pub view Brief() {
@@ -14,12 +16,21 @@ pub view Brief() {
     <h2>{game.job.order.title}</h2>
     match game.own {
       none => <p class="note">{game.job.order.note}</p>
-      some(_) => if game.is_draft { <DraftTools/> }
+      some(own) => if own.is_draft() { <DraftTools/> } else { <Link plan={own.plan}/> }
     }
     if shelf.has_failed {
       <p class="unsaved" role="alert">"Couldn't save. A reload would lose your changes."</p>
     }
   </section>
+}
+
+view Link(plan: Plan) {
+  live address = sharing.address_of(plan)
+
+  <div class="tools">
+    <input readonly aria-label="Link" value={@address}/>
+    <button on.click={sharing.copy_link(@address)}>"Copy link"</button>
+  </div>
 }
 
 view DraftTools() {

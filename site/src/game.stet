@@ -239,14 +239,15 @@ pub fn open_order(number: Int) {
   @last_open.set(@job.order.id)
 }
 
+// Choosing the order that's already open isn't a change of order, so it disturbs nothing.
 pub fn open_own(id: Str) {
   listing = library.find(id) else return
-  begin(listing.creation, library.fetch(listing.creation))
+  if id != @job.order.id { begin(listing.creation, library.fetch(listing.creation)) }
   @last_open.set(@job.order.id)
 }
 
 // Adds the order to the book and opens it. Returns false if there's no room.
-fn adopt(creation: Creation) -> Bool {
+pub fn adopt(creation: Creation) -> Bool {
   if not library.add(creation) {
     toasts.show(
       "The book has room for only {book_room} of your orders. Delete one first.",

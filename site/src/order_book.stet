@@ -19,7 +19,7 @@ pub view OrderBook(on.close) {
   }
 
   fn choose_own(id: Str) {
-    if id != game.job.order.id { game.open_own(id) }
+    game.open_own(id)
     on.close()
   }
 
