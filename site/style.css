@@ -48,6 +48,7 @@ main {
   background: #191c3c;
 }
 
+.scene { position: relative; display: flex; flex: 1 1 0; flex-direction: column; min-height: 0 }
 canvas { flex: 1 1 0; width: 100%; min-height: 0; touch-action: none; cursor: crosshair }
 
 .advice { margin: 0; padding: 0.6rem 1rem 0; text-align: center; font-size: 1.05rem }
@@ -277,6 +278,9 @@ dialog.book { width: 52rem; max-width: calc(100vw - 1rem) }
 
 /* A narrow stage */
 
+/* There's no room for it beside the scales. */
+@container (max-width: 860px) { .served { top: auto; bottom: 0.2rem } }
+
 @container (max-width: 760px) {
   .cuts { flex-direction: column; gap: 0.1rem; font-size: 0.8rem }
   .cuts i { height: 0.9rem }
@@ -284,7 +288,7 @@ dialog.book { width: 52rem; max-width: calc(100vw - 1rem) }
   .advice { min-height: 3.3rem; font-size: 0.92rem; align-content: center }
   .controls { gap: 0.1rem; padding-inline: 0.6rem }
   .controls .primary { flex: 0 1 8rem; min-width: 0; padding: 0 0.4rem; font-size: 0.9rem; white-space: normal }
-  .served { top: 0.3rem; width: calc(100% - 0.6rem); justify-content: space-between; font-size: 1.25rem }
+  .served { width: calc(100% - 0.6rem); justify-content: space-between; font-size: 1.25rem }
   .scales { top: 0.3rem; left: 0.6rem; font-size: 0.75rem }
   .controls .ghost { flex-direction: column; gap: 0.1rem; padding: 0 0.35rem; font-size: 0.7rem }
   .controls .ghost svg { width: 1.1rem; height: 1.1rem }
@@ -303,6 +307,7 @@ dialog.book { width: 52rem; max-width: calc(100vw - 1rem) }
   .note { font-size: 0.95rem }
   .ticket h3:first-child { border: 0 }
   .stage { border-radius: 0 }
+  .scene { flex: none }
   canvas { flex: none; height: clamp(19rem, 100svh - 17rem, 124vw) }
   .masthead .ghost span { position: absolute; clip-path: inset(50%) }
 }

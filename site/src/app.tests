@@ -113,3 +113,25 @@ test "random clicks and keys never break the page" {
   set_time_limit(120s)
   open_game().run_random_steps(60)
 }
+
+test "Served! covers neither the scales nor the advice, on a phone or in any wider window" {
+  set_time_limit(120s)
+  tab = open_game()
+  tab.set_reduced_motion(true)
+  carve_first_order(tab)
+  drop_at_once(tab)
+  for width in [360, 780, 790, 1170, 1262, 1280] {
+    tab.resize(width, 640)
+    served = tab.bounding_box(css(".served"))
+    for other in [".scales", ".advice"] { expect not served.overlaps(tab.bounding_box(css(other))) }
+  }
+}
+
+// The hexagon has a bead at the top, which on a large canvas reaches only 5 mm to either side.
+test "a phone draws larger beads" {
+  tab = open_game()
+  open_order(tab, "The twins' party")
+  expect not is_unlit(color(tab, 7.5, 176.0))
+  tab.resize(360, 640)
+  expect is_unlit(color(tab, 7.5, 176.0))
+}

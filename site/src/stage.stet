@@ -76,15 +76,17 @@ fn point_under(event: PointerEvent) -> Point {
 }
 
 pub view Stage() {
-  <canvas
-    role="img"
-    aria-label="A block of ice, {if game.is_in_tub { "in" } else { "over" }} the {game.tub.name} tub"
-    on.pointerdown={if event.button == 0 { game.begin_drag(event.id, point_under(event)) }}
-    on.pointermove={game.move_drag(event.id, point_under(event))}
-    on.pointerup={game.end_drag(event.id)}
-    on.pointercancel={game.put_down_blade()}
-    on.mount={await animate(element)}
-  ></canvas>
-  if game.frame is some(frame) { <Scales pose={frame.pose}/> }
-  if game.has_just_served { <Served/> }
+  <div class="scene">
+    <canvas
+      role="img"
+      aria-label="A block of ice, {if game.is_in_tub { "in" } else { "over" }} the {game.tub.name} tub"
+      on.pointerdown={if event.button == 0 { game.begin_drag(event.id, point_under(event)) }}
+      on.pointermove={game.move_drag(event.id, point_under(event))}
+      on.pointerup={game.end_drag(event.id)}
+      on.pointercancel={game.put_down_blade()}
+      on.mount={await animate(element)}
+    ></canvas>
+    if game.frame is some(frame) { <Scales pose={frame.pose}/> }
+    if game.has_just_served { <Served/> }
+  </div>
 }

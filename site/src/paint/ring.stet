@@ -1,11 +1,11 @@
 // The ring of stable angles. It turns with the block, and each angle's bubble is on the side of the
 // block that would be on top.
 import browser
+import ../beads { Bead, inner_edge, letter_share }
 import ../carving { Carving }
 import ../forecast { Forecast }
 import ../hull { Hull, Pose }
 import ../showing { Showing, most_lean }
-import ../tub { Tub }
 import ../vector { Vector, toward }
 import ./shapes { Pen, dot, fill, line, placed, stroke, trace_circle, trace_polygon, write }
 
@@ -106,13 +106,20 @@ fn paint_bubble(pen: Pen, carving: Carving, hull: Hull, showing: Showing) {
   stroke(pen, tint(showing), 2.0)
 }
 
-// Shows the stable angles in another of the order's tubs, on a track outside the ring. None is lit
-// as a landing, since the ring has just one, which is for the chosen tub.
-pub fn paint_beads(pen: Pen, track: Int, tub: Tub, showings: [Showing], turn: F64) {
-  for showing in showings {
-    place = toward(turn - showing.rest.pose.angle) * (171.0 + 10.0 * F64(track))
-    dot(pen, place, 5.0, tint(showing))
-    write(pen, tub.label.first_bytes(1), place, 7.0, "#12142e")
+// Shows the stable angles in the order's other tubs, outside the ring. None is lit as a landing,
+// since the ring has just one, which is for the chosen tub.
+pub fn paint_beads(pen: Pen, beads: [Bead], turn: F64) {
+  // A bead that has made way for another has a tail, which points to its true angle.
+  for bead in beads {
+    if bead.bearing == bead.angle { continue }
+    (tip, place) = (toward(turn + bead.angle), toward(turn + bead.bearing))
+    line(pen, tip * (inner_edge - 3.0), place * bead.distance, tint(bead.showing), 2.0)
+  }
+
+  for bead in beads {
+    place = toward(turn + bead.bearing) * bead.distance
+    dot(pen, place, bead.radius, tint(bead.showing))
+    write(pen, bead.tub.label.first_bytes(1), place, bead.radius * letter_share, "#12142e")
   }
 }
 

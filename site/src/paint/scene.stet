@@ -1,5 +1,6 @@
 // Paints the state of play, from back to front.
 import browser
+import ../beads { lay_out }
 import ../camera { Camera }
 import ../effects
 import ../game
@@ -34,15 +35,15 @@ pub fn paint_scene(pen: Pen, camera: Camera, block: Placement, time: F64) {
     })
   }
 
-  placed(pen, block.origin, 0.0, () => paint_angles(pen, block.angle))
+  placed(pen, block.origin, 0.0, () => paint_angles(pen, camera, block.angle))
   if not game.is_in_tub {
     placed(pen, block.origin, block.angle, () => paint_guides(pen, time))
   }
 }
 
-fn paint_angles(pen: Pen, turn: F64) {
+fn paint_angles(pen: Pen, camera: Camera, turn: F64) {
   paint_ring(pen, game.preview, game.survey.hull, game.forecast, turn)
-  for track, (tub, showings) in game.other_tubs { paint_beads(pen, track, tub, showings, turn) }
+  paint_beads(pen, lay_out(game.other_tubs, camera.scale()), turn)
 }
 
 fn paint_guides(pen: Pen, time: F64) {
