@@ -135,3 +135,10 @@ test "a phone draws larger beads" {
   tab.resize(360, 640)
   expect is_unlit(color(tab, 7.5, 176.0))
 }
+
+test "the help explains designing, finishing and sharing" {
+  tab = open_game()
+  tab.click("Help")
+  expect tab.texts(css(".help > h3"))
+    == ["Designing an order", "Finishing it", "Sending it to a friend"]
+}

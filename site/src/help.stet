@@ -1,6 +1,7 @@
 import widgets/dialog
 import widgets/shortcuts
 import ./commands
+import ./entry { book_room }
 import ./survey { nudge_angle }
 
 pub view Help(on.close) {
@@ -24,8 +25,36 @@ pub view Help(on.close) {
       <section><h3>"Reading the ring"</h3><Legend/></section>
       <section><h3>"Keys"</h3><shortcuts.Sheet commands={commands.all}/></section>
     </div>
+    <OwnOrders/>
     <footer><button on.click={on.close()}>"Close"</button></footer>
   </dialog.Dialog>
+}
+
+view OwnOrders() {
+  <h3>"Designing an order"</h3>
+  <p>
+    "New order, in the book, makes a draft that copies the open order. Drag the cherry, the tip of "
+    "its stem, a stone or a cork, or type the figures, and the ring follows. You also choose the "
+    "title, the outline, the tubs, the cuts and the ice to keep. There's room for three stones and "
+    "corks in all. Everything must lie wholly inside the ice, and touch nothing else."
+  </p>
+  <h3>"Finishing it"</h3>
+  <p>
+    "Go back and forth between Design and Carve. Changing anything but the title gives a fresh "
+    "block. You can press Finish once your drops have earned three stars, unless the uncut block "
+    "would pass in every ordered tub. Your slices become the hints. A draft has no hints or link, "
+    "and keeps no stars, and a finished order can only be copied."
+  </p>
+  <h3>"Sending it to a friend"</h3>
+  <p>
+    "Copy link gives an address that holds the whole of a finished order. Opening it adds the order "
+    "to your friend's book, with a fresh block and no stars, or opens the one that they already "
+    "have. A link that's damaged, or whose hints don't work, is refused."
+  </p>
+  <p>
+    "The book holds {book_room} of these orders, drafts included, and their stars aren't part of the "
+    "score. Delete one there to make room. Its carving and its stars go with it."
+  </p>
 }
 
 pub view Legend(has_beads: Bool = true) {
