@@ -183,7 +183,8 @@ canvas { flex: 1 1 0; width: 100%; min-height: 0; touch-action: none; cursor: cr
 .fields > * { flex: 1; min-width: 0 }
 .fields label { margin: 0; font-size: 0.82rem; white-space: nowrap }
 .fields label:not(:has([type="checkbox"])) { gap: 0.15rem; grid-template-columns: minmax(0, 1fr) }
-.fields label:has([type="checkbox"]) { align-items: center; gap: 0.3rem; min-height: 2.25rem }
+.fields label:has([type="checkbox"]) { gap: 0.3rem; padding-block: 0.4rem }
+.fields span { flex: none; align-self: center; font-size: 0.82rem; font-weight: 500 }
 .fields .icon { flex: none }
 
 /* It takes no room, so that a button doesn't move while it's being pressed. */
@@ -269,6 +270,7 @@ dialog.book { width: 52rem; max-width: calc(100vw - 1rem) }
 .own-heading button { margin-left: auto }
 .own > div { display: grid; grid-template: 1fr auto / minmax(0, 1fr) }
 .own { outline: none }
+.own .plain { justify-content: start }
 .own .ghost { color: var(--faded-ink) }
 .own .ghost:hover:enabled { background: #eadfc8 }
 .own b, .brief h2, dialog.confirm h2 { overflow-wrap: anywhere; white-space: pre-wrap }

@@ -62,6 +62,7 @@ pub view Designer(plan: Plan) {
       }
     </Row>
     <Row section={:tubs} role="group" aria-label="Ordered tubs">
+      <span aria-hidden="true">"Tubs"</span>
       for tub in Tub.all {
         <label>
           <input
