@@ -243,8 +243,10 @@ canvas { flex: 1 1 0; width: 100%; min-height: 0; touch-action: none; cursor: cr
 
 /* Dialogs */
 
-/* They go over the canvas, where they cover no button. */
+/* They go over the canvas, where they cover no button, and a drag goes through them. */
 .toasts { --toasts-inset: 12rem auto auto 50%; translate: -50% }
+.toasts, .toast { pointer-events: none }
+.toast button { pointer-events: auto }
 
 dialog.paper h2, dialog .note { margin-bottom: 0.8rem }
 dialog.help { width: 46rem; max-width: calc(100vw - 1rem) }
