@@ -28,10 +28,6 @@ pub type Creation { pub readonly plan: Plan, pub readonly order: Order }
   claim is_sound(@plan.design) and identical(@order, @plan.order(@order.id))
   // A finished order earns three stars by its hints, and doesn't pass uncut.
   claim if @plan.hints is not none { solved(@order).stars() == 3 and not passes_uncut(@order) }
-  // So nobody can serve it without taking a slice, whatever they drop it in.
-  claim every job: Job {
-    if @plan.hints is not none and is_uncut_job(job, @order) { not job.is_served() }
-  }
 
 spec fn is_uncut_job(job: Job, order: Order) -> Bool {
   identical(job.order, order) and job.carving.slices.is_empty()
@@ -93,6 +89,13 @@ pub fn lacks(job: Job) -> List<Lack> {
 
 pub fn Creation.new(id: Str, take plan: Plan) -> Creation {
   claim if succeeds { result.plan == plan and result.order.id == id }
+
+  // Every Creation is made here. Nobody can serve a finished one without taking a slice.
+  claim every job: Job {
+    if succeeds and plan.hints is not none and is_uncut_job(job, result.order) {
+      not job.is_served()
+    }
+  }
 
   // No plan that keeps the rules is refused.
   claim succeeds
