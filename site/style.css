@@ -173,6 +173,9 @@ canvas { flex: 1 1 0; width: 100%; min-height: 0; touch-action: none; cursor: cr
 
 .tools { display: flex; align-items: center; justify-content: space-between; gap: 0.5rem; margin-top: 0.3rem }
 
+/* While it's being typed, a title keeps to one line, so that nothing below it moves. */
+.brief h2.steady { overflow: hidden; text-overflow: ellipsis; white-space: pre }
+
 .tools input { flex: 1; min-width: 0 }
 .tools > button { flex: none }
 

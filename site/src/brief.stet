@@ -13,7 +13,7 @@ pub view Brief() {
         none => if game.is_draft { "Draft" } else { "Finished order" }
       }
     </p>
-    <h2>{game.job.order.title}</h2>
+    <h2 class.steady={game.is_designing}>{game.job.order.title}</h2>
     match game.own {
       none => <p class="note">{game.job.order.note}</p>
       some(own) => if own.is_draft() { <DraftTools/> } else { <Link plan={own.plan}/> }

@@ -46,6 +46,8 @@ fn Plan.order(self, id: Str) -> Order {
   }
 }
 
+pub fn is_title(text: Str) -> Bool { 1 <= text.char_count() <= longest_title and is_visible(text) }
+
 fn is_visible(title: Str) -> Bool { not unicode.trim_where(title, is_blank).is_empty() }
 
 fn is_blank(letter: Char) -> Bool {
@@ -105,10 +107,7 @@ pub fn Creation.new(id: Str, take plan: Plan) -> Creation {
       and (plan.hints is none
         or (solved(plan.order(id)).stars() == 3 and not passes_uncut(plan.order(id)))))
 
-  if not (1 <= plan.title.char_count() <= longest_title and is_visible(plan.title)) {
-    fail Fault.bad_title
-  }
-
+  if not is_title(plan.title) { fail Fault.bad_title }
   if plan.design.flaw() is some(flaw) { fail Fault.flaw(flaw) }
   order = plan.order(id)
   if plan.hints is not none and not lacks(solved(order)).is_empty() { fail Fault.unfinishable }

@@ -1,7 +1,7 @@
 // The fields in which a draft is designed.
 import icons { Icon }
 import ./block { Material }
-import ./creation { Plan }
+import ./creation { Plan, is_title }
 import ./design { Inset }
 import ./orders { orders }
 import ./tub { Tub }
@@ -19,9 +19,7 @@ pub view Designer(plan: Plan) {
 
   <div class="designer">
     <h3>"Design"</h3>
-    <Row section={:title}>
-      <label>"Title" <input value={plan.title} on.change={ask(:title, :title(value))}/></label>
-    </Row>
+    <Row section={:title}><Title first={plan.title}/></Row>
     <Row section={:outline}>
       <label>
         "Outline"
@@ -89,6 +87,28 @@ pub view Designer(plan: Plan) {
       />
     </Row>
   </div>
+}
+
+// A title costs no carving, so it's kept at each key. If it ends up refused, the one from before
+// the typing comes back.
+view Title(first: Str) {
+  var typed = Text(first)
+  var settled = Text(first)
+
+  fn settle() {
+    if is_title(@typed) { @settled = @typed } else { ask(:title, :title(@settled)) }
+    ask(:title, :title(@typed))
+    @typed = @settled
+  }
+
+  <label>
+    "Title"
+    <input
+      value={edit @typed}
+      on.input={if is_title(@typed) { ask(:title, :title(@typed)) }}
+      on.change={settle()}
+    />
+  </label>
 }
 
 view InsetRow(at: Int, inset: Inset) {

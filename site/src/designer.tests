@@ -142,3 +142,17 @@ test "of two tabs on one draft, the design and carving of the last to change eit
   first.reload()
   expect standing(first) == "2 cuts left, 89% left, ordered"
 }
+
+test "a title is kept without leaving its field, and a refused one leaves no part of itself" {
+  set_time_limit(120s)
+  tab = open_draft()
+  tab.type("Title", "Mine")
+  tab.reload()
+  expect order_title(tab) == "Mine"
+  tab.type("Title", "M")
+  expect order_title(tab) == "M"
+  enter(tab, "Title", "")
+  expect objections(tab).size == 1 and tab.value("Title") == "Mine"
+  tab.reload()
+  expect order_title(tab) == "Mine"
+}
