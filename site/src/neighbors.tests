@@ -60,6 +60,8 @@ fn play(move: Move, tab: BrowserTab, step: Int, chosen: Text?) -> Text? {
       return title
     }
     :undo => {
+      // In the title's field, these keys would undo the typing and not a slice.
+      if is_draft { tab.click("Carve") }
       tab.press("ctrl+z")
       return title
     }
