@@ -1,13 +1,17 @@
 // A block and the slices that have been taken off it.
 import ./block { Block, Cherry, Material, Trinket }
 import ./polygon
-import ./slice { Slice, separates, touches }
+import ./slice { Shift, Slice, is_shifted, separates, touches }
 import ./vector { Vector }
 
 // A slice that takes off fewer square millimeters than this has missed, and costs nothing.
 const least_shaving = 1.0
 
 pub type Refusal = no_cuts_left | touches_cherry | hits(Material) | misses
+
+// Why a shift can't be made. `spoils` has the position of the first slice that couldn't then have
+// been taken, which is the shifted one or a later one.
+pub type Obstacle = no_slice | off_grid | spoils(Int, Refusal)
 
 pub type Carving {
   pub readonly block: Block,
@@ -139,6 +143,46 @@ pub fn Carving.undo(edit self) {
   claim @cuts_allowed == old @cuts_allowed and identical(@block, old @block)
 
   if @slices.pop() is not none { @cuts_left += 1 }
+}
+
+// Whether the carvings differ only by that shift of the slice at `picked`.
+pub spec fn differ_by_shift(before: Carving, after: Carving, picked: Int, shift: Shift) -> Bool {
+  identical(after.block, before.block)
+    and after.cuts_allowed == before.cuts_allowed
+    and after.cuts_left == before.cuts_left
+    and 0 <= picked < before.slices.size
+    and is_shifted(before.slices[picked], after.slices[picked], shift)
+    and every i, slice in before.slices { i == picked or after.slices[i] == slice }
+}
+
+// A shift can change what later slices take, so they're all taken again, under the usual rules.
+pub fn Carving.shift(edit self, picked: Int, shift: Shift) {
+  claim if succeeds { differ_by_shift(old self, self, picked, shift) }
+  claim if fails { identical(self, old self) }
+
+  // No shift that would leave a fair carving is refused.
+  claim every fair: Carving {
+    if differ_by_shift(old self, fair, picked, shift) { succeeds }
+  }
+
+  // Whatever shift came before, its opposite is accepted, and gives back the very same carving.
+  claim every earlier: Carving {
+    every first: Shift {
+      if first != shift and differ_by_shift(earlier, old self, picked, first) {
+        succeeds and identical(self, earlier)
+      }
+    }
+  }
+
+  line = @slices.get(picked) else fail Obstacle.no_slice
+  var lines = copy @slices
+  lines[picked] = line.shifted(shift) else fail Obstacle.off_grid
+  var again = Carving(copy @block, @cuts_allowed)
+  for at, slice in lines {
+    again.cut(slice) catch reason { fail Obstacle.spoils(at, reason) }
+  }
+
+  self = again
 }
 
 // A carving that has just another's first few slices will accept the next of them.

@@ -1,4 +1,5 @@
 import ./orders { orders }
+import ./slice { Shift }
 
 const twins_slices = `{"from":{"x":90,"y":102},"to":{"x":-110,"y":81}},`
   + `{"from":{"x":-123,"y":56},"to":{"x":-45,"y":-128}}`
@@ -25,7 +26,7 @@ test "each order's solution comes back with its passes, in practice tubs too" {
   expect job.stars() == 3 and reopened(job) == job
 }
 
-type Move = cut(i8, i8, i8, i8) | follow_hint | undo | judge(Tub)
+type Move = cut(i8, i8, i8, i8) | follow_hint | shift(u8, Shift) | undo | judge(Tub)
 type Moves = List<Move> where it.size <= 12
 
 test "a job comes back the same after any moves" (number: u8, moves: Moves) {
@@ -36,6 +37,9 @@ test "a job comes back the same after any moves" (number: u8, moves: Moves) {
     match move {
       :cut(x1, y1, x2, y2) => job.cut(Slice(x1, y1, x2, y2)) catch _ { continue }
       :follow_hint => job.cut(order.solution.get(job.carving.slices.size) else continue) catch _ {
+        continue
+      }
+      :shift(picked, shift) => job.shift(picked % max(job.carving.slices.size, 1), shift) catch _ {
         continue
       }
       :undo => job.undo()

@@ -1,11 +1,11 @@
 // The work on one order: the carving so far, and how it has done in each tub.
-import ./carving { Carving }
+import ./carving { Carving, differ_by_shift }
 import ./drop { Drop }
 import ./forecast { Forecast }
 import ./hull { Hull }
 import ./orders { Order }
 import ./showing { Showing }
-import ./slice { Slice }
+import ./slice { Shift, Slice }
 import ./survey { Survey }
 import ./tub { Tub }
 
@@ -68,6 +68,18 @@ pub fn Job.undo(edit self) {
   claim @carving.slices == (old @carving.slices)[..max(old @carving.slices.size - 1, 0)]
 
   @carving.undo()
+  @passes.clear()
+}
+
+pub fn Job.shift(edit self, picked: Int, shift: Shift) {
+  claim if succeeds {
+    @passes.is_empty() and differ_by_shift(old @carving, @carving, picked, shift)
+  }
+
+  claim if fails { identical(self, old self) }
+  claim identical(@order, old @order)
+
+  @carving.shift(picked, shift)
   @passes.clear()
 }
 

@@ -133,3 +133,11 @@ test "a block that's toppled twice passes where it ends, for no stars in a pract
   expect topples == 2 and leans(job) == [(:salty, 6)] and job.stars() == 0
   expect job.passes[0].showing.describe_fruit() == "9 mm clear"
 }
+
+test "a shift wipes out the passes, and a refused one leaves them" {
+  var job = dropped(orders[0], [Slice(17, 90, 127, -50)], [:fierce])
+  expect job.shift(1, :deeper) fails _
+  expect job.stars() == 3
+  job.shift(0, :shallower)
+  expect job.passes.is_empty() and job.carving.slices == [Slice(128, -50, 18, 90)]
+}

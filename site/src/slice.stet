@@ -14,6 +14,9 @@ pub data Disc { center: Point, radius: Radius }
 // The endless line through two points. The ice on its left is kept.
 pub data Slice is Json { from: Point, to: Point }
 
+// A deeper slice takes more ice.
+pub type Shift = deeper | shallower
+
 pub fn Point.new(x: Coordinate, y: Coordinate) -> Point { Point { x, y } }
 pub fn Point.vector(self) -> Vector { Vector { x: F64(@x), y: F64(@y) } }
 
@@ -40,6 +43,33 @@ pub fn Slice.reversed(self) -> Slice {
   claim every disc: Disc { touches(result, disc) == touches(self, disc) }
 
   Slice { from: @to, to: @from }
+}
+
+// Moves the line by a millimeter. This is none if that would take one of its ends off the grid.
+pub fn Slice.shifted(self, shift: Shift) -> Slice? {
+  claim every moved: Slice {
+    if @from != @to { (result == moved) == is_shifted(self, moved, shift) }
+  }
+
+  (dx, dy) = (@to.x - @from.x, @to.y - @from.y)
+  step = if shift == :deeper { 1 } else { -1 }
+  (x, y) = if dy.abs() <= dx.abs() { (0, step * dx.sign()) } else { (-step * dy.sign(), 0) }
+  Slice { from: try @from.moved(x, y), to: try @to.moved(x, y) }
+}
+
+fn Point.moved(self, x: Int, y: Int) -> Point? {
+  Point { x: try Coordinate.of(@x + x), y: try Coordinate.of(@y + y) }
+}
+
+// Both ends move alike, by 1 mm: up or down if the line is within 45° of level, and otherwise
+// sideways. They go into the ice that was kept just if the shift is deeper.
+pub spec fn is_shifted(line: Slice, moved: Slice, shift: Shift) -> Bool {
+  (x, y) = (moved.from.x - line.from.x, moved.from.y - line.from.y)
+  is_level = (line.to.y - line.from.y).abs() <= (line.to.x - line.from.x).abs()
+  moved.to.x - line.to.x == x
+    and moved.to.y - line.to.y == y
+    and (if is_level { x == 0 and y.abs() == 1 } else { y == 0 and x.abs() == 1 })
+    and (twice_area(line, moved.from) > 0) == (shift == :deeper)
 }
 
 // This is positive for a point on the side that's kept, and zero for one on the line.
