@@ -51,8 +51,19 @@ main {
 .scene { position: relative; display: flex; flex: 1 1 0; flex-direction: column; min-height: 0 }
 canvas { flex: 1 1 0; width: 100%; min-height: 0; touch-action: none; cursor: crosshair }
 
-.advice { margin: 0; padding: 0.6rem 1rem 0; text-align: center; font-size: 1.05rem }
+/* The canvas gives way to longer advice, so what's aligned with the bottom stays put. */
+.tuning { display: flex; align-items: end }
+.advice { flex: auto; margin: 0; padding: 0.6rem 1rem 0; text-align: center; font-size: 1.05rem }
 .advice.refused { color: #ffa9b6 }
+
+/* Beside the shifts it has room for two lines, so that the canvas keeps its size during a drag. */
+.advice:has(+ .shifts) { min-height: 3.3rem; align-content: center; line-height: 1.25 }
+
+.shifts { display: flex; flex: none; align-items: center; gap: 0.25rem; padding: 0.5rem 1rem 0 0; font-size: 0.85rem }
+.shifts button { min-height: 2.75rem; padding: 0 0.7rem; background: #2b2f5c; touch-action: manipulation }
+.shifts button:hover:enabled { background: #3b4070 }
+.shifts .pick { flex: 0 1 2.25rem; width: 2.25rem; min-width: 0; padding: 0; border-color: transparent; background: none }
+.shifts .pick[aria-pressed="true"]:enabled { background: #2ee6d6; color: var(--night); font-weight: 700 }
 .controls { display: flex; align-items: center; gap: 0.4rem; padding: 0.45rem 1rem 0.7rem }
 .controls button { min-height: 2.75rem; white-space: nowrap }
 .cuts { display: flex; align-items: center; gap: 0.6rem; margin: 0 auto 0 0; white-space: nowrap }
@@ -285,12 +296,17 @@ dialog.book { width: 52rem; max-width: calc(100vw - 1rem) }
 
 /* A narrow stage */
 
-/* There's no room for it beside the scales. */
-@container (max-width: 860px) { .served { top: auto; bottom: 0.2rem } }
+@container (max-width: 860px) {
+  /* There's no room for it beside the scales. */
+  .served { top: auto; bottom: 0.2rem }
+  .advice:has(+ .shifts) { font-size: 0.92rem }
+}
 
 @container (max-width: 760px) {
   .cuts { flex-direction: column; gap: 0.1rem; font-size: 0.8rem }
   .cuts i { height: 0.9rem }
+  .tuning { flex-direction: column; align-items: stretch }
+  .shifts { justify-content: center; padding: 0.25rem 0.6rem 0 }
   /* This has room for two lines, so that the buttons stay put. */
   .advice { min-height: 3.3rem; font-size: 0.92rem; align-content: center }
   .controls { gap: 0.1rem; padding-inline: 0.6rem }
@@ -316,5 +332,10 @@ dialog.book { width: 52rem; max-width: calc(100vw - 1rem) }
   .stage { border-radius: 0 }
   .scene { flex: none }
   canvas { flex: none; height: clamp(19rem, 100svh - 17rem, 124vw) }
+  /* Here longer advice pushes down what's below it, so the shifts go above, in room from the canvas. */
+  .tuning { flex-direction: column-reverse; align-items: stretch }
+  .shifts { justify-content: center; padding: 0.25rem 0.6rem 0 }
+  .stage:has(.shifts) canvas { height: clamp(19rem, 100svh - 19.75rem, 124vw) }
+  .advice:has(+ .shifts) { min-height: 3.05rem; padding-top: 0.35rem }
   .masthead .ghost span { position: absolute; clip-path: inset(50%) }
 }

@@ -1,5 +1,5 @@
 // The sentences that tell the player what's happening, and what to try next.
-import ./carving { Refusal }
+import ./carving { Obstacle, Refusal }
 import ./creation { Lack }
 import ./drop { Outcome, Stage }
 import ./forecast { Forecast }
@@ -13,6 +13,23 @@ pub fn explain(refusal: Refusal) -> Text {
     :touches_cherry => "No slice may touch the cherry or its stem."
     :hits(material) => "The blade can't go through the {material.name}. Slice to one side of it."
     :misses => "That line misses the ice."
+  }
+}
+
+pub fn explain_obstacle(obstacle: Obstacle) -> Text {
+  match obstacle {
+    :no_slice => "There's nothing to shift until you take a slice."
+    :off_grid => "That line was drawn from too far away to be shifted any further."
+    :spoils(position, refusal) => {
+      harm = match refusal {
+        :touches_cherry => "touch the cherry or its stem"
+        :hits(material) => "hit the {material.name}"
+        :misses => "have no ice to take"
+        :no_cuts_left => panic("a shift spends no cut")
+      }
+
+      "That shift can't be made, because slice {position + 1} would {harm}."
+    }
   }
 }
 

@@ -38,6 +38,7 @@ live hint_label = match game.hints.size {
 
 live status = match game.phase {
   _ if game.is_designing => designing_status()
+  _ if game.obstacle is some(obstacle) => advice.explain_obstacle(obstacle)
   :idle => advice.coach(game.forecast, game.job, game.tub, game.hints.size)
   :refused(reason) => advice.explain(reason)
   :dragging(_, _) => aiming_status("Let go to slice.")
@@ -63,7 +64,8 @@ fn designing_status() -> Text {
 
 pub view Controls(on.finish) {
   live is_uncut = game.job.carving.slices.is_empty()
-  live is_refused = game.phase is :refused(_) or workshop.refusal is not none
+  live is_refused =
+    game.phase is :refused(_) or game.obstacle is not none or workshop.refusal is not none
 
   fn take_step() {
     match @step {
@@ -77,7 +79,10 @@ pub view Controls(on.finish) {
     }
   }
 
-  <p class="advice" role="status" class.refused={@is_refused}>{@status}</p>
+  <div class="tuning">
+    <p class="advice" role="status" class.refused={@is_refused}>{@status}</p>
+    if not game.is_designing { <Shifts/> }
+  </div>
   <div class="controls">
     <Cuts/>
     if not game.is_draft {
@@ -97,6 +102,26 @@ pub view Controls(on.finish) {
     <button class="primary" on.click={if event.click_count < 2 { take_step() }}>
       {@step_label}
     </button>
+  </div>
+}
+
+// Every cut has its button from the start, so that none moves when a slice is taken.
+view Shifts() {
+  <div class="shifts" role="group" aria-label="Shift a slice">
+    <span aria-hidden="true">"Slice"</span>
+    for position in 0..game.job.order.cuts {
+      <button
+        class="pick"
+        aria-label="Slice {position + 1}"
+        aria-pressed={game.picked == position}
+        disabled={position >= game.job.carving.slices.size}
+        on.click={game.pick(position)}
+      >
+        "{position + 1}"
+      </button>
+    }
+    <button disabled={game.picked is none} on.click={game.shift(:shallower)}>"Shallower"</button>
+    <button disabled={game.picked is none} on.click={game.shift(:deeper)}>"Deeper"</button>
   </div>
 }
 

@@ -1,7 +1,7 @@
 // The state of play, and the moves that change it.
 import storage
 import widgets/toasts
-import ./carving { Carving, Refusal }
+import ./carving { Carving, Obstacle, Refusal }
 import ./creation { Creation, Lack, Plan, lacks }
 import ./design { Design }
 import ./drop { Drop, Frame }
@@ -15,7 +15,7 @@ import ./orders { orders }
 import ./progress { Progress, read_progress }
 import ./shelf
 import ./showing { Showing, all_showings }
-import ./slice { Point, Slice }
+import ./slice { Point, Shift, Slice }
 import ./snap { snapped }
 import ./survey { Survey }
 import ./tub { Tub }
@@ -54,6 +54,14 @@ pub var is_designing = @is_draft and @job.carving.slices.is_empty()
 pub var phase = Phase.idle
 var seconds_in_tub = 0.0
 var hint_count = 0
+
+// The position of the slice that a shift would move. It's the newest unless the player has chosen.
+var chosen_slice: Int? = none
+live slice_count = @job.carving.slices.size
+pub live picked: Int? = if @slice_count == 0 { none } else { @chosen_slice else (@slice_count - 1) }
+
+// Why a shift has just been refused. This isn't a phase, because a drop plays on through it.
+pub var obstacle: Obstacle? = none
 
 // What Fresh block threw away, for as long as Undo would bring it back.
 var discarded: Job? = none
@@ -128,6 +136,11 @@ fn tried(take carving: Carving, line: Slice?) -> Carving {
   carving
 }
 
+fn enter(take next: Phase) {
+  @phase = next
+  @obstacle = none
+}
+
 // Call this only when the job has changed, since it replaces what another tab may have saved.
 fn keep_job() {
   match @own {
@@ -158,13 +171,13 @@ pub fn begin_drag(pointer: Int, at: Point) {
 
   // A second finger doesn't take the blade from the first.
   if @phase is :dragging(holder, _) and holder != pointer { return }
-  @phase = :dragging(pointer, Slice { from: at, to: at })
+  enter(:dragging(pointer, Slice { from: at, to: at }))
 }
 
 pub fn move_drag(pointer: Int, to: Point) {
   workshop.move_drag(pointer, to)
   if @phase is :dragging(holder, line) and holder == pointer {
-    @phase = :dragging(pointer, Slice { from: line.from, to })
+    enter(:dragging(pointer, Slice { from: line.from, to }))
   }
 }
 
@@ -175,61 +188,82 @@ pub fn end_drag(pointer: Int) {
 
 pub fn steer(swing: Int, slide: Int) {
   match @phase {
-    :idle | :refused(_) => @phase = :steering(0, first_distance)
+    :idle | :refused(_) => enter(:steering(0, first_distance))
     :steering(bearing, distance) =>
-      @phase = :steering(bearing + swing, (distance + slide).clamp(-most_distance, most_distance))
+      enter(:steering(bearing + swing, (distance + slide).clamp(-most_distance, most_distance)))
     else => return
   }
 }
 
 pub fn put_down_blade() {
   if workshop.grip is not none { workshop.reset() }
-  if @phase is :dragging(_, _) | :steering(_, _) { @phase = :idle }
+  if @phase is :dragging(_, _) | :steering(_, _) { enter(:idle) }
 }
 
 pub fn cut() {
   line = @blade
-  @phase = :idle
+  enter(:idle)
   stroke = line else return
   offcut = @job.carving.offcut(stroke)
   @job.cut(stroke) catch reason {
-    @phase = :refused(reason)
+    enter(:refused(reason))
     effects.refused()
     return
   }
 
   @discarded = none
+  @chosen_slice = none
   keep_job()
   effects.sliced(offcut)
+}
+
+pub fn pick(position: Int) {
+  @chosen_slice = position
+  @obstacle = none
+}
+
+pub fn shift(way: Shift) {
+  position = @picked else return refuse_shift(:no_slice)
+  @job.shift(position, way) catch why { return refuse_shift(why) }
+  keep_job()
+  enter(:idle)
+}
+
+fn refuse_shift(why: Obstacle) {
+  @obstacle = why
+  effects.refused()
 }
 
 pub fn undo() {
   if not @can_undo { return }
   if @discarded.take() is some(earlier) { @job = earlier } else { @job.undo() }
+  @chosen_slice = none
   keep_job()
-  @phase = :idle
+  enter(:idle)
 }
 
 pub fn start_over() {
   @discarded = @job
   @job = Job(@job.order)
+  @chosen_slice = none
   keep_job()
-  @phase = :idle
+  enter(:idle)
 }
 
 // Shows one more of the solution's slices, or hides them once they all show.
 pub fn next_hint() {
   @hint_count = (@hint_count + 1) % (@job.order.solution.size + 1)
-  if @phase is not :dropping(_) { @phase = :idle }
+  if @phase is not :dropping(_) { enter(:idle) }
 }
 
 fn begin(take creation: Creation?, take opened: Job) {
   @hint_count = 0
   @discarded = none
+  @chosen_slice = none
   @own = creation
   @job = opened
   @tub = @job.opening_tub()
-  @phase = :idle
+  enter(:idle)
   @is_designing = @is_draft and @job.carving.slices.is_empty()
   workshop.reset()
 }
@@ -271,7 +305,7 @@ pub fn start_draft() -> Bool {
 // This doesn't call off a drop that's playing, but skips to its end.
 pub fn design() {
   land()
-  @phase = :idle
+  enter(:idle)
   @is_designing = @is_draft
 }
 
@@ -296,6 +330,7 @@ pub fn revise(take draft: Creation) {
   } else {
     @job = Job(draft.order)
     @discarded = none
+    @chosen_slice = none
     if earlier.design.tubs.has(@tub) and not @job.order.tubs.has(@tub) { @tub = @job.opening_tub() }
   }
 
@@ -327,14 +362,14 @@ pub fn delete_own(id: Str) {
 pub fn choose_tub(chosen: Tub) {
   if chosen == @tub and @phase is :dropping(_) { return }
   @tub = chosen
-  @phase = :idle
+  enter(:idle)
 }
 
 pub fn drop_in() {
   if @is_in_tub { return }
 
   // A slice that's only being aimed must not go into the tub.
-  @phase = :dropping(Drop(Survey(Hull(@job.carving, @tub))))
+  enter(:dropping(Drop(Survey(Hull(@job.carving, @tub)))))
   @seconds_in_tub = 0.0
 }
 
@@ -352,7 +387,7 @@ fn is_wet() -> Bool {
 
 pub fn land() {
   :dropping(drop) = @phase else return
-  @phase = :landed(drop)
+  enter(:landed(drop))
   had_passed = @job.has_passed(@tub)
   @job.judge(@tub)
   if @has_just_passed and not had_passed { keep_job() }
@@ -366,4 +401,4 @@ pub fn land() {
   effects.served()
 }
 
-pub fn lift_out() { @phase = :idle }
+pub fn lift_out() { enter(:idle) }
