@@ -3,8 +3,8 @@ import test_tabs { BrowserTab, css, open_tab, wait }
 import ./creation { Plan }
 import ./link { write_link }
 import ./playing {
-  advice, carve_first_order, cuts, drop_at_once, new_order, open_game, open_order, score, standing,
-  swipe,
+  advice, color, is_ice, carve_first_order, cuts, drop_at_once, new_order, open_game, open_order,
+  score, standing, swipe,
 }
 import ./samples { zoe_plan }
 
@@ -16,6 +16,11 @@ fn press(tab: BrowserTab, button: Str, times: Int) {
 
 fn would_end(tab: BrowserTab) -> Text { tab.texts(css(".angles span:has(+ b)")).join("") }
 fn picked(tab: BrowserTab) -> Text { tab.texts(css(".pick[aria-pressed=true]")).join("") }
+
+fn has_line(tab: BrowserTab, x: F64, y: F64) -> Bool {
+  seen = color(tab, x, y)
+  seen.r < 80 and seen.g > 200 and seen.b > 190
+}
 
 fn shift_twins(tab: BrowserTab) {
   open_order(tab, "The twins' party")
@@ -195,4 +200,31 @@ test "a refusal names a stone, or the later slice that would be left with no ice
   expect advice(tab) == "That shift can't be made, because slice 2 would have no ice to take."
   tab.reload()
   expect standing(tab) == "1 cut left, 90% left, ordered"
+}
+
+// The second slice takes off all of the face that the first left.
+test "the picked slice's line is drawn across the ring, and moves with the ice's edge" {
+  set_time_limit(120s)
+  tab = open_game()
+  for x in [-90.0, -70.0] { swipe(tab, x, 20.0, x, -20.0) }
+
+  wait(2s)
+  expect has_line(tab, -70.0, 60.0) and has_line(tab, -70.0, -100.0)
+  expect not has_line(tab, -90.0, 60.0) and is_ice(color(tab, -67.0, -50.0))
+  press(tab, "Deeper", 6)
+  expect has_line(tab, -64.0, 60.0) and not has_line(tab, -70.0, 60.0)
+  expect not is_ice(color(tab, -67.0, -50.0))
+  tab.click("Slice 1")
+  expect has_line(tab, -90.0, 60.0) and not has_line(tab, -64.0, 60.0)
+}
+
+test "a draft shows the line while it's carved, and not while it's designed" {
+  set_time_limit(120s)
+  tab = open_game()
+  new_order(tab)
+  tab.click("Carve")
+  swipe(tab, -70.0, 90.0, -70.0, -90.0)
+  expect has_line(tab, -70.0, -100.0)
+  tab.click("Design")
+  expect not has_line(tab, -70.0, -100.0)
 }

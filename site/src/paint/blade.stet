@@ -1,4 +1,4 @@
-// The line that's being aimed, in the block's own coordinates.
+// The lines that are aimed, hinted and picked, in the block's own coordinates.
 import browser
 import ../carving { Carving }
 import ../slice { Slice }
@@ -47,12 +47,26 @@ pub fn paint_hint(pen: Pen, hint: Slice) {
   pen.restore()
 }
 
-// A slice goes right through the block, however short the drag was.
+// It reaches past the ice, so it shows even if a later slice has taken off the face that it left.
+pub fn paint_picked(pen: Pen, slice: Slice) {
+  pen.save()
+  trace_circle(pen, Vector {}, 140.0)
+  pen.clip()
+  paint_through(pen, slice, "#171a3a", 3.2)
+  paint_through(pen, slice, "#2ee6d6", 1.8)
+  pen.restore()
+}
+
 fn paint_guide(pen: Pen, slice: Slice, color: Str, width: F64) {
-  (from, to) = (slice.from.vector(), slice.to.vector())
-  beyond = (to - from) * (1000.0 / (to - from).length())
   pen.save()
   pen.set_line_dash([4.0, 4.0])
-  line(pen, from - beyond, to + beyond, color, width)
+  paint_through(pen, slice, color, width)
   pen.restore()
+}
+
+// A slice goes right through the block, however short the drag was.
+fn paint_through(pen: Pen, slice: Slice, color: Str, width: F64) {
+  (from, to) = (slice.from.vector(), slice.to.vector())
+  beyond = (to - from) * (1000.0 / (to - from).length())
+  line(pen, from - beyond, to + beyond, color, width)
 }

@@ -7,7 +7,7 @@ import ../game
 import ../placement { Placement }
 import ../vector { Vector }
 import ../workshop
-import ./blade { paint_blade, paint_demonstration, paint_hint }
+import ./blade { paint_blade, paint_demonstration, paint_hint, paint_picked }
 import ./handles { paint_handles }
 import ./ice { paint_carving, paint_cherry, paint_piece }
 import ./ring { paint_beads, paint_ring, paint_waterline }
@@ -33,6 +33,11 @@ pub fn paint_scene(pen: Pen, camera: Camera, block: Placement, time: F64) {
     placed(pen, block.origin, block.angle, () => {
       paint_waterline(pen, game.preview, game.survey.hull, nearest.rest.pose)
     })
+  }
+
+  if game.picked is some(position) and not game.is_designing {
+    slice = game.job.carving.slices[position]
+    placed(pen, block.origin, block.angle, () => paint_picked(pen, slice))
   }
 
   placed(pen, block.origin, 0.0, () => paint_angles(pen, camera, block.angle))
