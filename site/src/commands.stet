@@ -1,9 +1,10 @@
 // The keyboard's commands. The whole game can be played with them.
 import widgets/shortcuts { Command }
 import ./game
+import ./slice { Shift }
 import ./workshop
 
-pub type Move = swing(Int) | slide(Int) | cut | put_down | drop | undo
+pub type Move = swing(Int) | slide(Int) | cut | put_down | drop | undo | pick_next | shift(Shift)
 
 const aiming_commands: List<Command<Move>> = [
   Command { id: :slide(2), label: "Move the blade out", keys: "up" },
@@ -20,6 +21,9 @@ const standing_commands: List<Command<Move>> = [
   Command { id: :undo, label: "Undo", keys: "mod+z" },
   Command { id: :swing(2), label: "Pick up the blade, or swing it left", keys: "left" },
   Command { id: :swing(-2), label: "Swing it right", keys: "right" },
+  Command { id: :pick_next, label: "Pick the next slice", keys: "p" },
+  Command { id: :shift(:deeper), label: "Shift it in, deeper", keys: "i" },
+  Command { id: :shift(:shallower), label: "Shift it out, shallower", keys: "o" },
 ]
 
 pub const all = standing_commands + aiming_commands + holding_commands
@@ -42,6 +46,8 @@ pub fn run(move: Move, is_repeat: Bool) {
     :put_down => game.put_down_blade()
     :drop => if not is_repeat { dip() }
     :undo => game.undo()
+    :pick_next => if game.picked is some(at) { game.pick((at + 1) % game.job.carving.slices.size) }
+    :shift(way) => game.shift(way)
   }
 }
 

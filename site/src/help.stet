@@ -21,6 +21,18 @@ pub view Help(on.close) {
       "that's for the carving that the slice would leave. There's no arrow if the block would sink "
       "or never settle."
     </p>
+    <p>
+      "To shift a slice that you've taken, pick its number under the picture, and its line shows in "
+      "turquoise. The newest is picked to begin with. Deeper takes more ice, and Shallower gives some "
+      "back. Each press moves the whole line 1 mm: up or down if it's within 45° of level, and "
+      "otherwise sideways."
+    </p>
+    <p>
+      "A shift spends no cut, and leaves your other slices where they are. It calls off a drop, and "
+      "the new shape has to be dropped afresh. It's refused if it would touch the cherry, a stone or "
+      "a cork, or leave any slice with no ice to take. Undo takes back the last slice whole, so to "
+      "take back a shift, press the other button."
+    </p>
     <div class="columns">
       <section><h3>"Reading the ring"</h3><Legend/></section>
       <section><h3>"Keys"</h3><shortcuts.Sheet commands={commands.all}/></section>

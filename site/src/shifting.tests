@@ -228,3 +228,30 @@ test "a draft shows the line while it's carved, and not while it's designed" {
   tab.click("Design")
   expect not has_line(tab, -70.0, -100.0)
 }
+
+// The shifts leave 168 of the block's 210 mm.
+test "the keys pick and shift, and a shift puts down a blade that's being aimed" {
+  set_time_limit(120s)
+  tab = open_game()
+  for key in ["p", "i"] { tab.press(key) }
+
+  expect advice(tab) == "There's nothing to shift until you take a slice."
+  for x in [-85.0, 85.0] { swipe(tab, x, 90.0, x, -90.0) }
+
+  for key in ["p", "left", "i", "i", "i", "p", "o"] { tab.press(key) }
+
+  expect picked(tab) == "2" and standing(tab) == "1 cut left, 80% left, ordered"
+  expect has_line(tab, 86.0, -100.0)
+
+  // With no blade in hand, Enter presses the button.
+  tab.press_in("Slice 1", "enter")
+  tab.press_in("Shallower", "enter")
+  expect has_line(tab, -83.0, -100.0) and cuts(tab) == "1 cut left"
+}
+
+test "the help explains shifting, and lists its keys" {
+  tab = open_game()
+  tab.click("Help")
+  expect tab.has_text(css(".help"), "Deeper takes more ice, and Shallower gives some back.")
+  expect tab.is_visible("Pick the next slice") and tab.is_visible("Shift it out, shallower")
+}
