@@ -312,10 +312,12 @@ dialog.book { width: 52rem; max-width: calc(100vw - 1rem) }
   .controls { gap: 0.1rem; padding-inline: 0.6rem }
   .controls .primary { flex: 0 1 8rem; min-width: 0; padding: 0 0.4rem; font-size: 0.9rem; white-space: normal }
   .served { width: calc(100% - 0.6rem); justify-content: space-between; font-size: 1.25rem }
-  .scales { top: 0.3rem; left: 0.6rem; font-size: 0.75rem }
+  .scales { top: 0.3rem; left: 0.3rem; padding: 0.15rem 0.45rem; font-size: 0.75rem }
   .controls .ghost { flex-direction: column; gap: 0.1rem; padding: 0 0.35rem; font-size: 0.7rem }
   .controls .ghost svg { width: 1.1rem; height: 1.1rem }
 }
+
+@container (max-width: 330px) { .shifts span { position: absolute; clip-path: inset(50%) } }
 
 /* Phones */
 
@@ -325,7 +327,9 @@ dialog.book { width: 52rem; max-width: calc(100vw - 1rem) }
   .masthead h1 { font-size: 1.2rem }
   .ghost { padding-inline: 0.6rem }
   main { grid-template: "brief" auto "stage" auto "ticket" 1fr / minmax(0, 1fr) }
-  .brief { padding: 0.6rem 0.9rem }
+  .brief { position: relative; padding: 0.6rem 0.9rem }
+  /* It lies over the card's top edge, so that a shift that can't be saved moves no button. */
+  .unsaved { position: absolute; inset: -0.5rem 0 auto; border-radius: 8px; background: #b01230; color: white; line-height: 1.1rem; text-align: center }
   .brief h2 { margin: 0; font-size: 1.2rem }
   .note { font-size: 0.95rem }
   .ticket h3:first-child { border: 0 }
@@ -336,6 +340,6 @@ dialog.book { width: 52rem; max-width: calc(100vw - 1rem) }
   .tuning { flex-direction: column-reverse; align-items: stretch }
   .shifts { justify-content: center; padding: 0.25rem 0.6rem 0 }
   .stage:has(.shifts) canvas { height: clamp(19rem, 100svh - 19.75rem, 124vw) }
-  .advice:has(+ .shifts) { min-height: 3.05rem; padding-top: 0.35rem }
+  .advice:has(+ .shifts) { min-height: 2.8rem; padding-top: 0.35rem }
   .masthead .ghost span { position: absolute; clip-path: inset(50%) }
 }

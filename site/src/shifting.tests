@@ -1,10 +1,11 @@
 // Picking a slice, and shifting it by a millimeter.
-import test_tabs { BrowserTab, css, open_tab, wait }
+import test_tabs { BrowserTab, css, open_blank_tab, open_tab, wait }
 import ./creation { Plan }
 import ./link { write_link }
+import ./orders { orders }
 import ./playing {
-  advice, color, is_ice, carve_first_order, cuts, drop_at_once, new_order, open_game, open_order,
-  score, standing, swipe,
+  advice, aim, pixel, color, is_ice, carve_first_order, cuts, drop_at_once, new_order, open_game,
+  open_order, score, standing, swipe,
 }
 import ./samples { zoe_plan }
 
@@ -254,4 +255,69 @@ test "the help explains shifting, and lists its keys" {
   tab.click("Help")
   expect tab.has_text(css(".help"), "Deeper takes more ice, and Shallower gives some back.")
   expect tab.is_visible("Pick the next slice") and tab.is_visible("Shift it out, shallower")
+}
+
+fn open_on_phone() -> BrowserTab {
+  tab = open_blank_tab()
+  tab.add_touch_screen()
+  tab.resize(360, 640)
+  tab.set_frame_rate(10)
+  tab.visit("/")
+  tab
+}
+
+// With its beads, the ring reaches 190 mm from the middle of the block.
+fn expect_ring_above_buttons(tab: BrowserTab) {
+  canvas = tab.bounding_box(css("canvas"))
+  (top, bottom) = (pixel(tab, 0.0, 190.0).1, pixel(tab, 0.0, -190.0).1)
+  expect canvas.y >= 0.0 and top >= 0.0 and bottom <= canvas.height
+  for button in tab.bounding_boxes(css(".shifts button, .controls .primary")) {
+    expect button.y >= canvas.y + canvas.height and button.y + button.height <= 640.0
+    expect button.x >= 0.0 and button.x + button.width <= 360.0 and button.height >= 44.0
+  }
+}
+
+test "a phone shows the whole ring and the buttons at once, on every order and on a draft" {
+  set_time_limit(3m)
+  tab = open_on_phone()
+  for order in orders {
+    open_order(tab, order.title)
+    expect_ring_above_buttons(tab)
+  }
+
+  new_order(tab)
+  tab.click("Carve")
+  expect_ring_above_buttons(tab)
+}
+
+test "on a phone, nothing moves under a finger, whatever a shift does to the advice or the save" {
+  set_time_limit(120s)
+  tab = open_on_phone()
+  fixed = css("canvas, .shifts button")
+  before = tab.bounding_boxes(fixed)
+  swipe(tab, 17.0, 90.0, 127.0, -50.0)
+  tab.click(css(".tub-bitter"))
+  tab.scroll_by(css(".advice"), 0.0, -2000.0)
+  tab.set_storage_full(true)
+  for button in ["Deeper", "Deeper", "Deeper", "Drop it in", "Slice 1", "Shallower"] {
+    tab.tap(button)
+    expect tab.bounding_boxes(fixed) == before
+  }
+
+  expect tab.count(css(".unsaved")) == 1 and has_line(tab, 71.0, 20.0)
+}
+
+test "in a wider window, longer advice moves neither the buttons nor the canvas" {
+  set_time_limit(120s)
+  tab = open_game()
+  open_order(tab, "Whisky tasting")
+  for width in [900, 1170, 1262, 1280] {
+    tab.resize(width, 800)
+    before = tab.bounding_boxes(css("canvas, .shifts button"))
+    aim(tab, -105.0, -27.0, -32.0, 104.0)
+    expect advice(tab) == "It could float upright, but would end at 176° left. Let go to slice."
+    expect tab.bounding_boxes(css("canvas, .shifts button")) == before
+    tab.press("escape")
+    tab.pointer_up()
+  }
 }
