@@ -55,6 +55,7 @@ fn warn_of_miss(forecast: Forecast) -> Text? {
 
 // Says where a drop would end, for a slice that's being aimed.
 pub fn foretell(forecast: Forecast) -> Text {
+  if forecast.sinks { return "It would sink." }
   if forecast.showings.is_empty() { return "No angle would be stable." }
   if warn_of_miss(forecast) is some(warning) { return warning }
   landing = forecast.landing else return "It would never settle."
@@ -65,10 +66,18 @@ pub fn foretell(forecast: Forecast) -> Text {
 // advice would move the canvas or the buttons.
 pub fn coach(forecast: Forecast, job: Job, tub: Tub, hints_shown: Int) -> Text {
   claim result.starts_with("That looks promising.") == forecast.is_promising()
+  claim result.starts_with("It would sink.") == forecast.sinks
 
   is_practice = not job.order.tubs.has(tub)
   if forecast.is_promising() {
     "That looks promising. {if is_practice { remind(tub, job.order.tubs) } else { "Drop it in!" }}"
+  } else if forecast.sinks {
+    if is_practice { return "It would sink. {remind(tub, job.order.tubs)}" }
+    if hints_shown > 0 {
+      return "It would sink. {introduce_hints(hints_shown, job.order.solution.size)}"
+    }
+
+    "It would sink. There's too little ice to carry the stone."
   } else if warn_of_miss(forecast) is some(warning) {
     warning + aside(is_practice, hints_shown > 0, job.carving.cuts_left)
   } else if is_practice {

@@ -3,8 +3,8 @@ import ./block { Block, Cherry, Trinket, rectangle }
 import ./carving { Carving }
 import ./drop { Drop }
 import ./hull { Hull }
-import ./orders { orders }
-import ./samples { slab }
+import ./orders { Order, orders }
+import ./samples { ballasted, slab }
 import ./slice { Point, Slice }
 import ./survey { Survey }
 
@@ -66,6 +66,18 @@ test "a block that has stable angles, but would settle at none, is given no land
 
   forecast = forecast_of(Carving(block, 1), :salty)
   expect forecast.showings.size == 3 and forecast.landing is none and foretell(forecast) == words
+}
+
+test "sinking is foretold while aiming, with the hints showing, and with no cuts left" {
+  var job = Job(Order { ..orders[3], block: ballasted(100.0).block, cuts: 1 })
+  job.cut(Slice(45, -90, 45, 90))
+  forecast = forecast_of(job.carving, :mild)
+  expect foretell(forecast) == "It would sink."
+  expect coach(forecast, job, :mild, 0)
+    == "It would sink. There's too little ice to carry the stone."
+  expect coach(forecast, job, :mild, 1)
+    == "It would sink. On a fresh block, the chef would slice along the purple line."
+  expect not foretell(forecast_of(job.carving, :fierce)).contains("sink")
 }
 
 // Carvings that stray a little from the chef's have plenty of passes, and of near misses.

@@ -6,12 +6,18 @@ import ./survey { Survey }
 
 // `showings` has the stable angles, from the most upright. `landing` is the one at which a drop
 // would end, or none if the block would sink or never rest.
-pub type Forecast { pub readonly showings: List<Showing>, pub readonly landing: Showing? }
+pub type Forecast {
+  pub readonly showings: List<Showing>,
+  pub readonly landing: Showing?,
+  pub readonly sinks: Bool,
+}
+  claim if @sinks { @landing is none }
 
 pub fn Forecast.new(cherry: Cherry, survey: Survey) -> Forecast {
   claim identical(result.showings, all_showings(cherry, survey))
 
   spec drop = Drop(survey)
+  claim result.sinks == (drop.outcome is :sank)
   claim match drop.outcome {
     :rests(rest) => identical(result.landing, some(Showing(cherry, survey.hull, rest)))
     :restless | :sank => result.landing is none
@@ -38,7 +44,7 @@ pub fn Forecast.new(cherry: Cherry, survey: Survey) -> Forecast {
     :restless | :sank => none
   }
 
-  Forecast { showings: all_showings(cherry, survey), landing }
+  Forecast { showings: all_showings(cherry, survey), landing, sinks: not survey.hull.can_float() }
 }
 
 pub fn Forecast.marks(self, showing: Showing) -> Bool {

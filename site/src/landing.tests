@@ -137,7 +137,8 @@ test "nothing is marked on a block that would sink" {
   swipe(tab, -120.0, -30.0, 0.0, -30.0)
   swipe(tab, -82.0, 100.0, -82.0, -100.0)
   expect marked_stems(tab).is_empty() and marked_bearings(tab, [0.0]).is_empty()
-  expect advice(tab) == "The mild tub is only for practice. This order is for bitter brine."
+  expect advice(tab)
+    == "It would sink. The mild tub is only for practice. This order is for bitter brine."
   drop_at_once(tab)
   expect advice(tab).starts_with("It sank!")
 }
