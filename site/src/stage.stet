@@ -9,6 +9,9 @@ import ./slice { Point }
 import ./vector { Vector }
 import ./verdict { Scales, Served }
 
+// The camera is never further than this above a sinking block, however fast that goes down.
+const most_lag = 40.0
+
 fn animate(canvas: HTMLCanvasElement) {
   pen = canvas.get_context("2d") else return
   var block = hanging, focus = carving_focus
@@ -28,13 +31,16 @@ fn animate(canvas: HTMLCanvasElement) {
       none => block.eased_to(hanging, share)
     }
 
-    focus += (wanted_focus() - focus) * share
+    focus += (wanted_focus(block) - focus) * share
+    if game.forecast.sinks { focus.y = min(focus.y, block.origin.y + most_lag) }
     paint_scene(pen, fit(canvas, pen, focus), block, if is_still { 0.0 } else { now / 1000.0 })
   }
 }
 
-// The camera goes to where the block will end up, so that it doesn't bob along with it.
-fn wanted_focus() -> Vector {
+// The camera goes to where the block will end up, so that it doesn't bob along with it. But
+// one that sinks may end far out of sight, so it's followed.
+fn wanted_focus(block: Placement) -> Vector {
+  if game.forecast.sinks and game.is_in_tub { return block.origin }
   if game.phase is :dropping(drop) | :landed(drop) and drop.frames.last() is some(last) {
     return Placement(game.survey.hull, last.pose).origin
   }

@@ -22,10 +22,15 @@ pub fn paint_scene(pen: Pen, camera: Camera, block: Placement, time: F64) {
 
   paint_brine(pen, camera, game.tub, effects.swell, time)
 
-  // The brine's tint would turn a sunken cherry gray, so some of its red is put back.
+  // The brine's tint would turn a sunken cherry gray, so some of its red is put back. The depths
+  // would hide all of a block that sinks, so that's put back whole.
   placed(pen, block.origin, block.angle, () => {
     pen.global_alpha = 0.6
-    paint_cherry(pen, game.preview.block.cherry)
+    if game.forecast.sinks {
+      paint_carving(pen, game.preview)
+    } else {
+      paint_cherry(pen, game.preview.block.cherry)
+    }
   })
 
   // The ring's arrow may lie on the ice, so the waterline goes under it.
