@@ -33,11 +33,12 @@ const recipes: List<Recipe> = [
   },
 ]
 
-type Move = slice | miss | drop | undo | fresh_block | other_order | reload
+type Move = slice | miss | drop | shift_and_back | undo | fresh_block | other_order | reload
 
 // Slices and drops come more often than the rest, so that carvings get finished.
 const moves: List<Move> = [
   :slice, :slice, :slice, :drop, :drop, :miss, :undo, :undo, :fresh_block, :other_order, :reload,
+  :shift_and_back,
 ]
 
 data Work { slices: Int = 0, passes: List<Text> = [] }
@@ -66,6 +67,13 @@ fn play(move: Move, tab: test_tabs.BrowserTab, edit seat: Seat, edit save: Save)
       }
 
       if seat.work.passes.size == recipe.tubs.size { save.stars[seat.order] = recipe.stars }
+    }
+    // The shape is as it was, but it has been changed and saved, and its passes are gone.
+    :shift_and_back => if before.slices > 0 {
+      for key in ["p", "o", "i"] { tab.press(key) }
+
+      seat.work = Work { slices: before.slices }
+      (save.order, save.works[seat.order]) = (seat.order, seat.work)
     }
     :undo => {
       tab.press("ctrl+z")
