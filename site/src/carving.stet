@@ -1,7 +1,9 @@
 // A block and the slices that have been taken off it.
 import ./block { Block, Cherry, Material, Trinket }
 import ./polygon
-import ./slice { Shift, Slice, is_shifted, separates, touches }
+import ./slice {
+  Shift, Slice, is_shifted, separates, shift_has_opposite, shift_keeps_side, touches,
+}
 import ./vector { Vector }
 
 // A slice that takes off fewer square millimeters than this has missed, and costs nothing.
@@ -174,11 +176,37 @@ pub fn Carving.shift(edit self, picked: Int, shift: Shift) {
     }
   }
 
+  prove every earlier: Carving {
+    every first: Shift {
+      if first != shift and differ_by_shift(earlier, self, picked, first) {
+        differ_by_shift(self, earlier, picked, shift)
+      }
+    }
+  } by {
+    if 0 <= picked < min(earlier.slices.size, @slices.size) {
+      shift_has_opposite(earlier.slices[picked], @slices[picked], first, shift)
+    }
+  }
+
   line = @slices.get(picked) else fail Obstacle.no_slice
   var lines = copy @slices
   lines[picked] = line.shifted(shift) else fail Obstacle.off_grid
+  proof shift_keeps_side(line, lines[picked], shift, @block.cherry.fruit())
+  prove every fair: Carving {
+    if differ_by_shift(self, fair, picked, shift) { fair.slices == lines }
+  }
+
   var again = Carving(copy @block, @cuts_allowed)
   for at, slice in lines {
+    invariant again.slices == lines[..at]
+    invariant identical(again.block, @block) and again.cuts_allowed == @cuts_allowed
+
+    prove every fair: Carving {
+      if differ_by_shift(self, fair, picked, shift) { again.refusal(slice) is none }
+    } by {
+      is_accepted_again(fair, again, at)
+    }
+
     again.cut(slice) catch reason { fail Obstacle.spoils(at, reason) }
   }
 

@@ -72,6 +72,22 @@ pub spec fn is_shifted(line: Slice, moved: Slice, shift: Shift) -> Bool {
     and (twice_area(line, moved.from) > 0) == (shift == :deeper)
 }
 
+// A shift is too short to carry a line past the center of a disc that it spared.
+pub proof fn shift_keeps_side(line: Slice, moved: Slice, shift: Shift, disc: Disc) {
+  require is_shifted(line, moved, shift), line.spares(disc)
+  claim moved.side(disc.center) > 0
+
+  // The center is to the moved line as a point 1 mm from it, within the disc, is to the first.
+  blade_misses_all_of(line, disc, line.from.x - moved.from.x, line.from.y - moved.from.y, 1)
+}
+
+// A shift doesn't turn a line, so the opposite one goes back along the same axis.
+pub proof fn shift_has_opposite(line: Slice, moved: Slice, shift: Shift, opposite: Shift) {
+  claim if line.from != line.to and shift != opposite and is_shifted(line, moved, shift) {
+    is_shifted(moved, line, opposite)
+  }
+}
+
 // This is positive for a point on the side that's kept, and zero for one on the line.
 pub fn Slice.side(self, point: Point) -> Int {
   claim result == twice_area(self, point)
