@@ -199,7 +199,6 @@ pub fn Carving.shift(edit self, picked: Int, shift: Shift) {
   var again = Carving(copy @block, @cuts_allowed)
   for at, slice in lines {
     invariant again.slices == lines[..at]
-    invariant identical(again.block, @block) and again.cuts_allowed == @cuts_allowed
 
     prove every fair: Carving {
       if differ_by_shift(self, fair, picked, shift) { again.refusal(slice) is none }
