@@ -48,11 +48,12 @@ test "a drop plays on through a click on Hint and one on its own tub" {
 }
 
 // The scales change with each frame, so they show if a drop has been moved on or begun again.
-test "only Undo, Fresh block, another tub and another order call off a drop" {
+test "only a shift, Undo, Fresh block, another tub and another order call off a drop" {
   set_time_limit(120s)
   harmless: List<List<Text>> = [
     ["Hint", "Hide hints"],
     [css(".tub-fierce")],
+    ["Slice 1"],
     ["Mute", "Unmute"],
     ["Help", "Close"],
     ["Orders", css(".orders b", text: "Afternoon tea")],
@@ -64,8 +65,9 @@ test "only Undo, Fresh block, another tub and another order call off a drop" {
   wait(1s)
   before = tab.screen()
 
-  // The other six are Undo, Fresh block, Skip ahead and three tubs. A new button must be tried too.
-  expect tab.count(css("button")) == harmless.size + 6
+  // The other ten are the two shifts, Undo, Fresh block, Skip ahead, three tubs, and the disabled
+  // numbers of two slices that haven't been taken. A new button must be tried too.
+  expect tab.count(css("button")) == harmless.size + 10 and tab.count(css(".pick:disabled")) == 2
   for targets in harmless {
     for target in targets { tab.click(target) }
 
@@ -73,13 +75,15 @@ test "only Undo, Fresh block, another tub and another order call off a drop" {
   }
 
   swipe(tab, -60.0, 90.0, -60.0, -90.0)
-  for key in ["left", "right", "up", "down", "escape"] { tab.press(key) }
+  for key in ["left", "right", "up", "down", "escape", "p"] { tab.press(key) }
 
   expect tab.screen() == before
 
   // The picnic is for the same tub as Afternoon tea.
   deliberate: List<List<Text>> = [
     [css(".tub-bitter"), css(".tub-fierce")],
+    ["Shallower"],
+    ["Deeper"],
     ["Undo"],
     ["Fresh block"],
     ["Orders", css(".orders b", text: "The picnic")],
