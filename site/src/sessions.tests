@@ -64,9 +64,14 @@ fn play(move: Move, tab: test_tabs.BrowserTab, edit seat: Seat, edit save: Save)
       tab.press("d")
       if before.slices == recipe.strokes.size and not before.passes.has(seat.tub) {
         seat.work.passes.push(seat.tub)
+        save.order = seat.order
+
+        // A pass isn't saved over another tab's different carving.
+        if save.works[seat.order].slices == before.slices { save.works[seat.order] = seat.work }
       }
 
       if seat.work.passes.size == recipe.tubs.size { save.stars[seat.order] = recipe.stars }
+      return
     }
     // The shape is as it was, but it has been changed and saved, and its passes are gone.
     :shift_and_back => if before.slices > 0 {
