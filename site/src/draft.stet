@@ -64,6 +64,11 @@ pub fn Draft.resume(self, order: Order) -> Job {
   job
 }
 
+// Whether this comes back with the job's slices, whatever its passes.
+pub fn Draft.has_slices_of(self, job: Job) -> Bool {
+  Draft { slices: @slices }.resume(job.order).carving.slices == job.carving.slices
+}
+
 spec fn is_draft_of(draft: Draft, order: Order, job: Job) -> Bool {
   identical(job.order, order) and draft == Draft(job)
 }

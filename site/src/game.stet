@@ -141,7 +141,7 @@ fn enter(take next: Phase) {
   @obstacle = none
 }
 
-// Call this only when the job has changed, since it replaces what another tab may have saved.
+// This replaces what another tab may have saved, so it's only for a change that the player made.
 fn keep_job() {
   match @own {
     some(creation) => if not library.put(creation, @job) { return catch_up() }
@@ -149,6 +149,16 @@ fn keep_job() {
   }
 
   @last_open.set(@job.order.id)
+}
+
+// A drop is no reason to lose another tab's work, so there its pass goes unsaved.
+fn keep_pass() {
+  is_behind = match @own {
+    some(creation) => library.is_behind(creation, @job)
+    none => shelf.is_behind(@job)
+  }
+
+  if is_behind { @last_open.set(@job.order.id) } else { keep_job() }
 }
 
 // Leaves an order that another tab has deleted, or a draft that it has finished. That isn't the
@@ -390,7 +400,7 @@ pub fn land() {
   enter(:landed(drop))
   had_passed = @job.has_passed(@tub)
   @job.judge(@tub)
-  if @has_just_passed and not had_passed { keep_job() }
+  if @has_just_passed and not had_passed { keep_pass() }
   if not @has_just_served { return }
   (id, stars) = (copy @job.order.id, @job.stars())
   match @own {

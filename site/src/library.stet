@@ -53,6 +53,14 @@ pub fn is_outdated(creation: Creation) -> Bool {
   read_entry(text) is some(entry) and not entry.accepts(creation.plan)
 }
 
+// Whether another tab has saved a different title, design or slices, for an order that isn't
+// outdated.
+pub fn is_behind(creation: Creation, job: Job) -> Bool {
+  entry = entry_at(creation.order.id) else return false
+  entry.accepts(creation.plan)
+    and not (entry.plan == creation.plan and entry.carving.has_slices_of(job))
+}
+
 // Returns false, and saves nothing, if the order is outdated.
 pub fn put(creation: Creation, job: Job) -> Bool {
   if is_outdated(creation) { return false }

@@ -14,9 +14,13 @@ pub live has_failed = not @unsaved.is_empty()
 
 fn key_of(order: Order) -> Text { "carving/{order.id}" }
 
-pub fn fetch(order: Order) -> Job {
-  text = newest(key_of(order)) else return Job(order)
-  read_draft(text)?.resume(order) else Job(order)
+fn draft_of(order: Order) -> Draft? { read_draft(try newest(key_of(order))) }
+
+pub fn fetch(order: Order) -> Job { draft_of(order)?.resume(order) else Job(order) }
+
+// Whether another tab has saved different slices for the job's order.
+pub fn is_behind(job: Job) -> Bool {
+  draft_of(job.order) is some(draft) and not draft.has_slices_of(job)
 }
 
 pub fn newest(key: Str) -> Text? {
