@@ -86,7 +86,10 @@ fn open_twice(kind: Kind) -> (BrowserTab, BrowserTab) {
   }
 
   first.reload()
-  (first, open_game())
+  second = open_game()
+  for tab in [first, second] { tab.set_frame_rate(1) }
+
+  (first, second)
 }
 
 fn do_work(tab: BrowserTab, work: Work) {

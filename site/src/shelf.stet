@@ -4,9 +4,7 @@ import json
 import ./draft { Draft, read_draft }
 import ./job { Job }
 import ./orders { Order }
-
-// `text` is none for a deletion, and `replaces` is what its key held when the change was made.
-data Write { text: Text?, replaces: Text? }
+import ./waiting { Write }
 
 // The writes that the browser has refused, by key. Each later save tries them again.
 var unsaved = Map<Text, Write>()
@@ -24,13 +22,8 @@ pub fn is_behind(job: Job) -> Bool {
 }
 
 pub fn newest(key: Str) -> Text? {
-  if @unsaved.get(key) is some(write) and not is_overtaken(key, write) { return write.text }
-  Storage.get(:local, key)
-}
-
-// Whether another tab has saved a later change. That never undoes a deletion.
-fn is_overtaken(key: Str, write: Write) -> Bool {
-  write.text is not none and Storage.get(:local, key) != write.replaces
+  stored = Storage.get(:local, key)
+  if @unsaved.get(key) is some(write) { write.applied_to(stored) } else { stored }
 }
 
 // These are sorted, and include those that haven't been saved yet.
@@ -43,8 +36,9 @@ pub fn put(job: Job) { write(key_of(job.order), json.encode(Draft(job))) }
 
 pub fn write(own_key: Str, take text: Text?) {
   @unsaved[own_key] = Write { text, replaces: Storage.get(:local, own_key) }
-  for key, write in copy @unsaved {
-    if is_overtaken(key, write) or Storage.set(:local, key, write.text) {
+  for key in @unsaved.keys() {
+    wanted = newest(key)
+    if wanted == Storage.get(:local, key) or Storage.set(:local, key, wanted) {
       _ = @unsaved.swap_remove(key)
     }
   }

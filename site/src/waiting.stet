@@ -1,0 +1,62 @@
+// A save that the browser has refused, and what's left of it once another tab has saved first.
+import json
+import ./draft { Draft, read_draft }
+import ./entry { Entry, read_entry }
+
+// `text` is none for a deletion, and `replaces` is what its key held when the change was made.
+pub data Write { text: Text?, replaces: Text? }
+
+// What the key should hold, given what it holds now. A deletion stands, whichever tab made it.
+pub fn Write.applied_to(self, stored: Text?) -> Text? {
+  ours = try @text
+  if stored == @replaces { return ours }
+  (base, theirs) = (@replaces else "", try stored)
+  if (read_entry(base), read_entry(ours), read_entry(theirs)) is (some(first), some(a), some(b)) {
+    return json.encode(merge_entries(first, a, b))
+  }
+
+  (some(a), some(b)) = (read_draft(ours), read_draft(theirs)) else return theirs
+  json.encode(merge_drafts(read_draft(base) else Draft {}, a, b))
+}
+
+// Only a drop leaves the same slices with a pass, since any change to them wipes out the passes.
+fn is_only_dropped(before: Draft, after: Draft) -> Bool {
+  after.slices == before.slices and not after.passes.is_empty()
+}
+
+// Both tabs started from `base`. The other tab's save came later, and stands unless it's a mere
+// drop that would cost this one its slices.
+fn merge_drafts(base: Draft, ours: Draft, theirs: Draft) -> Draft {
+  claim result == ours or result == theirs
+  claim if theirs.slices != base.slices { result == theirs }
+  claim if theirs.slices == base.slices and theirs.passes.size > 0 { result.slices == ours.slices }
+
+  if is_only_dropped(base, theirs) and ours.slices != base.slices { ours } else { theirs }
+}
+
+// The same goes for a title and a design, and another tab's new stars are no change at all.
+fn merge_entries(base: Entry, ours: Entry, theirs: Entry) -> Entry {
+  // A carving is never paired with another tab's design.
+  claim (result.plan == ours.plan and result.carving == ours.carving)
+    or (result.plan == theirs.plan and result.carving == theirs.carving)
+
+  // The other tab loses no slice, title or design that it saved, and its drop costs this one none.
+  spec has_worked = theirs.plan != base.plan or theirs.carving.slices != base.carving.slices
+  claim if has_worked {
+    result.plan == theirs.plan and result.carving == theirs.carving
+  }
+
+  claim if not has_worked and theirs.carving.passes.size > 0 {
+    result.plan == ours.plan and result.carving.slices == ours.carving.slices
+  }
+
+  claim if result.plan.hints is not none { result.stars >= theirs.stars }
+
+  has_own_work = ours.plan != base.plan or ours.carving.slices != base.carving.slices
+  is_ours_kept = theirs.plan == base.plan
+    and (theirs.carving == base.carving
+      or (has_own_work and is_only_dropped(base.carving, theirs.carving)))
+  var merged = if is_ours_kept { ours } else { theirs }
+  merged.record(theirs.stars)
+  merged
+}

@@ -1,0 +1,40 @@
+import ./creation { Plan }
+import ./samples { zoe_plan }
+import ./slice { Slice }
+
+const uncut = Draft {}
+const dropped = Draft { passes: [:fierce] }
+const carved = Draft { slices: [Slice(127, -50, 17, 90)] }
+const trimmed = Draft { slices: [Slice(-90, 90, -90, -90)] }
+
+fn after<T: json.Json>(base: T?, ours: T?, theirs: T?) -> Text? {
+  write = Write { text: ours.map(it => json.encode(it)), replaces: base.map(it => json.encode(it)) }
+  write.applied_to(theirs.map(it => json.encode(it)))
+}
+
+test "a waiting carving gives way to another tab's later change, but not to its drop" {
+  base = each(none, some(uncut))
+  expect after(base, carved, base) == json.encode(carved)
+  expect after(base, carved, dropped) == json.encode(carved)
+  expect after(base, carved, trimmed) == json.encode(trimmed)
+  expect after<Draft>(trimmed, carved, uncut) == json.encode(uncut)
+}
+
+test "a waiting pass gives way to any later save" {
+  theirs = each(carved, Draft { passes: [:salty] })
+  expect after<Draft>(uncut, dropped, theirs) == json.encode(theirs)
+}
+
+test "a waiting carving takes in another tab's stars, and a deletion stands" {
+  base = Entry { plan: zoe_plan, stars: 1 }
+  (ours, theirs) = (Entry { ..base, carving: carved }, Entry { ..base, stars: 3 })
+  expect after<Entry>(base, ours, theirs) == json.encode(Entry { ..ours, stars: 3 })
+  expect after<Entry>(base, none, theirs) is none and after<Entry>(base, ours, none) is none
+}
+
+test "a waiting title doesn't undo another tab's Finish" {
+  draft = Entry { plan: Plan { ..zoe_plan, hints: none }, carving: carved }
+  renamed = Entry { ..draft, plan: Plan { ..draft.plan, title: "Other" } }
+  finished = Entry { plan: zoe_plan, carving: Draft { ..carved, passes: [:fierce] }, stars: 3 }
+  expect after<Entry>(draft, renamed, finished) == json.encode(finished)
+}
