@@ -12,7 +12,7 @@ import ./hull { Hull }
 import ./job { Job }
 import ./library
 import ./orders { orders }
-import ./progress { Progress, read_progress }
+import ./progress { Progress }
 import ./shelf
 import ./showing { Showing, all_showings }
 import ./slice { Point, Shift, Slice }
@@ -36,8 +36,7 @@ pub type Phase =
   | dropping(Drop)
   | landed(Drop)
 
-live saved = storage.slot("progress", Progress {}, from_text: read_progress)
-pub live progress = @saved.value
+pub live progress = shelf.progress
 
 // The id of the order that was last chosen or worked on. It's saved at each change, when a notice
 // of failure would keep covering a phone's buttons.
@@ -402,10 +401,9 @@ pub fn land() {
   @job.judge(@tub)
   if @has_just_passed and not had_passed { keep_pass() }
   if not @has_just_served { return }
-  (id, stars) = (copy @job.order.id, @job.stars())
   match @own {
     some(creation) => library.record(creation, @job)
-    none => @saved.change(it => it.record(id, stars))
+    none => shelf.record(@job)
   }
 
   effects.served()

@@ -34,4 +34,14 @@ pub fn Progress.record(edit self, id: Str, earned: Stars) {
   if earned > @stars(id) { @best[id] = earned }
 }
 
+// Each order gets the better of its two results.
+pub fn Progress.merged(self, other: Progress) -> Progress {
+  claim every id: Text { result.stars(id) == max(@stars(id), other.stars(id)) }
+
+  var both = self
+  for id, earned in other.best { both.record(id, earned) }
+
+  both
+}
+
 pub fn Progress.first_unserved(self) -> Int? { orders.find_where(order => @stars(order.id) == 0) }

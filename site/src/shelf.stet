@@ -1,14 +1,23 @@
-// Where the browser keeps each order's carving, and the player's own orders. They have a key each,
-// because two tabs that write one key at the same moment can lose a change.
+// Where the browser keeps the score, each order's carving, and the player's own orders. Carvings and
+// orders have a key each, because two tabs that write one key at the same moment can lose a change.
 import json
+import storage
 import ./draft { Draft, read_draft }
 import ./job { Job }
 import ./orders { Order }
+import ./progress { Progress, read_progress }
 import ./waiting { Write }
+
+const score_key = "progress"
 
 // The writes that the browser has refused, by key. Each later save tries them again.
 var unsaved = Map<Text, Write>()
-pub live has_failed = not @unsaved.is_empty()
+pub live has_failed = not @unsaved.is_empty() or @score.has_failed
+
+// The card warns of a failure, so there's no need for a notice that would cover a phone's buttons.
+live score = storage.slot(score_key, Progress {}, from_text: read_progress, shows_notice: false)
+pub live progress = @score.value
+live other_tabs = storage.watch(score_key, on.outside_change: retry_stars())
 
 fn key_of(order: Order) -> Text { "carving/{order.id}" }
 
@@ -42,4 +51,20 @@ pub fn write(own_key: Str, take text: Text?) {
       _ = @unsaved.swap_remove(key)
     }
   }
+
+  retry_stars()
+}
+
+pub fn record(job: Job) {
+  (id, stars) = (copy job.order.id, job.stars())
+  @score.change(it => it.record(id, stars))
+  retry_stars()
+}
+
+// A slot that has failed holds on to its own value, and doesn't take in another tab's. So this
+// merges the two.
+fn retry_stars() {
+  if not @score.has_failed { return }
+  stored = read_progress(Storage.get(:local, score_key) else "") else Progress {}
+  @score.set(stored.merged(@progress))
 }

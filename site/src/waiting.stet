@@ -50,7 +50,10 @@ fn merge_entries(base: Entry, ours: Entry, theirs: Entry) -> Entry {
     result.plan == ours.plan and result.carving.slices == ours.carving.slices
   }
 
+  // A finished order keeps the stars that either tab has earned with it.
   claim if result.plan.hints is not none { result.stars >= theirs.stars }
+  claim if result.plan.hints is not none and result.plan == ours.plan { result.stars >= ours.stars }
+  claim result.stars == ours.stars or result.stars == theirs.stars
 
   has_own_work = ours.plan != base.plan or ours.carving.slices != base.carving.slices
   is_ours_kept = theirs.plan == base.plan
@@ -58,5 +61,6 @@ fn merge_entries(base: Entry, ours: Entry, theirs: Entry) -> Entry {
       or (has_own_work and is_only_dropped(base.carving, theirs.carving)))
   var merged = if is_ours_kept { ours } else { theirs }
   merged.record(theirs.stars)
+  if merged.plan == ours.plan { merged.record(ours.stars) }
   merged
 }

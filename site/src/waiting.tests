@@ -32,6 +32,13 @@ test "a waiting carving takes in another tab's stars, and a deletion stands" {
   expect after<Entry>(base, none, theirs) is none and after<Entry>(base, ours, none) is none
 }
 
+test "waiting stars outlast another tab's carving, and don't cost it a pass" {
+  base = Entry { plan: zoe_plan, stars: 1 }
+  theirs = Entry { ..base, carving: each(carved, dropped) }
+  expect after<Entry>(base, Entry { ..base, stars: 2 }, theirs)
+    == json.encode(Entry { ..theirs, stars: 2 })
+}
+
 test "a waiting title doesn't undo another tab's Finish" {
   draft = Entry { plan: Plan { ..zoe_plan, hints: none }, carving: carved }
   renamed = Entry { ..draft, plan: Plan { ..draft.plan, title: "Other" } }
