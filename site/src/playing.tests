@@ -1,6 +1,6 @@
 // Steps that the page's tests share.
 import json
-import test_tabs { BrowserTab, TestColor, css, open_tab, wait }
+import test_tabs { BrowserTab, TestColor, css, open_blank_tab, open_tab, wait }
 import ./entry { Entry }
 
 pub fn open_game() -> BrowserTab {
@@ -8,6 +8,15 @@ pub fn open_game() -> BrowserTab {
   tab.resize(1280, 800)
   tab.set_frame_rate(10)
   wait(200ms)
+  tab
+}
+
+pub fn open_on_phone() -> BrowserTab {
+  tab = open_blank_tab()
+  tab.add_touch_screen()
+  tab.resize(360, 640)
+  tab.set_frame_rate(10)
+  tab.visit("/")
   tab
 }
 

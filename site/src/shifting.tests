@@ -1,11 +1,11 @@
 // Picking a slice, and shifting it by a millimeter.
-import test_tabs { BrowserTab, css, open_blank_tab, open_tab, wait }
+import test_tabs { BrowserTab, css, open_tab, wait }
 import ./creation { Plan }
 import ./link { write_link }
 import ./orders { orders }
 import ./playing {
   advice, aim, pixel, color, is_ice, carve_first_order, cuts, drop_at_once, new_order, open_game,
-  open_order, score, standing, swipe,
+  open_on_phone, open_order, score, standing, swipe,
 }
 import ./samples { zoe_plan }
 
@@ -255,15 +255,6 @@ test "the help explains shifting, and lists its keys" {
   tab.click("Help")
   expect tab.has_text(css(".help"), "Deeper takes more ice, and Shallower gives some back.")
   expect tab.is_visible("Pick the next slice") and tab.is_visible("Shift it out, shallower")
-}
-
-fn open_on_phone() -> BrowserTab {
-  tab = open_blank_tab()
-  tab.add_touch_screen()
-  tab.resize(360, 640)
-  tab.set_frame_rate(10)
-  tab.visit("/")
-  tab
 }
 
 // With its beads, the ring reaches 190 mm from the middle of the block.
