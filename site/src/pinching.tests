@@ -1,7 +1,9 @@
 // Several fingers on the canvas at once.
+import random
 import test_tabs { BrowserTab, css }
 import ./playing {
-  carve_first_order, carve_twins_and_pass_salty, new_order, open_on_phone, pixel, standing,
+  angles, swipe, carve_first_order, carve_twins_and_pass_salty, new_order, open_on_phone, pixel,
+  standing,
 }
 
 with test_tabs
@@ -49,4 +51,72 @@ test "a second finger calls off a drag of the cherry, which keeps the carving" {
   expect tab.value("Cherry x") == "28" and tab.value("Cherry y") == "38"
   tab.click("Carve")
   expect standing(tab) == "2 cuts left, 89% left, ordered"
+}
+
+// The angles follow a drag before it's let go, so this shows one that has begun too.
+fn state(tab: BrowserTab) -> List<Text> {
+  [tab.stored(:local, tab.stored_keys(:local).last() else "") else ""] + angles(tab)
+}
+
+test "from a second finger until the last has lifted, nothing is dragged, and then one finger is" {
+  set_time_limit(5m)
+  is_designing = each(false, true)
+  var rng = random.new(1)
+  tab = open_on_phone()
+  new_order(tab)
+  if not is_designing { tab.click("Carve") }
+
+  // Each finger goes down where it would take the cherry, or else start a slice.
+  (x, y) = if is_designing { (28.0, 38.0) } else { (-60.0, 38.0) }
+  before = state(tab)
+  for _ in 0..8 {
+    var down: List<Int> = [1, 2]
+    touch(tab, 1, x, y)
+    if rng.below(2) == 0 { slide(tab, 1, x, 0.0) }
+    touch(tab, 2, x + 5.0, y)
+    while not down.is_empty() {
+      expect state(tab) == before
+      finger = 1 + rng.below(3)
+      match (down.has(finger), rng.below(8)) {
+        (_, 0) => swipe(tab, x, y, x, 0.0)
+        (false, 1..=4) => {
+          touch(tab, finger, x, y)
+          slide(tab, finger, x, 10.0)
+          down.push(finger)
+        }
+        (false, _) => continue
+        (true, 1) => {
+          tab.cancel_touch()
+          down.clear()
+        }
+        (true, 2) => slide(tab, finger, x, -10.0)
+        (true, _) => {
+          tab.finger_up(finger: finger)
+          down.retain(it => it != finger)
+        }
+      }
+    }
+
+    expect state(tab) == before
+    touch(tab, 1, x, y)
+    slide(tab, 1, x, 0.0)
+    expect state(tab) != before
+    tab.press("escape")
+    tab.finger_up()
+  }
+}
+
+test "fingers that lift behind a dialog don't keep the next from slicing" {
+  set_time_limit(120s)
+  tab = open_on_phone()
+  touch(tab, 1, -60.0, 0.0)
+  touch(tab, 2, -60.0, 40.0)
+  tab.press_in("Help", "enter")
+  for finger in [1, 2] { tab.finger_up(finger: finger) }
+
+  tab.click("Close")
+  touch(tab, 1, -60.0, 60.0)
+  slide(tab, 1, -60.0, -60.0)
+  tab.finger_up()
+  expect standing(tab) == "2 cuts left, 79% left, ordered"
 }
