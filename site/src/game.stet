@@ -178,7 +178,7 @@ pub fn begin_drag(pointer: Int, at: Point) {
   if @is_designing { return workshop.begin_drag(pointer, at) }
   if @is_in_tub { return }
 
-  // A second finger doesn't take the blade from the first.
+  // A finger doesn't take the blade from the mouse, nor the mouse from a finger.
   if @phase is :dragging(holder, _) and holder != pointer { return }
   enter(:dragging(pointer, Slice { from: at, to: at }))
 }

@@ -47,7 +47,7 @@ test "a tap, a refused drag and one that's called off all leave the carving alon
   expect cuts(tab) == "2 cuts left" and tab.value("Cherry x") == "28" and advice(tab) != reason
 }
 
-test "on a phone a finger drags a stone, unless its touch is canceled, and a second does nothing"
+test "on a phone a finger drags a stone, unless its touch is canceled or a second joins it"
     with test_tabs {
   set_time_limit(120s)
   tab = open_blank_tab()
@@ -59,15 +59,18 @@ test "on a phone a finger drags a stone, unless its touch is canceled, and a sec
   fill_in(tab, [("Radius 1", 20)])
   (canvas, (x1, y1), (x2, y2)) = (css("canvas"), pixel(tab, 0.0, 0.0), pixel(tab, -84.0, -20.0))
   (cherry_x, cherry_y) = pixel(tab, 28.0, 38.0)
-  for is_canceled in [true, false] {
+  for (is_joined, is_canceled) in [(true, true), (true, false), (false, true), (false, false)] {
     tab.finger_down(canvas, x1, y1)
     tab.finger_move(canvas, x2, y2)
-    tab.finger_down(canvas, cherry_x, cherry_y, finger: 2)
-    tab.finger_move(canvas, cherry_x, cherry_y + 20.0, finger: 2)
-    tab.finger_up(finger: 2)
+    if is_joined {
+      tab.finger_down(canvas, cherry_x, cherry_y, finger: 2)
+      tab.finger_move(canvas, cherry_x, cherry_y + 20.0, finger: 2)
+      tab.finger_up(finger: 2)
+    }
+
     if is_canceled { tab.cancel_touch() } else { tab.finger_up() }
     expect ["Stone 1 x", "Stone 1 y", "Cherry y"].map(it => tab.value(it))
-      == if is_canceled { ["0", "0", "38"] } else { ["-84", "-20", "38"] }
+      == if is_joined or is_canceled { ["0", "0", "38"] } else { ["-84", "-20", "38"] }
   }
 
   expect not tab.overflows_horizontally(css("html"))

@@ -10,7 +10,8 @@ pub view Help(on.close) {
     <p>
       "Carve the block so that it rolls over by itself, and floats with the whole cherry above the "
       "brine and its stem upright. Drag a line to slice off everything beyond it. Each slice spends "
-      "one cut, and none may touch the cherry."
+      "one cut, and none may touch the cherry. To call off a drag, press Escape, or touch the "
+      "picture with a second finger."
     </p>
     <p>
       "An angle only counts if the block comes back to it from a {nudge_angle}° nudge each way. "

@@ -2,8 +2,8 @@
 import random
 import test_tabs { BrowserTab, css }
 import ./playing {
-  angles, swipe, carve_first_order, carve_twins_and_pass_salty, new_order, open_on_phone, pixel,
-  standing,
+  aim, angles, cuts, swipe, carve_first_order, carve_twins_and_pass_salty, new_order, open_on_phone,
+  pixel, standing,
 }
 
 with test_tabs
@@ -119,4 +119,17 @@ test "fingers that lift behind a dialog don't keep the next from slicing" {
   slide(tab, 1, -60.0, -60.0)
   tab.finger_up()
   expect standing(tab) == "2 cuts left, 79% left, ordered"
+}
+
+test "one finger doesn't disturb the mouse's drag, and a second calls it off" {
+  set_time_limit(120s)
+  fingers = each(1, 2)
+  tab = open_on_phone()
+  aim(tab, -60.0, 60.0, -60.0, -60.0)
+  for finger in 1..=fingers { touch(tab, finger, 60.0 * F64(finger), 0.0) }
+
+  for finger in 1..=fingers { tab.finger_up(finger: finger) }
+
+  tab.pointer_up()
+  expect cuts(tab) == if fingers == 1 { "2 cuts left" } else { "3 cuts left" }
 }

@@ -82,14 +82,40 @@ fn point_under(event: PointerEvent) -> Point {
 }
 
 pub view Stage() {
+  var fingers = Set<Int>()
+
+  // A pinch lasts from when a second finger touches the canvas until every finger has lifted.
+  var is_pinching = false
+
+  fn press(event: PointerEvent) {
+    if event.touch { @fingers.add(event.id) }
+    if @fingers.size > 1 {
+      @is_pinching = true
+      game.put_down_blade()
+    }
+
+    if event.button == 0 and not @is_pinching { game.begin_drag(event.id, point_under(event)) }
+  }
+
+  fn lift(pointer: Int) {
+    _ = @fingers.swap_remove(pointer)
+    if @fingers.is_empty() { @is_pinching = false }
+  }
+
   <div class="scene">
     <canvas
       role="img"
       aria-label="A block of ice, {if game.is_in_tub { "in" } else { "over" }} the {game.tub.name} tub"
-      on.pointerdown={if event.button == 0 { game.begin_drag(event.id, point_under(event)) }}
+      on.pointerdown={press(event)}
       on.pointermove={game.move_drag(event.id, point_under(event))}
-      on.pointerup={game.end_drag(event.id)}
-      on.pointercancel={game.put_down_blade()}
+      on.pointerup={
+        lift(event.id)
+        game.end_drag(event.id)
+      }
+      on.pointercancel={
+        lift(event.id)
+        game.put_down_blade()
+      }
       on.mount={await animate(element)}
     ></canvas>
     if game.frame is some(frame) { <Scales pose={frame.pose}/> }

@@ -66,6 +66,9 @@ test "neither a second finger nor a canceled touch slices" {
   tab.finger_down(canvas, 20.0, 20.0, finger: 2)
   tab.finger_up(finger: 2)
   tab.cancel_touch()
+  tab.finger_down(canvas, x, top)
+  tab.finger_move(canvas, x, bottom)
+  tab.cancel_touch()
   expect cuts(tab) == "3 cuts left"
   tab.finger_down(canvas, x, top)
   tab.finger_move(canvas, x, bottom)

@@ -41,7 +41,7 @@ pub fn refuse(section: Section, objection: Objection) { @refused = (section, obj
 pub fn begin_drag(pointer: Int, at: Point) {
   draft = game.own else return
 
-  // A second finger doesn't take a thing from the first.
+  // A finger doesn't take a thing from the mouse, nor the mouse from a finger.
   if @drag is some((holder, _)) and holder != pointer { return }
   @drag = (pointer, grip_at(draft.plan.design, at) else return)
   @refused = none
