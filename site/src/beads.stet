@@ -1,10 +1,15 @@
 // Where the beads go that show the stable angles in an order's other tubs.
+import ./camera { Camera }
+import ./placement { hanging }
 import ./showing { Showing }
 import ./tub { Tub }
 
 // Beads lie outside the ring's bubbles, which reach this far from its middle.
 pub const inner_edge = 166.0
 const usual_radius = 5.0
+
+// To fit on the canvas, the tracks may move in over the bubbles' rims by this much.
+const most_overlap = 2.0
 
 // The height of a bead's letter, as a share of its radius.
 pub const letter_share = 1.4
@@ -16,37 +21,52 @@ const enlarged_pixels = 8.0
 // `angle` is the bearing of its stable angle on the block, and `bearing` is where it's drawn.
 pub data Bead { tub: Tub, showing: Showing, angle: F64, bearing: F64, distance: F64, radius: F64 }
 
-// Each tub has its own track. But a small canvas needs larger beads, and has room for only one
-// track of those, so there they stand side by side. `scale` is in pixels to a millimeter.
-pub fn lay_out(tubs: [(Tub, List<Showing>)], scale: F64) -> List<Bead> {
-  is_small = usual_radius * scale < least_pixels
-  radius = if is_small { enlarged_pixels / scale } else { usual_radius }
+// Each tub has its own track. But a small canvas needs larger beads, and a narrow one has no room
+// for three tracks, so there they stand side by side on one.
+pub fn lay_out(tubs: [(Tub, List<Showing>)], camera: Camera) -> List<Bead> {
+  // A pixel is left between the beads and the canvas's edge.
+  room = camera.room_around(hanging.origin) - 1.0 / camera.scale()
+  has_tracks = usual_radius * camera.scale() >= least_pixels
+    and inner_edge + 2.0 * usual_radius * F64(tubs.size) <= room + most_overlap
+  radius = if has_tracks {
+    usual_radius
+  } else {
+    max(usual_radius, enlarged_pixels / camera.scale())
+  }
+
+  tracks = if has_tracks { tubs.size } else { 1 }
+  innermost = min(inner_edge, room - 2.0 * radius * F64(tracks)) + radius
   var beads = List<Bead>()
   for track, (tub, showings) in tubs {
-    distance = inner_edge + radius * (if is_small { 1.0 } else { 1.0 + 2.0 * F64(track) })
+    distance = innermost + (if has_tracks { 2.0 * radius * F64(track) } else { 0.0 })
     for showing in showings {
       angle = (-showing.rest.pose.angle).floor_mod(360.0)
       beads.push(Bead { tub, showing, angle, bearing: angle, distance, radius })
     }
   }
 
-  if is_small {
-    spread(edit beads, 2.0 * (radius / (inner_edge + radius)).asin().to_degrees())
+  if not has_tracks {
+    spread(edit beads, 2.0 * (radius / innermost).asin().to_degrees())
   }
 
   beads
 }
 
-// Pushes neighbors apart, until they're all but `gap` degrees from each other.
+// Pushes neighbors apart, until they're all but `gap` degrees from each other. A few beads take a
+// few rounds, and a ring that's nearly full takes hundreds.
 fn spread(edit beads: List<Bead>, gap: F64) {
   beads.sort_by(bead => bead.angle)
-  for _ in 0..40 {
+  for _ in 0..1000 {
+    var hardest = 0.0
     for i in 0..beads.size {
       next = (i + 1) % beads.size
       room = beads[next].bearing - beads[i].bearing + (if next == 0 { 360.0 } else { 0.0 })
       push = max(gap - room, 0.0) / 2.0
       beads[i].bearing -= push
       beads[next].bearing += push
+      hardest = max(hardest, push)
     }
+
+    if hardest < 0.001 { return }
   }
 }

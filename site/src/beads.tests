@@ -1,16 +1,15 @@
 import test_tabs { BrowserTab, css }
-import ./camera { Camera, carving_focus }
+import ./camera { carving_focus }
 import ./carving { Carving }
 import ./design { Design }
 import ./hull { Hull }
 import ./orders { orders }
-import ./placement { hanging }
 import ./playing {
   color, cuts, fill_in, is_green, is_unlit, new_order, open_game, open_order, pixel, swipe,
 }
 import ./samples { carved }
 import ./showing { all_showings }
-import ./slice { Slice }
+import ./slice { Point, Slice }
 import ./survey { Survey }
 import ./vector { toward }
 
@@ -18,9 +17,9 @@ fn showings_in(carving: Carving, tubs: [Tub]) -> List<(Tub, List<Showing>)> {
   tubs.map(tub => (tub, all_showings(carving.block.cherry, Survey(Hull(carving, tub)))))
 }
 
-fn beads_of(order_number: Int, scale: F64) -> List<Bead> {
+fn beads_of(order_number: Int, width: F64, height: F64) -> List<Bead> {
   tubs = showings_in(carved(order_number, []), Tub.all[1..])
-  beads = lay_out(tubs, scale)
+  beads = lay_out(tubs, Camera { focus: carving_focus, width, height })
   expect beads.size == tubs.sum(it => it.1.size)
   beads
 }
@@ -28,7 +27,7 @@ fn beads_of(order_number: Int, scale: F64) -> List<Bead> {
 // These are the scales of windows of 360 × 640 and 360 × 800. The canvas shows 186 mm each way.
 test "on a phone, three tubs' beads are all in view and apart, with letters of over 11 pixels" {
   scale = each(0.8, 0.93)
-  beads = beads_of(each(0..10), scale)
+  beads = beads_of(each(0..10), 372.0 * scale, 460.0 * scale)
   for i, bead in beads {
     expect bead.radius * letter_share * scale > 11.0 and bead.distance + bead.radius <= 186.0
     expect (bead.bearing - bead.angle).abs() < 7.0
@@ -39,10 +38,11 @@ test "on a phone, three tubs' beads are all in view and apart, with letters of o
   }
 }
 
+// The top of this canvas is 195 mm above the block's middle, and a pixel is half a millimeter.
 test "on a large canvas, each bead is at its own angle, on its own tub's track" {
-  for bead in beads_of(9, 1.38) {
+  for bead in beads_of(9, 1200.0, 920.0) {
     expect bead.bearing == bead.angle and bead.radius == 5.0
-    expect bead.distance == 161.0 + 10.0 * F64(Int(bead.tub))
+    expect bead.distance == 159.5 + 10.0 * F64(Int(bead.tub))
   }
 }
 
@@ -50,7 +50,7 @@ test "on a large canvas, each bead is at its own angle, on its own tub's track" 
 fn expect_readable(tubs: [(Tub, List<Showing>)], width: Int, height: Int) {
   camera = Camera { focus: carving_focus, width: F64(width), height: F64(height) }
   (low, high) = (camera.bottom_left() - hanging.origin, camera.top_right() - hanging.origin)
-  beads = lay_out(tubs, camera.scale())
+  beads = lay_out(tubs, camera)
   expect beads.size == tubs.sum(it => it.1.size)
   for (tub, showings) in tubs {
     expect showings.all(showing => beads.any(it => it.tub == tub and it.showing == showing))
@@ -105,12 +105,20 @@ test "so do beads at the very top and sides, and beads that are crowded together
   expect_readable(tubs, width, height)
 }
 
+test "so do the beads of an evenly weighted octagon, in the smallest window" {
+  design = Design { ..Design(orders[4]), cherry: Point(0, 0), insets: [] }
+  chosen = each(Tub.all)
+  tubs = showings_in(Carving(design.block(), 1), Tub.all.filter(tub => tub != chosen))
+  expect tubs.sum(it => it.1.size) >= 24
+  expect_readable(tubs, 307, 304)
+}
+
 // Checks that the canvas has each bead's color all round its rim. They're listed as in "F right".
 fn painted_beads(tab: BrowserTab, carving: Carving, tubs: [Tub]) -> List<Text> {
   box = tab.bounding_box(css("canvas"))
   camera = Camera { focus: carving_focus, width: box.width, height: box.height }
   var seen = List<Text>()
-  for bead in lay_out(showings_in(carving, tubs), camera.scale()) {
+  for bead in lay_out(showings_in(carving, tubs), camera) {
     center = toward(bead.bearing) * bead.distance
     for side in [0.0, 90.0, 180.0, 270.0] {
       (edge, rim) =

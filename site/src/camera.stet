@@ -19,6 +19,12 @@ pub fn Camera.to_scene(self, x: F64, y: F64) -> Vector {
 pub fn Camera.top_right(self) -> Vector { @to_scene(@width, 0.0) }
 pub fn Camera.bottom_left(self) -> Vector { @to_scene(0.0, @height) }
 
+// How far the nearest edge of the canvas is from a point that's on it.
+pub fn Camera.room_around(self, point: Vector) -> F64 {
+  (above, below) = (@top_right() - point, point - @bottom_left())
+  min(min(above.x, above.y), min(below.x, below.y))
+}
+
 test "a wide canvas shows more at the sides, and a tall one more above and below" {
   wide = Camera { focus: carving_focus, width: 2000.0, height: 920.0 }
   tall = Camera { focus: carving_focus, width: 372.0, height: 600.0 }

@@ -1,7 +1,7 @@
 // Paints the state of play, from back to front.
 import browser
 import ../beads { lay_out }
-import ../camera { Camera }
+import ../camera { Camera, carving_focus }
 import ../effects
 import ../game
 import ../placement { Placement }
@@ -53,7 +53,9 @@ pub fn paint_scene(pen: Pen, camera: Camera, block: Placement, time: F64) {
 
 fn paint_angles(pen: Pen, camera: Camera, turn: F64) {
   paint_ring(pen, game.preview, game.survey.hull, game.forecast, turn)
-  paint_beads(pen, lay_out(game.other_tubs, camera.scale()), turn)
+
+  // The beads keep the places that they have while the block hangs, wherever the camera goes.
+  paint_beads(pen, lay_out(game.other_tubs, Camera { ..camera, focus: carving_focus }), turn)
 }
 
 fn paint_guides(pen: Pen, time: F64) {
