@@ -1,7 +1,9 @@
 // What the book shows while it's open.
 import test_tabs { BrowserTab, becomes_true, css }
+import ./creation { Plan }
+import ./entry { Entry }
 import ./link { write_link }
-import ./playing { carve_first_order, open_game, score }
+import ./playing { carve_first_order, open_game, open_order, score, store_own, swipe }
 import ./samples { zoe_plan }
 
 with test_tabs
@@ -20,4 +22,45 @@ test "the open book shows the stars of a friend's order as soon as its drop ends
   carve_first_order(tab)
   drop_behind_the_book(tab)
   expect tab.count(css(".own .earned")) == 3 and score(tab) == "0 / 30"
+}
+
+// Each order that has stars or is a draft, as in "Mine: 2".
+fn tiles(tab: BrowserTab) -> Text {
+  starred = [1, 2, 3].flat_map(stars => {
+    tile =
+      ".orders button:has(.earned:nth-child({stars})):not(:has(.earned:nth-child({stars + 1})))"
+    tab.texts(css("{tile} b")).map(title => "{title}: {stars}")
+  })
+
+  (starred + tab.texts(css(".orders button:has(.badge) b"))).join(", ")
+}
+
+type Trouble = no_trouble | full_storage | newer_tab
+
+test "after any drop, the open book shows just what it would if it were opened again" {
+  set_time_limit(5m)
+  (title, expected) = each(
+    ("Afternoon tea", "Mine: 1, Afternoon tea: 2, Sketch"),
+    ("Mine", "Mine: 2, Sketch"),
+    ("Sketch", "Mine: 1, Sketch"),
+  )
+  trouble = each(Trouble.all)
+  tab = open_game()
+  store_own(tab, 1, Entry { plan: Plan { ..zoe_plan, title: "Mine" }, stars: 1 })
+  store_own(tab, 2, Entry { plan: Plan { ..zoe_plan, title: "Sketch", hints: none } })
+  open_order(tab, title)
+  if title == "Sketch" { tab.click("Carve") }
+  swipe(tab, 33.0, 90.0, 143.0, -50.0)
+  tab.set_storage_full(trouble == :full_storage)
+  if trouble == :newer_tab {
+    other = open_game()
+    other.click("Undo")
+    other.close()
+  }
+
+  drop_behind_the_book(tab)
+  expect tiles(tab) == expected
+  for button in ["Close", "Orders"] { tab.click(button) }
+
+  expect tiles(tab) == expected
 }
