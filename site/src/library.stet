@@ -83,4 +83,10 @@ pub fn delete(id: Str) {
   @book.retain(listing => listing.id != id)
 }
 
-fn save(id: Str, entry: Entry) { shelf.write(id, json.encode(entry)) }
+// The book may be open, as it can be when a drop ends.
+fn save(id: Str, entry: Entry) {
+  shelf.write(id, json.encode(entry))
+  if @book.find_where(it => it.id == id) is some(at) and find(id) is some(listing) {
+    @book[at] = listing
+  }
+}
