@@ -1,5 +1,5 @@
-// Where the browser keeps the score, each order's carving, and the player's own orders. Carvings and
-// orders have a key each, because two tabs that write one key at the same moment can lose a change.
+// Where the browser keeps the score, each order's carving, and the player's own orders. Each order
+// has its own key, because two tabs that write one key at the same moment can lose a change.
 import json
 import storage
 import ./draft { Draft, read_draft }

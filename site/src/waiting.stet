@@ -8,15 +8,16 @@ pub data Write { text: Text?, replaces: Text? }
 
 // What the key should hold, given what it holds now. A deletion stands, whichever tab made it.
 pub fn Write.applied_to(self, stored: Text?) -> Text? {
-  ours = try @text
-  if stored == @replaces { return ours }
-  (base, theirs) = (@replaces else "", try stored)
-  if (read_entry(base), read_entry(ours), read_entry(theirs)) is (some(first), some(a), some(b)) {
-    return json.encode(merge_entries(first, a, b))
+  waiting = try @text
+  if stored == @replaces { return waiting }
+  (earlier, later) = (@replaces else "", try stored)
+  entries = (read_entry(earlier), read_entry(waiting), read_entry(later))
+  if entries is (some(base), some(ours), some(theirs)) {
+    return json.encode(merge_entries(base, ours, theirs))
   }
 
-  (some(a), some(b)) = (read_draft(ours), read_draft(theirs)) else return theirs
-  json.encode(merge_drafts(read_draft(base) else Draft {}, a, b))
+  (some(ours), some(theirs)) = (read_draft(waiting), read_draft(later)) else return later
+  json.encode(merge_drafts(read_draft(earlier) else Draft {}, ours, theirs))
 }
 
 // Only a drop leaves the same slices with a pass, since any change to them wipes out the passes.
