@@ -4,35 +4,24 @@ import ./carving { Carving }
 import ./drop { Drop }
 import ./hull { Hull }
 import ./orders { Order, orders }
-import ./samples { ballasted, slab }
+import ./samples { ballasted, forecast_of, slab, worked }
 import ./slice { Point, Slice }
 import ./survey { Survey }
 
-fn forecast_of(carving: Carving, tub: Tub) -> Forecast {
-  Forecast(carving.block.cherry, Survey(Hull(carving, tub)))
-}
-
-fn sliced(order_number: Int, slices: [Slice]) -> Job {
-  var job = Job(orders[order_number])
-  for slice in slices { job.cut(slice) }
-
-  job
-}
-
 test "a miss is told in a practice tub, with the hints showing, and after the last cut" {
-  (job, warning) = (sliced(8, []), "It could float upright, but would end at 65° left.")
+  (job, warning) = (worked(orders[8], [], []), "It could float upright, but would end at 65° left.")
   expect coach(forecast_of(job.carving, :bitter), job, :bitter, 1)
     == "{warning} This tub is only for practice."
   expect coach(forecast_of(job.carving, :fierce), job, :fierce, 1)
     == "{warning} Try the purple hints on a fresh block."
 
-  spent = sliced(4, [Slice(100, -90, 100, 90), Slice(85, -90, 84, 91)])
+  spent = worked(orders[4], [Slice(100, -90, 100, 90), Slice(85, -90, 84, 91)], [])
   expect coach(forecast_of(spent.carving, :bitter), spent, :bitter, 0)
     == "It could float upright, but would end at 146° left. That was your last cut, so undo one."
 }
 
 test "with no passing angle, there's no miss to tell of" {
-  (job, spent) = (sliced(0, []), sliced(7, [Slice(-90, -90, -90, 90)]))
+  (job, spent) = (worked(orders[0], [], []), worked(orders[7], [Slice(-90, -90, -90, 90)], []))
   expect coach(forecast_of(job.carving, :mild), job, :mild, 0)
     == "The mild tub is only for practice. This order is for fierce brine."
   expect coach(forecast_of(spent.carving, :bitter), spent, :bitter, 0)
@@ -46,7 +35,7 @@ test "a slab that hangs upside down would stay that way" {
 }
 
 test "aiming tells of the landing, and not of the most upright angle" {
-  forecast = forecast_of(sliced(9, [Slice(65, -100, 65, 100)]).carving, :salty)
+  forecast = forecast_of(worked(orders[9], [Slice(65, -100, 65, 100)], []).carving, :salty)
   expect forecast.showings.map(it => it.describe_stem()) == ["46° right", "136° left"]
   expect foretell(forecast) == "Stem 136° left, cherry 98 mm too low."
 }
@@ -69,8 +58,8 @@ test "a block that has stable angles, but would settle at none, is given no land
 }
 
 test "sinking is foretold while aiming, with the hints showing, and with no cuts left" {
-  var job = Job(Order { ..orders[3], block: ballasted(100.0).block, cuts: 1 })
-  job.cut(Slice(45, -90, 45, 90))
+  order = Order { ..orders[3], block: ballasted(100.0).block, cuts: 1 }
+  job = worked(order, [Slice(45, -90, 45, 90)], [])
   forecast = forecast_of(job.carving, :mild)
   expect foretell(forecast) == "It would sink."
   expect coach(forecast, job, :mild, 0)

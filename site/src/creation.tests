@@ -1,21 +1,12 @@
 import ./drop { Drop }
 import ./orders { orders }
-import ./samples { heavy_plan, tea_design, zoe_plan }
+import ./samples { forecast_of, heavy_plan, tea_design, worked, zoe_plan }
 import ./slice { Point }
 
 fn draft_of(design: Design) -> Creation { Creation("own", Plan { title: "Mine", design }) }
 
-fn worked(creation: Creation, slices: [Slice], tubs: [Tub]) -> Job {
-  var job = Job(creation.order)
-  for slice in slices { job.cut(slice) }
-  for tub in tubs { job.judge(tub) }
-
-  job
-}
-
 fn landing(job: Job, tub: Tub) -> Text {
-  forecast = Forecast(job.carving.block.cherry, Survey(Hull(job.carving, tub)))
-  showing = forecast.landing else return "none"
+  showing = forecast_of(job.carving, tub).landing else return "none"
   "{showing.describe_stem()}, {showing.describe_fruit()}"
 }
 
@@ -31,7 +22,7 @@ test "a title has 1 to 40 characters, of which one can be seen, and is kept as i
 
 test "a draft is finished only once its carving has been dropped, and takes its slices as hints" {
   var creation = draft_of(tea_design)
-  var job = worked(creation, [Slice(17, 90, 127, -50)], [:bitter])
+  var job = worked(creation.order, [Slice(17, 90, 127, -50)], [:bitter])
   expect lacks(job) == [:no_pass(:fierce)] and creation.order.solution.is_empty()
   expect creation.finish(job) fails Fault.unfinishable
   job.judge(:fierce)
@@ -42,16 +33,20 @@ test "a draft is finished only once its carving has been dropped, and takes its 
 }
 
 test "a crooked stem and wasted ice are each named" {
-  expect lacks(worked(draft_of(tea_design), [Slice(21, 90, 131, -50)], [:fierce])) == [:crooked]
+  expect lacks(worked(draft_of(tea_design).order, [Slice(21, 90, 131, -50)], [:fierce]))
+    == [:crooked]
   stingy = draft_of(Design { ..tea_design, percent_to_keep: 90 })
-  expect lacks(worked(stingy, [Slice(17, 90, 127, -50)], [:fierce])) == [:wasteful]
+  expect lacks(worked(stingy.order, [Slice(17, 90, 127, -50)], [:fierce])) == [:wasteful]
 }
 
 test "a block that passes uncut can't be finished, until it's ordered for a tub where it doesn't" {
   design = Design { ..tea_design, cherry: Point(0, 45), stem: 0 }
   var easy = draft_of(design)
   expect landing(Job(easy.order), :fierce) == "straight up, 22 mm clear"
-  for job in [worked(easy, [], [:fierce]), worked(easy, [Slice(-90, -68, 90, -68)], [:fierce])] {
+  for job in [
+    worked(easy.order, [], [:fierce]),
+    worked(easy.order, [Slice(-90, -68, 90, -68)], [:fierce]),
+  ] {
     expect job.stars() == 3 and lacks(job) == [:passes_uncut]
     expect easy.finish(job) fails Fault.unfinishable
   }
@@ -65,7 +60,7 @@ test "a block that sinks uncut can be finished, after a drop in each of its tubs
   var creation = draft_of(heavy_plan.design)
   expect Drop(Survey(Hull(Job(creation.order).carving, :mild))).outcome == :sank
   slices = [Slice(45, 90, 45, -90), Slice(-40, 80, 60, 20), Slice(-20, 80, -120, 20)]
-  var job = worked(creation, slices, [:mild])
+  var job = worked(creation.order, slices, [:mild])
   expect job.carving.percent_kept() == 62 and lacks(job) == [:no_pass(:salty)]
   expect landing(job, :mild) == "straight up, 5 mm clear"
   expect landing(job, :salty) == "straight up, 13 mm clear"
@@ -77,7 +72,7 @@ test "a block that sinks uncut can be finished, after a drop in each of its tubs
 test "a copy of any of the caterer's orders can be finished with the chef's slices" {
   order = orders[each(0..10)]
   var creation = draft_of(Design(order))
-  job = worked(creation, order.solution, Tub.all.reversed())
+  job = worked(creation.order, order.solution, Tub.all.reversed())
   expect lacks(job).is_empty()
   creation.finish(job)
   expect solved(creation.order).carving == job.carving

@@ -1,4 +1,5 @@
 import ./orders { orders }
+import ./samples { worked }
 import ./slice { Shift }
 
 const twins_slices = `{"from":{"x":90,"y":102},"to":{"x":-110,"y":81}},`
@@ -19,10 +20,7 @@ test "a save is read as it was written" {
 
 test "each order's solution comes back with its passes, in practice tubs too" {
   order = orders[each(0..10)]
-  var job = Job(order)
-  for slice in order.solution { job.cut(slice) }
-  for tub in Tub.all.reversed() { job.judge(tub) }
-
+  job = worked(order, order.solution, Tub.all.reversed())
   expect job.stars() == 3 and reopened(job) == job
 }
 

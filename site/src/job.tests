@@ -1,23 +1,12 @@
 import ./block { Block, Cherry }
 import ./orders { orders }
+import ./samples { worked }
 import ./slice { Point }
-
-fn solved(order: Order) -> Job {
-  var job = Job(order)
-  for slice in order.solution { job.cut(slice) }
-
-  job
-}
 
 test "every order can earn three stars, and none passes uncut" {
   order = orders[each(0..10)]
-  var job = solved(order), uncut = Job(order)
-  for tub in order.tubs {
-    job.judge(tub)
-    uncut.judge(tub)
-  }
-
-  expect job.stars() == 3 and uncut.stars() == 0
+  expect worked(order, order.solution, order.tubs).stars() == 3
+  expect worked(order, [], order.tubs).stars() == 0
 }
 
 expect orders.size == 10 and Set.of(orders.map(order => order.id)).size == 10
@@ -34,10 +23,7 @@ test "everything starts well inside its block" {
 }
 
 test "an order for two tubs needs a pass in each, with no slice between them" {
-  var job = solved(orders[6])
-  job.judge(:salty)
-  job.judge(:salty)
-  job.judge(:bitter)
+  var job = worked(orders[6], orders[6].solution, [:salty, :salty, :bitter])
   expect job.stars() == 0 and job.next_tub() == :fierce
   job.cut(Slice.at(270, 118))
   job.judge(:fierce)
@@ -49,28 +35,15 @@ test "an order for two tubs needs a pass in each, with no slice between them" {
 test "a crooked stem and a wasteful slice each cost a star" {
   (slices, stars) =
     each(([Slice.at(308, 82), Slice.at(180, 69)], 2), ([Slice.at(308, 76), Slice.at(180, 55)], 1))
-  var job = Job(orders[0])
-  for slice in slices { job.cut(slice) }
-
-  job.judge(:fierce)
-  expect job.stars() == stars
+  expect worked(orders[0], slices, [:fierce]).stars() == stars
 }
 
 fn leans(job: Job) -> List<(Tub, Int)> { job.passes.map(pass => (pass.tub, pass.showing.lean)) }
 
 test "each tub keeps the lean of its own landing, through a failed drop and a repeated one" {
-  var job = solved(orders[4])
-  for tub in [Tub.bitter, :mild, :fierce, :bitter] { job.judge(tub) }
-
-  expect leans(job) == [(:bitter, 2), (:fierce, -7)] and job.carving == solved(orders[4]).carving
-}
-
-fn dropped(order: Order, slices: [Slice], tubs: [Tub]) -> Job {
-  var job = Job(order)
-  for slice in slices { job.cut(slice) }
-  for tub in tubs { job.judge(tub) }
-
-  job
+  job = worked(orders[4], orders[4].solution, [:bitter, :mild, :fierce, :bitter])
+  expect leans(job) == [(:bitter, 2), (:fierce, -7)]
+  expect job.carving == worked(orders[4], orders[4].solution, []).carving
 }
 
 // The leans are 3.4° and 3.7°. In a mirror, the first order's stem leans left.
@@ -79,7 +52,7 @@ test "a stem at 3° earns its star and one at 4° doesn't, on either side" {
   side = each(1, -1)
   cherry = Cherry(Point(28 * side, 38), -25.0 * F64(side))
   order = Order { ..orders[0], block: Block { ..orders[0].block, cherry } }
-  job = dropped(order, [Slice(x * side, 90, (x + 110) * side, -50)], [:fierce])
+  job = worked(order, [Slice(x * side, 90, (x + 110) * side, -50)], [:fierce])
   expect leans(job) == [(:fierce, -lean * side)] and job.stars() == stars
 }
 
@@ -87,17 +60,17 @@ test "a stem at 3° earns its star and one at 4° doesn't, on either side" {
 // 4, 4.5 or 5 mm thick in the middle, which leaves 85.2%, 84.8% or 84.48%. The order asks for 85%.
 test "exactly the percent to keep earns its star, as it's shown, and one less doesn't" {
   (left, right, percent, stars) = each((-66, -66, 85, 3), (-66, -65, 85, 3), (-65, -65, 84, 2))
-  job = dropped(orders[0], [Slice(15, 90, 125, -50), Slice(-900, left, 900, right)], [:fierce])
+  job = worked(orders[0], [Slice(15, 90, 125, -50), Slice(-900, left, 900, right)], [:fierce])
   expect job.carving.percent_kept() == percent and job.stars() == stars
 }
 
 test "a crooked pass in a practice tub costs nothing, before the ordered drop or after it" {
-  job = dropped(orders[4], orders[4].solution, each([Tub.fierce, :bitter], [Tub.bitter, :fierce]))
+  job = worked(orders[4], orders[4].solution, each([Tub.fierce, :bitter], [Tub.bitter, :fierce]))
   expect leans(job).has((:fierce, -7)) and job.stars() == 3
 }
 
 test "a plumb pass in a practice tub earns nothing, and doesn't make up for a crooked one" {
-  var job = dropped(orders[0], [Slice(21, 90, 131, -50)], [:bitter])
+  var job = worked(orders[0], [Slice(21, 90, 131, -50)], [:bitter])
   expect job.stars() == 0
   job.judge(:fierce)
   expect leans(job) == [(:bitter, -3), (:fierce, -4)] and job.stars() == 2
@@ -106,24 +79,24 @@ test "a plumb pass in a practice tub earns nothing, and doesn't make up for a cr
 test "a crooked pass in just one of the ordered tubs costs the star, whichever that is" {
   (x, salty, fierce) = each((120, -3, -4), (115, -4, -1))
   tubs = each([Tub.salty, :fierce], [Tub.fierce, :salty])
-  job = dropped(orders[6], [Slice.at(6, 92), Slice.at(113, 92), Slice(x, -90, x, 90)], tubs)
+  job = worked(orders[6], [Slice.at(6, 92), Slice.at(113, 92), Slice(x, -90, x, 90)], tubs)
   expect leans(job).has((:salty, salty)) and leans(job).has((:fierce, fierce))
   expect job.is_generous() and job.stars() == 2
 }
 
 test "a carving that's slow to come back from a nudge still serves its order" {
-  job = dropped(orders[9], [Slice.at(11, 92), Slice.at(235, 71)], orders[9].tubs)
+  job = worked(orders[9], [Slice.at(11, 92), Slice.at(235, 71)], orders[9].tubs)
   expect job.passes.map(pass => pass.tub) == [:salty, :bitter, :fierce]
 }
 
 test "a block passes even if it took a nudge to topple it to that angle" {
-  job = dropped(orders[8], [Slice(-57, -126, 129, -52)], [:salty])
+  job = worked(orders[8], [Slice(-57, -126, 129, -52)], [:salty])
   expect job.has_passed(:salty)
   expect Drop(Survey(Hull(job.carving, :salty))).frames.any(frame => frame.stage == :toppling)
 }
 
 test "a block that's toppled twice passes where it ends, for no stars in a practice tub" {
-  job = dropped(orders[8], [Slice.at(204, 96)], [:salty])
+  job = worked(orders[8], [Slice.at(204, 96)], [:salty])
   frames = Drop(Survey(Hull(job.carving, :salty))).frames
   var topples = 0
   for i in 1..frames.size {
@@ -135,7 +108,7 @@ test "a block that's toppled twice passes where it ends, for no stars in a pract
 }
 
 test "a shift wipes out the passes, and a refused one leaves them" {
-  var job = dropped(orders[0], [Slice(17, 90, 127, -50)], [:fierce])
+  var job = worked(orders[0], [Slice(17, 90, 127, -50)], [:fierce])
   expect job.shift(1, :deeper) fails _
   expect job.stars() == 3
   job.shift(0, :shallower)

@@ -1,7 +1,6 @@
 import random
 import ./design { Design }
-import ./job { Job }
-import ./samples { heavy_plan, tea_design, zoe_plan }
+import ./samples { heavy_plan, tea_design, worked, zoe_plan }
 import ./slice { Slice }
 import ./tub { Tub }
 
@@ -63,11 +62,7 @@ test "with any digit changed, a link is refused or still earns three stars by it
     if not byte.is_digit() { continue }
     damaged = concat([text.bytes[..at], "{rng.below(10)}", text.bytes[at + 1..]])
     order = read_link(prefix + codec.base64_url(damaged), "own").order catch _ { continue }
-    var job = Job(order)
-    for hint in order.solution { job.cut(hint) }
-    for tub in order.tubs { job.judge(tub) }
-
-    expect job.stars() == 3
+    expect worked(order, order.solution, order.tubs).stars() == 3
     accepted += 1
   }
 

@@ -1,10 +1,15 @@
-// Blocks that several files of tests share.
+// Blocks, jobs and plans that several files of tests share.
 import ./block { Block, Cherry, Trinket, rectangle }
 import ./carving { Carving }
 import ./creation { Plan }
 import ./design { Design, Inset }
-import ./orders { orders }
+import ./forecast { Forecast }
+import ./hull { Hull }
+import ./job { Job }
+import ./orders { Order, orders }
 import ./slice { Disc, Point, Slice }
+import ./survey { Survey }
+import ./tub { Tub }
 
 // A rectangle whose cherry is `rise` above its middle, with the stem pointing up.
 pub fn slab(width: F64, height: F64, rise: i8 = 0) -> Carving {
@@ -35,6 +40,20 @@ pub fn carved(order_number: Int, slices: [(Int, Int)]) -> Carving {
   for (bearing, distance) in slices { carving.cut(Slice.at(bearing, distance)) }
 
   carving
+}
+
+// An order after these slices, and then a drop in each of these tubs. Resuming a save is checked
+// against this, so this makes the moves itself. A refused slice fails the test.
+pub fn worked(order: Order, slices: [Slice], tubs: [Tub]) -> Job {
+  var job = Job(order)
+  for slice in slices { job.cut(slice) }
+  for tub in tubs { job.judge(tub) }
+
+  job
+}
+
+pub fn forecast_of(carving: Carving, tub: Tub) -> Forecast {
+  Forecast(carving.block.cherry, Survey(Hull(carving, tub)))
 }
 
 pub const tea_design = Design(orders[0])
