@@ -1,8 +1,5 @@
 import test_tabs { css }
-import ./playing {
-  carve_first_order, color, cuts, drop_at_once, is_cherry, is_ice, is_unlit, open_game, open_order,
-  score, swipe,
-}
+import ./playing { carve_first_order, color, cuts, drop_at_once, is_cherry, is_ice, is_unlit, open_game, open_order, score, swipe }
 
 with test_tabs
 

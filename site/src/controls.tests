@@ -1,8 +1,5 @@
 import test_tabs { becomes_true, css, wait }
-import ./playing {
-  advice, carve_first_order, color, cuts, drop_at_once, is_cherry, is_ice, open_game, open_order,
-  score, swipe,
-}
+import ./playing { advice, carve_first_order, color, cuts, drop_at_once, is_cherry, is_ice, open_game, open_order, score, swipe }
 
 with test_tabs
 

@@ -1,8 +1,5 @@
 import test_tabs { BrowserTab, css }
-import ./playing {
-  advice, angles, carve_first_order, chosen_tub, color, cuts, drop_at_once, enter, fill_in,
-  is_cherry, is_ice, new_order, open_game, order_title, standing, swipe,
-}
+import ./playing { advice, angles, carve_first_order, chosen_tub, color, cuts, drop_at_once, enter, fill_in, is_cherry, is_ice, new_order, open_game, order_title, standing, swipe }
 
 with test_tabs
 

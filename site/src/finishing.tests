@@ -3,10 +3,7 @@ import json
 import test_tabs { BrowserTab, css }
 import ./creation { Plan }
 import ./entry { Entry, read_entry }
-import ./playing {
-  advice, carve_first_order, cuts, drop_at_once, enter, fill_in, new_order, open_game, open_order,
-  open_own, order_title, own_key, own_orders, score, standing, store_own, swipe,
-}
+import ./playing { advice, carve_first_order, cuts, drop_at_once, enter, fill_in, new_order, open_game, open_order, open_own, order_title, own_key, own_orders, score, standing, store_own, swipe }
 import ./samples { heavy_plan, zoe_plan }
 
 with test_tabs

@@ -1,7 +1,7 @@
-import test_tabs { css, open_blank_tab }
+import test_tabs { css }
 import ./playing {
   advice, aim, angles, carve_first_order, color, cuts, fill_in, is_cherry, new_order, open_game,
-  pixel, swipe,
+  open_on_phone, slide, swipe, touch,
 }
 import ./samples { heavy_plan }
 
@@ -50,21 +50,16 @@ test "a tap, a refused drag and one that's called off all leave the carving alon
 test "on a phone a finger drags a stone, unless its touch is canceled or a second joins it"
     with test_tabs {
   set_time_limit(120s)
-  tab = open_blank_tab()
-  tab.add_touch_screen()
-  tab.resize(360, 640)
-  tab.visit("/")
+  tab = open_on_phone()
   new_order(tab)
   tab.click("Add a stone")
   fill_in(tab, [("Radius 1", 20)])
-  (canvas, (x1, y1), (x2, y2)) = (css("canvas"), pixel(tab, 0.0, 0.0), pixel(tab, -84.0, -20.0))
-  (cherry_x, cherry_y) = pixel(tab, 28.0, 38.0)
   for (is_joined, is_canceled) in [(true, true), (true, false), (false, true), (false, false)] {
-    tab.finger_down(canvas, x1, y1)
-    tab.finger_move(canvas, x2, y2)
+    touch(tab, 1, 0.0, 0.0)
+    slide(tab, 1, -84.0, -20.0)
     if is_joined {
-      tab.finger_down(canvas, cherry_x, cherry_y, finger: 2)
-      tab.finger_move(canvas, cherry_x, cherry_y + 20.0, finger: 2)
+      touch(tab, 2, 28.0, 38.0)
+      slide(tab, 2, 28.0, 10.0)
       tab.finger_up(finger: 2)
     }
 

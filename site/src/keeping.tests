@@ -4,7 +4,7 @@ import test_tabs { wait }
 import ./draft { Draft }
 import ./playing {
   advice, aim, carve_first_order, carve_twins_and_pass_salty, chosen_tub, drop_at_once, open_game,
-  open_order, order_title, score, standing, swipe,
+  open_order, order_title, score, standing, swipe, warns,
 }
 import ./slice { Slice }
 
@@ -158,8 +158,6 @@ test "a tab doesn't lose another's carving, even one that it hasn't heard of" {
   expect standing(tab) == "2 cuts left, 96% left, ordered, ordered"
 }
 
-const warning = "Couldn't save. A reload would lose your changes."
-
 test "carvings that can't be saved outlast a change of order, and are saved once there's room" {
   set_time_limit(120s)
   tab = open_game()
@@ -168,10 +166,10 @@ test "carvings that can't be saved outlast a change of order, and are saved once
   open_order(tab, "Afternoon tea")
   carve_first_order(tab)
   open_order(tab, "The twins' party")
-  expect standing(tab) == half_done_twins and tab.is_visible(warning)
+  expect standing(tab) == half_done_twins and warns(tab)
   tab.set_storage_full(false)
   drop_at_once(tab)
-  expect score(tab) == "2 / 30" and not tab.is_visible(warning)
+  expect score(tab) == "2 / 30" and not warns(tab)
   tab.reload()
   open_order(tab, "Afternoon tea")
   expect standing(tab) == carved_tea
@@ -192,5 +190,5 @@ test "a change that couldn't be saved outranks an earlier save, but not another 
 
   expect standing(tab) == uncut_tea
   carve_twins_and_pass_salty(tab)
-  expect tab.stored(:local, "carving/tea") == json.encode(Draft {}) and not tab.is_visible(warning)
+  expect tab.stored(:local, "carving/tea") == json.encode(Draft {}) and not warns(tab)
 }

@@ -1,8 +1,8 @@
 // What the page says and shows of a drop before it's made.
 import test_tabs { BrowserTab, css, wait }
 import ./playing {
-  advice, aim, angles, carve_first_order, color, drop_at_once, is_unlit, is_white, open_game,
-  open_order, score, swipe,
+  advice, aim, angles, carve_first_order, color, drop_at_once, is_unlit, is_white, marked_stems,
+  open_game, open_order, score, swipe,
 }
 import ./vector { toward }
 
@@ -11,7 +11,6 @@ with test_tabs
 const promise = "That looks promising. Drop it in!"
 
 fn stems(tab: BrowserTab) -> List<Text> { tab.texts(css(".angles span:first-child")) }
-fn marked_stems(tab: BrowserTab) -> List<Text> { tab.texts(css(".angles span:has(+ b)")) }
 
 // Returns those of the ring's bearings that have the arrow, which always comes with the halo.
 fn marked_bearings(tab: BrowserTab, bearings: [F64]) -> List<F64> {

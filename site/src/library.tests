@@ -2,10 +2,7 @@
 import test_tabs { css }
 import ./creation { Plan }
 import ./design { Design }
-import ./playing {
-  carve_first_order, delete_own, drop_at_once, new_order, open_game, open_order, open_own,
-  order_title, own_key, own_orders, score, standing, store_own, swipe,
-}
+import ./playing { carve_first_order, delete_own, drop_at_once, new_order, open_game, open_order, open_own, order_title, own_key, own_orders, score, standing, store_own, swipe, warns }
 import ./samples { heavy_plan, tea_design, zoe_plan }
 
 with test_tabs
@@ -106,7 +103,7 @@ test "an order that can't be saved outlasts a change of order, and is saved once
   carve_first_order(tab)
   open_order(tab, "The picnic")
   open_own(tab, "Afternoon tea")
-  expect tab.is_visible("Couldn't save. A reload would lose your changes.")
+  expect warns(tab)
   tab.set_storage_full(false)
   drop_at_once(tab)
   tab.reload()
@@ -175,5 +172,5 @@ test "no move brings back a deleted order, in a tab that hasn't heard or has a s
   tab.click(move)
   expect order_title(tab) == "Afternoon tea" and score(tab) == "0 / 30"
   carve_first_order(tab)
-  expect tab.stored_keys(:local) == ["carving/tea", "order"] and tab.count(css(".unsaved")) == 0
+  expect tab.stored_keys(:local) == ["carving/tea", "order"] and not warns(tab)
 }

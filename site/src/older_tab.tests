@@ -4,10 +4,7 @@ import test_tabs { BrowserTab, css }
 import ./creation { Plan }
 import ./draft { Draft }
 import ./entry { Entry }
-import ./playing {
-  angles, carve_first_order, carve_twins_and_pass_salty, drop_at_once, enter, new_order, open_game,
-  open_order, order_title, own_key, own_orders, score, standing, store_own, swipe,
-}
+import ./playing { angles, carve_first_order, carve_twins_and_pass_salty, drop_at_once, enter, new_order, open_game, open_order, order_title, own_key, own_orders, score, standing, store_own, swipe, warns }
 import ./samples { zoe_plan }
 
 with test_tabs
@@ -40,7 +37,7 @@ test "a drop in the older tab earns its stars, but its pass isn't saved" {
 
   drop_at_once(older)
   expect standing(older) == "1 cut left, 91% left, passed, passed"
-  expect older.count(css(".served .earned")) == 2 and older.count(css(".unsaved")) == 0
+  expect older.count(css(".served .earned")) == 2 and not warns(older)
   newer.reload()
   expect standing(newer) == "1 cut left, 92% left, ordered, ordered" and score(newer) == "2 / 30"
 }
@@ -136,7 +133,7 @@ fn expect_work_to_outlast_a_drop(kind: Kind, work: Work, fullness: Fullness) {
     for tab in [older, newer] {
       tab.set_storage_full(false)
       work_elsewhere(tab)
-      expect tab.count(css(".unsaved")) == 0
+      expect not warns(tab)
     }
   }
 

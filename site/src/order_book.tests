@@ -2,8 +2,7 @@
 import test_tabs { BrowserTab, becomes_true, css }
 import ./creation { Plan }
 import ./entry { Entry }
-import ./link { write_link }
-import ./playing { carve_first_order, open_game, open_order, score, store_own, swipe }
+import ./playing { carve_first_order, link_to, open_game, open_order, score, store_own, swipe }
 import ./samples { zoe_plan }
 
 with test_tabs
@@ -18,7 +17,7 @@ fn drop_behind_the_book(tab: BrowserTab) {
 test "the open book shows the stars of a friend's order as soon as its drop ends" {
   set_time_limit(120s)
   tab = open_game()
-  tab.visit("/#{write_link(zoe_plan)}")
+  tab.visit(link_to(zoe_plan))
   carve_first_order(tab)
   drop_behind_the_book(tab)
   expect tab.count(css(".own .earned")) == 3 and score(tab) == "0 / 30"

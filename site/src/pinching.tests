@@ -1,22 +1,9 @@
 // Several fingers on the canvas at once.
 import random
 import test_tabs { BrowserTab, css }
-import ./playing {
-  aim, angles, cuts, swipe, carve_first_order, carve_twins_and_pass_salty, new_order, open_on_phone,
-  pixel, standing,
-}
+import ./playing { aim, angles, carve_first_order, carve_twins_and_pass_salty, cuts, new_order, open_on_phone, slide, standing, swipe, touch }
 
 with test_tabs
-
-fn touch(tab: BrowserTab, finger: Int, x: F64, y: F64) {
-  (left, top) = pixel(tab, x, y)
-  tab.finger_down(css("canvas"), left, top, finger: finger)
-}
-
-fn slide(tab: BrowserTab, finger: Int, x: F64, y: F64) {
-  (left, top) = pixel(tab, x, y)
-  tab.finger_move(css("canvas"), left, top, finger: finger)
-}
 
 test "a pinch takes no slice, whichever finger lifts first, and one finger then does" {
   set_time_limit(120s)

@@ -1,7 +1,9 @@
 // Steps that the page's tests share.
 import json
 import test_tabs { BrowserTab, TestColor, css, open_blank_tab, open_tab, wait }
+import ./creation { Plan }
 import ./entry { Entry }
+import ./link { write_link }
 
 pub fn open_game() -> BrowserTab {
   tab = open_tab("/")
@@ -11,14 +13,16 @@ pub fn open_game() -> BrowserTab {
   tab
 }
 
-pub fn open_on_phone() -> BrowserTab {
+pub fn open_on_touch_screen(width: Int, height: Int) -> BrowserTab {
   tab = open_blank_tab()
   tab.add_touch_screen()
-  tab.resize(360, 640)
+  tab.resize(width, height)
   tab.set_frame_rate(10)
   tab.visit("/")
   tab
 }
+
+pub fn open_on_phone() -> BrowserTab { open_on_touch_screen(360, 640) }
 
 // Returns the pixel that shows a point of the hanging block, whose middle is 35 mm above the
 // canvas's.
@@ -56,9 +60,30 @@ pub fn swipe(tab: BrowserTab, x1: F64, y1: F64, x2: F64, y2: F64) {
   tab.pointer_up()
 }
 
+pub fn touch(tab: BrowserTab, finger: Int, x: F64, y: F64) {
+  (left, top) = pixel(tab, x, y)
+  tab.finger_down(css("canvas"), left, top, finger: finger)
+}
+
+pub fn slide(tab: BrowserTab, finger: Int, x: F64, y: F64) {
+  (left, top) = pixel(tab, x, y)
+  tab.finger_move(css("canvas"), left, top, finger: finger)
+}
+
 pub fn advice(tab: BrowserTab) -> Text { tab.texts(css(".advice")).join("") }
 pub fn cuts(tab: BrowserTab) -> Text { tab.texts(css(".cuts")).join("") }
 pub fn angles(tab: BrowserTab) -> List<Text> { tab.texts(css(".angles span")) }
+
+// The stem at each angle that says "ends here".
+pub fn marked_stems(tab: BrowserTab) -> List<Text> { tab.texts(css(".angles span:has(+ b)")) }
+
+// Whether the card warns that it couldn't save. If it doesn't, no trace of the warning is left.
+pub fn warns(tab: BrowserTab) -> Bool {
+  is_shown = tab.is_visible("Couldn't save. A reload would lose your changes.")
+  expect tab.count(css(".unsaved")) == if is_shown { 1 } else { 0 }
+  expect tab.count(css(".brief .unsaved")) == tab.count(css(".unsaved"))
+  is_shown
+}
 
 pub fn drop_at_once(tab: BrowserTab) {
   tab.click("Drop it in")
@@ -135,3 +160,5 @@ pub fn own_key(number: Int) -> Text { "own/00000000-0000-7000-8000-{number.zero_
 pub fn store_own(tab: BrowserTab, number: Int, entry: Entry) {
   tab.store(:local, own_key(number), json.encode(entry))
 }
+
+pub fn link_to(plan: Plan) -> Text { "/#{write_link(plan)}" }

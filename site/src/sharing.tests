@@ -2,16 +2,11 @@ import test_tabs { BrowserTab, css, open_tab }
 import ./design { Design }
 import ./draft { Draft }
 import ./entry { Entry }
-import ./playing {
-  advice, carve_first_order, chosen_tub, delete_own, drop_at_once, enter, new_order, open_game,
-  open_order, order_title, own_orders, score, standing, store_own, swipe,
-}
+import ./playing { advice, carve_first_order, chosen_tub, delete_own, drop_at_once, enter, link_to, new_order, open_game, open_order, order_title, own_orders, score, standing, store_own, swipe }
 import ./samples { heavy_plan, tea_design, zoe_plan }
 import ./slice { Slice }
 
 with test_tabs
-
-fn link_to(plan: Plan) -> Text { "/#{write_link(plan)}" }
 
 fn notices(tab: BrowserTab) -> Text { tab.texts(css(".toast")).join(" ") }
 

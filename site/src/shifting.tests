@@ -1,11 +1,10 @@
 // Picking a slice, and shifting it by a millimeter.
 import test_tabs { BrowserTab, css, open_tab, wait }
 import ./creation { Plan }
-import ./link { write_link }
 import ./orders { orders }
 import ./playing {
-  advice, aim, pixel, color, is_ice, carve_first_order, cuts, drop_at_once, new_order, open_game,
-  open_on_phone, open_order, score, standing, swipe,
+  advice, aim, carve_first_order, color, cuts, drop_at_once, is_ice, link_to, marked_stems,
+  new_order, open_game, open_on_phone, open_order, pixel, score, standing, swipe, warns,
 }
 import ./samples { zoe_plan }
 
@@ -15,7 +14,6 @@ fn press(tab: BrowserTab, button: Str, times: Int) {
   for _ in 0..times { tab.click(button) }
 }
 
-fn would_end(tab: BrowserTab) -> Text { tab.texts(css(".angles span:has(+ b)")).join("") }
 fn picked(tab: BrowserTab) -> Text { tab.texts(css(".pick[aria-pressed=true]")).join("") }
 
 fn has_line(tab: BrowserTab, x: F64, y: F64) -> Bool {
@@ -30,7 +28,7 @@ fn shift_twins(tab: BrowserTab) {
   expect standing(tab) == "1 cut left, 91% left, ordered, ordered"
   for (tub, stem) in [("fierce", "Stem 4° right"), ("salty", "Stem 3° right")] {
     tab.click(css(".tub-{tub}"))
-    expect would_end(tab) == stem
+    expect marked_stems(tab) == [stem]
   }
 
   tab.click("Slice 1")
@@ -43,7 +41,8 @@ test "ten presses of Deeper earn the third star, whichever end the slice was dra
   tab = open_game()
   expect ["Slice 1", "Deeper", "Shallower"].all(button => tab.is_disabled(button))
   swipe(tab, x1, y1, x2, y2)
-  expect standing(tab) == "2 cuts left, 92% left, ordered" and would_end(tab) == "Stem 6° right"
+  expect standing(tab) == "2 cuts left, 92% left, ordered"
+    and marked_stems(tab) == ["Stem 6° right"]
   press(tab, "Deeper", 10)
   expect standing(tab) == "2 cuts left, 89% left, ordered"
   expect tab.stored(:local, "carving/tea")
@@ -59,9 +58,11 @@ test "shifts outlast a reload, and their opposites give back the slice" {
   before = (tab.screen(), tab.stored(:local, "carving/tea"))
   press(tab, "Deeper", 10)
   tab.reload()
-  expect standing(tab) == "2 cuts left, 89% left, ordered" and would_end(tab) == "Stem 2° right"
+  expect standing(tab) == "2 cuts left, 89% left, ordered"
+    and marked_stems(tab) == ["Stem 2° right"]
   press(tab, "Shallower", 10)
-  expect standing(tab) == "2 cuts left, 92% left, ordered" and would_end(tab) == "Stem 6° right"
+  expect standing(tab) == "2 cuts left, 92% left, ordered"
+    and marked_stems(tab) == ["Stem 6° right"]
   expect (tab.screen(), tab.stored(:local, "carving/tea")) == before
 }
 
@@ -87,9 +88,9 @@ test "Undo takes back the last slice whole, and leaves an earlier one shifted" {
   tab = open_game()
   shift_twins(tab)
   tab.click("Undo")
-  expect cuts(tab) == "2 cuts left" and would_end(tab) == "Stem 36° right"
+  expect cuts(tab) == "2 cuts left" and marked_stems(tab) == ["Stem 36° right"]
   press(tab, "Deeper", 2)
-  expect would_end(tab) == "Stem 34° right"
+  expect marked_stems(tab) == ["Stem 34° right"]
 }
 
 test "a shift works with no cuts left, and calls off a drop" {
@@ -97,7 +98,8 @@ test "a shift works with no cuts left, and calls off a drop" {
   tab = open_game()
   open_order(tab, "Fencers' dinner")
   swipe(tab, -53.0, 90.0, -47.0, -90.0)
-  expect standing(tab) == "0 cuts left, 76% left, ordered" and would_end(tab) == "Stem 13° right"
+  expect standing(tab) == "0 cuts left, 76% left, ordered"
+    and marked_stems(tab) == ["Stem 13° right"]
   tab.click("Drop it in")
   wait(1s)
   expect advice(tab) == "In it goes…"
@@ -121,7 +123,7 @@ test "a draft's shifted slice becomes its link's hint" {
   tab.click("Finish")
 
   // That plan's one hint runs through (17, 90) and (127, -50). Shifting the carving leaves it.
-  link = "/#{write_link(Plan { ..zoe_plan, title: "Afternoon tea" })}"
+  link = link_to(Plan { ..zoe_plan, title: "Afternoon tea" })
   tab.click("Shallower")
   expect standing(tab) == "2 cuts left, 89% left, ordered" and tab.value("Link").ends_with(link)
   expect open_tab(link, browser: "friend").value("Link").ends_with(link)
@@ -295,7 +297,7 @@ test "on a phone, nothing moves under a finger, whatever a shift does to the adv
     expect tab.bounding_boxes(fixed) == before
   }
 
-  expect tab.count(css(".unsaved")) == 1 and has_line(tab, 71.0, 20.0)
+  expect warns(tab) and has_line(tab, 71.0, 20.0)
 }
 
 test "in a wider window, longer advice moves neither the buttons nor the canvas" {

@@ -1,5 +1,8 @@
-import test_tabs { css, open_blank_tab, wait }
-import ./playing { advice, aim, color, cuts, is_ice, open_game, open_order, pixel, point, swipe }
+import test_tabs { css, wait }
+import ./playing {
+  advice, aim, color, cuts, is_ice, open_game, open_on_touch_screen, open_order, point, slide,
+  swipe, touch,
+}
 
 with test_tabs
 
@@ -56,22 +59,18 @@ test "dragging back to the start calls off a slice" {
 }
 
 test "neither a second finger nor a canceled touch slices" {
-  tab = open_blank_tab()
-  tab.add_touch_screen()
-  tab.visit("/")
-  (canvas, (x, top), (_, bottom)) =
-    (css("canvas"), pixel(tab, -60.0, 90.0), pixel(tab, -60.0, -90.0))
-  tab.finger_down(canvas, x, top)
-  tab.finger_move(canvas, x, bottom)
-  tab.finger_down(canvas, 20.0, 20.0, finger: 2)
+  tab = open_on_touch_screen(1280, 800)
+  touch(tab, 1, -60.0, 90.0)
+  slide(tab, 1, -60.0, -90.0)
+  touch(tab, 2, -170.0, 180.0)
   tab.finger_up(finger: 2)
   tab.cancel_touch()
-  tab.finger_down(canvas, x, top)
-  tab.finger_move(canvas, x, bottom)
+  touch(tab, 1, -60.0, 90.0)
+  slide(tab, 1, -60.0, -90.0)
   tab.cancel_touch()
   expect cuts(tab) == "3 cuts left"
-  tab.finger_down(canvas, x, top)
-  tab.finger_move(canvas, x, bottom)
+  touch(tab, 1, -60.0, 90.0)
+  slide(tab, 1, -60.0, -90.0)
   tab.finger_up()
   expect cuts(tab) == "2 cuts left"
 }

@@ -1,22 +1,20 @@
 // Stars that are earned while the browser can't save them.
 import json
 import random
-import test_tabs { BrowserTab, css }
+import test_tabs { BrowserTab }
 import ./creation { Plan }
 import ./draft { Draft }
 import ./entry { Entry, read_entry }
 import ./job { Stars }
 import ./playing {
   carve_first_order, drop_at_once, open_game, open_order, own_key, own_orders, score, store_own,
-  swipe,
+  swipe, warns,
 }
 import ./progress { Progress, read_progress }
 import ./samples { zoe_plan }
 import ./slice { Slice }
 
 with test_tabs
-
-fn warns(tab: BrowserTab) -> Bool { tab.count(css(".brief .unsaved")) > 0 }
 
 test "the next change to a carving saves the stars that couldn't be, and the warning goes" {
   set_time_limit(120s)
