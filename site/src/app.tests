@@ -1,11 +1,14 @@
 import test_tabs { css }
-import ./playing { carve_first_order, color, cuts, drop_at_once, is_cherry, is_ice, is_unlit, open_game, open_order, score, swipe }
+import ./playing {
+  carve_first_order, carve_first_order_for_two_stars, carve_twins, color, cuts, drop_at_once,
+  is_cherry, is_ice, is_unlit, open_game, open_order, order_title, score, swipe,
+}
 
 with test_tabs
 
 test "the first order's block hangs over the tub, with its cherry" {
   tab = open_game()
-  expect tab.texts(css("h2")) == ["Afternoon tea"]
+  expect order_title(tab) == "Afternoon tea"
   expect is_cherry(color(tab, 28.0, 38.0))
   expect is_ice(color(tab, 102.0, -67.0)) and not is_ice(color(tab, 108.0, -67.0))
 }
@@ -28,7 +31,7 @@ test "a worse carving doesn't lose the stars of a better one" {
   carve_first_order(tab)
   drop_at_once(tab)
   tab.click("Fresh block")
-  swipe(tab, 33.0, 90.0, 143.0, -50.0)
+  carve_first_order_for_two_stars(tab)
   drop_at_once(tab)
   expect tab.count(css(".served .earned")) == 2 and score(tab) == "3 / 30"
   expect tab.texts(css(".goals li:not(:has(.earned))")) == ["Stem within 3°"]
@@ -56,8 +59,7 @@ test "an order for two tubs shows both on the ring, and is served after a pass i
 
   // Uncut, the hexagon floats level in the fierce tub, so there's a bead at the top.
   expect is_unlit(color(tab, -1.0, 167.3)) and not is_unlit(color(tab, 20.0, 167.3))
-  swipe(tab, -110.0, 81.0, 90.0, 102.0)
-  swipe(tab, -123.0, 56.0, -45.0, -128.0)
+  carve_twins(tab)
   drop_at_once(tab)
   expect tab.texts(css("mark")) == ["passed", "ordered"] and not tab.is_visible("Served!")
   tab.click("To the fierce tub")

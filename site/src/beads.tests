@@ -4,7 +4,9 @@ import ./carving { Carving }
 import ./design { Design }
 import ./hull { Hull }
 import ./orders { orders }
-import ./playing { color, cuts, fill_in, is_green, is_unlit, new_order, open_game, open_order, pixel, swipe }
+import ./playing {
+  color, cuts, fill_in, is_green, is_unlit, new_order, open_game, open_order, pixel, swipe,
+}
 import ./samples { carved }
 import ./showing { all_showings }
 import ./slice { Point, Slice }

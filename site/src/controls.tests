@@ -1,5 +1,8 @@
 import test_tabs { becomes_true, css, wait }
-import ./playing { advice, carve_first_order, color, cuts, drop_at_once, is_cherry, is_ice, open_game, open_order, score, swipe }
+import ./playing {
+  advice, carve_first_order, carve_picnic, color, cuts, drop_at_once, is_cherry, is_ice, open_game,
+  open_order, score, swipe,
+}
 
 with test_tabs
 
@@ -80,7 +83,7 @@ test "a thin slice beside a hint that's been cut is taken as it was drawn" {
   expect advice(tab) == "No slice may touch the cherry or its stem."
   open_order(tab, "The picnic")
   tab.click("Hint")
-  swipe(tab, -33.0, 128.0, -121.0, -52.0)
+  carve_picnic(tab)
   swipe(tab, -29.0, 126.0, -117.0, -54.0)
   expect cuts(tab) == "0 cuts left"
 }

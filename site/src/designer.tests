@@ -1,15 +1,13 @@
 import test_tabs { BrowserTab, css }
-import ./playing { advice, angles, carve_first_order, chosen_tub, color, cuts, drop_at_once, enter, fill_in, is_cherry, is_ice, new_order, open_game, order_title, standing, swipe }
+import ./playing {
+  advice, angles, carve_first_order, carve_new_order, carved_tea, chosen_tub, color, cuts,
+  drop_at_once, enter, fill_in, is_cherry, is_ice, new_order, open_game, order_title, passed_tea,
+  standing, swipe,
+}
 
 with test_tabs
 
 const outside = "has to be wholly inside the ice, clear of its edge."
-
-fn open_draft() -> BrowserTab {
-  tab = open_game()
-  new_order(tab)
-  tab
-}
 
 fn figures(tab: BrowserTab, fields: [Str]) -> Text { fields.map(it => tab.value(it)).join(" ") }
 fn objections(tab: BrowserTab) -> List<Text> { tab.texts(css(".objection")) }
@@ -23,7 +21,8 @@ test "each outline's name gives its size, or else its shape" {
 
 test "a stone that would touch the edge or the cherry is refused, and stays where it was" {
   set_time_limit(120s)
-  tab = open_draft()
+  tab = open_game()
+  new_order(tab)
   expect figures(tab, ["Cherry x", "Cherry y", "Stem, ° right", "Cuts", "Ice to keep, %"])
     == "28 38 24 3 85"
   tab.click("Add a stone")
@@ -43,7 +42,8 @@ test "a stone that would touch the edge or the cherry is refused, and stays wher
 
 test "the stem may touch neither the edge nor a cork, and the ring follows the figures" {
   set_time_limit(120s)
-  tab = open_draft()
+  tab = open_game()
+  new_order(tab)
   fill_in(tab, [("Stem, ° right", 0), ("Cherry x", 0), ("Cherry y", 46)])
   expect objections(tab) == ["The stem {outside}"] and tab.value("Cherry y") == "38"
   fill_in(tab, [("Cherry y", 45)])
@@ -60,7 +60,8 @@ test "the stem may touch neither the edge nor a cork, and the ring follows the f
 
 test "each kind of field goes back to what it was when its change is refused" {
   set_time_limit(120s)
-  tab = open_draft()
+  tab = open_game()
+  new_order(tab)
   for typed in ["2.5", ""] {
     enter(tab, "Cuts", typed)
     expect objections(tab) == ["That has to be a whole number."] and tab.value("Cuts") == "3"
@@ -81,7 +82,8 @@ test "each kind of field goes back to what it was when its change is refused" {
 
 test "the outline, the tubs and the cuts are the draft's to carve with" {
   set_time_limit(120s)
-  tab = open_draft()
+  tab = open_game()
+  new_order(tab)
   tab.type("Outline", "The wedding (180 × 180)")
   for tub in ["Salty", "Mild", "Fierce"] { tab.click(tub) }
 
@@ -93,9 +95,8 @@ test "the outline, the tubs and the cuts are the draft's to carve with" {
 
 test "designing shows the uncut block and takes no slice, and only a real change costs the carving" {
   set_time_limit(120s)
-  tab = open_draft()
-  tab.click("Carve")
-  carve_first_order(tab)
+  tab = open_game()
+  carve_new_order(tab)
   tab.click("Drop it in")
   tab.click("Design")
   swipe(tab, -60.0, 90.0, -60.0, -90.0)
@@ -106,21 +107,20 @@ test "designing shows the uncut block and takes no slice, and only a real change
   fill_in(tab, [("Stem, ° right", 384), ("Cuts", 5)])
   expect angles(tab)[0] == "Stem 24° right"
   tab.click("Carve")
-  expect standing(tab) == "2 cuts left, 89% left, passed"
+  expect standing(tab) == passed_tea
 }
 
 test "Undo after Fresh block outlasts a new title, which it keeps, but no other change" {
   set_time_limit(120s)
-  tab = open_draft()
-  tab.click("Carve")
-  carve_first_order(tab)
+  tab = open_game()
+  carve_new_order(tab)
   drop_at_once(tab)
   for target in ["Fresh block", "Design"] { tab.click(target) }
 
   enter(tab, "Title", "Mine")
   for target in ["Carve", "Undo"] { tab.click(target) }
 
-  expect standing(tab) == "2 cuts left, 89% left, passed" and order_title(tab) == "Mine"
+  expect standing(tab) == passed_tea and order_title(tab) == "Mine"
   for target in ["Fresh block", "Design"] { tab.click(target) }
 
   fill_in(tab, [("Cuts", 2)])
@@ -130,19 +130,21 @@ test "Undo after Fresh block outlasts a new title, which it keeps, but no other 
 
 test "of two tabs on one draft, the design and carving of the last to change either are kept" {
   set_time_limit(120s)
-  first = open_draft()
+  first = open_game()
+  new_order(first)
   second = open_game()
   fill_in(first, [("Cuts", 1)])
   second.click("Carve")
   carve_first_order(second)
   expect cuts(first) == "1 cut left"
   first.reload()
-  expect standing(first) == "2 cuts left, 89% left, ordered"
+  expect standing(first) == carved_tea
 }
 
 test "a title is kept without leaving its field, and a refused one leaves no part of itself" {
   set_time_limit(120s)
-  tab = open_draft()
+  tab = open_game()
+  new_order(tab)
   tab.type("Title", "Mine")
   tab.reload()
   expect order_title(tab) == "Mine"

@@ -3,20 +3,20 @@ import json
 import test_tabs { BrowserTab, css }
 import ./creation { Plan }
 import ./entry { Entry, read_entry }
-import ./playing { advice, carve_first_order, cuts, drop_at_once, enter, fill_in, new_order, open_game, open_order, open_own, order_title, own_key, own_orders, score, standing, store_own, swipe }
+import ./playing {
+  advice, carve_first_order, carve_new_order, cuts, drop_at_once, enter, fill_in, new_order,
+  open_game, open_order, open_own, order_title, own_key, own_orders, passed_tea, score, standing,
+  store_own, swipe, uncut_tea,
+}
 import ./samples { heavy_plan, zoe_plan }
 
 with test_tabs
-
-const passed = "2 cuts left, 89% left, passed"
 
 fn lacks(tab: BrowserTab) -> List<Text> { tab.texts(css(".lacks li:not(.ready)")) }
 
 fn ready_draft() -> BrowserTab {
   tab = open_game()
-  new_order(tab)
-  tab.click("Carve")
-  carve_first_order(tab)
+  carve_new_order(tab)
   drop_at_once(tab)
   tab
 }
@@ -33,11 +33,11 @@ test "a finished order keeps its very title, its carving and three stars, and ca
   drop_at_once(tab)
   expect advice(tab).starts_with("Lovely! The stem points 2° right") and tab.is_visible("Design")
   tab.click("Finish")
-  expect standing(tab) == passed and not tab.is_visible("Design") and tab.is_visible("Hint")
+  expect standing(tab) == passed_tea and not tab.is_visible("Design") and tab.is_visible("Hint")
   tab.reload()
-  expect standing(tab) == passed and own_orders(tab) == ["Zoë's <b> & 50% #1: 3"]
+  expect standing(tab) == passed_tea and own_orders(tab) == ["Zoë's <b> & 50% #1: 3"]
   open_order(tab, "Afternoon tea")
-  expect score(tab) == "0 / 30" and standing(tab) == "3 cuts left, 100% left, ordered"
+  expect score(tab) == "0 / 30" and standing(tab) == uncut_tea
 }
 
 test "a block that passes uncut can't be finished, and the page says so until it doesn't" {
@@ -95,11 +95,11 @@ test "a new title keeps a draft ready to finish, and a new percent doesn't" {
   tab.click("Design")
   enter(tab, "Title", "Mine")
   tab.reload()
-  expect order_title(tab) == "Mine" and standing(tab) == passed and tab.is_enabled("Finish")
+  expect order_title(tab) == "Mine" and standing(tab) == passed_tea and tab.is_enabled("Finish")
   tab.click("Design")
   fill_in(tab, [("Ice to keep, %", 90)])
   tab.click("Carve")
-  expect standing(tab) == "3 cuts left, 100% left, ordered" and tab.is_disabled("Undo")
+  expect standing(tab) == uncut_tea and tab.is_disabled("Undo")
   carve_first_order(tab)
   drop_at_once(tab)
   expect tab.count(css(".served .earned")) == 2 and tab.is_disabled("Finish")
@@ -116,7 +116,7 @@ test "a drop plays on through Finish, and a copy of the finished order leaves it
   fill_in(tab, [("Cuts", 1)])
   expect own_orders(tab) == ["Afternoon tea: 3", "Copy: Draft"]
   open_own(tab, "Afternoon tea")
-  expect standing(tab) == passed
+  expect standing(tab) == passed_tea
 }
 
 test "a tab whose draft another has finished can't change it, whether or not it has heard" {

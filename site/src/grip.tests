@@ -1,6 +1,6 @@
 import test_tabs { css }
 import ./playing {
-  advice, aim, angles, carve_first_order, color, cuts, fill_in, is_cherry, new_order, open_game,
+  advice, aim, angles, carve_new_order, color, cuts, fill_in, is_cherry, new_order, open_game,
   open_on_phone, slide, swipe, touch,
 }
 import ./samples { heavy_plan }
@@ -31,9 +31,7 @@ test "the ring follows a drag of the cherry or its stem, which is kept once it's
 test "a tap, a refused drag and one that's called off all leave the carving alone" with test_tabs {
   set_time_limit(120s)
   tab = open_game()
-  new_order(tab)
-  tab.click("Carve")
-  carve_first_order(tab)
+  carve_new_order(tab)
   tab.click("Design")
   swipe(tab, 40.0, 58.0, 40.0, 58.0)
   reason = "The cherry has to be wholly inside the ice, clear of its edge."

@@ -3,22 +3,19 @@ import json
 import test_tabs { wait }
 import ./draft { Draft }
 import ./playing {
-  advice, aim, carve_first_order, carve_twins_and_pass_salty, chosen_tub, drop_at_once, open_game,
-  open_order, order_title, score, standing, swipe, warns,
+  advice, aim, carve_first_order, carved_tea, carved_twins, chosen_tub, drop_at_once,
+  half_done_twins, open_game, open_order, open_twins_and_pass_salty, order_title, passed_tea, score,
+  served_twins, standing, swipe, uncut_tea, uncut_twins, warns,
 }
+import ./samples { twins_slices }
 import ./slice { Slice }
 
 with test_tabs
 
-const half_done_twins = "1 cut left, 91% left, passed, ordered"
-const uncut_twins = "3 cuts left, 100% left, ordered, ordered"
-const uncut_tea = "3 cuts left, 100% left, ordered"
-const carved_tea = "2 cuts left, 89% left, ordered"
-
 test "a reload brings back the open order, over the tub that it has yet to pass" {
   set_time_limit(120s)
   tab = open_game()
-  carve_twins_and_pass_salty(tab)
+  open_twins_and_pass_salty(tab)
   tab.reload()
   expect order_title(tab) == "The twins' party" and chosen_tub(tab) == "Fierce"
   expect standing(tab) == half_done_twins
@@ -26,7 +23,7 @@ test "a reload brings back the open order, over the tub that it has yet to pass"
   expect advice(tab).starts_with("Lovely! The stem points 4° right")
   expect tab.is_visible("Served!") and score(tab) == "2 / 30"
   tab.reload()
-  expect standing(tab) == "1 cut left, 91% left, passed, passed" and chosen_tub(tab) == "Salty"
+  expect standing(tab) == served_twins and chosen_tub(tab) == "Salty"
 }
 
 test "the last open order is kept whether it was served unchosen, or only looked at" {
@@ -35,7 +32,7 @@ test "the last open order is kept whether it was served unchosen, or only looked
   carve_first_order(tab)
   drop_at_once(tab)
   tab.reload()
-  expect order_title(tab) == "Afternoon tea" and standing(tab) == "2 cuts left, 89% left, passed"
+  expect order_title(tab) == "Afternoon tea" and standing(tab) == passed_tea
   open_order(tab, "The wedding")
   tab.reload()
   expect order_title(tab) == "The wedding"
@@ -44,7 +41,7 @@ test "the last open order is kept whether it was served unchosen, or only looked
 test "each order keeps its own carving, whose slices Undo takes back one at a time" {
   set_time_limit(120s)
   tab = open_game()
-  carve_twins_and_pass_salty(tab)
+  open_twins_and_pass_salty(tab)
   open_order(tab, "Afternoon tea")
   carve_first_order(tab)
   open_order(tab, "The twins' party")
@@ -60,7 +57,7 @@ test "each order keeps its own carving, whose slices Undo takes back one at a ti
 test "Undo brings back all that Fresh block threw away, until a reload" {
   set_time_limit(120s)
   tab = open_game()
-  carve_twins_and_pass_salty(tab)
+  open_twins_and_pass_salty(tab)
   tab.click("Fresh block")
   expect standing(tab) == uncut_twins and tab.is_enabled("Undo")
   tab.click("Undo")
@@ -113,7 +110,7 @@ test "a saved slice through the cherry and an unearned pass cost only themselves
   tab.store(:local, "progress", `{"best":{"tea":3}}`)
   for (id, draft) in [
     ("tea", Draft { slices: [Slice(28, 90, 28, -90)] }),
-    ("twins", Draft { slices: [Slice(-110, 81, 90, 102), Slice(-123, 56, -45, -128)] }),
+    ("twins", Draft { slices: twins_slices }),
     ("picnic", Draft { passes: [:fierce] }),
   ] {
     tab.store(:local, "carving/{id}", json.encode(draft))
@@ -129,7 +126,7 @@ test "a saved slice through the cherry and an unearned pass cost only themselves
   }
 
   open_order(tab, "The twins' party")
-  expect standing(tab) == "1 cut left, 91% left, ordered, ordered" and score(tab) == "3 / 30"
+  expect standing(tab) == carved_twins and score(tab) == "3 / 30"
 }
 
 test "of two tabs on one order, the one that changed its carving last is kept, whole" {
@@ -151,7 +148,7 @@ test "of two tabs on one order, the one that changed its carving last is kept, w
 test "a tab doesn't lose another's carving, even one that it hasn't heard of" {
   set_time_limit(120s)
   tab = open_game()
-  draft = Draft { slices: [Slice(-110, 81, 90, 102)] }
+  draft = Draft { slices: twins_slices[..1] }
   tab.store(:local, "carving/twins", json.encode(draft), is_heard: false)
   carve_first_order(tab)
   open_order(tab, "The twins' party")
@@ -162,7 +159,7 @@ test "carvings that can't be saved outlast a change of order, and are saved once
   set_time_limit(120s)
   tab = open_game()
   tab.set_storage_full(true)
-  carve_twins_and_pass_salty(tab)
+  open_twins_and_pass_salty(tab)
   open_order(tab, "Afternoon tea")
   carve_first_order(tab)
   open_order(tab, "The twins' party")
@@ -189,6 +186,6 @@ test "a change that couldn't be saved outranks an earlier save, but not another 
   for title in ["The picnic", "Afternoon tea"] { open_order(tab, title) }
 
   expect standing(tab) == uncut_tea
-  carve_twins_and_pass_salty(tab)
+  open_twins_and_pass_salty(tab)
   expect tab.stored(:local, "carving/tea") == json.encode(Draft {}) and not warns(tab)
 }

@@ -1,8 +1,8 @@
 // What the page says and shows of a drop before it's made.
 import test_tabs { BrowserTab, css, wait }
 import ./playing {
-  advice, aim, angles, carve_first_order, color, drop_at_once, is_unlit, is_white, marked_stems,
-  open_game, open_order, score, swipe,
+  advice, aim, angles, carve_first_order, carve_picnic, color, drop_at_once, is_unlit, is_white,
+  marked_stems, open_game, open_order, score, swipe,
 }
 import ./vector { toward }
 
@@ -64,7 +64,7 @@ test "a block that would roll past its upright angle isn't called promising" {
 test "a block that would roll on to its upright angle is called promising" {
   tab = open_game()
   open_order(tab, "The picnic")
-  swipe(tab, -33.0, 128.0, -121.0, -52.0)
+  carve_picnic(tab)
   expect stems(tab) == ["Stem 2° right", "Stem 62° left", "Stem 150° right"]
   expect marked_stems(tab) == ["Stem 2° right"] and advice(tab) == promise
   expect marked_bearings(tab, [92.0, 28.0, -120.0]) == [92.0]
@@ -77,7 +77,7 @@ test "a block that would roll on to its upright angle is called promising" {
 test "the ring doesn't light an angle that the block would roll past" {
   tab = open_game()
   open_order(tab, "The picnic")
-  swipe(tab, -33.0, 128.0, -121.0, -52.0)
+  carve_picnic(tab)
   expect is_unlit(color(tab, 0.0, 148.0))
 }
 

@@ -2,31 +2,26 @@
 import test_tabs { css }
 import ./creation { Plan }
 import ./design { Design }
-import ./playing { carve_first_order, delete_own, drop_at_once, new_order, open_game, open_order, open_own, order_title, own_key, own_orders, score, standing, store_own, swipe, warns }
-import ./samples { heavy_plan, tea_design, zoe_plan }
+import ./playing {
+  carve_first_order, carve_new_order, delete_own, drop_at_once, new_order, new_order_to_carve,
+  open_game, open_order, open_own, order_title, own_key, own_orders, passed_tea, score, standing,
+  store_own, swipe, uncut_tea, warns,
+}
+import ./samples { finished_plan, heavy_plan, served_entry, tea_design, winning, zoe_plan }
 
 with test_tabs
-
-const uncut = "3 cuts left, 100% left, ordered"
-const passed = "2 cuts left, 89% left, passed"
-const winning = Draft { slices: zoe_plan.hints else [], passes: [:fierce] }
-
-fn finished(title: Str) -> Entry {
-  Entry { plan: Plan { ..zoe_plan, title }, carving: winning, stars: 3 }
-}
 
 test "a new order is an uncut copy, which has no hints, keeps no stars and leaves its source alone" {
   set_time_limit(120s)
   tab = open_game()
   swipe(tab, -60.0, 90.0, -60.0, -90.0)
   expect tab.is_visible("Hint") and own_orders(tab).is_empty()
-  new_order(tab)
-  tab.click("Carve")
-  expect standing(tab) == uncut and not tab.is_visible("Hint")
+  new_order_to_carve(tab)
+  expect standing(tab) == uncut_tea and not tab.is_visible("Hint")
   carve_first_order(tab)
   drop_at_once(tab)
   tab.reload()
-  expect standing(tab) == passed and tab.is_visible("Draft") and score(tab) == "0 / 30"
+  expect standing(tab) == passed_tea and tab.is_visible("Draft") and score(tab) == "0 / 30"
   expect own_orders(tab) == ["Afternoon tea: Draft"]
   tab.click("Orders")
   tab.click(css(".orders:not(.own) b", text: "Afternoon tea"))
@@ -36,7 +31,7 @@ test "a new order is an uncut copy, which has no hints, keeps no stars and leave
 test "a finished order keeps its best stars out of the score, and serving it leads to the book" {
   set_time_limit(120s)
   tab = open_game()
-  store_own(tab, 1, Entry { plan: Plan { ..zoe_plan, title: "Mine" } })
+  store_own(tab, 1, Entry { plan: finished_plan("Mine") })
   open_own(tab, "Mine")
   for (x, stars) in [(33.0, 2), (17.0, 3), (33.0, 3)] {
     swipe(tab, x, 90.0, x + 110.0, -50.0)
@@ -61,7 +56,7 @@ test "two tabs each make a draft, and both are there after a reload, oldest firs
 test "a full book refuses another order, and a damaged one costs only itself" {
   set_time_limit(3m)
   tab = open_game()
-  for number in 1..=30 { store_own(tab, number, finished("No. {number}")) }
+  for number in 1..=30 { store_own(tab, number, served_entry("No. {number}")) }
 
   new_order(tab)
   expect tab.is_visible("The book has room for only 30 of your orders. Delete one first.")
@@ -70,7 +65,7 @@ test "a full book refuses another order, and a damaged one costs only itself" {
   tab.reload()
   expect own_orders(tab) == List.filled_by(29, i => "No. {if i < 6 { i + 1 } else { i + 2 }}: 3")
   open_own(tab, "No. 8")
-  expect standing(tab) == passed
+  expect standing(tab) == passed_tea
   new_order(tab)
   expect own_orders(tab).last() == "No. 8: Draft"
 }
@@ -83,7 +78,7 @@ test "a saved order is held to the rules of a link or a draft, and its carving t
   store_own(tab, 1, Entry { plan: Plan { ..zoe_plan, design: greedy }, stars: 3 })
   store_own(tab, 2, Entry { plan: Plan { title: "Crowded", design: crowded } })
   store_own(tab, 3, Entry {
-    ..finished("Overcut"),
+    ..served_entry("Overcut"),
     carving: Draft { slices: winning.slices + winning.slices },
   })
 
@@ -91,42 +86,40 @@ test "a saved order is held to the rules of a link or a draft, and its carving t
   tab.reload()
   expect order_title(tab) == "Afternoon tea" and own_orders(tab) == ["Overcut: 3"]
   open_own(tab, "Overcut")
-  expect standing(tab) == uncut
+  expect standing(tab) == uncut_tea
 }
 
 test "an order that can't be saved outlasts a change of order, and is saved once there's room" {
   set_time_limit(120s)
   tab = open_game()
   tab.set_storage_full(true)
-  new_order(tab)
-  tab.click("Carve")
-  carve_first_order(tab)
+  carve_new_order(tab)
   open_order(tab, "The picnic")
   open_own(tab, "Afternoon tea")
   expect warns(tab)
   tab.set_storage_full(false)
   drop_at_once(tab)
   tab.reload()
-  expect standing(tab) == passed and own_orders(tab) == ["Afternoon tea: Draft"]
+  expect standing(tab) == passed_tea and own_orders(tab) == ["Afternoon tea: Draft"]
 }
 
 test "a tab's stars don't overwrite another's later carving" {
   set_time_limit(120s)
   (first, second) = (open_game(), open_game())
-  store_own(first, 1, Entry { ..finished("Mine"), stars: 0 })
+  store_own(first, 1, Entry { ..served_entry("Mine"), stars: 0 })
   for tab in [first, second] { open_own(tab, "Mine") }
 
   second.click("Undo")
   drop_at_once(first)
   first.reload()
-  expect standing(first) == uncut and own_orders(first) == ["Mine: 3"]
+  expect standing(first) == uncut_tea and own_orders(first) == ["Mine: 3"]
 }
 
 test "an order is deleted only after a yes, and takes nothing else with it" {
   set_time_limit(120s)
   tab = open_game()
   tab.store(:local, "progress", `{"best":{"tea":3}}`)
-  for number, title in ["One", "Two", "Three"] { store_own(tab, number, finished(title)) }
+  for number, title in ["One", "Two", "Three"] { store_own(tab, number, served_entry(title)) }
 
   open_own(tab, "Two")
   tab.click("Orders")
@@ -135,25 +128,25 @@ test "an order is deleted only after a yes, and takes nothing else with it" {
   tab.click("Close")
   expect own_orders(tab).size == 3
   delete_own(tab, "One")
-  expect order_title(tab) == "Two" and standing(tab) == passed
+  expect order_title(tab) == "Two" and standing(tab) == passed_tea
   delete_own(tab, "Two")
   expect order_title(tab) == "Afternoon tea"
   tab.reload()
   expect order_title(tab) == "Afternoon tea" and score(tab) == "3 / 30"
   expect tab.stored_keys(:local) == ["order", own_key(2), "progress"]
-  expect tab.stored(:local, own_key(2)) == json.encode(finished("Three"))
+  expect tab.stored(:local, own_key(2)) == json.encode(served_entry("Three"))
 }
 
 test "a tab leaves an order that another deletes, even in the middle of a drop" {
   set_time_limit(120s)
   (player, other) = (open_game(), open_game())
   other.store(:local, "progress", `{"best":{"tea":3}}`)
-  store_own(other, 1, Entry { ..finished("Mine"), stars: 0 })
+  store_own(other, 1, Entry { ..served_entry("Mine"), stars: 0 })
   open_own(player, "Mine")
   player.click("Drop it in")
   delete_own(other, "Mine")
   expect player.is_visible("That order was deleted in another tab.")
-  expect order_title(player) == "Afternoon tea" and standing(player) == uncut
+  expect order_title(player) == "Afternoon tea" and standing(player) == uncut_tea
   player.reload()
   expect order_title(player) == "Afternoon tea" and own_orders(player).is_empty()
 }

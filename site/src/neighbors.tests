@@ -3,8 +3,11 @@ import random
 import test_tabs { BrowserTab, css }
 import ./creation { Plan }
 import ./entry { read_entry }
-import ./playing { carve_first_order, delete_own, drop_at_once, enter, link_to, new_order, open_game, order_title, own_orders }
-import ./samples { zoe_plan }
+import ./playing {
+  carve_first_order, delete_own, drop_at_once, enter, link_to, new_order, open_game, order_title,
+  own_orders,
+}
+import ./samples { finished_plan }
 
 with test_tabs
 
@@ -31,7 +34,7 @@ fn play(move: Move, tab: BrowserTab, step: Int, chosen: Text?) -> Text? {
       new_order(tab)
       enter(tab, "Title", "Made {step}")
     }
-    :link => tab.visit(link_to(Plan { ..zoe_plan, title: "Sent {step % 2}" }))
+    :link => tab.visit(link_to(finished_plan("Sent {step % 2}")))
     :open => {
       target = css(".own b", text: try chosen)
       for button in ["Orders", target] { tab.click(button) }

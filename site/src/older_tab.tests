@@ -1,11 +1,14 @@
 // A drop in a tab that has fallen behind another on the same order.
 import json
 import test_tabs { BrowserTab, css }
-import ./creation { Plan }
 import ./draft { Draft }
 import ./entry { Entry }
-import ./playing { angles, carve_first_order, carve_twins_and_pass_salty, drop_at_once, enter, new_order, open_game, open_order, order_title, own_key, own_orders, score, standing, store_own, swipe, warns }
-import ./samples { zoe_plan }
+import ./playing {
+  angles, carve_first_order, carve_new_order, drop_at_once, enter, half_done_twins, open_game,
+  open_order, open_twins_and_pass_salty, order_title, own_key, own_orders, passed_tea, score,
+  served_twins, standing, store_own, swipe, warns,
+}
+import ./samples { draft_plan, finished_plan, winning }
 
 with test_tabs
 
@@ -30,13 +33,13 @@ test "a practice drop leaves another tab's slices alone, but a slice replaces th
 test "a drop in the older tab earns its stars, but its pass isn't saved" {
   set_time_limit(120s)
   newer = open_game()
-  carve_twins_and_pass_salty(newer)
+  open_twins_and_pass_salty(newer)
   older = open_game()
-  expect standing(older) == "1 cut left, 91% left, passed, ordered"
+  expect standing(older) == half_done_twins
   for button in ["Slice 1", "Shallower", "Shallower"] { newer.click(button) }
 
   drop_at_once(older)
-  expect standing(older) == "1 cut left, 91% left, passed, passed"
+  expect standing(older) == served_twins
   expect older.count(css(".served .earned")) == 2 and not warns(older)
   newer.reload()
   expect standing(newer) == "1 cut left, 92% left, ordered, ordered" and score(newer) == "2 / 30"
@@ -45,15 +48,13 @@ test "a drop in the older tab earns its stars, but its pass isn't saved" {
 test "a drop in the older tab doesn't put back a draft's title and design" {
   set_time_limit(120s)
   newer = open_game()
-  new_order(newer)
-  newer.click("Carve")
-  carve_first_order(newer)
+  carve_new_order(newer)
   older = open_game()
   newer.click("Design")
   enter(newer, "Title", "Newer")
   enter(newer, "Cuts", "2")
   drop_at_once(older)
-  expect standing(older) == "2 cuts left, 89% left, passed"
+  expect standing(older) == passed_tea
   newer.reload()
   newer.click("Carve")
   expect order_title(newer) == "Newer" and standing(newer) == "2 cuts left, 100% left, ordered"
@@ -68,16 +69,11 @@ type Fullness = not_at_all | until_the_drop | past_the_drop
 // Both tabs get the first order's block, with the slice that serves it and no pass.
 fn open_twice(kind: Kind) -> (BrowserTab, BrowserTab) {
   first = open_game()
-  carving = Draft { slices: zoe_plan.hints else [] }
+  carving = Draft { slices: winning.slices }
   if kind == :caterers {
     first.store(:local, "carving/tea", json.encode(carving))
   } else {
-    plan = Plan {
-      ..zoe_plan,
-      title: "Mine",
-      hints: if kind == :draft { none } else { zoe_plan.hints },
-    }
-
+    plan = if kind == :draft { draft_plan("Mine") } else { finished_plan("Mine") }
     store_own(first, 1, Entry { plan, carving })
     first.store(:local, "order", json.encode(own_key(1)))
   }
@@ -173,7 +169,7 @@ test "a pass is saved if the other tab has come back to the same slices" {
 
   drop_at_once(tab)
   other.reload()
-  expect standing(other) == "2 cuts left, 89% left, passed"
+  expect standing(other) == passed_tea
 }
 
 test "a pass is saved with its carving if the save is damaged, since that's nobody's work" {
@@ -183,5 +179,5 @@ test "a pass is saved with its carving if the save is damaged, since that's nobo
   tab.store(:local, "carving/tea", each(none, some(`{"slices":[`)))
   drop_at_once(tab)
   tab.reload()
-  expect standing(tab) == "2 cuts left, 89% left, passed"
+  expect standing(tab) == passed_tea
 }

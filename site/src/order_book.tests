@@ -1,9 +1,11 @@
 // What the book shows while it's open.
 import test_tabs { BrowserTab, becomes_true, css }
-import ./creation { Plan }
 import ./entry { Entry }
-import ./playing { carve_first_order, link_to, open_game, open_order, score, store_own, swipe }
-import ./samples { zoe_plan }
+import ./playing {
+  carve_first_order, carve_first_order_for_two_stars, link_to, open_game, open_order, score,
+  store_own,
+}
+import ./samples { draft_plan, finished_plan, zoe_plan }
 
 with test_tabs
 
@@ -45,11 +47,11 @@ test "after any drop, the open book shows just what it would if it were opened a
   )
   trouble = each(Trouble.all)
   tab = open_game()
-  store_own(tab, 1, Entry { plan: Plan { ..zoe_plan, title: "Mine" }, stars: 1 })
-  store_own(tab, 2, Entry { plan: Plan { ..zoe_plan, title: "Sketch", hints: none } })
+  store_own(tab, 1, Entry { plan: finished_plan("Mine"), stars: 1 })
+  store_own(tab, 2, Entry { plan: draft_plan("Sketch") })
   open_order(tab, title)
   if title == "Sketch" { tab.click("Carve") }
-  swipe(tab, 33.0, 90.0, 143.0, -50.0)
+  carve_first_order_for_two_stars(tab)
   tab.set_storage_full(trouble == :full_storage)
   if trouble == :newer_tab {
     other = open_game()

@@ -1,14 +1,17 @@
 // Several fingers on the canvas at once.
 import random
-import test_tabs { BrowserTab, css }
-import ./playing { aim, angles, carve_first_order, carve_twins_and_pass_salty, cuts, new_order, open_on_phone, slide, standing, swipe, touch }
+import test_tabs { BrowserTab }
+import ./playing {
+  aim, angles, carve_new_order, carved_tea, cuts, half_done_twins, new_order, open_on_phone,
+  open_twins_and_pass_salty, slide, standing, swipe, touch,
+}
 
 with test_tabs
 
 test "a pinch takes no slice, whichever finger lifts first, and one finger then does" {
   set_time_limit(120s)
   tab = open_on_phone()
-  carve_twins_and_pass_salty(tab)
+  open_twins_and_pass_salty(tab)
   tab.reload()
   touch(tab, 1, -60.0, -10.0)
   touch(tab, 2, -60.0, 30.0)
@@ -16,7 +19,7 @@ test "a pinch takes no slice, whichever finger lifts first, and one finger then 
   slide(tab, 2, -60.0, 90.0)
   for finger in each([1, 2], [2, 1]) { tab.finger_up(finger: finger) }
 
-  expect standing(tab) == "1 cut left, 91% left, passed, ordered"
+  expect standing(tab) == half_done_twins
   touch(tab, 1, -60.0, -10.0)
   slide(tab, 1, -60.0, -80.0)
   tab.finger_up()
@@ -26,9 +29,7 @@ test "a pinch takes no slice, whichever finger lifts first, and one finger then 
 test "a second finger calls off a drag of the cherry, which keeps the carving" {
   set_time_limit(120s)
   tab = open_on_phone()
-  new_order(tab)
-  tab.click("Carve")
-  carve_first_order(tab)
+  carve_new_order(tab)
   tab.click("Design")
   touch(tab, 1, 28.0, 38.0)
   slide(tab, 1, 48.0, 38.0)
@@ -37,7 +38,7 @@ test "a second finger calls off a drag of the cherry, which keeps the carving" {
 
   expect tab.value("Cherry x") == "28" and tab.value("Cherry y") == "38"
   tab.click("Carve")
-  expect standing(tab) == "2 cuts left, 89% left, ordered"
+  expect standing(tab) == carved_tea
 }
 
 // The angles follow a drag before it's let go, so this shows one that has begun too.

@@ -93,11 +93,21 @@ pub fn drop_at_once(tab: BrowserTab) {
 // This one slice earns the first order's three stars.
 pub fn carve_first_order(tab: BrowserTab) { swipe(tab, 17.0, 90.0, 127.0, -50.0) }
 
+// This one leaves its stem crooked.
+pub fn carve_first_order_for_two_stars(tab: BrowserTab) { swipe(tab, 33.0, 90.0, 143.0, -50.0) }
+
+// This one earns the picnic's three stars.
+pub fn carve_picnic(tab: BrowserTab) { swipe(tab, -33.0, 128.0, -121.0, -52.0) }
+
 // These slices leave 91%, and would pass in both of the order's tubs.
-pub fn carve_twins_and_pass_salty(tab: BrowserTab) {
-  open_order(tab, "The twins' party")
+pub fn carve_twins(tab: BrowserTab) {
   swipe(tab, -110.0, 81.0, 90.0, 102.0)
   swipe(tab, -123.0, 56.0, -45.0, -128.0)
+}
+
+pub fn open_twins_and_pass_salty(tab: BrowserTab) {
+  open_order(tab, "The twins' party")
+  carve_twins(tab)
   drop_at_once(tab)
 }
 
@@ -113,9 +123,30 @@ pub fn chosen_tub(tab: BrowserTab) -> Text { tab.texts(css("[aria-pressed=true] 
 // The cuts, the ice and each ordered tub's mark, as in "3 cuts left, 100% left, ordered".
 pub fn standing(tab: BrowserTab) -> Text { tab.texts(css(".cuts, .goals small, mark")).join(", ") }
 
+// How the first order and the twins' stand, before and after the slices above.
+pub const uncut_tea = "3 cuts left, 100% left, ordered"
+pub const carved_tea = "2 cuts left, 89% left, ordered"
+pub const passed_tea = "2 cuts left, 89% left, passed"
+pub const uncut_twins = "3 cuts left, 100% left, ordered, ordered"
+pub const carved_twins = "1 cut left, 91% left, ordered, ordered"
+pub const half_done_twins = "1 cut left, 91% left, passed, ordered"
+pub const served_twins = "1 cut left, 91% left, passed, passed"
+
 pub fn new_order(tab: BrowserTab) {
   tab.click("Orders")
   tab.click("New order")
+}
+
+// Makes a draft of the open order, and goes from Design to Carve.
+pub fn new_order_to_carve(tab: BrowserTab) {
+  new_order(tab)
+  tab.click("Carve")
+}
+
+// Makes a draft of the first order, and takes the slice that earns its three stars.
+pub fn carve_new_order(tab: BrowserTab) {
+  new_order_to_carve(tab)
+  carve_first_order(tab)
 }
 
 pub fn enter(tab: BrowserTab, field: Str, text: Str) {

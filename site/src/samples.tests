@@ -3,6 +3,8 @@ import ./block { Block, Cherry, Trinket, rectangle }
 import ./carving { Carving }
 import ./creation { Plan }
 import ./design { Design, Inset }
+import ./draft { Draft }
+import ./entry { Entry }
 import ./forecast { Forecast }
 import ./hull { Hull }
 import ./job { Job }
@@ -82,3 +84,15 @@ pub const heavy_plan = Plan {
   },
   hints: [Slice(45, -90, 45, 90), Slice(60, 20, -40, 80), Slice(-20, 80, -120, 20)],
 }
+
+pub fn finished_plan(title: Str) -> Plan { Plan { ..zoe_plan, title } }
+pub fn draft_plan(title: Str) -> Plan { Plan { ..zoe_plan, title, hints: none } }
+
+// The save of the first order's block, after the slice and the drop that earn its three stars.
+pub const winning = Draft { slices: zoe_plan.hints else [], passes: [:fierce] }
+
+pub fn served_entry(title: Str) -> Entry {
+  Entry { plan: finished_plan(title), carving: winning, stars: 3 }
+}
+
+pub const twins_slices: List<Slice> = [Slice(-110, 81, 90, 102), Slice(-123, 56, -45, -128)]

@@ -1,7 +1,10 @@
 // When the page gives a verdict, and what it saves.
 import test_tabs { becomes_true, css, wait }
 import ./orders { orders }
-import ./playing { advice, carve_first_order, drop_at_once, open_game, open_order, score, swipe }
+import ./playing {
+  advice, carve_first_order, carve_first_order_for_two_stars, carve_picnic, drop_at_once, open_game,
+  open_order, order_title, score, swipe,
+}
 
 with test_tabs
 
@@ -112,9 +115,9 @@ test "tabs whose drops overlap keep each other's best stars" {
   set_time_limit(120s)
   (better, worse, other) = (open_game(), open_game(), open_game())
   carve_first_order(better)
-  swipe(worse, 33.0, 90.0, 143.0, -50.0)
+  carve_first_order_for_two_stars(worse)
   open_order(other, "The picnic")
-  swipe(other, -33.0, 128.0, -121.0, -52.0)
+  carve_picnic(other)
   for label in ["Drop it in", "Skip ahead"] {
     for tab in [better, worse, other] { tab.click(label) }
   }
@@ -141,8 +144,8 @@ test "one bad entry in a save costs no other order its stars" {
   tab = open_game()
   tab.store(:local, "progress", `{"best":{"tea":3,"picnic":7,"ski":2}}`)
   tab.reload()
-  expect score(tab) == "5 / 30" and tab.texts(css("h2")) == ["The picnic"]
-  swipe(tab, -33.0, 128.0, -121.0, -52.0)
+  expect score(tab) == "5 / 30" and order_title(tab) == "The picnic"
+  carve_picnic(tab)
   drop_at_once(tab)
   tab.reload()
   expect score(tab) == "8 / 30"
@@ -170,7 +173,7 @@ test "once every order is served, the page opens at the first" {
   entries = orders.map(order => `"` + order.id + `":2`).join(",")
   tab.store(:local, "progress", `{"best":{` + entries + "}}")
   tab.reload()
-  expect tab.texts(css("h2")) == ["Afternoon tea"] and score(tab) == "20 / 30"
+  expect order_title(tab) == "Afternoon tea" and score(tab) == "20 / 30"
   tab.click("Orders")
   expect tab.screen().contains("You've earned 20 of 30 stars.")
 }

@@ -2,7 +2,11 @@ import test_tabs { BrowserTab, css, open_tab }
 import ./design { Design }
 import ./draft { Draft }
 import ./entry { Entry }
-import ./playing { advice, carve_first_order, chosen_tub, delete_own, drop_at_once, enter, link_to, new_order, open_game, open_order, order_title, own_orders, score, standing, store_own, swipe }
+import ./playing {
+  advice, carve_first_order, carved_tea, chosen_tub, delete_own, drop_at_once, enter, link_to,
+  new_order, open_game, open_order, order_title, own_orders, score, standing, store_own, swipe,
+  uncut_tea,
+}
 import ./samples { heavy_plan, tea_design, zoe_plan }
 import ./slice { Slice }
 
@@ -26,7 +30,7 @@ test "the link that's copied gives a friend the same order, uncut and with no st
   expect address.ends_with(link_to(zoe_plan))
   friend = open_tab(link_to(zoe_plan), browser: "friend")
   expect order_title(friend) == zoe_plan.title and friend.value("Link").ends_with(link_to(zoe_plan))
-  expect standing(friend) == "3 cuts left, 100% left, ordered"
+  expect standing(friend) == uncut_tea
   expect own_orders(friend) == ["{zoe_plan.title}: 0"]
 }
 
@@ -87,6 +91,6 @@ test "a full book refuses a new link, but opens the order of one that it has" {
   tab.visit(link_to(heavy_plan))
   expect notices(tab).contains("room for only 30") and order_title(tab) == "Afternoon tea"
   tab.visit(link_to(zoe_plan))
-  expect order_title(tab) == zoe_plan.title and standing(tab) == "2 cuts left, 89% left, ordered"
+  expect order_title(tab) == zoe_plan.title and standing(tab) == carved_tea
   expect tab.stored_keys(:local).count(key => key.starts_with("own/")) == 30
 }

@@ -1,12 +1,12 @@
 // Picking a slice, and shifting it by a millimeter.
 import test_tabs { BrowserTab, css, open_tab, wait }
-import ./creation { Plan }
 import ./orders { orders }
 import ./playing {
-  advice, aim, carve_first_order, color, cuts, drop_at_once, is_ice, link_to, marked_stems,
-  new_order, open_game, open_on_phone, open_order, pixel, score, standing, swipe, warns,
+  advice, aim, carve_first_order, carve_twins, carved_tea, carved_twins, color, cuts, drop_at_once,
+  is_ice, link_to, marked_stems, new_order, new_order_to_carve, open_game, open_on_phone,
+  open_order, pixel, score, standing, swipe, warns,
 }
-import ./samples { zoe_plan }
+import ./samples { finished_plan }
 
 with test_tabs
 
@@ -23,9 +23,8 @@ fn has_line(tab: BrowserTab, x: F64, y: F64) -> Bool {
 
 fn shift_twins(tab: BrowserTab) {
   open_order(tab, "The twins' party")
-  swipe(tab, -110.0, 81.0, 90.0, 102.0)
-  swipe(tab, -123.0, 56.0, -45.0, -128.0)
-  expect standing(tab) == "1 cut left, 91% left, ordered, ordered"
+  carve_twins(tab)
+  expect standing(tab) == carved_twins
   for (tub, stem) in [("fierce", "Stem 4° right"), ("salty", "Stem 3° right")] {
     tab.click(css(".tub-{tub}"))
     expect marked_stems(tab) == [stem]
@@ -44,7 +43,7 @@ test "ten presses of Deeper earn the third star, whichever end the slice was dra
   expect standing(tab) == "2 cuts left, 92% left, ordered"
     and marked_stems(tab) == ["Stem 6° right"]
   press(tab, "Deeper", 10)
-  expect standing(tab) == "2 cuts left, 89% left, ordered"
+  expect standing(tab) == carved_tea
   expect tab.stored(:local, "carving/tea")
     == `{"slices":[{"from":{"x":127,"y":-50},"to":{"x":17,"y":90}}],"passes":[]}`
   drop_at_once(tab)
@@ -58,8 +57,7 @@ test "shifts outlast a reload, and their opposites give back the slice" {
   before = (tab.screen(), tab.stored(:local, "carving/tea"))
   press(tab, "Deeper", 10)
   tab.reload()
-  expect standing(tab) == "2 cuts left, 89% left, ordered"
-    and marked_stems(tab) == ["Stem 2° right"]
+  expect standing(tab) == carved_tea and marked_stems(tab) == ["Stem 2° right"]
   press(tab, "Shallower", 10)
   expect standing(tab) == "2 cuts left, 92% left, ordered"
     and marked_stems(tab) == ["Stem 6° right"]
@@ -123,9 +121,9 @@ test "a draft's shifted slice becomes its link's hint" {
   tab.click("Finish")
 
   // That plan's one hint runs through (17, 90) and (127, -50). Shifting the carving leaves it.
-  link = link_to(Plan { ..zoe_plan, title: "Afternoon tea" })
+  link = link_to(finished_plan("Afternoon tea"))
   tab.click("Shallower")
-  expect standing(tab) == "2 cuts left, 89% left, ordered" and tab.value("Link").ends_with(link)
+  expect standing(tab) == carved_tea and tab.value("Link").ends_with(link)
   expect open_tab(link, browser: "friend").value("Link").ends_with(link)
 }
 
@@ -138,7 +136,7 @@ test "a shift wipes out a pass, and its opposite doesn't bring that back" {
 
   expect not tab.is_visible("Served!")
   tab.reload()
-  expect standing(tab) == "2 cuts left, 89% left, ordered" and score(tab) == "3 / 30"
+  expect standing(tab) == carved_tea and score(tab) == "3 / 30"
 }
 
 test "the newest slice is picked, until another is, or the number of slices changes" {
@@ -224,8 +222,7 @@ test "the picked slice's line is drawn across the ring, and moves with the ice's
 test "a draft shows the line while it's carved, and not while it's designed" {
   set_time_limit(120s)
   tab = open_game()
-  new_order(tab)
-  tab.click("Carve")
+  new_order_to_carve(tab)
   swipe(tab, -70.0, 90.0, -70.0, -90.0)
   expect has_line(tab, -70.0, -100.0)
   tab.click("Design")
@@ -278,8 +275,7 @@ test "a phone shows the whole ring and the buttons at once, on every order and o
     expect_ring_above_buttons(tab)
   }
 
-  new_order(tab)
-  tab.click("Carve")
+  new_order_to_carve(tab)
   expect_ring_above_buttons(tab)
 }
 
@@ -288,7 +284,7 @@ test "on a phone, nothing moves under a finger, whatever a shift does to the adv
   tab = open_on_phone()
   fixed = css("canvas, .shifts button")
   before = tab.bounding_boxes(fixed)
-  swipe(tab, 17.0, 90.0, 127.0, -50.0)
+  carve_first_order(tab)
   tab.click(css(".tub-bitter"))
   tab.scroll_by(css(".advice"), 0.0, -2000.0)
   tab.set_storage_full(true)

@@ -1,5 +1,5 @@
 // What the page says and shows of a block that's too heavy to float.
-import test_tabs { BrowserTab, TestColor, css, wait }
+import test_tabs { BrowserTab, TestColor, wait }
 import ./block { Material }
 import ./creation { Plan }
 import ./design { Design, Inset }

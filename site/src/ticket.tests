@@ -1,5 +1,7 @@
 import test_tabs { css }
-import ./playing { advice, aim, angles, color, cuts, is_green, is_ice, is_unlit, open_game, open_order }
+import ./playing {
+  advice, aim, angles, color, cuts, is_green, is_ice, is_unlit, open_game, open_order,
+}
 import ./vector { toward }
 
 with test_tabs

@@ -2,7 +2,6 @@
 import json
 import random
 import test_tabs { BrowserTab }
-import ./creation { Plan }
 import ./draft { Draft }
 import ./entry { Entry, read_entry }
 import ./job { Stars }
@@ -11,7 +10,7 @@ import ./playing {
   swipe, warns,
 }
 import ./progress { Progress, read_progress }
-import ./samples { zoe_plan }
+import ./samples { finished_plan, winning }
 import ./slice { Slice }
 
 with test_tabs
@@ -75,7 +74,7 @@ test "whatever another tab saves meanwhile, the card warns until the best stars 
   var rng = random.new(each(1..=6)), best: List<Int> = [0, 0, 0]
   tab = open_game()
   tab.set_frame_rate(1)
-  store_own(tab, 1, Entry { plan: Plan { ..zoe_plan, title: "Mine" } })
+  store_own(tab, 1, Entry { plan: finished_plan("Mine") })
   for _ in 0..3 {
     (served, (x, stars)) = (rng.below(2), [(33.0, 2), (17.0, 3)][rng.below(3) / 2])
     tab.set_storage_full(true)
@@ -106,8 +105,7 @@ test "the card warns of stars that are all that's unsaved, and not of those that
   set_time_limit(120s)
   saved = each(2, 3)
   tab = open_game()
-  carving = Draft { slices: zoe_plan.hints else [], passes: [:fierce] }
-  tab.store(:local, "carving/tea", json.encode(carving))
+  tab.store(:local, "carving/tea", json.encode(winning))
   tab.store(:local, "progress", `{"best":{"tea":?}}`.replace("?", "{saved}"))
   tab.store(:local, "order", `"tea"`)
   tab.reload()
