@@ -1,5 +1,5 @@
 import test_tabs { css }
-import ./playing {
+import ./page/steps {
   carve_first_order, carve_first_order_for_two_stars, carve_twins, color, cuts, drop_at_once,
   is_cherry, is_ice, is_unlit, open_game, open_order, order_title, score, swipe,
 }

@@ -4,7 +4,7 @@ import ./carving { Carving }
 import ./design { Design }
 import ./hull { Hull }
 import ./orders { orders }
-import ./playing {
+import ./page/steps {
   color, cuts, fill_in, is_green, is_unlit, new_order, open_game, open_order, pixel, swipe,
 }
 import ./samples { carved }

@@ -1,5 +1,5 @@
 import test_tabs { css }
-import ./playing {
+import ./page/steps {
   advice, aim, angles, carve_new_order, color, cuts, fill_in, is_cherry, new_order, open_game,
   open_on_phone, slide, swipe, touch,
 }

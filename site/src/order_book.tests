@@ -1,7 +1,7 @@
 // What the book shows while it's open.
 import test_tabs { BrowserTab, becomes_true, css }
 import ./entry { Entry }
-import ./playing {
+import ./page/steps {
   carve_first_order, carve_first_order_for_two_stars, link_to, open_game, open_order, score,
   store_own,
 }

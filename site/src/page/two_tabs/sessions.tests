@@ -1,7 +1,7 @@
 // Drawn sessions in two tabs, compared with a plain model of what's kept.
 import random
 import test_tabs
-import ./playing {
+import ../steps {
   chosen_tub, drop_at_once, open_game, open_order, order_title, score, standing, swipe,
 }
 

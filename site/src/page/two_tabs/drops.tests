@@ -1,14 +1,14 @@
 // A drop in a tab that has fallen behind another on the same order.
 import json
 import test_tabs { BrowserTab, css }
-import ./draft { Draft }
-import ./entry { Entry }
-import ./playing {
+import ../../draft { Draft }
+import ../../entry { Entry }
+import ../../samples { draft_plan, finished_plan, winning }
+import ../steps {
   angles, carve_first_order, carve_new_order, drop_at_once, enter, half_done_twins, open_game,
   open_order, open_twins_and_pass_salty, order_title, own_key, own_orders, passed_tea, score,
   served_twins, standing, store_own, swipe, warns,
 }
-import ./samples { draft_plan, finished_plan, winning }
 
 with test_tabs
 

@@ -1,9 +1,9 @@
 // Steps that the page's tests share.
 import json
 import test_tabs { BrowserTab, TestColor, css, open_blank_tab, open_tab, wait }
-import ./creation { Plan }
-import ./entry { Entry }
-import ./link { write_link }
+import ../creation { Plan }
+import ../entry { Entry }
+import ../link { write_link }
 
 pub fn open_game() -> BrowserTab {
   tab = open_tab("/")

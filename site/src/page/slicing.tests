@@ -1,5 +1,6 @@
+// Taking a slice by a drag, and calling one off.
 import test_tabs { css, wait }
-import ./playing {
+import ./steps {
   advice, aim, color, cuts, is_ice, open_game, open_on_touch_screen, open_order, point, slide,
   swipe, touch,
 }

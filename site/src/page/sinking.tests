@@ -1,12 +1,12 @@
 // What the page says and shows of a block that's too heavy to float.
 import test_tabs { BrowserTab, TestColor, wait }
-import ./block { Material }
-import ./creation { Plan }
-import ./design { Design, Inset }
-import ./entry { Entry }
-import ./playing { advice, color, fill_in, new_order, open_game, open_own, store_own, swipe }
-import ./samples { tea_design }
-import ./slice { Point }
+import ../block { Material }
+import ../creation { Plan }
+import ../design { Design, Inset }
+import ../entry { Entry }
+import ../samples { tea_design }
+import ../slice { Point }
+import ./steps { advice, color, fill_in, new_order, open_game, open_own, store_own, swipe }
 
 with test_tabs
 

@@ -1,13 +1,13 @@
 // Drawn sessions in two tabs, in which no move may harm an order that it isn't about.
 import random
 import test_tabs { BrowserTab, css }
-import ./creation { Plan }
-import ./entry { read_entry }
-import ./playing {
+import ../../creation { Plan }
+import ../../entry { read_entry }
+import ../../samples { finished_plan }
+import ../steps {
   carve_first_order, delete_own, drop_at_once, enter, link_to, new_order, open_game, order_title,
   own_orders,
 }
-import ./samples { finished_plan }
 
 with test_tabs
 

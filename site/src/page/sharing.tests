@@ -1,14 +1,16 @@
+// Sending a finished order's link, and opening a friend's.
 import test_tabs { BrowserTab, css, open_tab }
-import ./design { Design }
-import ./draft { Draft }
-import ./entry { Entry }
-import ./playing {
+import ../creation { Plan }
+import ../design { Design }
+import ../draft { Draft }
+import ../entry { Entry }
+import ../samples { heavy_plan, tea_design, zoe_plan }
+import ../slice { Slice }
+import ./steps {
   advice, carve_first_order, carved_tea, chosen_tub, delete_own, drop_at_once, enter, link_to,
   new_order, open_game, open_order, order_title, own_orders, score, standing, store_own, swipe,
   uncut_tea,
 }
-import ./samples { heavy_plan, tea_design, zoe_plan }
-import ./slice { Slice }
 
 with test_tabs
 

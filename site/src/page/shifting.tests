@@ -1,12 +1,12 @@
 // Picking a slice, and shifting it by a millimeter.
 import test_tabs { BrowserTab, css, open_tab, wait }
-import ./orders { orders }
-import ./playing {
+import ../orders { orders }
+import ../samples { finished_plan }
+import ./steps {
   advice, aim, carve_first_order, carve_twins, carved_tea, carved_twins, color, cuts, drop_at_once,
   is_ice, link_to, marked_stems, new_order, new_order_to_carve, open_game, open_on_phone,
   open_order, pixel, score, standing, swipe, warns,
 }
-import ./samples { finished_plan }
 
 with test_tabs
 

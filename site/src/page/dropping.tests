@@ -1,5 +1,6 @@
+// Watching a drop, and what calls one off.
 import test_tabs { becomes_true, css, wait }
-import ./playing {
+import ./steps {
   advice, carve_first_order, carve_picnic, color, cuts, drop_at_once, is_cherry, is_ice, open_game,
   open_order, score, swipe,
 }

@@ -1,14 +1,14 @@
 // Turning a draft into a finished order.
 import json
 import test_tabs { BrowserTab, css }
-import ./creation { Plan }
-import ./entry { Entry, read_entry }
-import ./playing {
+import ../creation { Plan }
+import ../entry { Entry, read_entry }
+import ../samples { heavy_plan, zoe_plan }
+import ./steps {
   advice, carve_first_order, carve_new_order, cuts, drop_at_once, enter, fill_in, new_order,
   open_game, open_order, open_own, order_title, own_key, own_orders, passed_tea, score, standing,
   store_own, swipe, uncut_tea,
 }
-import ./samples { heavy_plan, zoe_plan }
 
 with test_tabs
 

@@ -1,7 +1,7 @@
-// Several fingers on the canvas at once.
+// Playing by touch, with one finger or several.
 import random
 import test_tabs { BrowserTab }
-import ./playing {
+import ./steps {
   aim, angles, carve_new_order, carved_tea, cuts, half_done_twins, new_order, open_on_phone,
   open_twins_and_pass_salty, slide, standing, swipe, touch,
 }

@@ -1,7 +1,7 @@
-// When the page gives a verdict, and what it saves.
+// Serving an order, and the stars that it earns.
 import test_tabs { becomes_true, css, wait }
-import ./orders { orders }
-import ./playing {
+import ../orders { orders }
+import ./steps {
   advice, carve_first_order, carve_first_order_for_two_stars, carve_picnic, drop_at_once, open_game,
   open_order, order_title, score, swipe,
 }

@@ -1,14 +1,14 @@
-// What becomes of a carving when the player leaves it.
+// What's kept across a change of order and a reload, in one tab.
 import json
 import test_tabs { wait }
-import ./draft { Draft }
-import ./playing {
+import ../draft { Draft }
+import ../samples { twins_slices }
+import ../slice { Slice }
+import ./steps {
   advice, aim, carve_first_order, carved_tea, carved_twins, chosen_tub, drop_at_once,
   half_done_twins, open_game, open_order, open_twins_and_pass_salty, order_title, passed_tea, score,
   served_twins, standing, swipe, uncut_tea, uncut_twins, warns,
 }
-import ./samples { twins_slices }
-import ./slice { Slice }
 
 with test_tabs
 

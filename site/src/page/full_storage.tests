@@ -1,17 +1,17 @@
-// Stars that are earned while the browser can't save them.
+// What becomes of work and stars while the browser can't save them.
 import json
 import random
 import test_tabs { BrowserTab }
-import ./draft { Draft }
-import ./entry { Entry, read_entry }
-import ./job { Stars }
-import ./playing {
+import ../draft { Draft }
+import ../entry { Entry, read_entry }
+import ../job { Stars }
+import ../progress { Progress, read_progress }
+import ../samples { finished_plan, winning }
+import ../slice { Slice }
+import ./steps {
   carve_first_order, drop_at_once, open_game, open_order, own_key, own_orders, score, store_own,
   swipe, warns,
 }
-import ./progress { Progress, read_progress }
-import ./samples { finished_plan, winning }
-import ./slice { Slice }
 
 with test_tabs
 

@@ -1,13 +1,16 @@
-// The player's own orders in the book, across reloads, tabs and damaged saves.
+// The order book, and making and deleting the player's own orders in it.
+import json
 import test_tabs { css }
-import ./creation { Plan }
-import ./design { Design }
-import ./playing {
+import ../creation { Plan }
+import ../design { Design }
+import ../draft { Draft }
+import ../entry { Entry }
+import ../samples { finished_plan, heavy_plan, served_entry, tea_design, winning, zoe_plan }
+import ./steps {
   carve_first_order, carve_new_order, delete_own, drop_at_once, new_order, new_order_to_carve,
   open_game, open_order, open_own, order_title, own_key, own_orders, passed_tea, score, standing,
   store_own, swipe, uncut_tea, warns,
 }
-import ./samples { finished_plan, heavy_plan, served_entry, tea_design, winning, zoe_plan }
 
 with test_tabs
 

@@ -1,5 +1,6 @@
+// Playing with the keys.
 import test_tabs { css }
-import ./playing { advice, aim, color, cuts, is_ice, open_game, point, score }
+import ./steps { advice, aim, color, cuts, is_ice, open_game, point, score }
 
 with test_tabs
 
