@@ -1,8 +1,5 @@
 import test_tabs { css }
-import ./page/steps {
-  carve_first_order, carve_first_order_for_two_stars, carve_twins, color, cuts, drop_at_once,
-  is_cherry, is_ice, is_unlit, open_game, open_order, order_title, score, swipe,
-}
+import ./page/steps { carve_first_order, carve_first_order_for_two_stars, carve_twins, color, cuts, drop_at_once, is_cherry, is_ice, is_unlit, open_game, open_order, order_title, score, swipe }
 
 with test_tabs
 
@@ -75,13 +72,6 @@ test "the order book shows saved stars, and choosing the open order keeps its ca
   expect cuts(tab) == "2 cuts left" and score(tab) == "3 / 30"
   tab.click("Orders")
   expect tab.texts(css(".orders button:has(.earned) b")) == ["The picnic", "The wedding"]
-}
-
-test "the sound stays off after a reload" {
-  tab = open_game()
-  tab.click("Mute")
-  tab.reload()
-  expect tab.is_visible("Unmute")
 }
 
 test "the busiest order fits a small phone or window, with its main button in view" {

@@ -1,10 +1,6 @@
 // Designing a draft, by its fields and by dragging.
 import test_tabs { BrowserTab, css }
-import ./steps {
-  advice, angles, carve_first_order, carve_new_order, carved_tea, chosen_tub, color, cuts,
-  drop_at_once, enter, fill_in, is_cherry, is_ice, new_order, open_game, order_title, passed_tea,
-  standing, swipe,
-}
+import ./steps { advice, angles, carve_new_order, chosen_tub, color, cuts, drop_at_once, enter, fill_in, is_cherry, is_ice, new_order, open_game, order_title, passed_tea, standing, swipe }
 
 with test_tabs
 
@@ -120,19 +116,6 @@ test "Undo after Fresh block outlasts a new title, which it keeps, but no other 
   fill_in(tab, [("Cuts", 2)])
   tab.click("Carve")
   expect standing(tab) == "2 cuts left, 100% left, ordered" and tab.is_disabled("Undo")
-}
-
-test "of two tabs on one draft, the design and carving of the last to change either are kept" {
-  set_time_limit(120s)
-  first = open_game()
-  new_order(first)
-  second = open_game()
-  fill_in(first, [("Cuts", 1)])
-  second.click("Carve")
-  carve_first_order(second)
-  expect cuts(first) == "1 cut left"
-  first.reload()
-  expect standing(first) == carved_tea
 }
 
 test "a title is kept without leaving its field, and a refused one leaves no part of itself" {

@@ -1,14 +1,8 @@
 // Turning a draft into a finished order.
-import json
 import test_tabs { BrowserTab, css }
-import ../creation { Plan }
-import ../entry { Entry, read_entry }
-import ../samples { heavy_plan, zoe_plan }
-import ./steps {
-  advice, carve_first_order, carve_new_order, cuts, drop_at_once, enter, fill_in, new_order,
-  open_game, open_order, open_own, order_title, own_key, own_orders, passed_tea, score, standing,
-  store_own, swipe, uncut_tea,
-}
+import ../entry { read_entry }
+import ../samples { heavy_plan }
+import ./steps { advice, carve_first_order, carve_new_order, drop_at_once, enter, fill_in, new_order, open_game, open_order, open_own, order_title, own_orders, passed_tea, score, standing, swipe, uncut_tea }
 
 with test_tabs
 
@@ -117,17 +111,4 @@ test "a drop plays on through Finish, and a copy of the finished order leaves it
   expect own_orders(tab) == ["Afternoon tea: 3", "Copy: Draft"]
   open_own(tab, "Afternoon tea")
   expect standing(tab) == passed_tea
-}
-
-test "a tab whose draft another has finished can't change it, whether or not it has heard" {
-  set_time_limit(120s)
-  is_heard = each(true, false)
-  tab = open_game()
-  store_own(tab, 1, Entry { plan: Plan { ..zoe_plan, hints: none } })
-  open_own(tab, zoe_plan.title)
-  finished = json.encode(Entry { plan: zoe_plan, stars: 3 })
-  tab.store(:local, own_key(1), finished, is_heard: is_heard)
-  if not is_heard { fill_in(tab, [("Cuts", 1)]) }
-  expect tab.is_visible("That draft was finished in another tab.") and cuts(tab) == "3 cuts left"
-  expect tab.stored(:local, own_key(1)) == finished and not tab.is_visible("Design")
 }

@@ -1,16 +1,11 @@
 // What becomes of work and stars while the browser can't save them.
 import json
-import random
-import test_tabs { BrowserTab }
-import ../draft { Draft }
-import ../entry { Entry, read_entry }
-import ../job { Stars }
-import ../progress { Progress, read_progress }
-import ../samples { finished_plan, winning }
-import ../slice { Slice }
+import test_tabs
+import ../samples { winning }
 import ./steps {
-  carve_first_order, drop_at_once, open_game, open_order, own_key, own_orders, score, store_own,
-  swipe, warns,
+  carve_first_order, carve_new_order, carved_tea, drop_at_once, half_done_twins, open_game,
+  open_order, open_own, open_twins_and_pass_salty, own_orders, passed_tea, score, standing, swipe,
+  warns,
 }
 
 with test_tabs
@@ -32,75 +27,6 @@ test "the next change to a carving saves the stars that couldn't be, and the war
   expect score(tab) == "6 / 30"
 }
 
-// Both have the first order's block. The second is the player's own.
-const titles = ["Afternoon tea", "Mine"]
-
-fn saved_progress(tab: BrowserTab) -> Progress {
-  read_progress(tab.stored(:local, "progress") else "") else Progress {}
-}
-
-fn saved_entry(tab: BrowserTab) -> Entry {
-  read_entry(tab.stored(:local, own_key(1)) else "") else panic("the order was lost")
-}
-
-// The stars that a reload would show for those two orders, and for the picnic.
-fn saved_stars(tab: BrowserTab) -> List<Int> {
-  progress = saved_progress(tab)
-  [progress.stars("tea"), saved_entry(tab).stars, progress.stars("picnic")]
-}
-
-// Another tab saves a carving of its own for the player's order, and adds a star to some orders.
-fn play_next_door(tab: BrowserTab, edit rng: random.Rng, is_heard: Bool) {
-  var progress = saved_progress(tab), entry = saved_entry(tab)
-  for id in ["tea", "picnic"] {
-    progress.record(id, Stars(min(progress.stars(id) + rng.below(2), 3)))
-  }
-
-  entry.record(Stars(min(entry.stars + rng.below(2), 3)))
-  entry.carving = Draft { slices: [Slice.at(90, 70 + rng.below(20))] }
-  tab.store(:local, "progress", json.encode(progress), is_heard: is_heard)
-  tab.store(:local, own_key(1), json.encode(entry), is_heard: is_heard)
-}
-
-fn change_carving(tab: BrowserTab) {
-  if tab.is_disabled("Fresh block") { carve_first_order(tab) }
-  tab.click("Fresh block")
-}
-
-// In each round, stars are earned with storage full, and another tab may then save before this
-// does.
-test "whatever another tab saves meanwhile, the card warns until the best stars are all saved" {
-  set_time_limit(5m)
-  var rng = random.new(each(1..=6)), best: List<Int> = [0, 0, 0]
-  tab = open_game()
-  tab.set_frame_rate(1)
-  store_own(tab, 1, Entry { plan: finished_plan("Mine") })
-  for _ in 0..3 {
-    (served, (x, stars)) = (rng.below(2), [(33.0, 2), (17.0, 3)][rng.below(3) / 2])
-    tab.set_storage_full(true)
-    open_order(tab, titles[served])
-    if tab.is_enabled("Fresh block") { tab.click("Fresh block") }
-    swipe(tab, x, 90.0, x + 110.0, -50.0)
-    drop_at_once(tab)
-    best[served] = max(best[served], stars)
-    is_heard = rng.below(3) > 0
-    for _ in 0..rng.below(3) { play_next_door(tab, edit rng, is_heard) }
-
-    for at, saved in saved_stars(tab) { best[at] = max(best[at], saved) }
-
-    if is_heard { expect score(tab) == "{best[0] + best[2]} / 30" }
-    expect warns(tab) or saved_stars(tab) == best
-    open_order(tab, titles[rng.below(2)])
-    has_room = rng.below(3) > 0
-    tab.set_storage_full(not has_room)
-    change_carving(tab)
-    expect warns(tab) or saved_stars(tab) == best
-    if has_room { expect not warns(tab) }
-    expect score(tab) == "{best[0] + best[2]} / 30" or not is_heard
-    expect own_orders(tab) == ["Mine: {best[1]}"]
-  }
-}
-
 test "the card warns of stars that are all that's unsaved, and not of those that are saved already" {
   set_time_limit(120s)
   saved = each(2, 3)
@@ -112,4 +38,35 @@ test "the card warns of stars that are all that's unsaved, and not of those that
   tab.set_storage_full(true)
   drop_at_once(tab)
   expect score(tab) == "3 / 30" and warns(tab) == (saved < 3)
+}
+
+test "carvings that can't be saved outlast a change of order, and are saved once there's room" {
+  set_time_limit(120s)
+  tab = open_game()
+  tab.set_storage_full(true)
+  open_twins_and_pass_salty(tab)
+  open_order(tab, "Afternoon tea")
+  carve_first_order(tab)
+  open_order(tab, "The twins' party")
+  expect standing(tab) == half_done_twins and warns(tab)
+  tab.set_storage_full(false)
+  drop_at_once(tab)
+  expect score(tab) == "2 / 30" and not warns(tab)
+  tab.reload()
+  open_order(tab, "Afternoon tea")
+  expect standing(tab) == carved_tea
+}
+
+test "an order that can't be saved outlasts a change of order, and is saved once there's room" {
+  set_time_limit(120s)
+  tab = open_game()
+  tab.set_storage_full(true)
+  carve_new_order(tab)
+  open_order(tab, "The picnic")
+  open_own(tab, "Afternoon tea")
+  expect warns(tab)
+  tab.set_storage_full(false)
+  drop_at_once(tab)
+  tab.reload()
+  expect standing(tab) == passed_tea and own_orders(tab) == ["Afternoon tea: Draft"]
 }

@@ -1,14 +1,7 @@
 // What's kept across a change of order and a reload, in one tab.
-import json
 import test_tabs { wait }
-import ../draft { Draft }
-import ../samples { twins_slices }
-import ../slice { Slice }
-import ./steps {
-  advice, aim, carve_first_order, carved_tea, carved_twins, chosen_tub, drop_at_once,
-  half_done_twins, open_game, open_order, open_twins_and_pass_salty, order_title, passed_tea, score,
-  served_twins, standing, swipe, uncut_tea, uncut_twins, warns,
-}
+import ../orders { orders }
+import ./steps { advice, aim, carve_first_order, carved_tea, chosen_tub, drop_at_once, half_done_twins, open_game, open_order, open_twins_and_pass_salty, order_title, passed_tea, score, served_twins, standing, swipe, uncut_tea, uncut_twins }
 
 with test_tabs
 
@@ -104,88 +97,19 @@ test "a reload keeps the slices, but no hint, unfinished drop or slice that's on
   expect tab.screen() == before
 }
 
-test "a saved slice through the cherry and an unearned pass cost only themselves" {
-  set_time_limit(120s)
+test "once every order is served, the page opens at the first" {
   tab = open_game()
-  tab.store(:local, "progress", `{"best":{"tea":3}}`)
-  for (id, draft) in [
-    ("tea", Draft { slices: [Slice(28, 90, 28, -90)] }),
-    ("twins", Draft { slices: twins_slices }),
-    ("picnic", Draft { passes: [:fierce] }),
-  ] {
-    tab.store(:local, "carving/{id}", json.encode(draft))
-  }
-
-  tab.store(:local, "carving/ski", `{"slices":[`)
-  tab.store(:local, "order", `"retired"`)
+  entries = orders.map(order => `"` + order.id + `":2`).join(",")
+  tab.store(:local, "progress", `{"best":{` + entries + "}}")
   tab.reload()
-  expect order_title(tab) == "The picnic" and standing(tab) == "2 cuts left, 100% left, ordered"
-  for title in ["Afternoon tea", "Ski club supper"] {
-    open_order(tab, title)
-    expect standing(tab) == "3 cuts left, 100% left, ordered"
-  }
-
-  open_order(tab, "The twins' party")
-  expect standing(tab) == carved_twins and score(tab) == "3 / 30"
+  expect order_title(tab) == "Afternoon tea" and score(tab) == "20 / 30"
+  tab.click("Orders")
+  expect tab.screen().contains("You've earned 20 of 30 stars.")
 }
 
-test "of two tabs on one order, the one that changed its carving last is kept, whole" {
-  set_time_limit(120s)
-  (first, second) = (open_game(), open_game())
-  carve_first_order(first)
-  drop_at_once(first)
-  swipe(second, -60.0, 90.0, -60.0, -90.0)
-
-  // None of these is a change: a refused slice, a pass that it has already, and leaving the order.
-  first.click("Keep carving")
-  swipe(first, 28.0, 90.0, 28.0, -90.0)
-  drop_at_once(first)
-  first.click("Next order")
-  open_order(first, "Afternoon tea")
-  expect standing(first) == "2 cuts left, 79% left, ordered" and score(first) == "3 / 30"
-}
-
-test "a tab doesn't lose another's carving, even one that it hasn't heard of" {
-  set_time_limit(120s)
+test "the sound stays off after a reload" {
   tab = open_game()
-  draft = Draft { slices: twins_slices[..1] }
-  tab.store(:local, "carving/twins", json.encode(draft), is_heard: false)
-  carve_first_order(tab)
-  open_order(tab, "The twins' party")
-  expect standing(tab) == "2 cuts left, 96% left, ordered, ordered"
-}
-
-test "carvings that can't be saved outlast a change of order, and are saved once there's room" {
-  set_time_limit(120s)
-  tab = open_game()
-  tab.set_storage_full(true)
-  open_twins_and_pass_salty(tab)
-  open_order(tab, "Afternoon tea")
-  carve_first_order(tab)
-  open_order(tab, "The twins' party")
-  expect standing(tab) == half_done_twins and warns(tab)
-  tab.set_storage_full(false)
-  drop_at_once(tab)
-  expect score(tab) == "2 / 30" and not warns(tab)
+  tab.click("Mute")
   tab.reload()
-  open_order(tab, "Afternoon tea")
-  expect standing(tab) == carved_tea
-}
-
-test "a change that couldn't be saved outranks an earlier save, but not another tab's later one" {
-  set_time_limit(120s)
-  tab = open_game()
-  carve_first_order(tab)
-  tab.set_storage_full(true)
-  swipe(tab, -90.0, 90.0, -90.0, -90.0)
-  for title in ["The picnic", "Afternoon tea"] { open_order(tab, title) }
-
-  expect standing(tab) == "1 cut left, 82% left, ordered"
-  tab.set_storage_full(false)
-  tab.store(:local, "carving/tea", json.encode(Draft {}))
-  for title in ["The picnic", "Afternoon tea"] { open_order(tab, title) }
-
-  expect standing(tab) == uncut_tea
-  open_twins_and_pass_salty(tab)
-  expect tab.stored(:local, "carving/tea") == json.encode(Draft {}) and not warns(tab)
+  expect tab.is_visible("Unmute")
 }

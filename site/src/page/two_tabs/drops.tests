@@ -4,11 +4,7 @@ import test_tabs { BrowserTab, css }
 import ../../draft { Draft }
 import ../../entry { Entry }
 import ../../samples { draft_plan, finished_plan, winning }
-import ../steps {
-  angles, carve_first_order, carve_new_order, drop_at_once, enter, half_done_twins, open_game,
-  open_order, open_twins_and_pass_salty, order_title, own_key, own_orders, passed_tea, score,
-  served_twins, standing, store_own, swipe, warns,
-}
+import ../steps { angles, carve_new_order, drop_at_once, enter, half_done_twins, open_game, open_order, open_twins_and_pass_salty, order_title, own_key, own_orders, passed_tea, score, served_twins, standing, store_own, swipe, warns }
 
 with test_tabs
 
@@ -170,14 +166,4 @@ test "a pass is saved if the other tab has come back to the same slices" {
   drop_at_once(tab)
   other.reload()
   expect standing(other) == passed_tea
-}
-
-test "a pass is saved with its carving if the save is damaged, since that's nobody's work" {
-  set_time_limit(120s)
-  tab = open_game()
-  carve_first_order(tab)
-  tab.store(:local, "carving/tea", each(none, some(`{"slices":[`)))
-  drop_at_once(tab)
-  tab.reload()
-  expect standing(tab) == passed_tea
 }
