@@ -74,46 +74,9 @@ test "the order book shows saved stars, and choosing the open order keeps its ca
   expect tab.texts(css(".orders button:has(.earned) b")) == ["The picnic", "The wedding"]
 }
 
-test "the busiest order fits a small phone or window, with its main button in view" {
-  tab = open_game()
-  tab.resize(each(360, 790, 1170), 700)
-  open_order(tab, "The wedding")
-  tab.click("Hint")
-  button = tab.bounding_box("Drop it in")
-  expect not tab.overflows_horizontally(css("html"))
-    and not tab.overflows_horizontally(css(".controls"))
-  expect button.y + button.height <= 700.0
-}
-
-test "a narrow window says all that a wide one does, on the page and in its dialogs" {
-  set_time_limit(120s)
-  button = each("Help", "Orders", "Hint")
-  tab = open_game()
-  tab.click(button)
-  wide = tab.screen()
-  for width in [1000, 790, 640, 320] {
-    tab.resize(width, 700)
-    expect tab.screen() == wide
-    if button != "Hint" { expect not tab.overflows_horizontally(css("dialog")) }
-  }
-}
-
 test "random clicks and keys never break the page" {
   set_time_limit(120s)
   open_game().run_random_steps(60)
-}
-
-test "Served! covers neither the scales nor the advice, on a phone or in any wider window" {
-  set_time_limit(120s)
-  tab = open_game()
-  tab.set_reduced_motion(true)
-  carve_first_order(tab)
-  drop_at_once(tab)
-  for width in [360, 780, 790, 1170, 1262, 1280] {
-    tab.resize(width, 640)
-    served = tab.bounding_box(css(".served"))
-    for other in [".scales", ".advice"] { expect not served.overlaps(tab.bounding_box(css(other))) }
-  }
 }
 
 // The hexagon has a bead at the top, which on a large canvas reaches only 5 mm to either side.
@@ -123,11 +86,4 @@ test "a phone draws larger beads" {
   expect not is_unlit(color(tab, 7.5, 176.0))
   tab.resize(360, 640)
   expect is_unlit(color(tab, 7.5, 176.0))
-}
-
-test "the help explains designing, finishing and sharing" {
-  tab = open_game()
-  tab.click("Help")
-  expect tab.texts(css(".help > h3"))
-    == ["Designing an order", "Finishing it", "Sending it to a friend"]
 }

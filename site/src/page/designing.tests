@@ -1,6 +1,9 @@
 // Designing a draft, by its fields and by dragging.
 import test_tabs { BrowserTab, css }
-import ./steps { advice, angles, carve_new_order, chosen_tub, color, cuts, drop_at_once, enter, fill_in, is_cherry, is_ice, new_order, open_game, order_title, passed_tea, standing, swipe }
+import ./steps {
+  advice, aim, angles, carve_new_order, chosen_tub, color, cuts, drop_at_once, enter, fill_in,
+  is_cherry, is_ice, new_order, open_game, order_title, passed_tea, standing, swipe,
+}
 
 with test_tabs
 
@@ -131,4 +134,36 @@ test "a title is kept without leaving its field, and a refused one leaves no par
   expect objections(tab).size == 1 and tab.value("Title") == "Mine"
   tab.reload()
   expect order_title(tab) == "Mine"
+}
+
+test "the ring follows a drag of the cherry or its stem, which is kept once it's let go" {
+  set_time_limit(120s)
+  tab = open_game()
+  new_order(tab)
+  aim(tab, 37.0, 58.0, 28.0, 100.0)
+  expect angles(tab)[0] != "Stem 24° right" and tab.value("Stem, ° right") == "24"
+  tab.pointer_up()
+  aim(tab, 30.0, 36.0, 2.0, 43.0)
+  expect angles(tab)[..2] == ["Stem straight up", "Cherry 22 mm clear"]
+  expect is_cherry(color(tab, 0.0, 45.0))
+  tab.pointer_up()
+  tab.reload()
+  expect ["Cherry x", "Cherry y", "Stem, ° right"].map(it => tab.value(it)) == ["0", "45", "0"]
+}
+
+test "a tap, a refused drag and one that's called off all leave the carving alone" {
+  set_time_limit(120s)
+  tab = open_game()
+  carve_new_order(tab)
+  tab.click("Design")
+  swipe(tab, 40.0, 58.0, 40.0, 58.0)
+  reason = "The cherry has to be wholly inside the ice, clear of its edge."
+  aim(tab, 28.0, 38.0, 95.0, 0.0)
+  expect advice(tab) == reason and is_cherry(color(tab, 28.0, 38.0))
+  tab.pointer_up()
+  expect advice(tab) == reason
+  aim(tab, 28.0, 38.0, 0.0, 0.0)
+  tab.press("escape")
+  tab.pointer_up()
+  expect cuts(tab) == "2 cuts left" and tab.value("Cherry x") == "28" and advice(tab) != reason
 }

@@ -1,9 +1,9 @@
 // Playing by touch, with one finger or several.
 import random
-import test_tabs { BrowserTab }
+import test_tabs { BrowserTab, css }
 import ./steps {
-  aim, angles, carve_new_order, carved_tea, cuts, half_done_twins, new_order, open_on_phone,
-  open_twins_and_pass_salty, slide, standing, swipe, touch,
+  aim, angles, carve_new_order, carved_tea, cuts, fill_in, half_done_twins, new_order,
+  open_on_phone, open_on_touch_screen, open_twins_and_pass_salty, slide, standing, swipe, touch,
 }
 
 with test_tabs
@@ -120,4 +120,45 @@ test "one finger doesn't disturb the mouse's drag, and a second calls it off" {
 
   tab.pointer_up()
   expect cuts(tab) == if fingers == 1 { "2 cuts left" } else { "3 cuts left" }
+}
+
+test "neither a second finger nor a canceled touch slices" {
+  tab = open_on_touch_screen(1280, 800)
+  touch(tab, 1, -60.0, 90.0)
+  slide(tab, 1, -60.0, -90.0)
+  touch(tab, 2, -170.0, 180.0)
+  tab.finger_up(finger: 2)
+  tab.cancel_touch()
+  touch(tab, 1, -60.0, 90.0)
+  slide(tab, 1, -60.0, -90.0)
+  tab.cancel_touch()
+  expect cuts(tab) == "3 cuts left"
+  touch(tab, 1, -60.0, 90.0)
+  slide(tab, 1, -60.0, -90.0)
+  tab.finger_up()
+  expect cuts(tab) == "2 cuts left"
+}
+
+test "on a phone a finger drags a stone, unless its touch is canceled or a second joins it" {
+  set_time_limit(120s)
+  tab = open_on_phone()
+  new_order(tab)
+  tab.click("Add a stone")
+  fill_in(tab, [("Radius 1", 20)])
+  for (is_joined, is_canceled) in [(true, true), (true, false), (false, true), (false, false)] {
+    touch(tab, 1, 0.0, 0.0)
+    slide(tab, 1, -84.0, -20.0)
+    if is_joined {
+      touch(tab, 2, 28.0, 38.0)
+      slide(tab, 2, 28.0, 10.0)
+      tab.finger_up(finger: 2)
+    }
+
+    if is_canceled { tab.cancel_touch() } else { tab.finger_up() }
+    expect ["Stone 1 x", "Stone 1 y", "Cherry y"].map(it => tab.value(it))
+      == if is_joined or is_canceled { ["0", "0", "38"] } else { ["-84", "-20", "38"] }
+  }
+
+  expect not tab.overflows_horizontally(css("html"))
+    and not tab.overflows_horizontally(css(".ticket"))
 }

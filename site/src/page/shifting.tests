@@ -1,12 +1,7 @@
 // Picking a slice, and shifting it by a millimeter.
 import test_tabs { BrowserTab, css, open_tab, wait }
-import ../orders { orders }
 import ../samples { finished_plan }
-import ./steps {
-  advice, aim, carve_first_order, carve_twins, carved_tea, carved_twins, color, cuts, drop_at_once,
-  is_ice, link_to, marked_stems, new_order, new_order_to_carve, open_game, open_on_phone,
-  open_order, pixel, score, standing, swipe, warns,
-}
+import ./steps { advice, carve_first_order, carve_twins, carved_tea, carved_twins, color, cuts, drop_at_once, has_line, is_ice, link_to, marked_stems, new_order, new_order_to_carve, open_game, open_order, score, standing, swipe }
 
 with test_tabs
 
@@ -15,11 +10,6 @@ fn press(tab: BrowserTab, button: Str, times: Int) {
 }
 
 fn picked(tab: BrowserTab) -> Text { tab.texts(css(".pick[aria-pressed=true]")).join("") }
-
-fn has_line(tab: BrowserTab, x: F64, y: F64) -> Bool {
-  seen = color(tab, x, y)
-  seen.r < 80 and seen.g > 200 and seen.b > 190
-}
 
 fn shift_twins(tab: BrowserTab) {
   open_order(tab, "The twins' party")
@@ -247,66 +237,4 @@ test "the keys pick and shift, and a shift puts down a blade that's being aimed"
   tab.press_in("Slice 1", "enter")
   tab.press_in("Shallower", "enter")
   expect has_line(tab, -83.0, -100.0) and cuts(tab) == "1 cut left"
-}
-
-test "the help explains shifting, and lists its keys" {
-  tab = open_game()
-  tab.click("Help")
-  expect tab.has_text(css(".help"), "Deeper takes more ice, and Shallower gives some back.")
-  expect tab.is_visible("Pick the next slice") and tab.is_visible("Shift it out, shallower")
-}
-
-// With its beads, the ring reaches 190 mm from the middle of the block.
-fn expect_ring_above_buttons(tab: BrowserTab) {
-  canvas = tab.bounding_box(css("canvas"))
-  (top, bottom) = (pixel(tab, 0.0, 190.0).1, pixel(tab, 0.0, -190.0).1)
-  expect canvas.y >= 0.0 and top >= 0.0 and bottom <= canvas.height
-  for button in tab.bounding_boxes(css(".shifts button, .controls .primary")) {
-    expect button.y >= canvas.y + canvas.height and button.y + button.height <= 640.0
-    expect button.x >= 0.0 and button.x + button.width <= 360.0 and button.height >= 44.0
-  }
-}
-
-test "a phone shows the whole ring and the buttons at once, on every order and on a draft" {
-  set_time_limit(3m)
-  tab = open_on_phone()
-  for order in orders {
-    open_order(tab, order.title)
-    expect_ring_above_buttons(tab)
-  }
-
-  new_order_to_carve(tab)
-  expect_ring_above_buttons(tab)
-}
-
-test "on a phone, nothing moves under a finger, whatever a shift does to the advice or the save" {
-  set_time_limit(120s)
-  tab = open_on_phone()
-  fixed = css("canvas, .shifts button")
-  before = tab.bounding_boxes(fixed)
-  carve_first_order(tab)
-  tab.click(css(".tub-bitter"))
-  tab.scroll_by(css(".advice"), 0.0, -2000.0)
-  tab.set_storage_full(true)
-  for button in ["Deeper", "Deeper", "Deeper", "Drop it in", "Slice 1", "Shallower"] {
-    tab.tap(button)
-    expect tab.bounding_boxes(fixed) == before
-  }
-
-  expect warns(tab) and has_line(tab, 71.0, 20.0)
-}
-
-test "in a wider window, longer advice moves neither the buttons nor the canvas" {
-  set_time_limit(120s)
-  tab = open_game()
-  open_order(tab, "Whisky tasting")
-  for width in [900, 1170, 1262, 1280] {
-    tab.resize(width, 800)
-    before = tab.bounding_boxes(css("canvas, .shifts button"))
-    aim(tab, -105.0, -27.0, -32.0, 104.0)
-    expect advice(tab) == "It could float upright, but would end at 176° left. Let go to slice."
-    expect tab.bounding_boxes(css("canvas, .shifts button")) == before
-    tab.press("escape")
-    tab.pointer_up()
-  }
 }

@@ -1,9 +1,6 @@
 // Taking a slice by a drag, and calling one off.
 import test_tabs { css, wait }
-import ./steps {
-  advice, aim, color, cuts, is_ice, open_game, open_on_touch_screen, open_order, point, slide,
-  swipe, touch,
-}
+import ./steps { advice, aim, color, cuts, is_ice, open_game, open_order, point, swipe }
 
 with test_tabs
 
@@ -59,19 +56,36 @@ test "dragging back to the start calls off a slice" {
   expect cuts(tab) == "3 cuts left"
 }
 
-test "neither a second finger nor a canceled touch slices" {
-  tab = open_on_touch_screen(1280, 800)
-  touch(tab, 1, -60.0, 90.0)
-  slide(tab, 1, -60.0, -90.0)
-  touch(tab, 2, -170.0, 180.0)
-  tab.finger_up(finger: 2)
-  tab.cancel_touch()
-  touch(tab, 1, -60.0, 90.0)
-  slide(tab, 1, -60.0, -90.0)
-  tab.cancel_touch()
+test "Escape calls off a drag" {
+  tab = open_game()
+  aim(tab, -60.0, 90.0, -60.0, -90.0)
+  tab.press("escape")
+  tab.pointer_up()
   expect cuts(tab) == "3 cuts left"
-  touch(tab, 1, -60.0, 90.0)
-  slide(tab, 1, -60.0, -90.0)
-  tab.finger_up()
-  expect cuts(tab) == "2 cuts left"
+}
+
+test "Escape calls off a drag that has only just begun" {
+  tab = open_game()
+  aim(tab, -60.0, 90.0, -60.0, 85.0)
+  tab.press("escape")
+  point(tab, -60.0, -90.0)
+  tab.pointer_up()
+  expect cuts(tab) == "3 cuts left" and tab.texts(css(".goals small")) == ["100% left"]
+}
+
+test "after Escape it's as if there had been no drag, however far that went or came back" {
+  set_time_limit(120s)
+  tab = open_game()
+  before = (advice(tab), cuts(tab))
+  for farthest in [180.0, 14.0, 13.0, 0.0] {
+    for last in [farthest, 0.0] {
+      aim(tab, -60.0, 90.0, -60.0, 90.0 - farthest)
+      point(tab, -60.0, 90.0 - last)
+      expect advice(tab) != before.0
+      tab.press("escape")
+      point(tab, -60.0, -90.0)
+      tab.pointer_up()
+      expect (advice(tab), cuts(tab)) == before
+    }
+  }
 }

@@ -44,6 +44,12 @@ pub fn is_green(seen: TestColor) -> Bool { seen.r < 130 and seen.g > 200 and see
 pub fn is_unlit(seen: TestColor) -> Bool { (seen.r, seen.g, seen.b) == (120, 128, 189) }
 pub fn is_cherry(seen: TestColor) -> Bool { seen.r > 170 and seen.g < 90 and seen.b < 110 }
 
+// Whether the picked slice's line is drawn at this point.
+pub fn has_line(tab: BrowserTab, x: F64, y: F64) -> Bool {
+  seen = color(tab, x, y)
+  seen.r < 80 and seen.g > 200 and seen.b > 190
+}
+
 pub fn point(tab: BrowserTab, x: F64, y: F64) {
   (left, top) = pixel(tab, x, y)
   tab.point_at(css("canvas"), left, top)
