@@ -9,6 +9,7 @@ import ./forecast { Forecast }
 import ./hull { Hull }
 import ./job { Job }
 import ./orders { Order, orders }
+import ./showing { Showing, all_showings }
 import ./slice { Disc, Point, Slice }
 import ./survey { Survey }
 import ./tub { Tub }
@@ -56,6 +57,10 @@ pub fn worked(order: Order, slices: [Slice], tubs: [Tub]) -> Job {
 
 pub fn forecast_of(carving: Carving, tub: Tub) -> Forecast {
   Forecast(carving.block.cherry, Survey(Hull(carving, tub)))
+}
+
+pub fn showings_in(carving: Carving, tubs: [Tub]) -> List<(Tub, List<Showing>)> {
+  tubs.map(tub => (tub, all_showings(carving.block.cherry, Survey(Hull(carving, tub)))))
 }
 
 pub const tea_design = Design(orders[0])

@@ -1,8 +1,8 @@
 // Watching a drop, and what calls one off.
 import test_tabs { becomes_true, css, wait }
 import ./steps {
-  advice, carve_first_order, carve_picnic, color, cuts, drop_at_once, is_cherry, is_ice, open_game,
-  open_order, score, swipe,
+  advice, aim, carve_first_order, color, cuts, drop_at_once, is_cherry, is_ice, open_game, score,
+  swipe,
 }
 
 with test_tabs
@@ -59,58 +59,105 @@ test "a pass in a practice tub leads back to the ordered one" {
   expect tab.attribute(css(".tub-fierce"), "aria-pressed") == "true"
 }
 
-// The hints pass through (-50, 97) and (120, 35), and through (0, 113) and (-120, 16).
-test "hints come one at a time, and tracing them roughly earns every star" {
+test "a drop that's watched to its end serves the order, and not before" {
+  set_time_limit(120s)
   tab = open_game()
-  open_order(tab, "Ski club supper")
-  tab.click("Hint")
-  expect advice(tab)
-    == "On a fresh block, the chef would take 2 slices, and has marked 1 in purple."
-  tab.click("Next hint")
-  swipe(tab, -50.0, 102.0, 120.0, 40.0)
-  swipe(tab, 0.0, 119.0, -120.0, 22.0)
-  drop_at_once(tab)
-  expect score(tab) == "3 / 30" and tab.texts(css(".goals small")) == ["91% left"]
-  tab.click("Next order")
-  expect tab.is_visible("Hint")
-}
-
-// Each order's second stroke is 4 mm inside its first, which is the chef's.
-test "a thin slice beside a hint that's been cut is taken as it was drawn" {
-  tab = open_game()
-  tab.click("Hint")
   carve_first_order(tab)
-  swipe(tab, 12.0, 90.0, 122.0, -50.0)
-  expect advice(tab) == "No slice may touch the cherry or its stem."
-  open_order(tab, "The picnic")
+  tab.click("Drop it in")
+  wait(1s)
+  expect score(tab) == "0 / 30" and tab.texts(css("mark")) == ["ordered"]
+  expect becomes_true(8s, () => tab.is_visible("Served!"))
+  expect score(tab) == "3 / 30" and tab.texts(css("mark")) == ["passed"]
+}
+
+// This carving would pass in either tub.
+test "choosing another tub calls off a drop, and neither tub gets its pass" {
+  set_time_limit(120s)
+  (first, second) = each(("Fierce", "Bitter"), ("Bitter", "Fierce"))
+  tab = open_game()
+  carve_first_order(tab)
+  tab.click(css(".tubs b", text: first))
+  tab.click("Drop it in")
+  wait(1s)
+  tab.click(css(".tubs b", text: second))
+  wait(8s)
+  expect tab.is_visible("Drop it in") and tab.texts(css("mark")) == ["ordered"]
+  expect score(tab) == "0 / 30"
+}
+
+test "a drop plays on through a click on Hint and one on its own tub" {
+  set_time_limit(120s)
+  tab = open_game()
+  carve_first_order(tab)
+  tab.click("Drop it in")
+  wait(1s)
   tab.click("Hint")
-  carve_picnic(tab)
-  swipe(tab, -29.0, 126.0, -117.0, -54.0)
-  expect cuts(tab) == "0 cuts left"
+  tab.click(css(".tub-fierce"))
+  expect becomes_true(8s, () => tab.is_visible("Served!"))
+  expect advice(tab).starts_with("Lovely! The stem points 2° right") and score(tab) == "3 / 30"
+
+  // Hints are only drawn on a hanging block, so that button still lifts out one that has landed.
+  tab.click("Hide hints")
+  expect tab.is_visible("Drop it in")
 }
 
-test "a stone sinks a block that's been whittled too far" {
-  tab = open_game()
-  open_order(tab, "Whisky tasting")
-  swipe(tab, -15.0, 100.0, -15.0, -100.0)
-  swipe(tab, -120.0, -30.0, 0.0, -30.0)
-  tab.click(css(".tub-mild"))
-  expect not tab.is_visible("There are none.")
-  swipe(tab, -82.0, 100.0, -82.0, -100.0)
-  drop_at_once(tab)
-  expect advice(tab) == "It sank! There's too little ice to carry the stone."
-  expect tab.is_visible("There are none.") and score(tab) == "0 / 30"
-}
+// The scales change with each frame, so they show if a drop has been moved on or begun again.
+test "only a shift, Undo, Fresh block, another tub and another order call off a drop" {
+  set_time_limit(120s)
+  harmless: List<List<Text>> = [
+    ["Hint", "Hide hints"],
+    [css(".tub-fierce")],
+    ["Slice 1"],
+    ["Mute", "Unmute"],
+    ["Help", "Close"],
+    ["Orders", css(".orders b", text: "Afternoon tea")],
+  ]
 
-test "serving the last order leads to the order book" {
   tab = open_game()
-  open_order(tab, "The wedding")
-  swipe(tab, -79.0, -131.0, 122.0, 92.0)
-  swipe(tab, -162.0, 64.0, 134.0, 111.0)
-  for next in ["To the bitter tub", "To the fierce tub", "See the book"] {
-    drop_at_once(tab)
-    tab.click(next)
+  carve_first_order(tab)
+  tab.click("Drop it in")
+  wait(1s)
+  before = tab.screen()
+
+  // The other ten are the two shifts, Undo, Fresh block, Skip ahead, three tubs, and the disabled
+  // numbers of two slices that haven't been taken. A new button must be tried too.
+  expect tab.count(css("button")) == harmless.size + 10 and tab.count(css(".pick:disabled")) == 2
+  for targets in harmless {
+    for target in targets { tab.click(target) }
+
+    expect tab.screen() == before
   }
 
-  expect tab.texts(css(".orders button:has(.earned) b")) == ["The wedding"]
+  swipe(tab, -60.0, 90.0, -60.0, -90.0)
+  for key in ["left", "right", "up", "down", "escape", "p"] { tab.press(key) }
+
+  expect tab.screen() == before
+
+  // The picnic is for the same tub as Afternoon tea.
+  deliberate: List<List<Text>> = [
+    [css(".tub-bitter"), css(".tub-fierce")],
+    ["Shallower"],
+    ["Deeper"],
+    ["Undo"],
+    ["Fresh block"],
+    ["Orders", css(".orders b", text: "The picnic")],
+  ]
+
+  for targets in deliberate {
+    expect tab.is_visible("Skip ahead")
+    for target in targets { tab.click(target) }
+
+    expect tab.is_visible("Drop it in") and score(tab) == "0 / 30"
+    carve_first_order(tab)
+    tab.click("Drop it in")
+  }
+}
+
+test "a winning slice that's only being aimed isn't what gets dropped" {
+  tab = open_game()
+  aim(tab, 17.0, 90.0, 127.0, -50.0)
+  tab.press("d")
+  tab.pointer_up()
+  tab.press("d")
+  expect tab.is_visible("Lift it out") and cuts(tab) == "3 cuts left" and score(tab) == "0 / 30"
 }

@@ -1,6 +1,6 @@
 // Playing with the keys.
 import test_tabs { css }
-import ./steps { aim, color, cuts, is_ice, open_game, score }
+import ./steps { color, cuts, is_ice, open_game }
 
 with test_tabs
 
@@ -20,15 +20,6 @@ test "the keys aim, slice and undo" {
   expect is_ice(color(tab, -67.0, 0.0)) and not is_ice(color(tab, -73.0, 0.0))
   tab.press("ctrl+z")
   expect cuts(tab) == "3 cuts left"
-}
-
-test "a winning slice that's only being aimed isn't what gets dropped" {
-  tab = open_game()
-  aim(tab, 17.0, 90.0, 127.0, -50.0)
-  tab.press("d")
-  tab.pointer_up()
-  tab.press("d")
-  expect tab.is_visible("Lift it out") and cuts(tab) == "3 cuts left" and score(tab) == "0 / 30"
 }
 
 test "the keys don't play while the help is open" {

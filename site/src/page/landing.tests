@@ -1,10 +1,7 @@
 // What the page says and shows of a drop before it's made.
 import test_tabs { BrowserTab, css, wait }
 import ../vector { toward }
-import ./steps {
-  advice, aim, angles, carve_first_order, carve_picnic, color, drop_at_once, is_unlit, is_white,
-  marked_stems, open_game, open_order, score, swipe,
-}
+import ./steps { advice, aim, angles, carve_first_order, carve_picnic, color, drop_at_once, is_unlit, is_white, marked_stems, open_game, open_order, score, swipe }
 
 with test_tabs
 
@@ -163,4 +160,12 @@ test "a block that would only creep to its angle is marked there" {
   expect marked_stems(tab) == ["Stem 37° left"] and marked_bearings(tab, [29.0, -83.0]) == [29.0]
   drop_at_once(tab)
   expect advice(tab) == "Not yet. The stem points 37° left, and the cherry is 21 mm clear."
+}
+
+test "the advice says why an upright angle isn't enough" {
+  tab = open_game()
+  open_order(tab, "Ski club supper")
+  expect advice(tab) == "The stem can stand upright, but the cherry would be 10 mm too low."
+  open_order(tab, "Acrobats' ball")
+  expect advice(tab) == "It could float upright, but would end at 65° left."
 }

@@ -1,9 +1,7 @@
 // The ring, and the list of stable angles.
 import test_tabs { css }
 import ../vector { toward }
-import ./steps {
-  advice, aim, angles, color, cuts, is_green, is_ice, is_unlit, open_game, open_order,
-}
+import ./steps { advice, aim, angles, color, cuts, is_green, is_ice, is_unlit, open_game, open_order }
 
 with test_tabs
 
@@ -55,12 +53,4 @@ test "the beam is where the stem points, and the ice is tinted below the waterli
   tab = open_game()
   expect color(tab, 66.0, 150.0).r > 100 and color(tab, -66.0, 150.0).r < 60
   expect color(tab, -15.0, 16.0).r - color(tab, -15.0, 10.0).r > 10
-}
-
-test "the advice says why an upright angle isn't enough" {
-  tab = open_game()
-  open_order(tab, "Ski club supper")
-  expect advice(tab) == "The stem can stand upright, but the cherry would be 10 mm too low."
-  open_order(tab, "Acrobats' ball")
-  expect advice(tab) == "It could float upright, but would end at 65° left."
 }

@@ -1,102 +1,13 @@
 // Serving an order, and the stars that it earns.
-import test_tabs { becomes_true, css, wait }
-import ./steps { advice, carve_first_order, drop_at_once, open_game, score, swipe }
+import test_tabs { css }
+import ../entry { Entry }
+import ../samples { finished_plan }
+import ./steps {
+  carve_first_order, carve_first_order_for_two_stars, carve_twins, color, cuts, drop_at_once,
+  is_unlit, open_game, open_order, open_own, score, store_own, swipe,
+}
 
 with test_tabs
-
-test "a drop that's watched to its end serves the order, and not before" {
-  set_time_limit(120s)
-  tab = open_game()
-  carve_first_order(tab)
-  tab.click("Drop it in")
-  wait(1s)
-  expect score(tab) == "0 / 30" and tab.texts(css("mark")) == ["ordered"]
-  expect becomes_true(8s, () => tab.is_visible("Served!"))
-  expect score(tab) == "3 / 30" and tab.texts(css("mark")) == ["passed"]
-}
-
-// This carving would pass in either tub.
-test "choosing another tub calls off a drop, and neither tub gets its pass" {
-  set_time_limit(120s)
-  (first, second) = each(("Fierce", "Bitter"), ("Bitter", "Fierce"))
-  tab = open_game()
-  carve_first_order(tab)
-  tab.click(css(".tubs b", text: first))
-  tab.click("Drop it in")
-  wait(1s)
-  tab.click(css(".tubs b", text: second))
-  wait(8s)
-  expect tab.is_visible("Drop it in") and tab.texts(css("mark")) == ["ordered"]
-  expect score(tab) == "0 / 30"
-}
-
-test "a drop plays on through a click on Hint and one on its own tub" {
-  set_time_limit(120s)
-  tab = open_game()
-  carve_first_order(tab)
-  tab.click("Drop it in")
-  wait(1s)
-  tab.click("Hint")
-  tab.click(css(".tub-fierce"))
-  expect becomes_true(8s, () => tab.is_visible("Served!"))
-  expect advice(tab).starts_with("Lovely! The stem points 2° right") and score(tab) == "3 / 30"
-
-  // Hints are only drawn on a hanging block, so that button still lifts out one that has landed.
-  tab.click("Hide hints")
-  expect tab.is_visible("Drop it in")
-}
-
-// The scales change with each frame, so they show if a drop has been moved on or begun again.
-test "only a shift, Undo, Fresh block, another tub and another order call off a drop" {
-  set_time_limit(120s)
-  harmless: List<List<Text>> = [
-    ["Hint", "Hide hints"],
-    [css(".tub-fierce")],
-    ["Slice 1"],
-    ["Mute", "Unmute"],
-    ["Help", "Close"],
-    ["Orders", css(".orders b", text: "Afternoon tea")],
-  ]
-
-  tab = open_game()
-  carve_first_order(tab)
-  tab.click("Drop it in")
-  wait(1s)
-  before = tab.screen()
-
-  // The other ten are the two shifts, Undo, Fresh block, Skip ahead, three tubs, and the disabled
-  // numbers of two slices that haven't been taken. A new button must be tried too.
-  expect tab.count(css("button")) == harmless.size + 10 and tab.count(css(".pick:disabled")) == 2
-  for targets in harmless {
-    for target in targets { tab.click(target) }
-
-    expect tab.screen() == before
-  }
-
-  swipe(tab, -60.0, 90.0, -60.0, -90.0)
-  for key in ["left", "right", "up", "down", "escape", "p"] { tab.press(key) }
-
-  expect tab.screen() == before
-
-  // The picnic is for the same tub as Afternoon tea.
-  deliberate: List<List<Text>> = [
-    [css(".tub-bitter"), css(".tub-fierce")],
-    ["Shallower"],
-    ["Deeper"],
-    ["Undo"],
-    ["Fresh block"],
-    ["Orders", css(".orders b", text: "The picnic")],
-  ]
-
-  for targets in deliberate {
-    expect tab.is_visible("Skip ahead")
-    for target in targets { tab.click(target) }
-
-    expect tab.is_visible("Drop it in") and score(tab) == "0 / 30"
-    carve_first_order(tab)
-    tab.click("Drop it in")
-  }
-}
 
 test "a fresh block has none of the last one's passes" {
   tab = open_game()
@@ -104,4 +15,86 @@ test "a fresh block has none of the last one's passes" {
   drop_at_once(tab)
   tab.click("Fresh block")
   expect tab.texts(css("mark")) == ["ordered"] and tab.count(css(".goals .earned")) == 0
+}
+
+// The slice takes a triangle of 72.3 × 92 mm from 210 × 140, which leaves 89%.
+test "serving an order earns its stars, which outlast a reload" {
+  tab = open_game()
+  carve_first_order(tab)
+  expect tab.texts(css(".goals small")) == ["89% left"] and score(tab) == "0 / 30"
+  drop_at_once(tab)
+  expect tab.is_visible("Served!") and tab.count(css(".goals .earned")) == 3
+  tab.click("Next order")
+  expect tab.is_visible("The picnic") and cuts(tab) == "2 cuts left"
+  tab.reload()
+  expect tab.is_visible("The picnic") and score(tab) == "3 / 30"
+}
+
+test "a worse carving doesn't lose the stars of a better one" {
+  tab = open_game()
+  carve_first_order(tab)
+  drop_at_once(tab)
+  tab.click("Fresh block")
+  carve_first_order_for_two_stars(tab)
+  drop_at_once(tab)
+  expect tab.count(css(".served .earned")) == 2 and score(tab) == "3 / 30"
+  expect tab.texts(css(".goals li:not(:has(.earned))")) == ["Stem within 3°"]
+}
+
+// The second slice leaves 85.2% or 84.48%, as ../job.tests works out.
+test "the ticket and the score agree on the edge of the star for ice" {
+  tab = open_game()
+  swipe(tab, 15.0, 90.0, 125.0, -50.0)
+  swipe(tab, -90.0, -65.0, 90.0, -65.0)
+  drop_at_once(tab)
+  expect tab.texts(css(".goals li:not(:has(.earned)) .short")) == ["84% left"]
+  expect tab.count(css(".goals .earned")) == 2 and score(tab) == "2 / 30"
+  tab.click("Undo")
+  swipe(tab, -90.0, -66.0, 90.0, -66.0)
+  expect tab.texts(css(".goals small:not(.short)")) == ["85% left"]
+  expect tab.count(css(".goals .earned")) == 0
+  drop_at_once(tab)
+  expect tab.count(css(".goals .earned")) == 3 and score(tab) == "3 / 30"
+}
+
+test "an order for two tubs shows both on the ring, and is served after a pass in each" {
+  tab = open_game()
+  open_order(tab, "The twins' party")
+
+  // Uncut, the hexagon floats level in the fierce tub, so there's a bead at the top.
+  expect is_unlit(color(tab, -1.0, 167.3)) and not is_unlit(color(tab, 20.0, 167.3))
+  carve_twins(tab)
+  drop_at_once(tab)
+  expect tab.texts(css("mark")) == ["passed", "ordered"] and not tab.is_visible("Served!")
+  tab.click("To the fierce tub")
+  drop_at_once(tab)
+  expect tab.texts(css("mark")) == ["passed", "passed"] and tab.is_visible("Served!")
+}
+
+test "serving the last order leads to the order book" {
+  tab = open_game()
+  open_order(tab, "The wedding")
+  swipe(tab, -79.0, -131.0, 122.0, 92.0)
+  swipe(tab, -162.0, 64.0, 134.0, 111.0)
+  for next in ["To the bitter tub", "To the fierce tub", "See the book"] {
+    drop_at_once(tab)
+    tab.click(next)
+  }
+
+  expect tab.texts(css(".orders button:has(.earned) b")) == ["The wedding"]
+}
+
+test "a finished order keeps its best stars out of the score, and serving it leads to the book" {
+  set_time_limit(120s)
+  tab = open_game()
+  store_own(tab, 1, Entry { plan: finished_plan("Mine") })
+  open_own(tab, "Mine")
+  for (x, stars) in [(33.0, 2), (17.0, 3), (33.0, 3)] {
+    swipe(tab, x, 90.0, x + 110.0, -50.0)
+    drop_at_once(tab)
+    tab.click("See the book")
+    expect tab.count(css(".own .earned")) == stars and score(tab) == "0 / 30"
+    tab.click("Close")
+    tab.click("Fresh block")
+  }
 }

@@ -1,12 +1,12 @@
 // What the page says and shows of a block that's too heavy to float.
-import test_tabs { BrowserTab, TestColor, wait }
+import test_tabs { BrowserTab, TestColor, css, wait }
 import ../block { Material }
 import ../creation { Plan }
 import ../design { Design, Inset }
 import ../entry { Entry }
 import ../samples { tea_design }
 import ../slice { Point }
-import ./steps { advice, color, fill_in, new_order, open_game, open_own, store_own, swipe }
+import ./steps { advice, color, drop_at_once, fill_in, new_order, open_game, open_order, open_own, score, store_own, swipe }
 
 with test_tabs
 
@@ -78,4 +78,17 @@ test "a block that sinks fast stays in the middle of the picture all the way dow
     expect is_sunken_ice(sunken(tab, 40.0, 27.0))
     wait(100ms)
   }
+}
+
+test "a stone sinks a block that's been whittled too far" {
+  tab = open_game()
+  open_order(tab, "Whisky tasting")
+  swipe(tab, -15.0, 100.0, -15.0, -100.0)
+  swipe(tab, -120.0, -30.0, 0.0, -30.0)
+  tab.click(css(".tub-mild"))
+  expect not tab.is_visible("There are none.")
+  swipe(tab, -82.0, 100.0, -82.0, -100.0)
+  drop_at_once(tab)
+  expect advice(tab) == "It sank! There's too little ice to carry the stone."
+  expect tab.is_visible("There are none.") and score(tab) == "0 / 30"
 }
