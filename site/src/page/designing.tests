@@ -167,3 +167,33 @@ test "a tap, a refused drag and one that's called off all leave the carving alon
   tab.pointer_up()
   expect cuts(tab) == "2 cuts left" and tab.value("Cherry x") == "28" and advice(tab) != reason
 }
+
+test "the chosen tub stays chosen, unless it was ordered and no longer is" {
+  set_time_limit(120s)
+  tab = open_game()
+  new_order(tab)
+  for target in [css(".tub-bitter"), "Salty", "Fierce"] { tab.click(target) }
+
+  expect chosen_tub(tab) == "Bitter"
+  for target in [css(".tub-salty"), "Mild"] { tab.click(target) }
+
+  expect chosen_tub(tab) == "Salty"
+  tab.click("Salty")
+  expect chosen_tub(tab) == "Mild"
+}
+
+test "a drag and a refusal both outlast a press of Design or of a tub, but not one of Carve" {
+  set_time_limit(120s)
+  (button, x, refusals) = each(("Design", "48", 1), (css(".tub-mild"), "48", 1), ("Carve", "28", 0))
+  tab = open_game()
+  new_order(tab)
+  aim(tab, 28.0, 38.0, 48.0, 38.0)
+  tab.press_in(button, "enter")
+  tab.pointer_up()
+  tab.click("Design")
+  expect tab.value("Cherry x") == x
+  fill_in(tab, [("Cuts", 5)])
+  for target in [button, "Design"] { tab.click(target) }
+
+  expect objections(tab).size == refusals
+}

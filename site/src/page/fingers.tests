@@ -162,3 +162,17 @@ test "on a phone a finger drags a stone, unless its touch is canceled or a secon
   expect not tab.overflows_horizontally(css("html"))
     and not tab.overflows_horizontally(css(".ticket"))
 }
+
+test "a finger neither takes the cherry from the mouse, nor drags a stone meanwhile" {
+  set_time_limit(120s)
+  tab = open_on_touch_screen(1280, 800)
+  new_order(tab)
+  tab.click("Add a stone")
+  aim(tab, 28.0, 38.0, 48.0, 38.0)
+  touch(tab, 1, 0.0, 0.0)
+  slide(tab, 1, -50.0, 0.0)
+  tab.finger_up()
+  tab.pointer_up()
+  expect ["Cherry x", "Cherry y", "Stone 1 x", "Stone 1 y"].map(it => tab.value(it))
+    == ["48", "38", "0", "0"]
+}

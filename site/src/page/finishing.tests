@@ -2,7 +2,11 @@
 import test_tabs { BrowserTab, css }
 import ../entry { read_entry }
 import ../samples { heavy_plan }
-import ./steps { advice, carve_first_order, carve_new_order, drop_at_once, enter, fill_in, new_order, open_game, open_order, open_own, order_title, own_orders, passed_tea, score, standing, swipe, uncut_tea }
+import ./steps {
+  advice, carve_first_order, carve_new_order, drop_at_once, enter, fill_in, new_order,
+  new_order_called, open_game, open_order, open_own, order_title, own_orders, passed_tea, score,
+  standing, swipe, uncut_tea,
+}
 
 with test_tabs
 
@@ -18,8 +22,7 @@ fn ready_draft() -> BrowserTab {
 test "a finished order keeps its very title, its carving and three stars, and can't be changed" {
   set_time_limit(120s)
   tab = open_game()
-  new_order(tab)
-  enter(tab, "Title", "Zoë's <b> & 50% #1")
+  new_order_called(tab, "Zoë's <b> & 50% #1")
   tab.click("Carve it")
   carve_first_order(tab)
   expect tab.is_disabled("Finish")
@@ -53,8 +56,7 @@ test "a block that passes uncut can't be finished, and the page says so until it
 test "a block that sinks uncut is finished only after a drop in both of its tubs" {
   set_time_limit(3m)
   tab = open_game()
-  new_order(tab)
-  enter(tab, "Title", "Heavy going")
+  new_order_called(tab, "Heavy going")
   fill_in(tab, [("Stem, ° right", 0), ("Cherry x", -30), ("Cherry y", 45), ("Ice to keep, %", 60)])
   tab.click("Add a stone")
   fill_in(tab, [("Stone 1 x", 75), ("Stone 1 y", 40), ("Radius 1", 25)])
@@ -105,8 +107,7 @@ test "a drop plays on through Finish, and a copy of the finished order leaves it
   tab = ready_draft()
   for target in ["Keep carving", "Drop it in", "Finish", "Skip ahead"] { tab.click(target) }
 
-  new_order(tab)
-  enter(tab, "Title", "Copy")
+  new_order_called(tab, "Copy")
   fill_in(tab, [("Cuts", 1)])
   expect own_orders(tab) == ["Afternoon tea: 3", "Copy: Draft"]
   open_own(tab, "Afternoon tea")

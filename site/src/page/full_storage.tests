@@ -3,9 +3,9 @@ import json
 import test_tabs
 import ../samples { winning }
 import ./steps {
-  carve_first_order, carve_new_order, carved_tea, drop_at_once, half_done_twins, open_game,
-  open_order, open_own, open_twins_and_pass_salty, own_orders, passed_tea, score, standing, swipe,
-  warns,
+  carve_first_order, carve_new_order, carve_picnic, carved_tea, drop_at_once, half_done_twins,
+  open_game, open_order, open_own, open_twins_and_pass_salty, order_title, own_orders, passed_tea,
+  score, standing, swipe, warns,
 }
 
 with test_tabs
@@ -69,4 +69,20 @@ test "an order that can't be saved outlasts a change of order, and is saved once
   drop_at_once(tab)
   tab.reload()
   expect standing(tab) == passed_tea and own_orders(tab) == ["Afternoon tea: Draft"]
+}
+
+test "the card doesn't warn of the open order or the sound, and a shift saves the order after all" {
+  set_time_limit(120s)
+  tab = open_game()
+  tab.set_storage_full(true)
+  open_order(tab, "The picnic")
+  tab.click("Mute")
+  expect not warns(tab)
+  carve_picnic(tab)
+  expect warns(tab)
+  tab.set_storage_full(false)
+  tab.click("Shallower")
+  expect not warns(tab)
+  tab.reload()
+  expect order_title(tab) == "The picnic" and standing(tab) == "1 cut left, 95% left, ordered"
 }

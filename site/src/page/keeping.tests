@@ -1,7 +1,11 @@
 // What's kept across a change of order and a reload, in one tab.
 import test_tabs { wait }
 import ../orders { orders }
-import ./steps { advice, aim, carve_first_order, carved_tea, chosen_tub, drop_at_once, half_done_twins, open_game, open_order, open_twins_and_pass_salty, order_title, passed_tea, score, served_twins, standing, swipe, uncut_tea, uncut_twins }
+import ./steps {
+  advice, aim, carve_first_order, carved_tea, chosen_tub, drop_at_once, half_done_twins, open_game,
+  open_order, open_twins_and_pass_salty, order_title, own_orders, passed_tea, score, served_twins,
+  standing, swipe, uncut_tea, uncut_twins,
+}
 
 with test_tabs
 
@@ -112,4 +116,35 @@ test "the sound stays off after a reload" {
   tab.click("Mute")
   tab.reload()
   expect tab.is_visible("Unmute")
+}
+
+// These are written out, so that they stay as an earlier version saved them.
+const old_slices = `[{"from":{"x":127,"y":-50},"to":{"x":17,"y":90}}]`
+
+fn old_entry(carving: Str) -> Text {
+  `{"plan":{"title":"Old","design":{"outline":"tea","cherry":{"x":28,"y":38},"stem":24,`
+    + `"insets":[],"tubs":["fierce"],"cuts":3,"percent_to_keep":85},"hints":`
+    + old_slices
+    + `},"carving":`
+    + carving
+    + `,"stars":3}`
+}
+
+test "each kind of save from an earlier version opens, and is written in the same form" {
+  set_time_limit(120s)
+  key = "own/00000000-0000-7000-8000-000000000001"
+  ski = `{"slices":[{"from":{"x":-90,"y":90},"to":{"x":-90,"y":-90}}],"passes":[]}`
+  tab = open_game()
+  tab.store(:local, "progress", `{"best":{"tea":3,"twins":2}}`)
+  tab.store(:local, "muted", "true")
+  tab.store(:local, "carving/ski", ski)
+  tab.store(:local, "order", `"` + key + `"`)
+  tab.store(:local, key, old_entry(`{"slices":` + old_slices + `,"passes":["fierce"]}`))
+  tab.reload()
+  expect order_title(tab) == "Old" and tab.is_visible("Unmute") and standing(tab) == passed_tea
+  expect score(tab) == "5 / 30" and own_orders(tab) == ["Old: 3"]
+  tab.click("Undo")
+  expect tab.stored(:local, key) == old_entry(`{"slices":[],"passes":[]}`)
+  open_order(tab, "Ski club supper")
+  expect standing(tab) == "2 cuts left, 93% left, ordered"
 }

@@ -1,6 +1,8 @@
 // Playing with the keys.
 import test_tabs { css }
-import ./steps { color, cuts, is_ice, open_game }
+import ./steps {
+  color, cuts, half_done_twins, is_ice, open_game, open_twins_and_pass_salty, standing,
+}
 
 with test_tabs
 
@@ -29,4 +31,14 @@ test "the keys don't play while the help is open" {
   expect tab.is_visible("Move the blade in")
   tab.click("Close")
   expect tab.is_visible("Drop it in")
+}
+
+test "D lifts a block out over the same tub, though the main button would go on to the next" {
+  set_time_limit(120s)
+  tab = open_game()
+  open_twins_and_pass_salty(tab)
+  expect tab.is_visible("To the fierce tub")
+  tab.press("d")
+  expect tab.name_of(css("canvas")) == "A block of ice, over the salty tub"
+  expect standing(tab) == half_done_twins and tab.is_visible("Drop it in")
 }

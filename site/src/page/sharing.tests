@@ -7,9 +7,9 @@ import ../entry { Entry }
 import ../samples { heavy_plan, tea_design, zoe_plan }
 import ../slice { Slice }
 import ./steps {
-  advice, carve_first_order, carved_tea, chosen_tub, delete_own, drop_at_once, enter, link_to,
-  new_order, open_game, open_order, order_title, own_orders, score, standing, store_own, swipe,
-  uncut_tea,
+  advice, carve_first_order, carved_tea, chosen_tub, delete_own, drop_at_once, link_to,
+  new_order_called, open_game, open_order, open_own, order_title, own_orders, score, standing,
+  store_own, swipe, uncut_tea,
 }
 
 with test_tabs
@@ -19,8 +19,7 @@ fn notices(tab: BrowserTab) -> Text { tab.texts(css(".toast")).join(" ") }
 test "the link that's copied gives a friend the same order, uncut and with no stars" {
   set_time_limit(120s)
   tab = open_game()
-  new_order(tab)
-  enter(tab, "Title", zoe_plan.title)
+  new_order_called(tab, zoe_plan.title)
   tab.click("Carve")
   carve_first_order(tab)
   drop_at_once(tab)
@@ -95,4 +94,26 @@ test "a full book refuses a new link, but opens the order of one that it has" {
   tab.visit(link_to(zoe_plan))
   expect order_title(tab) == zoe_plan.title and standing(tab) == carved_tea
   expect tab.stored_keys(:local).count(key => key.starts_with("own/")) == 30
+}
+
+// This is written out, so that it stays as an earlier version sent it.
+const old_link = "/#order=eyJ0aXRsZSI6IkFmdGVybm9vbiB0ZWEiLCJkZXNpZ24iOnsib3V0bGluZSI6InRlYSIsIm"
+  + "NoZXJyeSI6eyJ4IjoyOCwieSI6Mzh9LCJzdGVtIjoyNCwiaW5zZXRzIjpbXSwidHVicyI6WyJmaWVy"
+  + "Y2UiXSwiY3V0cyI6MywicGVyY2VudF90b19rZWVwIjo4NX0sImhpbnRzIjpbeyJmcm9tIjp7IngiOj"
+  + "EyNywieSI6LTUwfSwidG8iOnsieCI6MTcsInkiOjkwfX1dfQ"
+
+test "an earlier version's link opens, and choosing its order again disturbs nothing" {
+  set_time_limit(120s)
+  tab = open_tab(old_link)
+  tab.set_frame_rate(10)
+  expect order_title(tab) == "Afternoon tea" and tab.is_visible("Finished order")
+  expect standing(tab) == uncut_tea and own_orders(tab) == ["Afternoon tea: 0"]
+  expect tab.value("Link").ends_with(old_link)
+  carve_first_order(tab)
+  for button in ["Hint", "Fresh block", "Drop it in"] { tab.click(button) }
+
+  open_own(tab, "Afternoon tea")
+  expect tab.is_visible("Skip ahead") and tab.is_visible("Hide hints")
+  tab.click("Undo")
+  expect standing(tab) == carved_tea
 }

@@ -155,6 +155,11 @@ pub fn carve_new_order(tab: BrowserTab) {
   carve_first_order(tab)
 }
 
+pub fn new_order_called(tab: BrowserTab, title: Str) {
+  new_order(tab)
+  enter(tab, "Title", title)
+}
+
 pub fn enter(tab: BrowserTab, field: Str, text: Str) {
   tab.type(field, text)
   tab.press_in(field, "enter")

@@ -4,10 +4,7 @@ import test_tabs { BrowserTab, css }
 import ../../creation { Plan }
 import ../../entry { read_entry }
 import ../../samples { finished_plan }
-import ../steps {
-  carve_first_order, delete_own, drop_at_once, enter, link_to, new_order, open_game, order_title,
-  own_orders,
-}
+import ../steps { carve_first_order, delete_own, drop_at_once, enter, link_to, new_order_called, open_game, order_title, own_orders }
 
 with test_tabs
 
@@ -30,10 +27,7 @@ fn plan_in(text: Str) -> Plan? { read_entry(text)?.plan }
 fn play(move: Move, tab: BrowserTab, step: Int, chosen: Text?) -> Text? {
   (title, is_draft) = (order_title(tab), tab.is_visible("Design"))
   match move {
-    :make => {
-      new_order(tab)
-      enter(tab, "Title", "Made {step}")
-    }
+    :make => new_order_called(tab, "Made {step}")
     :link => tab.visit(link_to(finished_plan("Sent {step % 2}")))
     :open => {
       target = css(".own b", text: try chosen)
