@@ -3,11 +3,11 @@ import json { Json }
 import unicode
 import ./carving { Carving }
 import ./design { Design, Flaw, is_sound }
-import ./draft { Draft }
 import ./forecast { Forecast }
 import ./hull { Hull }
 import ./job { Job, lands_as }
 import ./orders { Order }
+import ./saved_carving { SavedCarving }
 import ./showing { Showing }
 import ./slice { Slice }
 import ./survey { Survey }
@@ -58,7 +58,7 @@ fn is_blank(letter: Char) -> Bool {
 
 // The job that comes of taking the hints, and then a drop in each ordered tub.
 pub fn solved(order: Order) -> Job {
-  Draft { slices: order.solution, passes: order.tubs }.resume(order)
+  SavedCarving { slices: order.solution, passes: order.tubs }.resume(order)
 }
 
 fn passes_uncut(order: Order) -> Bool {

@@ -1,13 +1,13 @@
 // What's saved of each of the player's own orders, and the rules of their part of the book.
 import json { Json }
 import ./creation { Creation, Plan }
-import ./draft { Draft, read_draft }
 import ./job { Stars }
+import ./saved_carving { SavedCarving, read_saved_carving }
 
 pub const book_room = 30
 
 // These are saved as one, so that a carving is never paired with another tab's design.
-pub data Entry { plan: Plan, carving: Draft = Draft {}, stars: Stars = 0 }
+pub data Entry { plan: Plan, carving: SavedCarving = SavedCarving {}, stars: Stars = 0 }
 pub Entry is Json { is_saved = true }
 
 // A bad carving or bad stars cost only themselves.
@@ -15,7 +15,11 @@ pub fn read_entry(text: Str) -> Entry? {
   lenient = json.Options { allow_duplicates: true, keep_deeper_raw: true }
   save = json.parse_with(text, lenient) catch _ { return none }
   plan = save.at("plan").decode<Plan>() catch _ { return none }
-  var entry = Entry { plan, carving: read_draft(save.at("carving").json()) else Draft {} }
+  var entry = Entry {
+    plan,
+    carving: read_saved_carving(save.at("carving").json()) else SavedCarving {},
+  }
+
   stars = save.at("stars").decode<Stars>() catch _ { return entry }
   entry.record(stars)
   entry
@@ -31,7 +35,7 @@ pub fn Entry.record(edit self, earned: Stars) {
 // Whether a tab that has this plan open may still save its work here.
 pub fn Entry.accepts(self, plan: Plan) -> Bool { @plan.hints is none or @plan == plan }
 
-pub fn Entry.update(edit self, plan: Plan, carving: Draft) {
+pub fn Entry.update(edit self, plan: Plan, carving: SavedCarving) {
   require @accepts(plan)
   claim @plan == plan and @carving == carving
 

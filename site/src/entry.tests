@@ -2,7 +2,7 @@ import ./design { Design }
 import ./samples { heavy_plan, zoe_plan }
 import ./slice { Slice }
 
-const carving = Draft { slices: [Slice(127, -50, 17, 90)], passes: [:fierce] }
+const carving = SavedCarving { slices: [Slice(127, -50, 17, 90)], passes: [:fierce] }
 const served = Entry { plan: zoe_plan, carving, stars: 2 }
 const unfinished = Plan { ..zoe_plan, hints: none }
 
@@ -14,7 +14,7 @@ test "a bad carving and bad stars cost only themselves, and a bad plan costs the
   text = json.encode(served)
   expect read_entry(text.replace(`"stars":2`, `"stars":` + bad)) == Entry { ..served, stars: 0 }
   expect read_entry(text.replace(json.encode(carving), bad))
-    == Entry { ..served, carving: Draft {} }
+    == Entry { ..served, carving: SavedCarving {} }
   expect read_entry(text.replace(json.encode(zoe_plan), bad)) is none
   expect read_entry(bad) is none
 }
@@ -26,7 +26,7 @@ test "a draft takes any tab's work, and a finished order only its own" {
   expect entry == Entry { plan: unfinished, carving, stars: 0 }
   entry.update(zoe_plan, carving)
   expect entry.stars == 3 and not entry.accepts(unfinished) and not entry.accepts(heavy_plan)
-  entry.update(zoe_plan, Draft {})
+  entry.update(zoe_plan, SavedCarving {})
   entry.record(1)
   expect entry == Entry { plan: zoe_plan, stars: 3 }
 }

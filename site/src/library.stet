@@ -2,9 +2,9 @@
 import json
 import uuid
 import ./creation { Creation }
-import ./draft { Draft }
 import ./entry { Entry, Listing, book_room, read_entry }
 import ./job { Job }
+import ./saved_carving { SavedCarving }
 import ./shelf
 
 pub const prefix = "own/"
@@ -65,7 +65,7 @@ pub fn is_behind(creation: Creation, job: Job) -> Bool {
 pub fn put(creation: Creation, job: Job) -> Bool {
   if is_outdated(creation) { return false }
   var entry = entry_at(creation.order.id) else Entry { plan: creation.plan }
-  entry.update(creation.plan, Draft(job))
+  entry.update(creation.plan, SavedCarving(job))
   save(creation.order.id, entry)
   true
 }

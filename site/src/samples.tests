@@ -3,12 +3,12 @@ import ./block { Block, Cherry, Trinket, rectangle }
 import ./carving { Carving }
 import ./creation { Plan }
 import ./design { Design, Inset }
-import ./draft { Draft }
 import ./entry { Entry }
 import ./forecast { Forecast }
 import ./hull { Hull }
 import ./job { Job }
 import ./orders { Order, orders }
+import ./saved_carving { SavedCarving }
 import ./showing { Showing, all_showings }
 import ./slice { Disc, Point, Slice }
 import ./survey { Survey }
@@ -94,7 +94,7 @@ pub fn finished_plan(title: Str) -> Plan { Plan { ..zoe_plan, title } }
 pub fn draft_plan(title: Str) -> Plan { Plan { ..zoe_plan, title, hints: none } }
 
 // The save of the first order's block, after the slice and the drop that earn its three stars.
-pub const winning = Draft { slices: zoe_plan.hints else [], passes: [:fierce] }
+pub const winning = SavedCarving { slices: zoe_plan.hints else [], passes: [:fierce] }
 
 pub fn served_entry(title: Str) -> Entry {
   Entry { plan: finished_plan(title), carving: winning, stars: 3 }

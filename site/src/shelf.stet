@@ -2,10 +2,10 @@
 // has its own key, because two tabs that write one key at the same moment can lose a change.
 import json
 import storage
-import ./draft { Draft, read_draft }
 import ./job { Job }
 import ./orders { Order }
 import ./progress { Progress, read_progress }
+import ./saved_carving { SavedCarving, read_saved_carving }
 import ./waiting { Write }
 
 const score_key = "progress"
@@ -21,13 +21,13 @@ live other_tabs = storage.watch(score_key, on.outside_change: retry_stars())
 
 fn key_of(order: Order) -> Text { "carving/{order.id}" }
 
-fn draft_of(order: Order) -> Draft? { read_draft(try newest(key_of(order))) }
+fn carving_of(order: Order) -> SavedCarving? { read_saved_carving(try newest(key_of(order))) }
 
-pub fn fetch(order: Order) -> Job { draft_of(order)?.resume(order) else Job(order) }
+pub fn fetch(order: Order) -> Job { carving_of(order)?.resume(order) else Job(order) }
 
 // Whether another tab has saved different slices for the job's order.
 pub fn is_behind(job: Job) -> Bool {
-  draft_of(job.order) is some(draft) and not draft.has_slices_of(job)
+  carving_of(job.order) is some(saved) and not saved.has_slices_of(job)
 }
 
 pub fn newest(key: Str) -> Text? {
@@ -41,7 +41,7 @@ pub fn keys(prefix: Str) -> List<Text> {
   (Storage.keys(:local) + waiting).filter(key => key.starts_with(prefix)).sorted()
 }
 
-pub fn put(job: Job) { write(key_of(job.order), json.encode(Draft(job))) }
+pub fn put(job: Job) { write(key_of(job.order), json.encode(SavedCarving(job))) }
 
 pub fn write(own_key: Str, take text: Text?) {
   @unsaved[own_key] = Write { text, replaces: Storage.get(:local, own_key) }

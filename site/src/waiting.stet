@@ -1,7 +1,7 @@
 // A save that the browser has refused, and what's left of it once another tab has saved first.
 import json
-import ./draft { Draft, read_draft }
 import ./entry { Entry, read_entry }
+import ./saved_carving { SavedCarving, read_saved_carving }
 
 // `text` is none for a deletion, and `replaces` is what its key held when the change was made.
 pub data Write { text: Text?, replaces: Text? }
@@ -16,18 +16,19 @@ pub fn Write.applied_to(self, stored: Text?) -> Text? {
     return json.encode(merge_entries(base, ours, theirs))
   }
 
-  (some(ours), some(theirs)) = (read_draft(waiting), read_draft(later)) else return later
-  json.encode(merge_drafts(read_draft(earlier) else Draft {}, ours, theirs))
+  (some(ours), some(theirs)) =
+    (read_saved_carving(waiting), read_saved_carving(later)) else return later
+  json.encode(merge_carvings(read_saved_carving(earlier) else SavedCarving {}, ours, theirs))
 }
 
 // Only a drop leaves the same slices with a pass, since any change to them wipes out the passes.
-fn is_only_dropped(before: Draft, after: Draft) -> Bool {
+fn is_only_dropped(before: SavedCarving, after: SavedCarving) -> Bool {
   after.slices == before.slices and not after.passes.is_empty()
 }
 
 // Both tabs started from `base`. The other tab's save came later, and stands unless it's a mere
 // drop that would cost this one its slices.
-fn merge_drafts(base: Draft, ours: Draft, theirs: Draft) -> Draft {
+fn merge_carvings(base: SavedCarving, ours: SavedCarving, theirs: SavedCarving) -> SavedCarving {
   claim result == ours or result == theirs
   claim if theirs.slices != base.slices { result == theirs }
   claim if theirs.slices == base.slices and theirs.passes.size > 0 { result.slices == ours.slices }

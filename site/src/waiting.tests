@@ -2,10 +2,10 @@ import ./creation { Plan }
 import ./samples { zoe_plan }
 import ./slice { Slice }
 
-const uncut = Draft {}
-const dropped = Draft { passes: [:fierce] }
-const carved = Draft { slices: [Slice(127, -50, 17, 90)] }
-const trimmed = Draft { slices: [Slice(-90, 90, -90, -90)] }
+const uncut = SavedCarving {}
+const dropped = SavedCarving { passes: [:fierce] }
+const carved = SavedCarving { slices: [Slice(127, -50, 17, 90)] }
+const trimmed = SavedCarving { slices: [Slice(-90, 90, -90, -90)] }
 
 fn after<T: json.Json>(base: T?, ours: T?, theirs: T?) -> Text? {
   write = Write { text: ours.map(it => json.encode(it)), replaces: base.map(it => json.encode(it)) }
@@ -17,12 +17,12 @@ test "a waiting carving gives way to another tab's later change, but not to its 
   expect after(base, carved, base) == json.encode(carved)
   expect after(base, carved, dropped) == json.encode(carved)
   expect after(base, carved, trimmed) == json.encode(trimmed)
-  expect after<Draft>(trimmed, carved, uncut) == json.encode(uncut)
+  expect after<SavedCarving>(trimmed, carved, uncut) == json.encode(uncut)
 }
 
 test "a waiting pass gives way to any later save" {
-  theirs = each(carved, Draft { passes: [:salty] })
-  expect after<Draft>(uncut, dropped, theirs) == json.encode(theirs)
+  theirs = each(carved, SavedCarving { passes: [:salty] })
+  expect after<SavedCarving>(uncut, dropped, theirs) == json.encode(theirs)
 }
 
 test "a waiting carving takes in another tab's stars, and a deletion stands" {
@@ -42,6 +42,11 @@ test "waiting stars outlast another tab's carving, and don't cost it a pass" {
 test "a waiting title doesn't undo another tab's Finish" {
   draft = Entry { plan: Plan { ..zoe_plan, hints: none }, carving: carved }
   renamed = Entry { ..draft, plan: Plan { ..draft.plan, title: "Other" } }
-  finished = Entry { plan: zoe_plan, carving: Draft { ..carved, passes: [:fierce] }, stars: 3 }
+  finished = Entry {
+    plan: zoe_plan,
+    carving: SavedCarving { ..carved, passes: [:fierce] },
+    stars: 3,
+  }
+
   expect after<Entry>(draft, renamed, finished) == json.encode(finished)
 }

@@ -3,9 +3,9 @@ import json
 import test_tabs
 import ../creation { Plan }
 import ../design { Design }
-import ../draft { Draft }
 import ../entry { Entry }
 import ../samples { heavy_plan, served_entry, tea_design, twins_slices, winning, zoe_plan }
+import ../saved_carving { SavedCarving }
 import ../slice { Slice }
 import ./steps {
   carve_first_order, carve_picnic, carved_twins, drop_at_once, open_game, open_order, open_own,
@@ -59,12 +59,12 @@ test "a saved slice through the cherry and an unearned pass cost only themselves
   set_time_limit(120s)
   tab = open_game()
   tab.store(:local, "progress", `{"best":{"tea":3}}`)
-  for (id, draft) in [
-    ("tea", Draft { slices: [Slice(28, 90, 28, -90)] }),
-    ("twins", Draft { slices: twins_slices }),
-    ("picnic", Draft { passes: [:fierce] }),
+  for (id, saved) in [
+    ("tea", SavedCarving { slices: [Slice(28, 90, 28, -90)] }),
+    ("twins", SavedCarving { slices: twins_slices }),
+    ("picnic", SavedCarving { passes: [:fierce] }),
   ] {
-    tab.store(:local, "carving/{id}", json.encode(draft))
+    tab.store(:local, "carving/{id}", json.encode(saved))
   }
 
   tab.store(:local, "carving/ski", `{"slices":[`)
@@ -89,7 +89,7 @@ test "a saved order is held to the rules of a link or a draft, and its carving t
   store_own(tab, 2, Entry { plan: Plan { title: "Crowded", design: crowded } })
   store_own(tab, 3, Entry {
     ..served_entry("Overcut"),
-    carving: Draft { slices: winning.slices + winning.slices },
+    carving: SavedCarving { slices: winning.slices + winning.slices },
   })
 
   tab.store(:local, "order", json.encode(own_key(1)))

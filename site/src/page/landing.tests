@@ -1,7 +1,10 @@
 // What the page says and shows of a drop before it's made.
 import test_tabs { BrowserTab, css, wait }
 import ../vector { toward }
-import ./steps { advice, aim, angles, carve_first_order, carve_picnic, color, drop_at_once, is_unlit, is_white, marked_stems, open_game, open_order, score, swipe }
+import ./steps {
+  advice, aim, angles, carve_first_order, carve_picnic, color, drop_at_once, is_unlit, is_white,
+  marked_stems, open_game, open_order, score, swipe,
+}
 
 with test_tabs
 

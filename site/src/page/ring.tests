@@ -1,7 +1,9 @@
 // The ring, and the list of stable angles.
 import test_tabs { css }
 import ../vector { toward }
-import ./steps { advice, aim, angles, color, cuts, is_green, is_ice, is_unlit, open_game, open_order }
+import ./steps {
+  advice, aim, angles, color, cuts, is_green, is_ice, is_unlit, open_game, open_order,
+}
 
 with test_tabs
 

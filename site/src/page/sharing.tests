@@ -2,9 +2,9 @@
 import test_tabs { BrowserTab, css, open_tab }
 import ../creation { Plan }
 import ../design { Design }
-import ../draft { Draft }
 import ../entry { Entry }
 import ../samples { heavy_plan, tea_design, zoe_plan }
+import ../saved_carving { SavedCarving }
 import ../slice { Slice }
 import ./steps {
   advice, carve_first_order, carved_tea, chosen_tub, delete_own, drop_at_once, link_to,
@@ -88,7 +88,11 @@ test "a full book refuses a new link, but opens the order of one that it has" {
     store_own(tab, number, Entry { plan: Plan { ..heavy_plan, hints: none } })
   }
 
-  store_own(tab, 30, Entry { plan: zoe_plan, carving: Draft { slices: [Slice(17, 90, 127, -50)] } })
+  store_own(tab, 30, Entry {
+    plan: zoe_plan,
+    carving: SavedCarving { slices: [Slice(17, 90, 127, -50)] },
+  })
+
   tab.visit(link_to(heavy_plan))
   expect notices(tab).contains("room for only 30") and order_title(tab) == "Afternoon tea"
   tab.visit(link_to(zoe_plan))

@@ -1,7 +1,11 @@
 // Picking a slice, and shifting it by a millimeter.
 import test_tabs { BrowserTab, css, open_tab, wait }
 import ../samples { finished_plan }
-import ./steps { advice, carve_first_order, carve_twins, carved_tea, carved_twins, color, cuts, drop_at_once, has_line, is_ice, link_to, marked_stems, new_order, new_order_to_carve, open_game, open_order, score, standing, swipe }
+import ./steps {
+  advice, carve_first_order, carve_twins, carved_tea, carved_twins, color, cuts, drop_at_once,
+  has_line, is_ice, link_to, marked_stems, new_order, new_order_to_carve, open_game, open_order,
+  score, standing, swipe,
+}
 
 with test_tabs
 

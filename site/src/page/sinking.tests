@@ -6,7 +6,10 @@ import ../design { Design, Inset }
 import ../entry { Entry }
 import ../samples { tea_design }
 import ../slice { Point }
-import ./steps { advice, color, drop_at_once, fill_in, new_order, open_game, open_order, open_own, score, store_own, swipe }
+import ./steps {
+  advice, color, drop_at_once, fill_in, new_order, open_game, open_order, open_own, score,
+  store_own, swipe,
+}
 
 with test_tabs
 

@@ -1,8 +1,8 @@
 // Which tab's carving is kept, when two have changed it.
 import json
 import test_tabs
-import ../../draft { Draft }
 import ../../samples { twins_slices }
+import ../../saved_carving { SavedCarving }
 import ../steps {
   carve_first_order, carved_tea, cuts, drop_at_once, fill_in, new_order, open_game, open_order,
   open_twins_and_pass_salty, score, standing, swipe, uncut_tea, warns,
@@ -42,8 +42,8 @@ test "of two tabs on one draft, the design and carving of the last to change eit
 test "a tab doesn't lose another's carving, even one that it hasn't heard of" {
   set_time_limit(120s)
   tab = open_game()
-  draft = Draft { slices: twins_slices[..1] }
-  tab.store(:local, "carving/twins", json.encode(draft), is_heard: false)
+  saved = SavedCarving { slices: twins_slices[..1] }
+  tab.store(:local, "carving/twins", json.encode(saved), is_heard: false)
   carve_first_order(tab)
   open_order(tab, "The twins' party")
   expect standing(tab) == "2 cuts left, 96% left, ordered, ordered"
@@ -59,10 +59,10 @@ test "a change that couldn't be saved outranks an earlier save, but not another 
 
   expect standing(tab) == "1 cut left, 82% left, ordered"
   tab.set_storage_full(false)
-  tab.store(:local, "carving/tea", json.encode(Draft {}))
+  tab.store(:local, "carving/tea", json.encode(SavedCarving {}))
   for title in ["The picnic", "Afternoon tea"] { open_order(tab, title) }
 
   expect standing(tab) == uncut_tea
   open_twins_and_pass_salty(tab)
-  expect tab.stored(:local, "carving/tea") == json.encode(Draft {}) and not warns(tab)
+  expect tab.stored(:local, "carving/tea") == json.encode(SavedCarving {}) and not warns(tab)
 }

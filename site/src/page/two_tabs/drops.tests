@@ -1,10 +1,14 @@
 // A drop in a tab that has fallen behind another on the same order.
 import json
 import test_tabs { BrowserTab, css }
-import ../../draft { Draft }
 import ../../entry { Entry }
 import ../../samples { draft_plan, finished_plan, winning }
-import ../steps { angles, carve_new_order, drop_at_once, enter, half_done_twins, open_game, open_order, open_twins_and_pass_salty, order_title, own_key, own_orders, passed_tea, score, served_twins, standing, store_own, swipe, warns }
+import ../../saved_carving { SavedCarving }
+import ../steps {
+  angles, carve_new_order, drop_at_once, enter, half_done_twins, open_game, open_order,
+  open_twins_and_pass_salty, order_title, own_key, own_orders, passed_tea, score, served_twins,
+  standing, store_own, swipe, warns,
+}
 
 with test_tabs
 
@@ -65,7 +69,7 @@ type Fullness = not_at_all | until_the_drop | past_the_drop
 // Both tabs get the first order's block, with the slice that serves it and no pass.
 fn open_twice(kind: Kind) -> (BrowserTab, BrowserTab) {
   first = open_game()
-  carving = Draft { slices: winning.slices }
+  carving = SavedCarving { slices: winning.slices }
   if kind == :caterers {
     first.store(:local, "carving/tea", json.encode(carving))
   } else {

@@ -4,7 +4,10 @@ import test_tabs { BrowserTab, css }
 import ../../creation { Plan }
 import ../../entry { read_entry }
 import ../../samples { finished_plan }
-import ../steps { carve_first_order, delete_own, drop_at_once, enter, link_to, new_order_called, open_game, order_title, own_orders }
+import ../steps {
+  carve_first_order, delete_own, drop_at_once, enter, link_to, new_order_called, open_game,
+  order_title, own_orders,
+}
 
 with test_tabs
 

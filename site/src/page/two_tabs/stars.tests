@@ -2,11 +2,11 @@
 import json
 import random
 import test_tabs { BrowserTab, css }
-import ../../draft { Draft }
 import ../../entry { Entry, read_entry }
 import ../../job { Stars }
 import ../../progress { Progress, read_progress }
 import ../../samples { finished_plan, served_entry }
+import ../../saved_carving { SavedCarving }
 import ../../slice { Slice }
 import ../steps {
   carve_first_order, carve_first_order_for_two_stars, carve_picnic, drop_at_once, open_game,
@@ -69,7 +69,7 @@ fn play_next_door(tab: BrowserTab, edit rng: random.Rng, is_heard: Bool) {
   }
 
   entry.record(Stars(min(entry.stars + rng.below(2), 3)))
-  entry.carving = Draft { slices: [Slice.at(90, 70 + rng.below(20))] }
+  entry.carving = SavedCarving { slices: [Slice.at(90, 70 + rng.below(20))] }
   tab.store(:local, "progress", json.encode(progress), is_heard: is_heard)
   tab.store(:local, own_key(1), json.encode(entry), is_heard: is_heard)
 }

@@ -9,13 +9,15 @@ fn twins_save(more_slices: Str, passes: Str) -> Text {
   `{"slices":[` + twins_slices + more_slices + `],"passes":` + passes + "}"
 }
 
-fn reopened(job: Job) -> Job? { read_draft(json.encode(Draft(job)))?.resume(job.order) }
+fn reopened(job: Job) -> Job? {
+  read_saved_carving(json.encode(SavedCarving(job)))?.resume(job.order)
+}
 
 test "a save is read as it was written" {
   text = twins_save("", `["salty"]`)
-  job = read_draft(text)?.resume(orders[6]) else panic("it can't be read")
+  job = read_saved_carving(text)?.resume(orders[6]) else panic("it can't be read")
   expect job.carving.cuts_left == 1 and job.carving.percent_kept() == 91
-  expect job.next_tub() == :fierce and json.encode(Draft(job)) == text
+  expect job.next_tub() == :fierce and json.encode(SavedCarving(job)) == text
 }
 
 test "each order's solution comes back with its passes, in practice tubs too" {
@@ -59,31 +61,31 @@ test "a carving that the rules wouldn't have allowed gives way to a fresh block"
     [Slice(80, -90, 80, 90), Slice(70, -90, 70, 90), Slice(60, -90, 60, 90)],
   ]
 
-  expect Draft { slices: [fair] }.resume(orders[5]).carving.slices == [fair]
+  expect SavedCarving { slices: [fair] }.resume(orders[5]).carving.slices == [fair]
   for ending in endings {
-    expect Draft { slices: [fair] + ending }.resume(orders[5]) == Job(orders[5])
+    expect SavedCarving { slices: [fair] + ending }.resume(orders[5]) == Job(orders[5])
   }
 }
 
 test "that fresh block has no pass, even where it would earn one" {
-  expect Draft { passes: [:fierce] }.resume(orders[2]).has_passed(:fierce)
-  expect Draft { slices: [Slice(0, -90, 0, 90)], passes: [:fierce] }.resume(orders[2])
+  expect SavedCarving { passes: [:fierce] }.resume(orders[2]).has_passed(:fierce)
+  expect SavedCarving { slices: [Slice(0, -90, 0, 90)], passes: [:fierce] }.resume(orders[2])
     == Job(orders[2])
 }
 
 test "a pass that the carving wouldn't earn costs only itself" {
-  draft = Draft { slices: orders[4].solution, passes: [:mild, :bitter] }
-  expect Draft(draft.resume(orders[4])) == Draft { ..draft, passes: [:bitter] }
+  saved = SavedCarving { slices: orders[4].solution, passes: [:mild, :bitter] }
+  expect SavedCarving(saved.resume(orders[4])) == SavedCarving { ..saved, passes: [:bitter] }
 }
 
 test "so does one that can't be read" (junk: json.Sample) {
   bad = junk.tree().json()
-  draft = read_draft(twins_save("", `[` + bad + `,"salty"]`)) else panic("it can't be read")
-  expect draft.slices.size == 2 and draft.passes.has(:salty)
-  expect read_draft(twins_save("", bad))?.slices == draft.slices
+  saved = read_saved_carving(twins_save("", `[` + bad + `,"salty"]`)) else panic("it can't be read")
+  expect saved.slices.size == 2 and saved.passes.has(:salty)
+  expect read_saved_carving(twins_save("", bad))?.slices == saved.slices
 }
 
-expect read_draft(twins_save("", `["mild","lava",7,"mild"]`))?.passes == some([Tub.mild])
+expect read_saved_carving(twins_save("", `["mild","lava",7,"mild"]`))?.passes == some([Tub.mild])
 
 test "a carving with a slice that can't be read isn't kept in part" {
   bad = each(
@@ -92,5 +94,5 @@ test "a carving with a slice that can't be read isn't kept in part" {
     `{"from":{"x":2001,"y":0},"to":{"x":0,"y":99}}`,
     `{"fr`,
   )
-  expect read_draft(twins_save("," + bad, "[]")) is none
+  expect read_saved_carving(twins_save("," + bad, "[]")) is none
 }

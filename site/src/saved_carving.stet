@@ -6,17 +6,17 @@ import ./orders { Order }
 import ./slice { Slice }
 import ./tub { Tub }
 
-// A save may hold anything. So a draft has only the player's moves, which are made again under the
+// A save may hold anything. So this has only the player's moves, which are made again under the
 // usual rules.
-pub data Draft { slices: List<Slice> = [], passes: List<Tub> = [] }
-pub Draft is Json { is_saved = true }
+pub data SavedCarving { slices: List<Slice> = [], passes: List<Tub> = [] }
+pub SavedCarving is Json { is_saved = true }
 
-pub fn Draft.new(job: Job) -> Draft {
-  Draft { slices: job.carving.slices, passes: job.passes.map(pass => pass.tub) }
+pub fn SavedCarving.new(job: Job) -> SavedCarving {
+  SavedCarving { slices: job.carving.slices, passes: job.passes.map(pass => pass.tub) }
 }
 
 // This gives a fresh block if any of the slices is refused.
-pub fn Draft.resume(self, order: Order) -> Job {
+pub fn SavedCarving.resume(self, order: Order) -> Job {
   // Whatever a save holds, it gives no extra cut, no slice that touches the cherry and no free
   // pass.
   claim identical(result.order, order)
@@ -33,17 +33,17 @@ pub fn Draft.resume(self, order: Order) -> Job {
 
   // Any job comes back just as it was left.
   claim every left: Job {
-    if is_draft_of(self, order, left) { identical(result, left) }
+    if is_save_of(self, order, left) { identical(result, left) }
   }
 
   var job = Job(order)
   for at, slice in @slices {
     invariant every left: Job {
-      if is_draft_of(self, order, left) { job.carving.slices == @slices[..at] }
+      if is_save_of(self, order, left) { job.carving.slices == @slices[..at] }
     }
 
     prove every left: Job {
-      if is_draft_of(self, order, left) { job.carving.refusal(slice) is none }
+      if is_save_of(self, order, left) { job.carving.refusal(slice) is none }
     } by {
       is_accepted_again(left.carving, job.carving, at)
     }
@@ -53,7 +53,7 @@ pub fn Draft.resume(self, order: Order) -> Job {
 
   for at, tub in @passes {
     invariant every left: Job {
-      if is_draft_of(self, order, left) {
+      if is_save_of(self, order, left) {
         identical(job.carving, left.carving) and identical(job.passes[..], left.passes[..at])
       }
     }
@@ -65,16 +65,16 @@ pub fn Draft.resume(self, order: Order) -> Job {
 }
 
 // Whether this comes back with the job's slices, whatever its passes.
-pub fn Draft.has_slices_of(self, job: Job) -> Bool {
-  Draft { slices: @slices }.resume(job.order).carving.slices == job.carving.slices
+pub fn SavedCarving.has_slices_of(self, job: Job) -> Bool {
+  SavedCarving { slices: @slices }.resume(job.order).carving.slices == job.carving.slices
 }
 
-spec fn is_draft_of(draft: Draft, order: Order, job: Job) -> Bool {
-  identical(job.order, order) and draft == Draft(job)
+spec fn is_save_of(saved: SavedCarving, order: Order, job: Job) -> Bool {
+  identical(job.order, order) and saved == SavedCarving(job)
 }
 
 // A pass that can't be read costs only itself, but a slice costs the whole carving.
-pub fn read_draft(text: Str) -> Draft? {
+pub fn read_saved_carving(text: Str) -> SavedCarving? {
   lenient = json.Options { allow_duplicates: true, keep_deeper_raw: true }
   save = json.parse_with(text, lenient) catch _ { return none }
   slices = save.at("slices").decode<List<Slice>>() catch _ { return none }
@@ -86,5 +86,5 @@ pub fn read_draft(text: Str) -> Draft? {
     if not passes.has(tub) { passes.push(tub) }
   }
 
-  Draft { slices, passes }
+  SavedCarving { slices, passes }
 }
