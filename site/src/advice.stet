@@ -1,7 +1,7 @@
 // The sentences that tell the player what's happening, and what to try next.
 import ./carving { Obstacle, Refusal }
 import ./creation { Lack }
-import ./drop { Outcome, Stage }
+import ./drop { Movement, Outcome }
 import ./forecast { Forecast }
 import ./job { Job, plumb_lean }
 import ./showing { Showing }
@@ -108,7 +108,7 @@ fn suggest(showings: [Showing], cuts_left: Int) -> Text {
   }
 }
 
-pub table narrate(stage: Stage) -> Str {
+pub table narrate(movement: Movement) -> Str {
   :rolling                 => "In it goes…"
   :pushed(_) or :returning => "Does it come back after a nudge?"
   :toppling                => "It didn't come back, so that angle doesn't count."

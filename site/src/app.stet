@@ -66,7 +66,7 @@ view Page() {
     </header>
     <main>
       <Brief/>
-      <section class="stage"><Stage/><Controls on.finish={open_book()}/></section>
+      <section class="stage"><Stage/><Controls on.open_book={open_book()}/></section>
       <Ticket/>
     </main>
     if @shows_help { <Help on.close={@shows_help = false}/> }

@@ -7,7 +7,7 @@ import ./tub { Tub }
 import ./workshop
 
 // What the main button does.
-type Step = carve | drop | skip | lift | move_to(Tub) | next_order(Int) | finish
+type Step = carve | drop | skip | lift | move_to(Tub) | next_order(Int) | open_book
 
 live step: Step = match game.phase {
   _ if game.is_designing => :carve
@@ -15,7 +15,7 @@ live step: Step = match game.phase {
   :landed(_) if game.has_just_passed and game.job.next_tub() is some(tub) => :move_to(tub)
   :landed(_) if game.has_just_served and game.order_number is some(at) and at + 1 < orders.size =>
     :next_order(at + 1)
-  :landed(_) if game.has_just_served => :finish
+  :landed(_) if game.has_just_served => :open_book
   :landed(_) => :lift
   else => :drop
 }
@@ -27,7 +27,7 @@ live step_label = match @step {
   :lift => "Lift it out"
   :move_to(tub) => "To the {tub.name} tub"
   :next_order(_) => "Next order"
-  :finish => "See the book"
+  :open_book => "See the book"
 }
 
 live hint_label = match game.hints.size {
@@ -43,7 +43,7 @@ live status = match game.phase {
   :refused(reason) => advice.explain(reason)
   :dragging(_, _) => aiming_status("Let go to slice.")
   :steering(_, _) => aiming_status("Arrows aim, and Enter slices.")
-  :dropping(_) => advice.narrate(game.frame?.stage else :rolling)
+  :dropping(_) => advice.narrate(game.frame?.movement else :rolling)
   :landed(drop) => advice.report(drop.outcome, game.forecast.showings)
 }
 
@@ -62,7 +62,7 @@ fn designing_status() -> Text {
   "Drag the cherry, the tip of its stem, a stone or a cork, or type the figures."
 }
 
-pub view Controls(on.finish) {
+pub view Controls(on.open_book) {
   live is_uncut = game.job.carving.slices.is_empty()
   live is_refused =
     game.phase is :refused(_) or game.obstacle is not none or workshop.refusal is not none
@@ -75,7 +75,7 @@ pub view Controls(on.finish) {
       :lift => game.lift_out()
       :move_to(tub) => game.choose_tub(tub)
       :next_order(number) => game.open_order(number)
-      :finish => on.finish()
+      :open_book => on.open_book()
     }
   }
 

@@ -15,8 +15,15 @@ import ./tub { Tub }
 
 pub const longest_title = 40
 
-// What a link or a save says of an order, which may be anything. A draft has no hints.
+// What a link or a save says of an order, which may be anything.
 pub data Plan is Json { title: Text, design: Design, hints: List<Slice>? = none }
+
+// Finishing an order is what gives it hints.
+pub fn Plan.is_draft(self) -> Bool {
+  claim result == (@hints is none)
+
+  @hints is none
+}
 
 // What keeps a draft from being finished.
 pub type Lack = passes_uncut | no_pass(Tub) | crooked | wasteful
@@ -27,7 +34,7 @@ pub type Creation { pub readonly plan: Plan, pub readonly order: Order }
   claim 1 <= @plan.title.char_count() <= 40 and is_visible(@plan.title)
   claim is_sound(@plan.design) and identical(@order, @plan.order(@order.id))
   // A finished order earns three stars by its hints, and doesn't pass uncut.
-  claim if @plan.hints is not none { solved(@order).stars() == 3 and not passes_uncut(@order) }
+  claim if not @plan.is_draft() { solved(@order).stars() == 3 and not passes_uncut(@order) }
 
 spec fn is_uncut_job(job: Job, order: Order) -> Bool {
   identical(job.order, order) and job.carving.slices.is_empty()
@@ -94,9 +101,7 @@ pub fn Creation.new(id: Str, take plan: Plan) -> Creation {
 
   // Every Creation is made here. Nobody can serve a finished one without taking a slice.
   claim every job: Job {
-    if succeeds and plan.hints is not none and is_uncut_job(job, result.order) {
-      not job.is_served()
-    }
+    if succeeds and not plan.is_draft() and is_uncut_job(job, result.order) { not job.is_served() }
   }
 
   // No plan that keeps the rules is refused.
@@ -104,17 +109,17 @@ pub fn Creation.new(id: Str, take plan: Plan) -> Creation {
     == (1 <= plan.title.char_count() <= 40
       and is_visible(plan.title)
       and is_sound(plan.design)
-      and (plan.hints is none
+      and (plan.is_draft()
         or (solved(plan.order(id)).stars() == 3 and not passes_uncut(plan.order(id)))))
 
   if not is_title(plan.title) { fail Fault.bad_title }
   if plan.design.flaw() is some(flaw) { fail Fault.flaw(flaw) }
   order = plan.order(id)
-  if plan.hints is not none and not lacks(solved(order)).is_empty() { fail Fault.unfinishable }
+  if not plan.is_draft() and not lacks(solved(order)).is_empty() { fail Fault.unfinishable }
   Creation { plan, order }
 }
 
-pub fn Creation.is_draft(self) -> Bool { @plan.hints is none }
+pub fn Creation.is_draft(self) -> Bool { @plan.is_draft() }
 
 pub fn Creation.finish(edit self, job: Job) {
   claim if fails { identical(self, old self) }

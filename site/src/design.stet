@@ -89,7 +89,7 @@ pub fn Design.is_same(self, other: Design) -> Bool {
     and other.insets.all(it => @insets.has(it))
 }
 
-// The ticket's rules, apart from those that the types keep.
+// The rules of design, apart from those that the types keep.
 pub spec fn is_sound(design: Design) -> Bool {
   cherry = design.whole_cherry()
   design.corners() is some(corners)

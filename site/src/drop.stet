@@ -15,9 +15,11 @@ const most_topples = 3
 const push_frames = 30
 const sinking_frames = 3 * frames_a_second
 
-pub type Stage = rolling | pushed(tilt: F64) | returning | toppling
+// Which part of a drop a frame belongs to.
+pub type Movement = rolling | pushed(tilt: F64) | returning | toppling
+
 pub type Outcome = rests(Rest) | restless | sank
-pub data Frame { pose: Pose, stage: Stage }
+pub data Frame { pose: Pose, movement: Movement }
 pub data Drop { frames: List<Frame>, outcome: Outcome }
 
 pub fn hanging_pose(center_of_mass: Vector) -> Pose {
@@ -44,7 +46,7 @@ pub fn Drop.new(survey: Survey) -> Drop {
 
   var run = release(survey.hull, survey.balances, hanging_pose(survey.hull.center))
   if not survey.hull.can_float() {
-    sinking = run.path[..sinking_frames].map(pose => Frame { pose, stage: :rolling })
+    sinking = run.path[..sinking_frames].map(pose => Frame { pose, movement: :rolling })
     return Drop { frames: sinking, outcome: :sank }
   }
 
@@ -60,7 +62,7 @@ pub fn Drop.new(survey: Survey) -> Drop {
     }
 
     if survey.rests.first_where(it => it.balance == balance) is some(rest) {
-      frames.push(Frame { pose, stage: :returning })
+      frames.push(Frame { pose, movement: :returning })
       return Drop { frames, outcome: :rests(rest) }
     }
   }
@@ -78,7 +80,7 @@ fn film_nudge(edit frames: List<Frame>, survey: Survey, balance: Int, tilt: F64)
   start = survey.balances[balance].pose
   for frame in 0..push_frames {
     angle = start.angle + tilt * F64(frame) / F64(push_frames)
-    frames.push(Frame { pose: survey.hull.afloat(angle), stage: :pushed(tilt) })
+    frames.push(Frame { pose: survey.hull.afloat(angle), movement: :pushed(tilt) })
   }
 
   run = nudge(survey.hull, survey.balances, start, tilt)
@@ -88,13 +90,13 @@ fn film_nudge(edit frames: List<Frame>, survey: Survey, balance: Int, tilt: F64)
 
 // A run ends in a long, slow creep. So this skips more and more steps as it goes on, but never so
 // many that the block is seen to jump.
-fn paced(path: [Pose], stage: Stage) -> List<Frame> {
-  unhurried_frames = if stage == :rolling { 200 } else { 40 }
+fn paced(path: [Pose], movement: Movement) -> List<Frame> {
+  unhurried_frames = if movement == :rolling { 200 } else { 40 }
   var frames = List<Frame>(), skipped = 0
   for pose in path {
     has_moved = if frames.last() is some(last) { is_far(last.pose, pose) } else { true }
     if has_moved or skipped >= (frames.size - unhurried_frames) / 8 {
-      frames.push(Frame { pose, stage })
+      frames.push(Frame { pose, movement })
       skipped = 0
     } else {
       skipped += 1

@@ -8,10 +8,10 @@ import ./slice { Point, Slice }
 import ./tub { Tub }
 import ./vector { wrapped }
 
-fn stages(drop: Drop) -> List<Stage> {
-  var seen = List<Stage>()
+fn movements(drop: Drop) -> List<Movement> {
+  var seen = List<Movement>()
   for frame in drop.frames {
-    if seen.last() != frame.stage { seen.push(frame.stage) }
+    if seen.last() != frame.movement { seen.push(frame.movement) }
   }
 
   seen
@@ -19,13 +19,13 @@ fn stages(drop: Drop) -> List<Stage> {
 
 test "a slab that lands flat is nudged both ways, and stays" {
   drop = Drop(Survey(Hull(slab(200.0, 100.0), :salty)))
-  expect stages(drop) == [:rolling, :pushed(5.0), :returning, :pushed(-5.0), :returning]
+  expect movements(drop) == [:rolling, :pushed(5.0), :returning, :pushed(-5.0), :returning]
   expect drop.outcome is :rests(rest) and rest.pose.angle.abs() < 0.01
 }
 
 test "a slab that lands balanced on its end is toppled by the nudge" {
   drop = Drop(Survey(Hull(slab(100.0, 130.0), :salty)))
-  expect stages(drop)[..3] == [:rolling, :pushed(5.0), :toppling]
+  expect movements(drop)[..3] == [:rolling, :pushed(5.0), :toppling]
   expect drop.outcome is :rests(rest) and rest.pose.angle.is_near(90.0, 0.01)
 }
 
@@ -34,20 +34,20 @@ test "a drop may rest after three topples, and is given up at the fourth" {
   (sides, x, y, topples) = each((24, 0, 20, 2), (20, 10, 20, 3), (20, 10, 10, 4))
   block = Block { corners: regular(sides, 120.0, 0.0), cherry: Cherry(Point(x, y), 0.0) }
   drop = Drop(Survey(Hull(Carving(block, 0), :salty)))
-  expect stages(drop).count(stage => stage == :toppling) == topples
+  expect movements(drop).count(movement => movement == :toppling) == topples
   expect (drop.outcome is :rests(_)) == (topples < 4)
 }
 
 test "a block that lingers near a crest rolls off it by itself, before any nudge" {
   drop = Drop(Survey(Hull(carved(9, [(231, 66)]), :salty)))
   expect drop.outcome is :rests(rest) and rest.pose.angle.is_near(-65.56, 0.01)
-  expect not stages(drop).has(:toppling)
+  expect not movements(drop).has(:toppling)
 }
 
 // The dip is at 62.3°, and its crest is at 61°.
 test "a block that stops in a narrow dip is nudged out of it" {
   drop = Drop(Survey(Hull(carved(9, [(321, -33), (80, -36)]), :bitter)))
-  expect stages(drop).has(:toppling)
+  expect movements(drop).has(:toppling)
   expect drop.outcome is :rests(rest) and rest.pose.angle.is_near(28.08, 0.01)
 }
 

@@ -26,27 +26,27 @@ pub fn read_entry(text: Str) -> Entry? {
 }
 
 pub fn Entry.record(edit self, earned: Stars) {
-  claim @stars == if @plan.hints is none { old @stars } else { max(old @stars, earned) }
+  claim @stars == if @plan.is_draft() { old @stars } else { max(old @stars, earned) }
   claim @plan == old @plan and @carving == old @carving
 
-  if @plan.hints is not none { @stars = max(@stars, earned) }
+  if not @plan.is_draft() { @stars = max(@stars, earned) }
 }
 
 // Whether a tab that has this plan open may still save its work here.
-pub fn Entry.accepts(self, plan: Plan) -> Bool { @plan.hints is none or @plan == plan }
+pub fn Entry.accepts(self, plan: Plan) -> Bool { @plan.is_draft() or @plan == plan }
 
 pub fn Entry.update(edit self, plan: Plan, carving: SavedCarving) {
   require @accepts(plan)
   claim @plan == plan and @carving == carving
 
   // A finished order keeps its design and its stars, and one that's being finished gets all three.
-  claim if old @plan.hints is not none { @plan == old @plan and @stars == old @stars }
-  claim if old @plan.hints is none {
-    @stars == if plan.hints is none { 0 } else { 3 }
+  claim if not old @plan.is_draft() { @plan == old @plan and @stars == old @stars }
+  claim if old @plan.is_draft() {
+    @stars == if plan.is_draft() { 0 } else { 3 }
   }
 
-  if @plan.hints is none {
-    @stars = if plan.hints is none { 0 } else { 3 }
+  if @plan.is_draft() {
+    @stars = if plan.is_draft() { 0 } else { 3 }
   }
 
   @plan = plan
@@ -57,7 +57,7 @@ pub data Listing { key id: Text, creation: Creation, stars: Stars }
 
 fn Listing.stands_for(self, plan: Plan) -> Bool {
   own = @creation.plan
-  own.hints is not none and own.title == plan.title and own.design.is_same(plan.design)
+  not own.is_draft() and own.title == plan.title and own.design.is_same(plan.design)
 }
 
 // The order in the book that a link opens, if there is one.

@@ -92,7 +92,7 @@ test "a carving that's slow to come back from a nudge still serves its order" {
 test "a block passes even if it took a nudge to topple it to that angle" {
   job = worked(orders[8], [Slice(-57, -126, 129, -52)], [:salty])
   expect job.has_passed(:salty)
-  expect Drop(Survey(Hull(job.carving, :salty))).frames.any(frame => frame.stage == :toppling)
+  expect Drop(Survey(Hull(job.carving, :salty))).frames.any(frame => frame.movement == :toppling)
 }
 
 test "a block that's toppled twice passes where it ends, for no stars in a practice tub" {
@@ -100,7 +100,7 @@ test "a block that's toppled twice passes where it ends, for no stars in a pract
   frames = Drop(Survey(Hull(job.carving, :salty))).frames
   var topples = 0
   for i in 1..frames.size {
-    if frames[i].stage == :toppling and frames[i - 1].stage != :toppling { topples += 1 }
+    if frames[i].movement == :toppling and frames[i - 1].movement != :toppling { topples += 1 }
   }
 
   expect topples == 2 and leans(job) == [(:salty, 6)] and job.stars() == 0

@@ -28,6 +28,6 @@ pub fn read_link(fragment: Str, id: Str) -> Creation {
   claim if succeeds { read_plan(fragment) == result.plan and not result.is_draft() }
 
   plan = read_plan(fragment) else fail LinkError.unreadable
-  if plan.hints is none { fail LinkError.unfinishable }
+  if plan.is_draft() { fail LinkError.unfinishable }
   Creation(id, plan) catch _ { fail LinkError.unfinishable }
 }

@@ -53,8 +53,8 @@ fn merge_entries(base: Entry, ours: Entry, theirs: Entry) -> Entry {
   }
 
   // A finished order keeps the stars that either tab has earned with it.
-  claim if result.plan.hints is not none { result.stars >= theirs.stars }
-  claim if result.plan.hints is not none and result.plan == ours.plan { result.stars >= ours.stars }
+  claim if not result.plan.is_draft() { result.stars >= theirs.stars }
+  claim if not result.plan.is_draft() and result.plan == ours.plan { result.stars >= ours.stars }
   claim result.stars == ours.stars or result.stars == theirs.stars
 
   has_own_work = ours.plan != base.plan or ours.carving.slices != base.carving.slices

@@ -17,7 +17,7 @@ import ./shapes { Pen, placed }
 pub fn paint_scene(pen: Pen, camera: Camera, block: Placement, time: F64) {
   paint_backdrop(pen, camera, time)
   placed(pen, block.origin, block.angle, () => paint_carving(pen, game.preview))
-  if game.frame?.stage is some(:pushed(tilt)) { paint_spoon(pen, poked_point(block, tilt), tilt) }
+  if game.frame?.movement is some(:pushed(tilt)) { paint_spoon(pen, poked_point(block, tilt), tilt) }
   for piece in effects.pieces { paint_piece(pen, piece) }
 
   paint_brine(pen, camera, game.tub, effects.swell, time)
