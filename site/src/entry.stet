@@ -2,6 +2,7 @@
 import json { Json }
 import ./creation { Creation, Plan }
 import ./job { Stars }
+import ./lenient
 import ./saved_carving { SavedCarving, read_saved_carving }
 
 pub const book_room = 30
@@ -12,8 +13,7 @@ pub Entry is Json { is_saved = true }
 
 // A bad carving or bad stars cost only themselves.
 pub fn read_entry(text: Str) -> Entry? {
-  lenient = json.Options { allow_duplicates: true, keep_deeper_raw: true }
-  save = json.parse_with(text, lenient) catch _ { return none }
+  save = try lenient.parse(text)
   plan = save.at("plan").decode<Plan>() catch _ { return none }
   var entry = Entry {
     plan,

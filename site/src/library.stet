@@ -79,13 +79,13 @@ pub fn record(creation: Creation, job: Job) {
 }
 
 pub fn delete(id: Str) {
-  shelf.write(id, none)
+  shelf.write(id, :entry, none)
   @book.retain(listing => listing.id != id)
 }
 
 // The book may be open, as it can be when a drop ends.
 fn save(id: Str, entry: Entry) {
-  shelf.write(id, json.encode(entry))
+  shelf.write(id, :entry, json.encode(entry))
   if @book.find_where(it => it.id == id) is some(at) and find(id) is some(listing) {
     @book[at] = listing
   }

@@ -1,6 +1,7 @@
 // The best result for each order, by its id. This is what the browser saves.
 import json { Json }
 import ./job { Stars }
+import ./lenient
 import ./orders { orders }
 
 pub data Progress { best: Map<Text, Stars> = Map() }
@@ -12,8 +13,7 @@ pub fn read_progress(text: Str) -> Progress? {
 }
 
 fn salvage(text: Str) -> Progress? {
-  lenient = json.Options { allow_duplicates: true, keep_deeper_raw: true }
-  save = json.parse_with(text, lenient) catch _ { return none }
+  save = try lenient.parse(text)
   var progress = Progress {}
   for entry in try save.at("best").as_object() {
     stars = entry.value.decode<Stars>() catch _ { continue }

@@ -2,6 +2,7 @@
 import json { Json }
 import ./carving { is_accepted_again, touches_cherry }
 import ./job { Job, lands_as }
+import ./lenient
 import ./orders { Order }
 import ./slice { Slice }
 import ./tub { Tub }
@@ -75,8 +76,7 @@ spec fn is_save_of(saved: SavedCarving, order: Order, job: Job) -> Bool {
 
 // A pass that can't be read costs only itself, but a slice costs the whole carving.
 pub fn read_saved_carving(text: Str) -> SavedCarving? {
-  lenient = json.Options { allow_duplicates: true, keep_deeper_raw: true }
-  save = json.parse_with(text, lenient) catch _ { return none }
+  save = try lenient.parse(text)
   slices = save.at("slices").decode<List<Slice>>() catch _ { return none }
   var passes = List<Tub>()
   for entry in save.at("passes").as_list() else json.no_items {

@@ -6,7 +6,7 @@ import ./job { Job }
 import ./orders { Order }
 import ./progress { Progress, read_progress }
 import ./saved_carving { SavedCarving, read_saved_carving }
-import ./waiting { Write }
+import ./waiting { Kind, Write }
 
 const score_key = "progress"
 
@@ -41,10 +41,10 @@ pub fn keys(prefix: Str) -> List<Text> {
   (Storage.keys(:local) + waiting).filter(key => key.starts_with(prefix)).sorted()
 }
 
-pub fn put(job: Job) { write(key_of(job.order), json.encode(SavedCarving(job))) }
+pub fn put(job: Job) { write(key_of(job.order), :carving, json.encode(SavedCarving(job))) }
 
-pub fn write(own_key: Str, take text: Text?) {
-  @unsaved[own_key] = Write { text, replaces: Storage.get(:local, own_key) }
+pub fn write(own_key: Str, kind: Kind, take text: Text?) {
+  @unsaved[own_key] = Write { kind, text, replaces: Storage.get(:local, own_key) }
   for key in @unsaved.keys() {
     wanted = newest(key)
     if wanted == Storage.get(:local, key) or Storage.set(:local, key, wanted) {

@@ -3,22 +3,34 @@ import json
 import ./entry { Entry, read_entry }
 import ./saved_carving { SavedCarving, read_saved_carving }
 
-// `text` is none for a deletion, and `replaces` is what its key held when the change was made.
-pub data Write { text: Text?, replaces: Text? }
+// A key holds a `SavedCarving` for one of the caterer's orders, or an `Entry` for the player's.
+pub type Kind = carving | entry
 
-// What the key should hold, given what it holds now. A deletion stands, whichever tab made it.
+// `text` is none for a deletion, and `replaces` is what its key held when the change was made.
+pub data Write { kind: Kind, text: Text?, replaces: Text? }
+
+// What the key should hold, given what it holds now. A deletion stands, whichever tab made it, and
+// so does a later save that can't be merged.
 pub fn Write.applied_to(self, stored: Text?) -> Text? {
   waiting = try @text
   if stored == @replaces { return waiting }
   (earlier, later) = (@replaces else "", try stored)
-  entries = (read_entry(earlier), read_entry(waiting), read_entry(later))
-  if entries is (some(base), some(ours), some(theirs)) {
-    return json.encode(merge_entries(base, ours, theirs))
+  merged = match @kind {
+    :carving => merge_carving_texts(earlier, waiting, later)
+    :entry => merge_entry_texts(earlier, waiting, later)
   }
 
-  (some(ours), some(theirs)) =
-    (read_saved_carving(waiting), read_saved_carving(later)) else return later
-  json.encode(merge_carvings(read_saved_carving(earlier) else SavedCarving {}, ours, theirs))
+  merged else later
+}
+
+// An order that has no saved carving is uncut.
+fn merge_carving_texts(base: Str, ours: Str, theirs: Str) -> Text? {
+  start = read_saved_carving(base) else SavedCarving {}
+  json.encode(merge_carvings(start, try read_saved_carving(ours), try read_saved_carving(theirs)))
+}
+
+fn merge_entry_texts(base: Str, ours: Str, theirs: Str) -> Text? {
+  json.encode(merge_entries(try read_entry(base), try read_entry(ours), try read_entry(theirs)))
 }
 
 // Only a drop leaves the same slices with a pass, since any change to them wipes out the passes.
