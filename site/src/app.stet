@@ -12,6 +12,7 @@ import ./library
 import ./link { is_link }
 import ./order_book { OrderBook }
 import ./orders { orders }
+import ./scores
 import ./sharing
 import ./sound
 import ./stage { Stage }
@@ -49,7 +50,7 @@ view Page() {
   <div class="game dark" on.keydown={press(event)}>
     <header class="masthead">
       <h1>"Carve It " <em>"to Float"</em></h1>
-      <p class="score"><Star is_earned={true}/>"{game.progress.total()} / {orders.size * 3}"</p>
+      <p class="score"><Star is_earned={true}/>"{scores.progress.total()} / {orders.size * 3}"</p>
       <button class="ghost" on.click={open_book()}>
         <Icon name={icons.book_open}/><span>"Orders"</span>
       </button>

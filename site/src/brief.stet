@@ -3,7 +3,7 @@ import ./creation { Plan }
 import ./game
 import ./orders { orders }
 import ./sharing
-import ./shelf
+import ./store
 
 pub view Brief() {
   <section class="brief paper light">
@@ -18,7 +18,7 @@ pub view Brief() {
       none => <p class="note">{game.job.order.note}</p>
       some(own) => if own.is_draft() { <DraftTools/> } else { <Link plan={own.plan}/> }
     }
-    if shelf.has_failed {
+    if store.has_failed {
       <p class="unsaved" role="alert">"Couldn't save. A reload would lose your changes."</p>
     }
   </section>

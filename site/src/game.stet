@@ -13,6 +13,7 @@ import ./job { Job }
 import ./library
 import ./orders { orders }
 import ./progress { Progress }
+import ./scores
 import ./shelf
 import ./showing { Showing, all_showings }
 import ./slice { Point, Shift, Slice }
@@ -36,8 +37,6 @@ pub type Phase =
   | dropping(Drop)
   | landed(Drop)
 
-pub live progress = shelf.progress
-
 // The id of the order that was last chosen or worked on. It's saved at each change, when a notice
 // of failure would keep covering a phone's buttons.
 live last_open = storage.slot("order", "", shows_notice: false)
@@ -47,7 +46,7 @@ pub var own = library.find(@last_open.value)?.creation
 pub live order_number = orders.find_where(order => order.id == @job.order.id)
 pub live is_draft = @own is some(own) and own.is_draft()
 
-pub var job = first_job(@own, @last_open.value, @progress)
+pub var job = first_job(@own, @last_open.value, scores.progress)
 pub var tub = @job.opening_tub()
 pub var is_designing = @is_draft and @job.carving.slices.is_empty()
 pub var phase = Phase.idle
@@ -72,7 +71,7 @@ pub live lacking: List<Lack> = if @is_draft { lacks(@job) } else { [] }
 pub live hints: List<Slice> = @job.order.solution[..@hint_count]
 
 pub live is_newcomer = @order_number == 0
-  and @progress.total() == 0
+  and scores.progress.total() == 0
   and @job.carving.slices.is_empty()
   and @blade is none
   and @hints.is_empty()
@@ -403,7 +402,7 @@ pub fn land() {
   if not @has_just_served { return }
   match @own {
     some(creation) => library.record(creation, @job)
-    none => shelf.record(@job)
+    none => scores.record(@job.order.id, @job.stars())
   }
 
   effects.served()

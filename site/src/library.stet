@@ -5,14 +5,14 @@ import ./creation { Creation }
 import ./entry { Entry, Listing, book_room, read_entry }
 import ./job { Job }
 import ./saved_carving { SavedCarving }
-import ./shelf
+import ./store
 
 pub const prefix = "own/"
 
 // The orders that kept the rules at the last `refresh`, oldest first.
 pub var book: List<Listing> = []
 
-fn entry_at(id: Str) -> Entry? { read_entry(try shelf.newest(id)) }
+fn entry_at(id: Str) -> Entry? { read_entry(try store.newest(id)) }
 
 pub fn find(id: Str) -> Listing? {
   if not id.starts_with(prefix) { return none }
@@ -27,7 +27,7 @@ pub fn find(id: Str) -> Listing? {
   Listing { id, creation, stars: entry.stars }
 }
 
-pub fn refresh() { @book = shelf.keys(prefix).filter_map(id => find(id)) }
+pub fn refresh() { @book = store.keys(prefix).filter_map(id => find(id)) }
 
 pub fn fetch(creation: Creation) -> Job {
   entry_at(creation.order.id)?.carving.resume(creation.order) else Job(creation.order)
@@ -35,7 +35,7 @@ pub fn fetch(creation: Creation) -> Job {
 
 // It sorts after all the others, even if the clock has been set back.
 pub fn new_id() -> Text {
-  last = shelf.keys(prefix).filter_map(id => uuid.parse(id.bytes[prefix.size..])).last()
+  last = store.keys(prefix).filter_map(id => uuid.parse(id.bytes[prefix.size..])).last()
   "{prefix}{uuid.v7_after(last, Clock.now(), Random.bytes(16))}"
 }
 
@@ -49,7 +49,7 @@ pub fn add(creation: Creation) -> Bool {
 
 // Whether another tab has deleted the order, or finished the draft that this one has.
 pub fn is_outdated(creation: Creation) -> Bool {
-  text = shelf.newest(creation.order.id) else return true
+  text = store.newest(creation.order.id) else return true
   read_entry(text) is some(entry) and not entry.accepts(creation.plan)
 }
 
@@ -79,13 +79,13 @@ pub fn record(creation: Creation, job: Job) {
 }
 
 pub fn delete(id: Str) {
-  shelf.write(id, :entry, none)
+  store.write(id, :entry, none)
   @book.retain(listing => listing.id != id)
 }
 
 // The book may be open, as it can be when a drop ends.
 fn save(id: Str, entry: Entry) {
-  shelf.write(id, :entry, json.encode(entry))
+  store.write(id, :entry, json.encode(entry))
   if @book.find_where(it => it.id == id) is some(at) and find(id) is some(listing) {
     @book[at] = listing
   }

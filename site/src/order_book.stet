@@ -7,6 +7,7 @@ import ./entry { Listing, book_room }
 import ./game
 import ./library
 import ./orders { orders }
+import ./scores
 import ./stars { StarRow }
 
 pub view OrderBook(on.close) {
@@ -25,10 +26,10 @@ pub view OrderBook(on.close) {
 
   <dialog.Dialog class="book paper light" aria-label="Order book" on.close={on.close()}>
     <h2>"Order book"</h2>
-    if game.progress.first_unserved() is none {
+    if scores.progress.first_unserved() is none {
       <p class="note">
         "Every order is served, and the ice cream never looked better. "
-        "You've earned {game.progress.total()} of {orders.size * 3} stars."
+        "You've earned {scores.progress.total()} of {orders.size * 3} stars."
       </p>
     }
     <div class="orders">
@@ -36,7 +37,7 @@ pub view OrderBook(on.close) {
         <button class="plain" aria-current={number == game.order_number} on.click={choose(number)}>
           <Thumbnail block={order.block}/>
           <b>{order.title}</b>
-          <StarRow earned={game.progress.stars(order.id)}/>
+          <StarRow earned={scores.progress.stars(order.id)}/>
         </button>
       }
     </div>
