@@ -12,12 +12,12 @@ import ./hull { Hull }
 import ./job { Job }
 import ./library
 import ./orders { orders }
-import ./progress { Progress }
+import ./saves
 import ./scores
-import ./shelf
 import ./showing { Showing, all_showings }
 import ./slice { Point, Shift, Slice }
 import ./snap { snapped }
+import ./source { Source }
 import ./survey { Survey }
 import ./tub { Tub }
 import ./workshop
@@ -37,16 +37,14 @@ pub type Phase =
   | dropping(Drop)
   | landed(Drop)
 
-// The id of the order that was last chosen or worked on. It's saved at each change, when a notice
-// of failure would keep covering a phone's buttons.
-live last_open = storage.slot("order", "", shows_notice: false)
+var source = saves.first_source()
 
 // This is none while one of the caterer's orders is open, and `order_number` is none otherwise.
-pub var own = library.find(@last_open.value)?.creation
-pub live order_number = orders.find_where(order => order.id == @job.order.id)
-pub live is_draft = @own is some(own) and own.is_draft()
+pub live own = @source.creation()
+pub live order_number = @source.number()
+pub live is_draft = @source.is_draft()
 
-pub var job = first_job(@own, @last_open.value, scores.progress)
+pub var job = saves.fetch(@source)
 pub var tub = @job.opening_tub()
 pub var is_designing = @is_draft and @job.carving.slices.is_empty()
 pub var phase = Phase.idle
@@ -100,12 +98,6 @@ pub live other_tubs =
 
 live other_tabs = storage.watch(library.prefix, on.outside_change: catch_up())
 
-fn first_job(creation: Creation?, id: Str, best: Progress) -> Job {
-  if creation is some(found) { return library.fetch(found) }
-  number = orders.find_where(order => order.id == id) else best.first_unserved() else 0
-  shelf.fetch(orders[number])
-}
-
 fn showings_in(carving: Carving, other: Tub) -> List<Showing> {
   all_showings(carving.block.cherry, Survey(Hull(carving, other)))
 }
@@ -141,34 +133,23 @@ fn enter(take next: Phase) {
 
 // This replaces what another tab may have saved, so it's only for a change that the player made.
 fn keep_job() {
-  match @own {
-    some(creation) => if not library.put(creation, @job) { return catch_up() }
-    none => shelf.put(@job)
-  }
-
-  @last_open.set(@job.order.id)
+  if saves.put(@source, @job) { saves.set_last_open(@job.order.id) } else { catch_up() }
 }
 
 // A drop is no reason to lose another tab's work, so there its pass goes unsaved.
 fn keep_pass() {
-  is_behind = match @own {
-    some(creation) => library.is_behind(creation, @job)
-    none => shelf.is_behind(@job)
-  }
-
-  if is_behind { @last_open.set(@job.order.id) } else { keep_job() }
+  if saves.is_behind(@source, @job) { saves.set_last_open(@job.order.id) } else { keep_job() }
 }
 
 // Leaves an order that another tab has deleted, or a draft that it has finished. That isn't the
 // player's choice, so it doesn't change which order was last open.
 fn catch_up() {
-  creation = @own else return
-  if not library.is_outdated(creation) { return }
-  if library.find(creation.order.id) is some(listing) {
-    begin(listing.creation, library.fetch(listing.creation))
+  if not saves.is_outdated(@source) { return }
+  if library.find(@job.order.id) is some(listing) {
+    begin(:own(listing.creation))
     toasts.show("That draft was finished in another tab.")
   } else {
-    begin(none, shelf.fetch(orders[0]))
+    begin(:caterers(0))
     toasts.show("That order was deleted in another tab.")
   }
 }
@@ -264,12 +245,12 @@ pub fn next_hint() {
   if @phase is not :dropping(_) { enter(:idle) }
 }
 
-fn begin(take creation: Creation?, take opened: Job) {
+fn begin(take opened: Source) {
   @hint_count = 0
   @discarded = none
   @chosen_slice = none
-  @own = creation
-  @job = opened
+  @source = opened
+  @job = saves.fetch(@source)
   @tub = @job.opening_tub()
   enter(:idle)
   @is_designing = @is_draft and @job.carving.slices.is_empty()
@@ -277,15 +258,15 @@ fn begin(take creation: Creation?, take opened: Job) {
 }
 
 pub fn open_order(number: Int) {
-  begin(none, shelf.fetch(orders[number]))
-  @last_open.set(@job.order.id)
+  begin(:caterers(number))
+  saves.set_last_open(@job.order.id)
 }
 
 // Choosing the order that's already open isn't a change of order, so it disturbs nothing.
 pub fn open_own(id: Str) {
   listing = library.find(id) else return
-  if id != @job.order.id { begin(listing.creation, library.fetch(listing.creation)) }
-  @last_open.set(@job.order.id)
+  if id != @job.order.id { begin(:own(listing.creation)) }
+  saves.set_last_open(@job.order.id)
 }
 
 // Adds the order to the book and opens it. Returns false if there's no room.
@@ -342,7 +323,7 @@ pub fn revise(take draft: Creation) {
     if earlier.design.tubs.has(@tub) and not @job.order.tubs.has(@tub) { @tub = @job.opening_tub() }
   }
 
-  @own = draft
+  @source = :own(draft)
   keep_job()
 }
 
@@ -354,7 +335,7 @@ pub fn finish() {
   }
 
   @job.relabel(creation.order.title, creation.order.solution)
-  @own = creation
+  @source = :own(creation)
   carve()
   keep_job()
 }
@@ -364,7 +345,7 @@ pub fn delete_own(id: Str) {
   if id == @job.order.id { return open_order(0) }
 
   // It may have been open in another tab.
-  if id == @last_open.value { @last_open.set(orders[0].id) }
+  if saves.is_last_open(id) { saves.set_last_open(orders[0].id) }
 }
 
 pub fn choose_tub(chosen: Tub) {
@@ -400,11 +381,7 @@ pub fn land() {
   @job.judge(@tub)
   if @has_just_passed and not had_passed { keep_pass() }
   if not @has_just_served { return }
-  match @own {
-    some(creation) => library.record(creation, @job)
-    none => scores.record(@job.order.id, @job.stars())
-  }
-
+  saves.record_stars(@source, @job)
   effects.served()
 }
 

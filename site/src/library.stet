@@ -3,8 +3,6 @@ import json
 import uuid
 import ./creation { Creation }
 import ./entry { Entry, Listing, book_room, read_entry }
-import ./job { Job }
-import ./saved_carving { SavedCarving }
 import ./store
 
 pub const prefix = "own/"
@@ -12,7 +10,7 @@ pub const prefix = "own/"
 // The orders that kept the rules at the last `refresh`, oldest first.
 pub var book: List<Listing> = []
 
-fn entry_at(id: Str) -> Entry? { read_entry(try store.newest(id)) }
+pub fn entry_at(id: Str) -> Entry? { read_entry(try store.newest(id)) }
 
 pub fn find(id: Str) -> Listing? {
   if not id.starts_with(prefix) { return none }
@@ -29,10 +27,6 @@ pub fn find(id: Str) -> Listing? {
 
 pub fn refresh() { @book = store.keys(prefix).filter_map(id => find(id)) }
 
-pub fn fetch(creation: Creation) -> Job {
-  entry_at(creation.order.id)?.carving.resume(creation.order) else Job(creation.order)
-}
-
 // It sorts after all the others, even if the clock has been set back.
 pub fn new_id() -> Text {
   last = store.keys(prefix).filter_map(id => uuid.parse(id.bytes[prefix.size..])).last()
@@ -47,44 +41,13 @@ pub fn add(creation: Creation) -> Bool {
   true
 }
 
-// Whether another tab has deleted the order, or finished the draft that this one has.
-pub fn is_outdated(creation: Creation) -> Bool {
-  text = store.newest(creation.order.id) else return true
-  read_entry(text) is some(entry) and not entry.accepts(creation.plan)
-}
-
-// Whether another tab has saved a different title, design or slices, for an order that isn't
-// outdated.
-pub fn is_behind(creation: Creation, job: Job) -> Bool {
-  entry = entry_at(creation.order.id) else return false
-  entry.accepts(creation.plan)
-    and not (entry.plan == creation.plan and entry.carving.has_slices_of(job))
-}
-
-// Returns false, and saves nothing, if the order is outdated.
-pub fn put(creation: Creation, job: Job) -> Bool {
-  if is_outdated(creation) { return false }
-  var entry = entry_at(creation.order.id) else Entry { plan: creation.plan }
-  entry.update(creation.plan, SavedCarving(job))
-  save(creation.order.id, entry)
-  true
-}
-
-// This leaves the saved carving alone, since it may be another tab's.
-pub fn record(creation: Creation, job: Job) {
-  var entry = entry_at(creation.order.id) else return
-  best = entry.stars
-  if entry.plan == creation.plan { entry.record(job.stars()) }
-  if entry.stars > best { save(creation.order.id, entry) }
-}
-
 pub fn delete(id: Str) {
   store.write(id, :entry, none)
   @book.retain(listing => listing.id != id)
 }
 
 // The book may be open, as it can be when a drop ends.
-fn save(id: Str, entry: Entry) {
+pub fn save(id: Str, entry: Entry) {
   store.write(id, :entry, json.encode(entry))
   if @book.find_where(it => it.id == id) is some(at) and find(id) is some(listing) {
     @book[at] = listing
