@@ -1,6 +1,7 @@
 // The state of play, and the moves that change it.
 import storage
 import widgets/toasts
+import ./bench { Bench }
 import ./carving { Carving, Obstacle, Refusal }
 import ./creation { Creation, Lack, Plan, lacks }
 import ./design { Design }
@@ -9,7 +10,6 @@ import ./effects
 import ./entry { book_room }
 import ./forecast { Forecast }
 import ./hull { Hull }
-import ./job { Job }
 import ./library
 import ./orders { orders }
 import ./saves
@@ -37,36 +37,29 @@ pub type Phase =
   | dropping(Drop)
   | landed(Drop)
 
-var source = saves.first_source()
+var bench = opened(saves.first_source())
+
+pub live source = @bench.source
+pub live job = @bench.job
+pub live tub = @bench.tub
+pub live is_designing = @bench.is_designing
+pub live picked = @bench.picked()
+pub live can_undo = @bench.can_undo()
+pub live hints = @bench.hints()
 
 // This is none while one of the caterer's orders is open, and `order_number` is none otherwise.
 pub live own = @source.creation()
 pub live order_number = @source.number()
 pub live is_draft = @source.is_draft()
 
-pub var job = saves.fetch(@source)
-pub var tub = @job.opening_tub()
-pub var is_designing = @is_draft and @job.carving.slices.is_empty()
 pub var phase = Phase.idle
 var seconds_in_tub = 0.0
-var hint_count = 0
-
-// The position of the slice that a shift would move. It's the newest unless the player has chosen.
-var chosen_slice: Int? = none
-live slice_count = @job.carving.slices.size
-pub live picked: Int? = if @slice_count == 0 { none } else { @chosen_slice else (@slice_count - 1) }
 
 // Why a shift has just been refused. This isn't a phase, because a drop plays on through it.
 pub var obstacle: Obstacle? = none
 
-// What Fresh block threw away, for as long as Undo would bring it back.
-var discarded: Job? = none
-pub live can_undo = @discarded is not none or not @job.carving.slices.is_empty()
-
 // What keeps the open draft from being finished.
 pub live lacking: List<Lack> = if @is_draft { lacks(@job) } else { [] }
-
-pub live hints: List<Slice> = @job.order.solution[..@hint_count]
 
 pub live is_newcomer = @order_number == 0
   and scores.progress.total() == 0
@@ -97,6 +90,8 @@ pub live other_tubs =
   @job.order.tubs.filter(it => it != @tub).map(it => (it, showings_in(@preview, it)))
 
 live other_tabs = storage.watch(library.prefix, on.outside_change: catch_up())
+
+fn opened(source: Source) -> Bench { Bench(source, saves.fetch(source)) }
 
 fn showings_in(carving: Carving, other: Tub) -> List<Showing> {
   all_showings(carving.block.cherry, Survey(Hull(carving, other)))
@@ -194,26 +189,23 @@ pub fn cut() {
   enter(:idle)
   stroke = line else return
   offcut = @job.carving.offcut(stroke)
-  @job.cut(stroke) catch reason {
+  @bench.cut(stroke) catch reason {
     enter(:refused(reason))
     effects.refused()
     return
   }
 
-  @discarded = none
-  @chosen_slice = none
   keep_job()
   effects.sliced(offcut)
 }
 
 pub fn pick(position: Int) {
-  @chosen_slice = position
+  @bench.pick(position)
   @obstacle = none
 }
 
 pub fn shift(way: Shift) {
-  position = @picked else return refuse_shift(:no_slice)
-  @job.shift(position, way) catch why { return refuse_shift(why) }
+  @bench.shift(way) catch why { return refuse_shift(why) }
   keep_job()
   enter(:idle)
 }
@@ -225,35 +217,25 @@ fn refuse_shift(why: Obstacle) {
 
 pub fn undo() {
   if not @can_undo { return }
-  if @discarded.take() is some(earlier) { @job = earlier } else { @job.undo() }
-  @chosen_slice = none
+  @bench.undo()
   keep_job()
   enter(:idle)
 }
 
 pub fn start_over() {
-  @discarded = @job
-  @job = Job(@job.order)
-  @chosen_slice = none
+  @bench.start_over()
   keep_job()
   enter(:idle)
 }
 
-// Shows one more of the solution's slices, or hides them once they all show.
 pub fn next_hint() {
-  @hint_count = (@hint_count + 1) % (@job.order.solution.size + 1)
+  @bench.next_hint()
   if @phase is not :dropping(_) { enter(:idle) }
 }
 
-fn begin(take opened: Source) {
-  @hint_count = 0
-  @discarded = none
-  @chosen_slice = none
-  @source = opened
-  @job = saves.fetch(@source)
-  @tub = @job.opening_tub()
+fn begin(source: Source) {
+  @bench = opened(source)
   enter(:idle)
-  @is_designing = @is_draft and @job.carving.slices.is_empty()
   workshop.reset()
 }
 
@@ -295,11 +277,11 @@ pub fn start_draft() -> Bool {
 pub fn design() {
   land()
   enter(:idle)
-  @is_designing = @is_draft
+  @bench.is_designing = @is_draft
 }
 
 pub fn carve() {
-  @is_designing = false
+  @bench.is_designing = false
 
   // The press that leaves a field may have come here, and taken the field's refusal off the page.
   if workshop.refusal is some((section, objection)) and section != :canvas {
@@ -311,19 +293,8 @@ pub fn carve() {
 
 // Puts a changed draft in place of the open one.
 pub fn revise(take draft: Creation) {
-  earlier = @own?.plan else return
-  if draft.plan == earlier { return }
-  if draft.plan.design == earlier.design {
-    @job.relabel(draft.order.title, [])
-    if edit @discarded is some(spare) { spare.relabel(draft.order.title, []) }
-  } else {
-    @job = Job(draft.order)
-    @discarded = none
-    @chosen_slice = none
-    if earlier.design.tubs.has(@tub) and not @job.order.tubs.has(@tub) { @tub = @job.opening_tub() }
-  }
-
-  @source = :own(draft)
+  if draft.plan == @own?.plan { return }
+  @bench.revise(draft)
   keep_job()
 }
 
@@ -334,8 +305,7 @@ pub fn finish() {
     panic("a carving that earned three stars didn't earn them again")
   }
 
-  @job.relabel(creation.order.title, creation.order.solution)
-  @source = :own(creation)
+  @bench.revise(creation)
   carve()
   keep_job()
 }
@@ -350,7 +320,7 @@ pub fn delete_own(id: Str) {
 
 pub fn choose_tub(chosen: Tub) {
   if chosen == @tub and @phase is :dropping(_) { return }
-  @tub = chosen
+  @bench.tub = chosen
   enter(:idle)
 }
 
@@ -378,7 +348,7 @@ pub fn land() {
   :dropping(drop) = @phase else return
   enter(:landed(drop))
   had_passed = @job.has_passed(@tub)
-  @job.judge(@tub)
+  @bench.judge()
   if @has_just_passed and not had_passed { keep_pass() }
   if not @has_just_served { return }
   saves.record_stars(@source, @job)
