@@ -1,6 +1,7 @@
 // The status line and the buttons under the canvas.
 import icons { Icon }
 import ./advice
+import ./book
 import ./game
 import ./orders { orders }
 import ./tub { Tub }
@@ -74,7 +75,7 @@ pub view Controls(on.open_book) {
       :skip => game.land()
       :lift => game.lift_out()
       :move_to(tub) => game.choose_tub(tub)
-      :next_order(number) => game.open_order(number)
+      :next_order(number) => book.choose_caterers(number)
       :open_book => on.open_book()
     }
   }

@@ -3,15 +3,12 @@ import storage
 import widgets/toasts
 import ./bench { Bench }
 import ./carving { Carving, Obstacle, Refusal }
-import ./creation { Creation, Lack, Plan, lacks }
-import ./design { Design }
+import ./creation { Creation, Lack, lacks }
 import ./drop { Drop, Frame }
 import ./effects
-import ./entry { book_room }
 import ./forecast { Forecast }
 import ./hull { Hull }
 import ./library
-import ./orders { orders }
 import ./saves
 import ./scores
 import ./showing { Showing, all_showings }
@@ -141,10 +138,10 @@ fn keep_pass() {
 fn catch_up() {
   if not saves.is_outdated(@source) { return }
   if library.find(@job.order.id) is some(listing) {
-    begin(:own(listing.creation))
+    open(:own(listing.creation))
     toasts.show("That draft was finished in another tab.")
   } else {
-    begin(:caterers(0))
+    open(:caterers(0))
     toasts.show("That order was deleted in another tab.")
   }
 }
@@ -233,44 +230,10 @@ pub fn next_hint() {
   if @phase is not :dropping(_) { enter(:idle) }
 }
 
-fn begin(source: Source) {
+pub fn open(source: Source) {
   @bench = opened(source)
   enter(:idle)
   workshop.reset()
-}
-
-pub fn open_order(number: Int) {
-  begin(:caterers(number))
-  saves.set_last_open(@job.order.id)
-}
-
-// Choosing the order that's already open isn't a change of order, so it disturbs nothing.
-pub fn open_own(id: Str) {
-  listing = library.find(id) else return
-  if id != @job.order.id { begin(:own(listing.creation)) }
-  saves.set_last_open(@job.order.id)
-}
-
-// Adds the order to the book and opens it. Returns false if there's no room.
-pub fn adopt(creation: Creation) -> Bool {
-  if not library.add(creation) {
-    toasts.show(
-      "The book has room for only {book_room} of your orders. Delete one first.",
-      kind: :warning,
-      duration: 10s,
-    )
-    return false
-  }
-
-  open_own(creation.order.id)
-  true
-}
-
-// Returns false if there's no room.
-pub fn start_draft() -> Bool {
-  design = @own?.plan.design else Design(@job.order)
-  plan = Plan { title: @job.order.title, design }
-  adopt(Creation(library.new_id(), plan) catch _ { panic("the open order breaks the rules") })
 }
 
 // This doesn't call off a drop that's playing, but skips to its end.
@@ -308,14 +271,6 @@ pub fn finish() {
   @bench.revise(creation)
   carve()
   keep_job()
-}
-
-pub fn delete_own(id: Str) {
-  library.delete(id)
-  if id == @job.order.id { return open_order(0) }
-
-  // It may have been open in another tab.
-  if saves.is_last_open(id) { saves.set_last_open(orders[0].id) }
 }
 
 pub fn choose_tub(chosen: Tub) {

@@ -3,6 +3,7 @@ import icons { Icon }
 import storage
 import widgets/dialog
 import ./block { Block }
+import ./book
 import ./entry { Listing, book_room }
 import ./game
 import ./library
@@ -14,13 +15,12 @@ pub view OrderBook(on.close) {
   live other_tabs = storage.watch(library.prefix, on.outside_change: library.refresh())
 
   fn choose(number: Int) {
-    // Choosing the order that's already open isn't a change of order, so it disturbs nothing.
-    if number != game.order_number { game.open_order(number) }
+    book.choose_caterers(number)
     on.close()
   }
 
   fn choose_own(id: Str) {
-    game.open_own(id)
+    book.choose_own(id)
     on.close()
   }
 
@@ -44,7 +44,7 @@ pub view OrderBook(on.close) {
     <div class="own-heading">
       <h3>"Your own orders"</h3>
       <small>"{library.book.size} of {book_room}"</small>
-      <button class="primary" on.click={if game.start_draft() { on.close() }}>
+      <button class="primary" on.click={if book.start_draft() { on.close() }}>
         <Icon name={icons.plus}/>"New order"
       </button>
     </div>
@@ -69,7 +69,7 @@ action ask_to_delete(id: Text, title: Text) {
     accept: "Delete",
     is_destructive: true,
   ) {
-    game.delete_own(id)
+    book.delete_own(id)
   }
 }
 

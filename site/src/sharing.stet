@@ -1,9 +1,9 @@
 // Sending a finished order's link, and opening a friend's.
 import browser
 import widgets/toasts
+import ./book
 import ./creation { Plan }
 import ./entry { twin_of }
-import ./game
 import ./library
 import ./link { LinkError, read_link, write_link }
 
@@ -29,8 +29,8 @@ pub fn open_link(fragment: Str) -> Bool {
   }
 
   library.refresh()
-  twin = twin_of(creation.plan, library.book) else return game.adopt(creation)
-  game.open_own(twin)
+  twin = twin_of(creation.plan, library.book) else return book.adopt(creation)
+  book.choose_own(twin)
   true
 }
 
