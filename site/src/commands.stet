@@ -1,5 +1,6 @@
 // The keyboard's commands. The whole game can be played with them.
 import widgets/shortcuts { Command }
+import ./dropping
 import ./game
 import ./slice { Shift }
 import ./workshop
@@ -53,8 +54,8 @@ pub fn run(move: Move, is_repeat: Bool) {
 
 fn dip() {
   match game.phase {
-    :dropping(_) => game.land()
-    :landed(_) => game.lift_out()
-    else => game.drop_in()
+    :dropping(_) => dropping.land()
+    :landed(_) => dropping.lift_out()
+    else => dropping.drop_in()
   }
 }

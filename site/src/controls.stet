@@ -2,8 +2,10 @@
 import icons { Icon }
 import ./advice
 import ./book
+import ./dropping
 import ./game
 import ./orders { orders }
+import ./preview
 import ./tub { Tub }
 import ./workshop
 
@@ -13,10 +15,10 @@ type Step = carve | drop | skip | lift | move_to(Tub) | next_order(Int) | open_b
 live step: Step = match game.phase {
   _ if game.is_designing => :carve
   :dropping(_) => :skip
-  :landed(_) if game.has_just_passed and game.job.next_tub() is some(tub) => :move_to(tub)
-  :landed(_) if game.has_just_served and game.order_number is some(at) and at + 1 < orders.size =>
+  :landed(_) if dropping.has_just_passed and game.job.next_tub() is some(tub) => :move_to(tub)
+  :landed(_) if dropping.has_just_served and game.order_number is some(at) and at + 1 < orders.size =>
     :next_order(at + 1)
-  :landed(_) if game.has_just_served => :open_book
+  :landed(_) if dropping.has_just_served => :open_book
   :landed(_) => :lift
   else => :drop
 }
@@ -40,18 +42,18 @@ live hint_label = match game.hints.size {
 live status = match game.phase {
   _ if game.is_designing => designing_status()
   _ if game.obstacle is some(obstacle) => advice.explain_obstacle(obstacle)
-  :idle => advice.coach(game.forecast, game.job, game.tub, game.hints.size)
+  :idle => advice.coach(preview.forecast, game.job, game.tub, game.hints.size)
   :refused(reason) => advice.explain(reason)
   :dragging(_, _) => aiming_status("Let go to slice.")
   :steering(_, _) => aiming_status("Arrows aim, and Enter slices.")
-  :dropping(_) => advice.narrate(game.frame?.movement else :rolling)
-  :landed(drop) => advice.report(drop.outcome, game.forecast.showings)
+  :dropping(_) => advice.narrate(dropping.frame?.movement else :rolling)
+  :landed(drop) => advice.report(drop.outcome, preview.forecast.showings)
 }
 
 fn aiming_status(when_clear: Str) -> Text {
   blade = game.blade else return "Drag further to aim, or let go to leave it."
   if game.job.carving.refusal(blade) is some(reason) { return advice.explain(reason) }
-  "{advice.foretell(game.forecast)} {when_clear}"
+  "{advice.foretell(preview.forecast)} {when_clear}"
 }
 
 fn designing_status() -> Text {
@@ -71,9 +73,9 @@ pub view Controls(on.open_book) {
   fn take_step() {
     match @step {
       :carve => game.carve()
-      :drop => game.drop_in()
-      :skip => game.land()
-      :lift => game.lift_out()
+      :drop => dropping.drop_in()
+      :skip => dropping.land()
+      :lift => dropping.lift_out()
       :move_to(tub) => game.choose_tub(tub)
       :next_order(number) => book.choose_caterers(number)
       :open_book => on.open_book()

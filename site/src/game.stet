@@ -4,18 +4,15 @@ import widgets/toasts
 import ./bench { Bench }
 import ./carving { Carving, Obstacle, Refusal }
 import ./creation { Creation, Lack, lacks }
-import ./drop { Drop, Frame }
+import ./drop { Drop }
+import ./dropping
 import ./effects
-import ./forecast { Forecast }
-import ./hull { Hull }
 import ./library
 import ./saves
 import ./scores
-import ./showing { Showing, all_showings }
 import ./slice { Point, Shift, Slice }
 import ./snap { snapped }
 import ./source { Source }
-import ./survey { Survey }
 import ./tub { Tub }
 import ./workshop
 
@@ -50,7 +47,6 @@ pub live order_number = @source.number()
 pub live is_draft = @source.is_draft()
 
 pub var phase = Phase.idle
-var seconds_in_tub = 0.0
 
 // Why a shift has just been refused. This isn't a phase, because a drop plays on through it.
 pub var obstacle: Obstacle? = none
@@ -64,43 +60,12 @@ pub live is_newcomer = @order_number == 0
   and @blade is none
   and @hints.is_empty()
 
-// This is none while the block hangs over the tub.
-pub live frame = frame_in(@phase, @seconds_in_tub)
-pub live is_in_tub = @frame is not none
-pub live has_just_passed = @phase is :landed(_) and @job.has_passed(@tub)
-pub live has_just_served = @has_just_passed and @job.is_served()
-
 // The line that the player is aiming along, and what the carving would be after that slice.
 pub live blade = blade_in(@phase, @hints, @job.carving)
-
-pub live preview = if @is_designing and workshop.preview is some(draft) {
-  Carving(draft.order.block, draft.order.cuts)
-} else {
-  tried(@job.carving, @blade)
-}
-
-// The ring follows the preview, so the player sees what a slice would do before paying for it.
-pub live survey = Survey(Hull(@preview, @tub))
-pub live forecast = Forecast(@preview.block.cherry, @survey)
-
-pub live other_tubs =
-  @job.order.tubs.filter(it => it != @tub).map(it => (it, showings_in(@preview, it)))
 
 live other_tabs = storage.watch(library.prefix, on.outside_change: catch_up())
 
 fn opened(source: Source) -> Bench { Bench(source, saves.fetch(source)) }
-
-fn showings_in(carving: Carving, other: Tub) -> List<Showing> {
-  all_showings(carving.block.cherry, Survey(Hull(carving, other)))
-}
-
-fn frame_in(now: Phase, seconds: F64) -> Frame? {
-  match now {
-    :dropping(drop) => drop.frame_at(seconds)
-    :landed(drop) => drop.frames.last()
-    else => none
-  }
-}
 
 fn blade_in(now: Phase, marks: [Slice], carving: Carving) -> Slice? {
   match now {
@@ -110,15 +75,9 @@ fn blade_in(now: Phase, marks: [Slice], carving: Carving) -> Slice? {
   }
 }
 
-fn tried(take carving: Carving, line: Slice?) -> Carving {
-  if line is some(stroke) {
-    carving.cut(stroke) catch _ {}
-  }
+pub fn change<E>(make: fn(edit Bench) fails E) fails E { make(edit @bench) }
 
-  carving
-}
-
-fn enter(take next: Phase) {
+pub fn enter(take next: Phase) {
   @phase = next
   @obstacle = none
 }
@@ -129,7 +88,7 @@ fn keep_job() {
 }
 
 // A drop is no reason to lose another tab's work, so there its pass goes unsaved.
-fn keep_pass() {
+pub fn keep_pass() {
   if saves.is_behind(@source, @job) { saves.set_last_open(@job.order.id) } else { keep_job() }
 }
 
@@ -148,7 +107,7 @@ fn catch_up() {
 
 pub fn begin_drag(pointer: Int, at: Point) {
   if @is_designing { return workshop.begin_drag(pointer, at) }
-  if @is_in_tub { return }
+  if dropping.is_in_tub { return }
 
   // A finger doesn't take the blade from the mouse, nor the mouse from a finger.
   if @phase is :dragging(holder, _) and holder != pointer { return }
@@ -238,7 +197,7 @@ pub fn open(source: Source) {
 
 // This doesn't call off a drop that's playing, but skips to its end.
 pub fn design() {
-  land()
+  dropping.land()
   enter(:idle)
   @bench.is_designing = @is_draft
 }
@@ -278,36 +237,3 @@ pub fn choose_tub(chosen: Tub) {
   @bench.tub = chosen
   enter(:idle)
 }
-
-pub fn drop_in() {
-  if @is_in_tub { return }
-
-  // A slice that's only being aimed must not go into the tub.
-  enter(:dropping(Drop(Survey(Hull(@job.carving, @tub)))))
-  @seconds_in_tub = 0.0
-}
-
-pub fn advance(seconds: F64) {
-  if @phase is not :dropping(_) { return }
-  was_wet = is_wet()
-  @seconds_in_tub += seconds
-  if is_wet() and not was_wet { effects.splashed() }
-  if @frame is none { land() }
-}
-
-fn is_wet() -> Bool {
-  @frame is some(now) and @survey.hull.lift(now.pose).displaced > 0.0
-}
-
-pub fn land() {
-  :dropping(drop) = @phase else return
-  enter(:landed(drop))
-  had_passed = @job.has_passed(@tub)
-  @bench.judge()
-  if @has_just_passed and not had_passed { keep_pass() }
-  if not @has_just_served { return }
-  saves.record_stars(@source, @job)
-  effects.served()
-}
-
-pub fn lift_out() { enter(:idle) }

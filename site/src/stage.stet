@@ -1,10 +1,12 @@
 // The canvas, and the loop that paints it.
 import browser
 import ./camera { Camera, carving_focus }
+import ./dropping
 import ./effects
 import ./game
 import ./paint/scene { paint_scene }
 import ./placement { Placement, hanging }
+import ./preview
 import ./slice { Point }
 import ./vector { Vector }
 import ./verdict { Scales, Served }
@@ -22,17 +24,17 @@ fn animate(canvas: HTMLCanvasElement) {
     // A hidden tab gets no frames, and the drop should wait for it.
     seconds = min(now - last_frame, 100.0) / 1000.0
     last_frame = now
-    game.advance(seconds)
+    dropping.advance(seconds)
     effects.advance(seconds)
     is_still = effects.prefers_stillness()
     share = if is_still { 1.0 } else { 1.0 - (-6.0 * seconds).exp() }
-    block = match game.frame {
-      some(frame) => Placement(game.survey.hull, frame.pose)
+    block = match dropping.frame {
+      some(frame) => Placement(preview.survey.hull, frame.pose)
       none => block.eased_to(hanging, share)
     }
 
     focus += (wanted_focus(block) - focus) * share
-    if game.forecast.sinks { focus.y = min(focus.y, block.origin.y + most_lag) }
+    if preview.forecast.sinks { focus.y = min(focus.y, block.origin.y + most_lag) }
     paint_scene(pen, fit(canvas, pen, focus), block, if is_still { 0.0 } else { now / 1000.0 })
   }
 }
@@ -40,9 +42,9 @@ fn animate(canvas: HTMLCanvasElement) {
 // The camera goes to where the block will end up, so that it doesn't bob along with it. But
 // one that sinks may end far out of sight, so it's followed.
 fn wanted_focus(block: Placement) -> Vector {
-  if game.forecast.sinks and game.is_in_tub { return block.origin }
+  if preview.forecast.sinks and dropping.is_in_tub { return block.origin }
   if game.phase is :dropping(drop) | :landed(drop) and drop.frames.last() is some(last) {
-    return Placement(game.survey.hull, last.pose).origin
+    return Placement(preview.survey.hull, last.pose).origin
   }
 
   carving_focus
@@ -105,7 +107,7 @@ pub view Stage() {
   <div class="scene">
     <canvas
       role="img"
-      aria-label="A block of ice, {if game.is_in_tub { "in" } else { "over" }} the {game.tub.name} tub"
+      aria-label="A block of ice, {if dropping.is_in_tub { "in" } else { "over" }} the {game.tub.name} tub"
       on.pointerdown={press(event)}
       on.pointermove={game.move_drag(event.id, point_under(event))}
       on.pointerup={
@@ -118,7 +120,7 @@ pub view Stage() {
       }
       on.mount={await animate(element)}
     ></canvas>
-    if game.frame is some(frame) { <Scales pose={frame.pose}/> }
-    if game.has_just_served { <Served/> }
+    if dropping.frame is some(frame) { <Scales pose={frame.pose}/> }
+    if dropping.has_just_served { <Served/> }
   </div>
 }

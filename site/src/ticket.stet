@@ -4,6 +4,7 @@ import ./designer { Designer }
 import ./game
 import ./help { Legend }
 import ./job { plumb_lean }
+import ./preview
 import ./showing { Showing, most_lean }
 import ./stars { Star }
 import ./tub { Tub }
@@ -23,11 +24,11 @@ pub view Ticket() {
     </div>
     <h3>"Stable angles in the {game.tub.name} tub"</h3>
     <ul class="angles">
-      for i, showing in game.forecast.showings key i { <Angle showing={showing}/> }
+      for i, showing in preview.forecast.showings key i { <Angle showing={showing}/> }
     </ul>
-    if game.forecast.showings.is_empty() { <p>"There are none."</p> }
+    if preview.forecast.showings.is_empty() { <p>"There are none."</p> }
     <h3>"Reading the ring"</h3>
-    <Legend has_beads={not game.other_tubs.is_empty()}/>
+    <Legend has_beads={not preview.other_tubs.is_empty()}/>
   </section>
 }
 
@@ -40,8 +41,8 @@ view Goals() {
     <li>
       <Star is_earned={job.is_served() and job.is_generous()}/>
       "Keep {job.order.percent_to_keep}% of the ice"
-      <small class.short={game.preview.percent_kept() < job.order.percent_to_keep}>
-        "{game.preview.percent_kept()}% left"
+      <small class.short={preview.carving.percent_kept() < job.order.percent_to_keep}>
+        "{preview.carving.percent_kept()}% left"
       </small>
     </li>
   </ul>
@@ -79,7 +80,7 @@ view TubButton(tub: Tub) {
 }
 
 view Angle(showing: Showing) {
-  is_marked = game.forecast.marks(showing)
+  is_marked = preview.forecast.marks(showing)
 
   <li class.passes={showing.passes()} class.landing={is_marked}>
     <span class.good={showing.is_upright()}>"Stem {showing.describe_stem()}"</span>

@@ -2,9 +2,11 @@
 import browser
 import ../beads { lay_out }
 import ../camera { Camera, carving_focus }
+import ../dropping
 import ../effects
 import ../game
 import ../placement { Placement }
+import ../preview
 import ../vector { Vector }
 import ../workshop
 import ./blade { paint_blade, paint_demonstration, paint_hint, paint_picked }
@@ -16,8 +18,8 @@ import ./shapes { Pen, placed }
 
 pub fn paint_scene(pen: Pen, camera: Camera, block: Placement, time: F64) {
   paint_backdrop(pen, camera, time)
-  placed(pen, block.origin, block.angle, () => paint_carving(pen, game.preview))
-  if game.frame?.movement is some(:pushed(tilt)) { paint_spoon(pen, poked_point(block, tilt), tilt) }
+  placed(pen, block.origin, block.angle, () => paint_carving(pen, preview.carving))
+  if dropping.frame?.movement is some(:pushed(tilt)) { paint_spoon(pen, poked_point(block, tilt), tilt) }
   for piece in effects.pieces { paint_piece(pen, piece) }
 
   paint_brine(pen, camera, game.tub, effects.swell, time)
@@ -26,17 +28,17 @@ pub fn paint_scene(pen: Pen, camera: Camera, block: Placement, time: F64) {
   // would hide all of a block that sinks, so that's put back whole.
   placed(pen, block.origin, block.angle, () => {
     pen.global_alpha = 0.6
-    if game.forecast.sinks {
-      paint_carving(pen, game.preview)
+    if preview.forecast.sinks {
+      paint_carving(pen, preview.carving)
     } else {
-      paint_cherry(pen, game.preview.block.cherry)
+      paint_cherry(pen, preview.carving.block.cherry)
     }
   })
 
   // The ring's arrow may lie on the ice, so the waterline goes under it.
-  if not game.is_in_tub and game.forecast.showings.first() is some(nearest) {
+  if not dropping.is_in_tub and preview.forecast.showings.first() is some(nearest) {
     placed(pen, block.origin, block.angle, () => {
-      paint_waterline(pen, game.preview, game.survey.hull, nearest.rest.pose)
+      paint_waterline(pen, preview.carving, preview.survey.hull, nearest.rest.pose)
     })
   }
 
@@ -46,16 +48,16 @@ pub fn paint_scene(pen: Pen, camera: Camera, block: Placement, time: F64) {
   }
 
   placed(pen, block.origin, 0.0, () => paint_angles(pen, camera, block.angle))
-  if not game.is_in_tub {
+  if not dropping.is_in_tub {
     placed(pen, block.origin, block.angle, () => paint_guides(pen, time))
   }
 }
 
 fn paint_angles(pen: Pen, camera: Camera, turn: F64) {
-  paint_ring(pen, game.preview, game.survey.hull, game.forecast, turn)
+  paint_ring(pen, preview.carving, preview.survey.hull, preview.forecast, turn)
 
   // The beads keep the places that they have while the block hangs, wherever the camera goes.
-  paint_beads(pen, lay_out(game.other_tubs, Camera { ..camera, focus: carving_focus }), turn)
+  paint_beads(pen, lay_out(preview.other_tubs, Camera { ..camera, focus: carving_focus }), turn)
 }
 
 fn paint_guides(pen: Pen, time: F64) {
@@ -72,6 +74,6 @@ fn paint_guides(pen: Pen, time: F64) {
 
 // The spoon presses on the upper corner of the side that's going down.
 fn poked_point(block: Placement, tilt: F64) -> Vector {
-  corners = game.preview.outline().map(corner => block.origin + corner.turned(block.angle))
+  corners = preview.carving.outline().map(corner => block.origin + corner.turned(block.angle))
   corners.max_by(corner => corner.y - corner.x * tilt.sign() * 0.6) else block.origin
 }
