@@ -4,6 +4,7 @@ import ./game
 import ./orders { orders }
 import ./sharing
 import ./store
+import ./workshop
 
 pub view Brief() {
   <section class="brief paper light">
@@ -36,14 +37,14 @@ view Link(plan: Plan) {
 view DraftTools() {
   <div class="tools">
     <div class="segmented" role="group" aria-label="Work on the draft">
-      <button aria-pressed={game.is_designing} on.click={game.design()}>"Design"</button>
-      <button aria-pressed={not game.is_designing} on.click={game.carve()}>"Carve"</button>
+      <button aria-pressed={game.is_designing} on.click={workshop.design()}>"Design"</button>
+      <button aria-pressed={not game.is_designing} on.click={workshop.carve()}>"Carve"</button>
     </div>
     <button
       class="primary"
-      disabled={not game.lacking.is_empty()}
+      disabled={not workshop.lacking.is_empty()}
       aria-describedby="lacks"
-      on.click={game.finish()}
+      on.click={workshop.finish()}
     >
       "Finish"
     </button>

@@ -24,6 +24,9 @@ pub type Change =
 
 pub type Objection = fault(Fault) | is_finished | not_whole | bad_radius | bad_cuts | bad_percent
 
+// Where a change was asked for, which is where its refusal is shown.
+pub type Section = canvas | title | outline | cherry | inset(Int) | insets | tubs | limits
+
 // Returns the draft as it would be after the change.
 pub fn changed(draft: Creation, change: Change) -> Creation {
   // A finished order can't be changed, and no change finishes one.

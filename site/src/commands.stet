@@ -1,11 +1,11 @@
 // The keyboard's commands. The whole game can be played with them.
 import widgets/shortcuts { Command }
+import ./drag
 import ./dropping
 import ./game
 import ./slice { Shift }
-import ./workshop
 
-pub type Move = swing(Int) | slide(Int) | cut | put_down | drop | undo | pick_next | shift(Shift)
+pub type Move = swing(Int) | slide(Int) | cut | call_off | drop | undo | pick_next | shift(Shift)
 
 const aiming_commands: List<Command<Move>> = [
   Command { id: :slide(2), label: "Move the blade out", keys: "up" },
@@ -14,7 +14,7 @@ const aiming_commands: List<Command<Move>> = [
 ]
 
 const holding_commands: List<Command<Move>> = [
-  Command { id: :put_down, label: "Put the blade down", keys: "escape" },
+  Command { id: :call_off, label: "Put the blade down", keys: "escape" },
 ]
 
 const standing_commands: List<Command<Move>> = [
@@ -32,7 +32,7 @@ pub const all = standing_commands + aiming_commands + holding_commands
 // Enter and the vertical arrows keep their usual jobs unless a slice is being aimed. A drag that's
 // too short to aim can still be called off.
 pub live available = match game.phase {
-  _ if workshop.grip is not none => holding_commands
+  :dragging(_, :thing(_)) => holding_commands
   _ if game.is_designing => []
   _ if game.blade is not none => all
   :dragging(_, _) => standing_commands + holding_commands
@@ -44,7 +44,7 @@ pub fn run(move: Move, is_repeat: Bool) {
     :swing(degrees) => game.steer(degrees, 0)
     :slide(distance) => game.steer(0, distance)
     :cut => game.cut()
-    :put_down => game.put_down_blade()
+    :call_off => drag.call_off()
     :drop => if not is_repeat { dip() }
     :undo => game.undo()
     :pick_next => if game.picked is some(at) { game.pick((at + 1) % game.job.carving.slices.size) }

@@ -72,7 +72,7 @@ pub view Controls(on.open_book) {
 
   fn take_step() {
     match @step {
-      :carve => game.carve()
+      :carve => workshop.carve()
       :drop => dropping.drop_in()
       :skip => dropping.land()
       :lift => dropping.lift_out()

@@ -1,11 +1,12 @@
 // The fields in which a draft is designed.
 import icons { Icon }
 import ./block { Material }
+import ./change { Section }
 import ./creation { Plan, is_title }
 import ./design { Inset }
 import ./orders { orders }
 import ./tub { Tub }
-import ./workshop { Section, ask }
+import ./workshop { ask }
 
 // This has a name for each of the caterer's outlines, in the book's order.
 const shapes: List<Text> = [

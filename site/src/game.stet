@@ -3,18 +3,17 @@ import storage
 import widgets/toasts
 import ./bench { Bench }
 import ./carving { Carving, Obstacle, Refusal }
-import ./creation { Creation, Lack, lacks }
+import ./change { Objection, Section }
 import ./drop { Drop }
-import ./dropping
 import ./effects
+import ./grip { Grip }
 import ./library
 import ./saves
 import ./scores
-import ./slice { Point, Shift, Slice }
+import ./slice { Shift, Slice }
 import ./snap { snapped }
 import ./source { Source }
 import ./tub { Tub }
-import ./workshop
 
 // A shorter drag is a slip of the hand. So dragging back to the start calls off a slice.
 const shortest_drag = 14.0
@@ -23,10 +22,13 @@ const shortest_drag = 14.0
 const first_distance = 60
 const most_distance = 140
 
+// A drag draws a line for the blade, or in Design moves a thing in the ice.
+pub type Held = blade(Slice) | thing(Grip)
+
 pub type Phase =
   | idle
   | refused(Refusal)
-  | dragging(pointer: Int, line: Slice)
+  | dragging(pointer: Int, held: Held)
   | steering(bearing: Int, distance: Int)
   | dropping(Drop)
   | landed(Drop)
@@ -47,12 +49,13 @@ pub live order_number = @source.number()
 pub live is_draft = @source.is_draft()
 
 pub var phase = Phase.idle
+pub live grip: Grip? = if @phase is :dragging(_, :thing(grip)) { grip } else { none }
 
 // Why a shift has just been refused. This isn't a phase, because a drop plays on through it.
 pub var obstacle: Obstacle? = none
 
-// What keeps the open draft from being finished.
-pub live lacking: List<Lack> = if @is_draft { lacks(@job) } else { [] }
+// Why a change to the draft has just been refused. A drag goes on through that.
+pub var objection: (Section, Objection)? = none
 
 pub live is_newcomer = @order_number == 0
   and scores.progress.total() == 0
@@ -70,7 +73,7 @@ fn opened(source: Source) -> Bench { Bench(source, saves.fetch(source)) }
 fn blade_in(now: Phase, marks: [Slice], carving: Carving) -> Slice? {
   match now {
     :steering(bearing, distance) => Slice.at(bearing, distance)
-    :dragging(_, line) if line.length() >= shortest_drag => snapped(line, marks, carving)
+    :dragging(_, :blade(line)) if line.length() >= shortest_drag => snapped(line, marks, carving)
     else => none
   }
 }
@@ -82,8 +85,10 @@ pub fn enter(take next: Phase) {
   @obstacle = none
 }
 
+pub fn set_objection(take objection: (Section, Objection)?) { @objection = objection }
+
 // This replaces what another tab may have saved, so it's only for a change that the player made.
-fn keep_job() {
+pub fn keep_job() {
   if saves.put(@source, @job) { saves.set_last_open(@job.order.id) } else { catch_up() }
 }
 
@@ -105,27 +110,6 @@ fn catch_up() {
   }
 }
 
-pub fn begin_drag(pointer: Int, at: Point) {
-  if @is_designing { return workshop.begin_drag(pointer, at) }
-  if dropping.is_in_tub { return }
-
-  // A finger doesn't take the blade from the mouse, nor the mouse from a finger.
-  if @phase is :dragging(holder, _) and holder != pointer { return }
-  enter(:dragging(pointer, Slice { from: at, to: at }))
-}
-
-pub fn move_drag(pointer: Int, to: Point) {
-  workshop.move_drag(pointer, to)
-  if @phase is :dragging(holder, line) and holder == pointer {
-    enter(:dragging(pointer, Slice { from: line.from, to }))
-  }
-}
-
-pub fn end_drag(pointer: Int) {
-  workshop.end_drag(pointer)
-  if @phase is :dragging(holder, _) and holder == pointer { cut() }
-}
-
 pub fn steer(swing: Int, slide: Int) {
   match @phase {
     :idle | :refused(_) => enter(:steering(0, first_distance))
@@ -133,11 +117,6 @@ pub fn steer(swing: Int, slide: Int) {
       enter(:steering(bearing + swing, (distance + slide).clamp(-most_distance, most_distance)))
     else => return
   }
-}
-
-pub fn put_down_blade() {
-  if workshop.grip is not none { workshop.reset() }
-  if @phase is :dragging(_, _) | :steering(_, _) { enter(:idle) }
 }
 
 pub fn cut() {
@@ -192,48 +171,13 @@ pub fn next_hint() {
 pub fn open(source: Source) {
   @bench = opened(source)
   enter(:idle)
-  workshop.reset()
-}
-
-// This doesn't call off a drop that's playing, but skips to its end.
-pub fn design() {
-  dropping.land()
-  enter(:idle)
-  @bench.is_designing = @is_draft
-}
-
-pub fn carve() {
-  @bench.is_designing = false
-
-  // The press that leaves a field may have come here, and taken the field's refusal off the page.
-  if workshop.refusal is some((section, objection)) and section != :canvas {
-    toasts.show("That change wasn't made. {objection.reason()}")
-  }
-
-  workshop.reset()
-}
-
-// Puts a changed draft in place of the open one.
-pub fn revise(take draft: Creation) {
-  if draft.plan == @own?.plan { return }
-  @bench.revise(draft)
-  keep_job()
-}
-
-pub fn finish() {
-  var creation = @own else return
-  if not @is_draft or not @lacking.is_empty() { return }
-  creation.finish(@job) catch _ {
-    panic("a carving that earned three stars didn't earn them again")
-  }
-
-  @bench.revise(creation)
-  carve()
-  keep_job()
+  @objection = none
 }
 
 pub fn choose_tub(chosen: Tub) {
   if chosen == @tub and @phase is :dropping(_) { return }
   @bench.tub = chosen
-  enter(:idle)
+
+  // In Design, a drag goes on over the new tub.
+  if not @is_designing { enter(:idle) }
 }

@@ -1,6 +1,7 @@
 // The canvas, and the loop that paints it.
 import browser
 import ./camera { Camera, carving_focus }
+import ./drag
 import ./dropping
 import ./effects
 import ./game
@@ -84,24 +85,9 @@ fn point_under(event: PointerEvent) -> Point {
 }
 
 pub view Stage() {
-  var fingers = Set<Int>()
-
-  // A pinch lasts from when a second finger touches the canvas until every finger has lifted.
-  var is_pinching = false
-
   fn press(event: PointerEvent) {
-    if event.touch { @fingers.add(event.id) }
-    if @fingers.size > 1 {
-      @is_pinching = true
-      game.put_down_blade()
-    }
-
-    if event.button == 0 and not @is_pinching { game.begin_drag(event.id, point_under(event)) }
-  }
-
-  fn lift(pointer: Int) {
-    _ = @fingers.swap_remove(pointer)
-    if @fingers.is_empty() { @is_pinching = false }
+    if event.touch { drag.add_finger(event.id) }
+    if event.button == 0 { drag.press(event.id, point_under(event)) }
   }
 
   <div class="scene">
@@ -109,15 +95,9 @@ pub view Stage() {
       role="img"
       aria-label="A block of ice, {if dropping.is_in_tub { "in" } else { "over" }} the {game.tub.name} tub"
       on.pointerdown={press(event)}
-      on.pointermove={game.move_drag(event.id, point_under(event))}
-      on.pointerup={
-        lift(event.id)
-        game.end_drag(event.id)
-      }
-      on.pointercancel={
-        lift(event.id)
-        game.put_down_blade()
-      }
+      on.pointermove={drag.move(event.id, point_under(event))}
+      on.pointerup={drag.release(event.id)}
+      on.pointercancel={drag.cancel(event.id)}
       on.mount={await animate(element)}
     ></canvas>
     if dropping.frame is some(frame) { <Scales pose={frame.pose}/> }

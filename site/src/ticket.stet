@@ -8,6 +8,7 @@ import ./preview
 import ./showing { Showing, most_lean }
 import ./stars { Star }
 import ./tub { Tub }
+import ./workshop
 
 pub view Ticket() {
   <section class="ticket paper light">
@@ -51,8 +52,8 @@ view Goals() {
 view Lacks() {
   <h3>"To finish"</h3>
   <ul class="lacks" id="lacks">
-    for i, lack in game.lacking key i { <li>{describe_lack(lack, game.job)}</li> }
-    if game.lacking.is_empty() {
+    for i, lack in workshop.lacking key i { <li>{describe_lack(lack, game.job)}</li> }
+    if workshop.lacking.is_empty() {
       <li class="ready">
         "It's ready. Finish makes your slices the hints, and fixes the design for good."
       </li>

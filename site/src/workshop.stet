@@ -1,58 +1,61 @@
-// The state of designing, while a draft is open.
-import ./change { Change, Objection, changed }
-import ./creation { Creation }
+// Designing the open draft, and finishing it.
+import widgets/toasts
+import ./change { Change, Objection, Section, changed }
+import ./creation { Lack, lacks }
+import ./dropping
 import ./game
-import ./grip { Grip, grip_at }
-import ./slice { Point }
+import ./preview
 
-// Where a change was asked for, which is where its refusal is shown.
-pub type Section = canvas | title | outline | cherry | inset(Int) | insets | tubs | limits
+// Why the drag would change nothing, or else why the last change was refused.
+pub live refusal = preview.objection.map(objection => (Section.canvas, objection)) else game.objection
 
-var refused: (Section, Objection)? = none
+// What keeps the open draft from being finished.
+pub live lacking: List<Lack> = if game.is_draft { lacks(game.job) } else { [] }
 
-// The pointer that's dragging something, and its grip.
-var drag: (Int, Grip)? = none
-pub live grip = @drag.map(it => it.1)
-
-// The draft as it would be if the drag were let go now, and why it would stay as it is.
-live attempt = tried(game.own, @grip)
-pub live preview = @attempt.0
-pub live refusal = @attempt.1.map(objection => (Section.canvas, objection)) else @refused
-
-fn tried(draft: Creation?, held: Grip?) -> (Creation?, Objection?) {
-  (some(before), some(moving)) = (draft, held) else return (draft, none)
-  after = changed(before, moving.change(before.plan.design)) catch why { return (draft, why) }
-  (after, none)
+// This doesn't call off a drop that's playing, but skips to its end.
+pub fn design() {
+  if game.is_designing { return }
+  dropping.land()
+  game.enter(:idle)
+  game.change(bench => bench.is_designing = bench.source.is_draft())
 }
 
+pub fn carve() {
+  game.change(bench => bench.is_designing = false)
+
+  // The press that leaves a field may have come here, and taken the field's refusal off the page.
+  if @refusal is some((section, objection)) and section != :canvas {
+    toasts.show("That change wasn't made. {objection.reason()}")
+  }
+
+  reset()
+}
+
+// Lets go of any thing that's being dragged, and forgets the last refusal.
 pub fn reset() {
-  @refused = none
-  @drag = none
+  if game.grip is not none { game.enter(:idle) }
+  game.set_objection(none)
 }
 
 pub fn ask(section: Section, change: Change) {
   draft = game.own else return
   reset()
-  game.revise(changed(draft, change) catch objection { return refuse(section, objection) })
+  revised = changed(draft, change) catch objection { return refuse(section, objection) }
+  if revised.plan == draft.plan { return }
+  game.change(bench => bench.revise(revised))
+  game.keep_job()
 }
 
-pub fn refuse(section: Section, objection: Objection) { @refused = (section, objection) }
+pub fn refuse(section: Section, objection: Objection) { game.set_objection((section, objection)) }
 
-pub fn begin_drag(pointer: Int, at: Point) {
-  draft = game.own else return
-
-  // A finger doesn't take a thing from the mouse, nor the mouse from a finger.
-  if @drag is some((holder, _)) and holder != pointer { return }
-  @drag = (pointer, grip_at(draft.plan.design, at) else return)
-  @refused = none
-}
-
-pub fn move_drag(pointer: Int, to: Point) {
-  if edit @drag is some((holder, held)) and holder == pointer { held.to = to }
-}
-
-pub fn end_drag(pointer: Int) {
-  if game.own is some(draft) and @drag is some((holder, held)) and holder == pointer {
-    ask(:canvas, held.change(draft.plan.design))
+pub fn finish() {
+  var creation = game.own else return
+  if not game.is_draft or not @lacking.is_empty() { return }
+  creation.finish(game.job) catch _ {
+    panic("a carving that earned three stars didn't earn them again")
   }
+
+  game.change(bench => bench.revise(creation))
+  carve()
+  game.keep_job()
 }

@@ -63,8 +63,8 @@ fn paint_angles(pen: Pen, camera: Camera, turn: F64) {
 fn paint_guides(pen: Pen, time: F64) {
   for hint in game.hints { paint_hint(pen, hint) }
 
-  if game.is_designing and workshop.preview is some(draft) {
-    refused = if workshop.refusal is none { none } else { workshop.grip }
+  if game.is_designing and preview.draft is some(draft) {
+    refused = if workshop.refusal is none { none } else { game.grip }
     paint_handles(pen, draft.plan.design, refused)
   }
 
