@@ -1,8 +1,10 @@
 // The keyboard's commands. The whole game can be played with them.
 import widgets/shortcuts { Command }
+import ./aiming
 import ./drag
 import ./dropping
 import ./game
+import ./moves
 import ./slice { Shift }
 
 pub type Move = swing(Int) | slide(Int) | cut | call_off | drop | undo | pick_next | shift(Shift)
@@ -34,21 +36,21 @@ pub const all = standing_commands + aiming_commands + holding_commands
 pub live available = match game.phase {
   :dragging(_, :thing(_)) => holding_commands
   _ if game.is_designing => []
-  _ if game.blade is not none => all
+  _ if aiming.blade is not none => all
   :dragging(_, _) => standing_commands + holding_commands
   else => standing_commands
 }
 
 pub fn run(move: Move, is_repeat: Bool) {
   match move {
-    :swing(degrees) => game.steer(degrees, 0)
-    :slide(distance) => game.steer(0, distance)
-    :cut => game.cut()
+    :swing(degrees) => aiming.steer(degrees, 0)
+    :slide(distance) => aiming.steer(0, distance)
+    :cut => aiming.cut()
     :call_off => drag.call_off()
     :drop => if not is_repeat { dip() }
-    :undo => game.undo()
-    :pick_next => if game.picked is some(at) { game.pick((at + 1) % game.job.carving.slices.size) }
-    :shift(way) => game.shift(way)
+    :undo => moves.undo()
+    :pick_next => if game.picked is some(at) { moves.pick((at + 1) % game.job.carving.slices.size) }
+    :shift(way) => moves.shift(way)
   }
 }
 

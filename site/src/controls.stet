@@ -1,9 +1,11 @@
 // The status line and the buttons under the canvas.
 import icons { Icon }
 import ./advice
+import ./aiming
 import ./book
 import ./dropping
 import ./game
+import ./moves
 import ./orders { orders }
 import ./preview
 import ./tub { Tub }
@@ -51,7 +53,7 @@ live status = match game.phase {
 }
 
 fn aiming_status(when_clear: Str) -> Text {
-  blade = game.blade else return "Drag further to aim, or let go to leave it."
+  blade = aiming.blade else return "Drag further to aim, or let go to leave it."
   if game.job.carving.refusal(blade) is some(reason) { return advice.explain(reason) }
   "{advice.foretell(preview.forecast)} {when_clear}"
 }
@@ -76,7 +78,7 @@ pub view Controls(on.open_book) {
       :drop => dropping.drop_in()
       :skip => dropping.land()
       :lift => dropping.lift_out()
-      :move_to(tub) => game.choose_tub(tub)
+      :move_to(tub) => moves.choose_tub(tub)
       :next_order(number) => book.choose_caterers(number)
       :open_book => on.open_book()
     }
@@ -89,15 +91,15 @@ pub view Controls(on.open_book) {
   <div class="controls">
     <Cuts/>
     if not game.is_draft {
-      <button class="ghost" on.click={game.next_hint()}>
+      <button class="ghost" on.click={moves.next_hint()}>
         <Icon name={icons.lightbulb}/><span>{@hint_label}</span>
       </button>
     }
     if not game.is_designing {
-      <button class="ghost" disabled={not game.can_undo} on.click={game.undo()}>
+      <button class="ghost" disabled={not game.can_undo} on.click={moves.undo()}>
         <Icon name={icons.undo_2}/><span>"Undo"</span>
       </button>
-      <button class="ghost" disabled={@is_uncut} on.click={game.start_over()}>
+      <button class="ghost" disabled={@is_uncut} on.click={moves.start_over()}>
         <Icon name={icons.snowflake}/><span>"Fresh block"</span>
       </button>
     }
@@ -118,13 +120,13 @@ view Shifts() {
         aria-label="Slice {position + 1}"
         aria-pressed={game.picked == position}
         disabled={position >= game.job.carving.slices.size}
-        on.click={game.pick(position)}
+        on.click={moves.pick(position)}
       >
         "{position + 1}"
       </button>
     }
-    <button disabled={game.picked is none} on.click={game.shift(:shallower)}>"Shallower"</button>
-    <button disabled={game.picked is none} on.click={game.shift(:deeper)}>"Deeper"</button>
+    <button disabled={game.picked is none} on.click={moves.shift(:shallower)}>"Shallower"</button>
+    <button disabled={game.picked is none} on.click={moves.shift(:deeper)}>"Deeper"</button>
   </div>
 }
 

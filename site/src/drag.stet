@@ -1,4 +1,5 @@
 // What the mouse and fingers do on the canvas. A drag aims a slice, or in Design moves a thing.
+import ./aiming
 import ./dropping
 import ./game { Held }
 import ./grip { Grip, grip_at }
@@ -52,7 +53,7 @@ pub fn release(pointer: Int) {
   remove_finger(pointer)
   held = held_by(pointer) else return
   match held {
-    :blade(_) => game.cut()
+    :blade(_) => aiming.cut()
     :thing(grip) => if game.own is some(draft) { workshop.ask(:canvas, grip.change(draft.plan.design)) }
   }
 }

@@ -3,6 +3,7 @@ import ./drop { Drop, Frame }
 import ./effects
 import ./game
 import ./hull { Hull }
+import ./keeping
 import ./preview
 import ./saves
 import ./survey { Survey }
@@ -45,7 +46,7 @@ pub fn land() {
   game.enter(:landed(drop))
   had_passed = game.job.has_passed(game.tub)
   game.change(bench => bench.judge())
-  if @has_just_passed and not had_passed { game.keep_pass() }
+  if @has_just_passed and not had_passed { keeping.keep_pass() }
   if not @has_just_served { return }
   saves.record_stars(game.source, game.job)
   effects.served()

@@ -1,5 +1,6 @@
 // What the canvas and the ticket show: the carving as it would be after what's being aimed or
 // dragged. So the player sees what a move would do before paying for it.
+import ./aiming
 import ./carving { Carving }
 import ./change { Objection, changed }
 import ./creation { Creation }
@@ -20,7 +21,7 @@ pub live objection = @attempt.1
 pub live carving = if game.is_designing and @draft is some(draft) {
   Carving(draft.order.block, draft.order.cuts)
 } else {
-  after_slice(game.job.carving, game.blade)
+  after_slice(game.job.carving, aiming.blade)
 }
 
 pub live survey = Survey(Hull(@carving, game.tub))

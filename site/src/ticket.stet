@@ -4,6 +4,7 @@ import ./designer { Designer }
 import ./game
 import ./help { Legend }
 import ./job { plumb_lean }
+import ./moves
 import ./preview
 import ./showing { Showing, most_lean }
 import ./stars { Star }
@@ -68,7 +69,7 @@ view TubButton(tub: Tub) {
   <button
     class="plain tub-{tub.name}"
     aria-pressed={game.tub == tub}
-    on.click={game.choose_tub(tub)}
+    on.click={moves.choose_tub(tub)}
   >
     <b>{tub.label}</b>
     <small>"{tub.density.to_fixed(2)} g/ml"</small>

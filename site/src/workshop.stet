@@ -4,6 +4,7 @@ import ./change { Change, Objection, Section, changed }
 import ./creation { Lack, lacks }
 import ./dropping
 import ./game
+import ./keeping
 import ./preview
 
 // Why the drag would change nothing, or else why the last change was refused.
@@ -43,7 +44,7 @@ pub fn ask(section: Section, change: Change) {
   revised = changed(draft, change) catch objection { return refuse(section, objection) }
   if revised.plan == draft.plan { return }
   game.change(bench => bench.revise(revised))
-  game.keep_job()
+  keeping.keep_job()
 }
 
 pub fn refuse(section: Section, objection: Objection) { game.set_objection((section, objection)) }
@@ -57,5 +58,5 @@ pub fn finish() {
 
   game.change(bench => bench.revise(creation))
   carve()
-  game.keep_job()
+  keeping.keep_job()
 }

@@ -1,5 +1,6 @@
 // Paints the state of play, from back to front.
 import browser
+import ../aiming
 import ../beads { lay_out }
 import ../camera { Camera, carving_focus }
 import ../dropping
@@ -68,8 +69,8 @@ fn paint_guides(pen: Pen, time: F64) {
     paint_handles(pen, draft.plan.design, refused)
   }
 
-  if game.is_newcomer { paint_demonstration(pen, time) }
-  if game.blade is some(blade) { paint_blade(pen, game.job.carving, blade) }
+  if aiming.is_newcomer { paint_demonstration(pen, time) }
+  if aiming.blade is some(blade) { paint_blade(pen, game.job.carving, blade) }
 }
 
 // The spoon presses on the upper corner of the side that's going down.
