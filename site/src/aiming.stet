@@ -29,8 +29,9 @@ pub live is_newcomer = game.order_number == 0
 pub fn steer(swing: Int, slide: Int) {
   match game.phase {
     :idle | :refused(_) => game.enter(:steering(0, first_distance))
-    :steering(bearing, distance) =>
-      game.enter(:steering(bearing + swing, (distance + slide).clamp(-most_distance, most_distance)))
+    :steering(bearing, distance) => game.enter(
+      :steering(bearing + swing, (distance + slide).clamp(-most_distance, most_distance))
+    )
     else => return
   }
 }

@@ -18,8 +18,9 @@ live step: Step = match game.phase {
   _ if game.is_designing => :carve
   :dropping(_) => :skip
   :landed(_) if dropping.has_just_passed and game.job.next_tub() is some(tub) => :move_to(tub)
-  :landed(_) if dropping.has_just_served and game.order_number is some(at) and at + 1 < orders.size =>
-    :next_order(at + 1)
+  :landed(_)
+    if dropping.has_just_served and game.order_number is some(at) and at + 1 < orders.size =>
+      :next_order(at + 1)
   :landed(_) if dropping.has_just_served => :open_book
   :landed(_) => :lift
   else => :drop

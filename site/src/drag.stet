@@ -54,7 +54,9 @@ pub fn release(pointer: Int) {
   held = held_by(pointer) else return
   match held {
     :blade(_) => aiming.cut()
-    :thing(grip) => if game.own is some(draft) { workshop.ask(:canvas, grip.change(draft.plan.design)) }
+    :thing(grip) => if game.own is some(draft) {
+      workshop.ask(:canvas, grip.change(draft.plan.design))
+    }
   }
 }
 

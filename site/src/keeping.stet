@@ -14,7 +14,11 @@ pub fn keep_job() {
 
 // A drop is no reason to lose another tab's work, so there its pass goes unsaved.
 pub fn keep_pass() {
-  if saves.is_behind(game.source, game.job) { saves.set_last_open(game.job.order.id) } else { keep_job() }
+  if saves.is_behind(game.source, game.job) {
+    saves.set_last_open(game.job.order.id)
+  } else {
+    keep_job()
+  }
 }
 
 // Leaves an order that another tab has deleted, or a draft that it has finished. That isn't the

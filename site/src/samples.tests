@@ -65,8 +65,8 @@ pub fn showings_in(carving: Carving, tubs: [Tub]) -> List<(Tub, List<Showing>)> 
 
 pub const tea_design = Design(orders[0])
 
-// These two are finished. The first has a title that's awkward in a link or a page, and the second a
-// block that sinks uncut.
+// These two are finished. The first has a title that's awkward in a link or a page, and the second
+// a block that sinks uncut.
 pub const zoe_plan = Plan {
   title: "Zoë's <b> & 50% #1",
   design: tea_design,

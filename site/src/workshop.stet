@@ -8,7 +8,8 @@ import ./keeping
 import ./preview
 
 // Why the drag would change nothing, or else why the last change was refused.
-pub live refusal = preview.objection.map(objection => (Section.canvas, objection)) else game.objection
+pub live refusal =
+  preview.objection.map(objection => (Section.canvas, objection)) else game.objection
 
 // What keeps the open draft from being finished.
 pub live lacking: List<Lack> = if game.is_draft { lacks(game.job) } else { [] }

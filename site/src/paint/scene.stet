@@ -20,7 +20,10 @@ import ./shapes { Pen, placed }
 pub fn paint_scene(pen: Pen, camera: Camera, block: Placement, time: F64) {
   paint_backdrop(pen, camera, time)
   placed(pen, block.origin, block.angle, () => paint_carving(pen, preview.carving))
-  if dropping.frame?.movement is some(:pushed(tilt)) { paint_spoon(pen, poked_point(block, tilt), tilt) }
+  if dropping.frame?.movement is some(:pushed(tilt)) {
+    paint_spoon(pen, poked_point(block, tilt), tilt)
+  }
+
   for piece in effects.pieces { paint_piece(pen, piece) }
 
   paint_brine(pen, camera, game.tub, effects.swell, time)
