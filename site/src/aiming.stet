@@ -15,14 +15,14 @@ const most_distance = 140
 pub live blade: Slice? = match game.phase {
   :steering(bearing, distance) => Slice.at(bearing, distance)
   :dragging(_, :blade(line)) if line.length() >= shortest_drag =>
-    snapped(line, game.hints, game.job.carving)
+    snapped(line, game.hints, game.bench.job.carving)
   else => none
 }
 
 // A newcomer is shown how to aim.
 pub live is_newcomer = game.order_number == 0
   and scores.progress.total() == 0
-  and game.job.carving.slices.is_empty()
+  and game.bench.job.carving.slices.is_empty()
   and @blade is none
   and game.hints.is_empty()
 

@@ -19,7 +19,7 @@ pub fn choose_caterers(number: Int) {
 // Choosing the order that's already open disturbs no play, but it does count as the last choice.
 pub fn choose_own(id: Str) {
   listing = library.find(id) else return
-  if id != game.job.order.id { game.open(:own(listing.creation)) }
+  if id != game.bench.job.order.id { game.open(:own(listing.creation)) }
   saves.set_last_open(id)
 }
 
@@ -40,14 +40,14 @@ pub fn adopt(creation: Creation) -> Bool {
 
 // Returns false if there's no room.
 pub fn start_draft() -> Bool {
-  design = game.own?.plan.design else Design(game.job.order)
-  plan = Plan { title: game.job.order.title, design }
+  design = game.own?.plan.design else Design(game.bench.job.order)
+  plan = Plan { title: game.bench.job.order.title, design }
   adopt(Creation(library.new_id(), plan) catch _ { panic("the open order breaks the rules") })
 }
 
 pub fn delete_own(id: Str) {
   library.delete(id)
-  if id == game.job.order.id { return choose_caterers(0) }
+  if id == game.bench.job.order.id { return choose_caterers(0) }
 
   // It may have been open in another tab.
   if saves.is_last_open(id) { saves.set_last_open(orders[0].id) }

@@ -14,9 +14,9 @@ pub view Brief() {
         none => if game.is_draft { "Draft" } else { "Finished order" }
       }
     </p>
-    <h2 class.steady={game.is_designing}>{game.job.order.title}</h2>
+    <h2 class.steady={game.is_designing}>{game.bench.job.order.title}</h2>
     match game.own {
-      none => <p class="note">{game.job.order.note}</p>
+      none => <p class="note">{game.bench.job.order.note}</p>
       some(own) => if own.is_draft() { <DraftTools/> } else { <Link plan={own.plan}/> }
     }
     if store.has_failed {

@@ -49,7 +49,9 @@ pub fn run(move: Move, is_repeat: Bool) {
     :call_off => drag.call_off()
     :drop => if not is_repeat { dip() }
     :undo => moves.undo()
-    :pick_next => if game.picked is some(at) { moves.pick((at + 1) % game.job.carving.slices.size) }
+    :pick_next => if game.picked is some(at) {
+      moves.pick((at + 1) % game.bench.job.carving.slices.size)
+    }
     :shift(way) => moves.shift(way)
   }
 }

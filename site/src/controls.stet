@@ -17,7 +17,7 @@ type Step = carve | drop | skip | lift | move_to(Tub) | next_order(Int) | open_b
 live step: Step = match game.phase {
   _ if game.is_designing => :carve
   :dropping(_) => :skip
-  :landed(_) if dropping.has_just_passed and game.job.next_tub() is some(tub) => :move_to(tub)
+  :landed(_) if dropping.has_just_passed and game.bench.job.next_tub() is some(tub) => :move_to(tub)
   :landed(_)
     if dropping.has_just_served and game.order_number is some(at) and at + 1 < orders.size =>
       :next_order(at + 1)
@@ -38,14 +38,14 @@ live step_label = match @step {
 
 live hint_label = match game.hints.size {
   0 => "Hint"
-  shown if shown < game.job.order.solution.size => "Next hint"
+  shown if shown < game.bench.job.order.solution.size => "Next hint"
   else => "Hide hints"
 }
 
 live status = match game.phase {
   _ if game.is_designing => designing_status()
   _ if game.obstacle is some(obstacle) => advice.explain_obstacle(obstacle)
-  :idle => advice.coach(preview.forecast, game.job, game.tub, game.hints.size)
+  :idle => advice.coach(preview.forecast, game.bench.job, game.tub, game.hints.size)
   :refused(reason) => advice.explain(reason)
   :dragging(_, _) => aiming_status("Let go to slice.")
   :steering(_, _) => aiming_status("Arrows aim, and Enter slices.")
@@ -55,7 +55,7 @@ live status = match game.phase {
 
 fn aiming_status(when_clear: Str) -> Text {
   blade = aiming.blade else return "Drag further to aim, or let go to leave it."
-  if game.job.carving.refusal(blade) is some(reason) { return advice.explain(reason) }
+  if game.bench.job.carving.refusal(blade) is some(reason) { return advice.explain(reason) }
   "{advice.foretell(preview.forecast)} {when_clear}"
 }
 
@@ -69,7 +69,7 @@ fn designing_status() -> Text {
 }
 
 pub view Controls(on.open_book) {
-  live is_uncut = game.job.carving.slices.is_empty()
+  live is_uncut = game.bench.job.carving.slices.is_empty()
   live is_refused =
     game.phase is :refused(_) or game.obstacle is not none or workshop.refusal is not none
 
@@ -115,12 +115,12 @@ pub view Controls(on.open_book) {
 view Shifts() {
   <div class="shifts" role="group" aria-label="Shift a slice">
     <span aria-hidden="true">"Slice"</span>
-    for position in 0..game.job.order.cuts {
+    for position in 0..game.bench.job.order.cuts {
       <button
         class="pick"
         aria-label="Slice {position + 1}"
         aria-pressed={game.picked == position}
-        disabled={position >= game.job.carving.slices.size}
+        disabled={position >= game.bench.job.carving.slices.size}
         on.click={moves.pick(position)}
       >
         "{position + 1}"
@@ -132,11 +132,11 @@ view Shifts() {
 }
 
 view Cuts() {
-  left = game.job.carving.cuts_left
+  left = game.bench.job.carving.cuts_left
 
   <p class="cuts">
     <span aria-hidden="true">
-      for cut in 0..game.job.order.cuts { <i class.spent={cut >= left}></i> }
+      for cut in 0..game.bench.job.order.cuts { <i class.spent={cut >= left}></i> }
     </span>
     "{left.with_noun("cut", "cuts")} left"
   </p>

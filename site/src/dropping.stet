@@ -18,14 +18,14 @@ pub live frame: Frame? = match game.phase {
 }
 
 pub live is_in_tub = @frame is not none
-pub live has_just_passed = game.phase is :landed(_) and game.job.has_passed(game.tub)
-pub live has_just_served = @has_just_passed and game.job.is_served()
+pub live has_just_passed = game.phase is :landed(_) and game.bench.job.has_passed(game.tub)
+pub live has_just_served = @has_just_passed and game.bench.job.is_served()
 
 pub fn drop_in() {
   if @is_in_tub { return }
 
   // A slice that's only being aimed must not go into the tub.
-  game.enter(:dropping(Drop(Survey(Hull(game.job.carving, game.tub)))))
+  game.enter(:dropping(Drop(Survey(Hull(game.bench.job.carving, game.tub)))))
   @seconds_in_tub = 0.0
 }
 
@@ -44,11 +44,11 @@ fn is_wet() -> Bool {
 pub fn land() {
   :dropping(drop) = game.phase else return
   game.enter(:landed(drop))
-  had_passed = game.job.has_passed(game.tub)
+  had_passed = game.bench.job.has_passed(game.tub)
   game.change(bench => bench.judge())
   if @has_just_passed and not had_passed { keeping.keep_pass() }
   if not @has_just_served { return }
-  saves.record_stars(game.source, game.job)
+  saves.record_stars(game.bench.source, game.bench.job)
   effects.served()
 }
 

@@ -19,10 +19,10 @@ pub type Phase =
   | dropping(Drop)
   | landed(Drop)
 
-var bench = opened(saves.first_source())
+// Read the job straight from this var, which Stet follows field by field. Through a live value,
+// each key of a new title would float the block again.
+pub var bench = opened(saves.first_source())
 
-pub live source = @bench.source
-pub live job = @bench.job
 pub live tub = @bench.tub
 pub live is_designing = @bench.is_designing
 pub live picked = @bench.picked()
@@ -30,9 +30,9 @@ pub live can_undo = @bench.can_undo()
 pub live hints = @bench.hints()
 
 // This is none while one of the caterer's orders is open, and `order_number` is none otherwise.
-pub live own = @source.creation()
-pub live order_number = @source.number()
-pub live is_draft = @source.is_draft()
+pub live own = @bench.source.creation()
+pub live order_number = @bench.source.number()
+pub live is_draft = @bench.source.is_draft()
 
 pub var phase = Phase.idle
 pub live grip: Grip? = if @phase is :dragging(_, :thing(grip)) { grip } else { none }

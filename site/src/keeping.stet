@@ -9,13 +9,17 @@ live other_tabs = storage.watch(library.prefix, on.outside_change: catch_up())
 
 // This replaces what another tab may have saved, so it's only for a change that the player made.
 pub fn keep_job() {
-  if saves.put(game.source, game.job) { saves.set_last_open(game.job.order.id) } else { catch_up() }
+  if saves.put(game.bench.source, game.bench.job) {
+    saves.set_last_open(game.bench.job.order.id)
+  } else {
+    catch_up()
+  }
 }
 
 // A drop is no reason to lose another tab's work, so there its pass goes unsaved.
 pub fn keep_pass() {
-  if saves.is_behind(game.source, game.job) {
-    saves.set_last_open(game.job.order.id)
+  if saves.is_behind(game.bench.source, game.bench.job) {
+    saves.set_last_open(game.bench.job.order.id)
   } else {
     keep_job()
   }
@@ -24,8 +28,8 @@ pub fn keep_pass() {
 // Leaves an order that another tab has deleted, or a draft that it has finished. That isn't the
 // player's choice, so it doesn't change which order was last open.
 fn catch_up() {
-  if not saves.is_outdated(game.source) { return }
-  if library.find(game.job.order.id) is some(listing) {
+  if not saves.is_outdated(game.bench.source) { return }
+  if library.find(game.bench.job.order.id) is some(listing) {
     game.open(:own(listing.creation))
     toasts.show("That draft was finished in another tab.")
   } else {

@@ -6,7 +6,7 @@ import ./slice { Shift, Slice }
 import ./tub { Tub }
 
 pub fn cut(stroke: Slice) {
-  offcut = game.job.carving.offcut(stroke)
+  offcut = game.bench.job.carving.offcut(stroke)
   game.change(bench => bench.cut(stroke)) catch reason {
     game.enter(:refused(reason))
     effects.refused()

@@ -77,7 +77,11 @@ view OwnOrder(listing: Listing, on.choose) {
   order = listing.creation.order
 
   <div>
-    <button class="plain" aria-current={listing.id == game.job.order.id} on.click={on.choose()}>
+    <button
+      class="plain"
+      aria-current={listing.id == game.bench.job.order.id}
+      on.click={on.choose()}
+    >
       <Thumbnail block={order.block}/>
       <b>{order.title}</b>
       if listing.creation.is_draft() {

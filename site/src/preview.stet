@@ -21,14 +21,14 @@ pub live objection = @attempt.1
 pub live carving = if game.is_designing and @draft is some(draft) {
   Carving(draft.order.block, draft.order.cuts)
 } else {
-  after_slice(game.job.carving, aiming.blade)
+  after_slice(game.bench.job.carving, aiming.blade)
 }
 
 pub live survey = Survey(Hull(@carving, game.tub))
 pub live forecast = Forecast(@carving.block.cherry, @survey)
 
 pub live other_tubs =
-  game.job.order.tubs.filter(it => it != game.tub).map(it => (it, showings_in(@carving, it)))
+  game.bench.job.order.tubs.filter(it => it != game.tub).map(it => (it, showings_in(@carving, it)))
 
 fn after_drag(draft: Creation?, held: Grip?) -> (Creation?, Objection?) {
   (some(before), some(moving)) = (draft, held) else return (draft, none)

@@ -35,7 +35,7 @@ pub view Ticket() {
 }
 
 view Goals() {
-  job = game.job
+  job = game.bench.job
 
   <ul class="goals">
     <li><Star is_earned={job.is_served()}/>"Cherry dry, and stem within {most_lean}°"</li>
@@ -53,7 +53,7 @@ view Goals() {
 view Lacks() {
   <h3>"To finish"</h3>
   <ul class="lacks" id="lacks">
-    for i, lack in workshop.lacking key i { <li>{describe_lack(lack, game.job)}</li> }
+    for i, lack in workshop.lacking key i { <li>{describe_lack(lack, game.bench.job)}</li> }
     if workshop.lacking.is_empty() {
       <li class="ready">
         "It's ready. Finish makes your slices the hints, and fixes the design for good."
@@ -63,8 +63,8 @@ view Lacks() {
 }
 
 view TubButton(tub: Tub) {
-  is_ordered = game.job.order.tubs.has(tub)
-  has_passed = game.job.has_passed(tub)
+  is_ordered = game.bench.job.order.tubs.has(tub)
+  has_passed = game.bench.job.has_passed(tub)
 
   <button
     class="plain tub-{tub.name}"

@@ -21,7 +21,7 @@ pub view Scales(pose: Pose) {
 
 pub view Served() {
   <div class="served paper light">
-    <StarRow earned={game.job.stars()}/>
+    <StarRow earned={game.bench.job.stars()}/>
     <strong>"Served!"</strong>
     <button class="small" on.click={dropping.lift_out()}>"Keep carving"</button>
   </div>

@@ -12,7 +12,7 @@ pub live refusal =
   preview.objection.map(objection => (Section.canvas, objection)) else game.objection
 
 // What keeps the open draft from being finished.
-pub live lacking: List<Lack> = if game.is_draft { lacks(game.job) } else { [] }
+pub live lacking: List<Lack> = if game.is_draft { lacks(game.bench.job) } else { [] }
 
 // This doesn't call off a drop that's playing, but skips to its end.
 pub fn design() {
@@ -53,7 +53,7 @@ pub fn refuse(section: Section, objection: Objection) { game.set_objection((sect
 pub fn finish() {
   var creation = game.own else return
   if not game.is_draft or not @lacking.is_empty() { return }
-  creation.finish(game.job) catch _ {
+  creation.finish(game.bench.job) catch _ {
     panic("a carving that earned three stars didn't earn them again")
   }
 

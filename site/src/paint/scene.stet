@@ -47,7 +47,7 @@ pub fn paint_scene(pen: Pen, camera: Camera, block: Placement, time: F64) {
   }
 
   if game.picked is some(position) and not game.is_designing {
-    slice = game.job.carving.slices[position]
+    slice = game.bench.job.carving.slices[position]
     placed(pen, block.origin, block.angle, () => paint_picked(pen, slice))
   }
 
@@ -73,7 +73,7 @@ fn paint_guides(pen: Pen, time: F64) {
   }
 
   if aiming.is_newcomer { paint_demonstration(pen, time) }
-  if aiming.blade is some(blade) { paint_blade(pen, game.job.carving, blade) }
+  if aiming.blade is some(blade) { paint_blade(pen, game.bench.job.carving, blade) }
 }
 
 // The spoon presses on the upper corner of the side that's going down.
